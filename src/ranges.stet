@@ -1,0 +1,99 @@
+// Sets of whole numbers, kept as ranges, so that a million numbers in a row take the room of one.
+
+// The numbers from `start` up to `end`, which isn't one of them.
+pub data Span { start: Int, end: Int } where 0 <= start < end
+
+pub fn Span.has(self, number: Int) -> Bool { @start <= number < @end }
+
+pub type Ranges { pub readonly spans: List<Span> = [] }
+  // The ranges are in order and no two touch, so there's no shorter way to write the set.
+  claim every i in 0..@spans.size {
+    every j in i + 1..@spans.size { @spans[i].end < @spans[j].start }
+  }
+
+pub fn Ranges.new() -> Ranges { Ranges {} }
+
+pub spec fn Ranges.covers(self, number: Int) -> Bool {
+  any i in 0..@spans.size { @spans[i].start <= number < @spans[i].end }
+}
+
+// Returns the index of the first range that holds `number`, or lies above it.
+fn Ranges.search(self, number: Int) -> Int {
+  claim 0 <= result <= @spans.size
+  claim every i in 0..@spans.size { (i < result) == (@spans[i].end <= number) }
+
+  @spans.partition_point(span => span.end <= number)
+}
+
+pub fn Ranges.overlaps(self, span: Span) -> Bool {
+  claim if not result {
+    every n in span.start..span.end { not @covers(n) }
+  }
+
+  at = @search(span.start)
+  at < @spans.size and @spans[at].start < span.end
+}
+
+pub fn Ranges.has(self, number: Int) -> Bool {
+  claim result == @covers(number)
+
+  at = @search(number)
+  at < @spans.size and @spans[at].start <= number
+}
+
+pub fn Ranges.add(edit self, span: Span) {
+  claim every n: Int {
+    @covers(n) == ((old self).covers(n) or span.start <= n < span.end)
+  }
+
+  // The ranges from `first` up to `after` overlap or touch the new one, and merge with it.
+  first = @search(span.start - 1)
+  after = @spans.partition_point(other => other.start <= span.end)
+  if first == after {
+    @spans.insert(first, span)
+    return
+  }
+
+  start = min(span.start, @spans[first].start)
+  end = max(span.end, @spans[after - 1].end)
+  @spans.remove_range(first + 1, after)
+  @spans[first] = Span { start, end }
+}
+
+pub fn Ranges.add_all(edit self, other: Ranges) {
+  claim every n: Int { @covers(n) == ((old self).covers(n) or other.covers(n)) }
+
+  for span in other.spans { @add(span) }
+}
+
+// Returns the lowest number, from 0 up, that isn't in the set.
+pub fn Ranges.first_missing(self) -> Int {
+  claim result >= 0 and not @covers(result)
+  claim every n in 0..result { @covers(n) }
+
+  if @spans.size > 0 and @spans[0].start == 0 { @spans[0].end } else { 0 }
+}
+
+// Returns the number after the highest in the set, or 0 if the set is empty.
+pub fn Ranges.end(self) -> Int {
+  claim result == 0 or @covers(result - 1)
+  claim every n: Int { not @covers(n) or n < result }
+
+  @spans.last()?.end else 0
+}
+
+// Returns the numbers, from 0 up, that aren't in the set but are below one that is.
+pub fn Ranges.holes(self) -> Ranges {
+  claim every n: Int { result.covers(n) == (0 <= n < @end() and not @covers(n)) }
+
+  var holes = Ranges.new(), start = 0
+  for at, span in @spans {
+    invariant start == if at == 0 { 0 } else { @spans[at - 1].end }
+    invariant every n: Int { holes.covers(n) == (0 <= n < start and not @covers(n)) }
+
+    if start < span.start { holes.add(Span { start, end: span.start }) }
+    start = span.end
+  }
+
+  holes
+}
