@@ -1,0 +1,60 @@
+// How messages are numbered, and how files are named after them.
+//
+// A message is called SENDER.SERIES.NUMBER, as in tax-board.1.42. Both numbers count from 1, and a
+// sender that restarts its numbering begins the next series.
+
+// These let a position fit in an Int.
+const max_series = 999_999
+const max_number = 999_999_999_999
+
+// This leaves room in a file name's 255 bytes for all that's added to a sender's name.
+const max_sender_bytes = 200
+
+// Upper case is left out so that one sender can't have two spellings.
+const sender_bytes = ascii_set_where(c => c is 'a'..='z' | '0'..='9' | '-' | '_')
+
+pub type Sender = Text where is_sender(it), "must be made of a-z, 0-9, - and _"
+
+// A message's place in its sender's order. Each series has `max_number` places and follows the one
+// before, so one set of ranges can describe all that a sender has ever sent.
+pub type Position = Int where 0 <= it < max_series * max_number
+
+pub data Message { sender: Sender, position: Position }
+
+pub fn is_sender(name: Str) -> Bool {
+  1 <= name.size <= max_sender_bytes and name.bytes.all(byte => sender_bytes.has(byte))
+}
+
+// Whoever writes a file gives it such a name until it's complete.
+pub fn is_hidden(name: Str) -> Bool { name.starts_with(".") }
+
+fn series_of(position: Position) -> Int { position / max_number + 1 }
+fn number_of(position: Position) -> Int { position % max_number + 1 }
+
+pub fn position_of(series: Int, number: Int) -> Position? {
+  claim (result is not none) == (1 <= series <= max_series and 1 <= number <= max_number)
+  claim if result is some(at) { series_of(at) == series and number_of(at) == number }
+
+  if not (1 <= series <= max_series and 1 <= number <= max_number) { return none }
+  (series - 1) * max_number + number - 1
+}
+
+// Reads SERIES.NUMBER. Either may begin with zeros.
+pub fn parse_position(text: Str) -> Position? {
+  (series, some(number)) = text.cut('.') else return none
+  position_of(try series.parse_digits(10), try number.parse_digits(10))
+}
+
+pub fn parse_message(name: Str) -> Message? {
+  (sender, some(position)) = name.cut('.') else return none
+  Message { sender: try Sender.of(sender), position: try parse_position(position) }
+}
+
+fn position_text(position: Position) -> Text { "{series_of(position)}.{number_of(position)}" }
+
+pub fn Message.name(self) -> Text { "{@sender}.{position_text(@position)}" }
+
+// The same name with zeros added, so that sorting a sender's files by name puts them in order.
+pub fn Message.sortable_name(self) -> Text {
+  "{@sender}.{series_of(@position).zero_pad(6)}.{number_of(@position).zero_pad(12)}"
+}

@@ -1,0 +1,44 @@
+test "a name gives the sender and the position" {
+  message = Message { sender: "tax-board", position: 41 }
+  expect parse_message("tax-board.1.42") == message
+  expect message.name() == "tax-board.1.42"
+  expect message.sortable_name() == "tax-board.000001.000000000042"
+}
+
+test "anything else isn't a message" {
+  name = each(
+    "",
+    "a",
+    "a.1",
+    "a.1.",
+    ".1.1",
+    "a.0.1",
+    "a.1.0",
+    "a.1.+1",
+    "a.1.1.1",
+    "A.1.1",
+    "a b.1.1",
+    "a.1000000.1",
+    "a.1.1000000000000",
+    "a.1.99999999999999999999",
+  )
+  expect parse_message(name) is none
+}
+
+test "the longest name is accepted, and no longer one" {
+  longest = "{"a".repeat(200)}.999999.999999999999"
+  expect parse_message(longest)?.name() == longest
+  expect parse_message("a{longest}") is none
+}
+
+test "both spellings read back" (position: Position) {
+  message = Message { sender: "a", position }
+  expect parse_message(message.name()) == message
+  expect parse_message(message.sortable_name()) == message
+}
+
+test "sortable names sort as positions do" (first: Position, second: Position) {
+  first_name = Message { sender: "a", position: first }.sortable_name()
+  second_name = Message { sender: "a", position: second }.sortable_name()
+  expect (first_name < second_name) == (first < second)
+}
