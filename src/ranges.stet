@@ -13,6 +13,12 @@ pub type Ranges { pub readonly spans: List<Span> = [] }
 
 pub fn Ranges.new() -> Ranges { Ranges {} }
 
+pub fn Ranges.of(spans: [Span]) -> Ranges {
+  var all = Ranges.new()
+  for span in spans { all.add(span) }
+  all
+}
+
 pub spec fn Ranges.covers(self, number: Int) -> Bool {
   any i in 0..@spans.size { @spans[i].start <= number < @spans[i].end }
 }

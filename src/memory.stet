@@ -1,0 +1,94 @@
+// What the receiver remembers of one sender, and every decision that follows from it.
+//
+// The messages that are `held` aren't part of the memory. Their files are the record of them.
+import bytes { Bytes }
+import crc
+import ./names { Position }
+import ./ranges { Ranges, Span }
+
+pub type Memory { pub readonly released: Ranges }
+  // Nothing that was released is ever forgotten.
+  claim every method {
+    every n: Int {
+      if (old self).released.covers(n) { @released.covers(n) }
+    }
+  }
+
+// What a message that has just arrived turns out to be.
+pub type Verdict = new | already_held | already_released
+
+pub fn Memory.new() -> Memory { Memory { released: Ranges.new() } }
+
+// Nobody is waiting for this position.
+pub spec fn Memory.accounts_for(self, held: Set<Position>, position: Int) -> Bool {
+  @released.covers(position) or held.has(position)
+}
+
+pub spec fn Memory.has_no_gap_before(self, held: Set<Position>, position: Int) -> Bool {
+  every earlier in 0..position { @accounts_for(held, earlier) }
+}
+
+fn Memory.accounted_for(self, held: Set<Position>) -> Ranges {
+  claim every n: Int { result.covers(n) == @accounts_for(held, n) }
+
+  var all = ranges_of(held.keys())
+  all.add_all(@released)
+  all
+}
+
+fn ranges_of(positions: [Position]) -> Ranges {
+  claim every n: Int { result.covers(n) == positions.any(position => position == n) }
+
+  // Sorted positions are each added at the end, which is quick however many ranges there are.
+  var all = Ranges.new()
+  for position in positions.sorted() { all.add(Span { start: position, end: position + 1 }) }
+  all
+}
+
+pub fn Memory.judge(self, held: Set<Position>, position: Position) -> Verdict {
+  claim (result is :new) == not @accounts_for(held, position)
+  claim (result is :already_released) == @released.covers(position)
+  claim if result is :already_held { held.has(position) }
+
+  if @released.has(position) { return :already_released }
+  if held.has(position) { :already_held } else { :new }
+}
+
+// Returns the held messages whose turn has come, in order. That includes those whose release was
+// committed by a run that didn't get to finish it.
+pub fn Memory.due(self, held: Set<Position>) -> List<Position> {
+  claim result.is_sorted()
+  claim every position in result { held.has(position) and @has_no_gap_before(held, position) }
+  claim every position in held {
+    if @has_no_gap_before(held, position) { result.has(position) }
+  }
+
+  first_gap = @accounted_for(held).first_missing()
+  held.keys().filter(position => position < first_gap).sorted()
+}
+
+pub fn Memory.record_release(edit self, positions: [Position]) {
+  claim every n: Int {
+    @released.covers(n) == ((old self).released.covers(n) or positions.any(each => each == n))
+  }
+
+  @released.add_all(ranges_of(positions))
+}
+
+data Saved { released: List<Span> }
+Saved is Bytes { is_saved = true }
+
+// A flipped bit could make the receiver forget a release, so the bytes begin with their checksum.
+pub fn Memory.encode(self) -> List<u8> {
+  body = bytes.encode(Saved { released: @released.spans })
+  concat([crc.crc32c(0, body).be_bytes(), body])
+}
+
+// Returns none if the bytes are damaged.
+pub fn Memory.decode(contents: [u8]) -> Memory? {
+  checksum = try contents.be32(0)
+  body = contents[4..]
+  if crc.crc32c(0, body) != checksum { return none }
+  saved = try bytes.try_decode<Saved>(body)
+  Memory { released: Ranges.of(saved.released) }
+}
