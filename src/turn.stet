@@ -1,0 +1,50 @@
+// One sender's turn: its arrivals are stored, and whatever is then due is released.
+//
+// There's no separate recovery. A turn may stop after any step, and the next one finds what's left
+// to do in the folders.
+import ./folders { Folders }
+import ./memory { Memory }
+import ./names { Message, Position, Sender }
+
+pub type Turn { sender: Sender, memory: Memory, held: Set<Position> }
+
+pub fn Turn.begin(inbox: Folders, sender: Sender, take held: Set<Position>) -> Turn {
+  Turn { sender, memory: inbox.load_memory(sender), held }
+}
+
+fn Turn.message(self, position: Position) -> Message { Message { sender: @sender, position } }
+
+// Deals with the file of this name in the spool.
+pub fn Turn.receive(edit self, inbox: Folders, name: Str, position: Position) {
+  message = @message(position)
+  match @memory.judge(@held, position) {
+    :new => {
+      inbox.store(name, message)
+      @held.add(position)
+      Log.line("stored {message.name()}")
+    }
+    :already_held | :already_released => Log.line("dropped a repeat of {message.name()}")
+  }
+
+  inbox.remove_from_spool(name)
+}
+
+// Saving the memory is what commits a release. Until then the collector can't see the message, and
+// from then on it's never staged again.
+pub fn Turn.release(edit self, inbox: Folders) {
+  due = @memory.due(@held)
+  if due.is_empty() { return }
+
+  uncommitted = due.filter(position => not @memory.released.has(position))
+  inbox.stage(uncommitted.map(position => @message(position)))
+  @memory.record_release(due)
+  inbox.save_memory(@sender, @memory)
+
+  for position in due {
+    message = @message(position)
+    inbox.publish(message)
+    inbox.remove_held(message)
+    @held.swap_remove(position)
+    Log.line("released {message.name()}")
+  }
+}
