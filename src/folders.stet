@@ -1,5 +1,6 @@
 // Every read and write of the inbox's folders. Each change is durable when its method returns,
 // unless the method says otherwise.
+import file_changes
 import file_details
 import io
 import ./memory { Memory }
@@ -10,9 +11,10 @@ pub type Place =
   | held        // Stored messages wait here for their turn.
   | memory      // There's a file here for each sender.
   | collection  // The collector takes released messages from here.
+  | outbox      // Replies wait here to be sent.
 
 // An inbox that nobody else is changing. The system drops the lock however this process ends.
-pub type Folders { top: io.Folder, lock: io.Lock }
+pub type Folders { path: Path, top: io.Folder, lock: io.Lock }
 
 pub data DamagedMemory { path: Text }
 
@@ -34,13 +36,22 @@ pub fn Folders.open(path: Path) -> Folders {
   // A run that was killed may have left changes that can be seen but aren't on the disk yet. They
   // have to be there before a receipt or a release relies on them.
   for place in Place.all { top.subfolder(place.name).sync() }
-  Folders { top, lock }
+  Folders { path, top, lock }
+}
+
+// Removes the half-written files that a killed run left.
+pub fn Folders.tidy(self) {
+  for place in [Place.held, :memory, :outbox] {
+    _ = file_changes.remove_temps("{@path}/{place.name}")
+  }
 }
 
 // Leaves out the files that are still being written under a hidden name.
 pub fn Folders.list(self, place: Place) -> List<Text> {
   @top.list_names(place.name).filter(name => not names.is_hidden(name))
 }
+
+pub fn Folders.sync(self, place: Place) { @top.sync(place.name) }
 
 fn memory_path(sender: Sender) -> Text { "memory/{sender}" }
 fn held_path(message: Message) -> Text { "held/{message.sortable_name()}" }
@@ -65,7 +76,11 @@ pub fn Folders.store(self, name: Str, message: Message) {
   @top.save_with(held_path(message), add => file.read_with(chunk => add(chunk)))
 }
 
-// This isn't durable. A file that comes back is only a repeat.
+pub fn Folders.write_receipt(self, message: Message) {
+  @top.save("outbox/{message.name()}.receipt", "received {message.name()}\n")
+}
+
+// This is durable after `sync`. Until then the file may come back, which only makes it a repeat.
 pub fn Folders.remove_from_spool(self, name: Str) { @top.remove("spool/{name}", durable: false) }
 
 // Gives each message a hidden name in the collection, ready for `publish`.
@@ -75,7 +90,7 @@ pub fn Folders.stage(self, messages: [Message]) {
     file_details.make_hard_link_in(@top, held_path(message), staged_path(message))
   }
 
-  @top.sync("collection")
+  @sync(:collection)
 }
 
 // Shows a staged message to the collector. That uses up its hidden name, so a second call does
@@ -88,7 +103,7 @@ pub fn Folders.publish(self, message: Message) {
   }
 }
 
-// This isn't durable. A file that comes back is in the memory, and is just removed again.
+// This is durable after `sync`. A file that comes back is in the memory, and is just removed again.
 pub fn Folders.remove_held(self, message: Message) {
   @top.remove(held_path(message), durable: false)
 }

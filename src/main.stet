@@ -16,7 +16,11 @@ Inbox is cli.Cli { command as "COMMAND" }
 fn perform(command: Command) -> u8 {
   match command {
     :init(folder) => folders.create(folder.path())
-    :run(folder) => if receiver.pass(Folders.open(folder.path())).has_failed { return 1 }
+    :run(folder) => {
+      inbox = Folders.open(folder.path())
+      inbox.tidy()
+      if receiver.pass(inbox).has_failed { return 1 }
+    }
   }
 
   0

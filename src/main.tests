@@ -1,6 +1,10 @@
 // These tests run the real main on a simulated machine.
 import io
-import server/scenarios { main_host, read_file, remove_file, run_command, write_file }
+import sim
+import tasks
+import server/scenarios {
+  main_host, power_loss, read_file, run_command, set_disk_fault, write_file,
+}
 
 fn with_inbox(scene: fn()) {
   scenarios.run(main, autostart: false, () => {
@@ -31,12 +35,14 @@ fn take_all(folder: Str) -> List<Text> {
   names_in(folder).map(name => {
     path = "box/{folder}/{name}"
     text = read_file(path) else panic("{path} was just listed")
-    remove_file(path)
+    main_host().run_function(() => io.Folder.open_to_edit("box").remove("{folder}/{name}"))
     text
   })
 }
 
 fn collect() -> Text { take_all("collection").join(" ") }
+
+fn replies() -> List<Text> { take_all("outbox").map(text => copy text.trim()) }
 
 // Sends messages, runs the receiver, and returns what it released.
 fn exchange(messages: Str) -> Text {
@@ -103,5 +109,104 @@ test "an inbox that has lost its memory folder doesn't start afresh" with scenar
 test "a wrong command line exits with 2" with scenarios {
   with_inbox(() => {
     expect run_command(each("", "run", "fly box")).exit_code == 2
+  })
+}
+
+test "every arrival gets a receipt, even one that's early or a repeat" with scenarios {
+  with_inbox(() => {
+    for _ in 0..2 {
+      _ = exchange("a.1.1 a.1.3")
+      expect names_in("outbox") == ["a.1.1.receipt", "a.1.3.receipt"]
+      expect replies() == ["received a.1.1", "received a.1.3"]
+    }
+  })
+}
+
+test "a message that can't be stored gets no receipt" with scenarios {
+  with_inbox(() => {
+    send("a.1.1")
+    set_disk_fault(each(:full, :error))
+    expect run_command("run box").exit_code == 1
+    expect replies().is_empty() and names_in("spool") == ["a.1.1"]
+  })
+}
+
+const three_messages = "a.1.1 a.1.2 a.1.3"
+
+// Leaves one message held, and the other two in the spool.
+fn send_three() {
+  expect exchange("a.1.2") == ""
+  _ = replies()
+  send("a.1.1 a.1.3")
+}
+
+// A second interruption comes after the collector has been, to undo whatever wasn't synced.
+test "whatever fails, each message is released once and in order" with scenarios {
+  with_inbox(() => {
+    send_three()
+    _ = simulate(() => run_command("run box"))
+    var collected = take_all("collection")
+    if each(false, true) { power_loss() }
+
+    for _ in 0..2 {
+      send(three_messages)
+      run()
+      collected.append(take_all("collection"))
+      power_loss()
+    }
+
+    run()
+    expect collected.join(" ") == three_messages
+    for folder in ["spool", "held", "collection"] { expect all_names_in(folder).is_empty() }
+  })
+}
+
+test "whatever fails, a message that has a receipt isn't lost" with scenarios {
+  with_inbox(() => {
+    send_three()
+    _ = simulate(() => tasks.map_index(2, _ => run_command("run box")))
+    received = replies()
+    power_loss()
+
+    // The spool is lost too, and the sender only resends what has no receipt.
+    _ = take_all("spool")
+    for name in ["a.1.1", "a.1.3"] {
+      if not received.has("received {name}") { send(name) }
+    }
+
+    run()
+    expect collect() == three_messages
+  })
+}
+
+test "whatever fails, the next run writes the receipts that are owed" with scenarios {
+  with_inbox(() => {
+    send_three()
+    _ = simulate(() => run_command("run box"))
+    run()
+    power_loss()
+    expect all_names_in("outbox") == ["a.1.1.receipt", "a.1.3.receipt"]
+    expect collect() == three_messages
+  })
+}
+
+test "a collector and a sender can act at any point in a run" with scenarios {
+  with_inbox(() => {
+    send_three()
+    operation = each(1..=250)
+    (result, early) = sim.pause_at_file_operation(
+      operation,
+      1m,
+      () => run_command("run box"),
+      _ => {
+        send(three_messages)
+        take_all("collection")
+      },
+    )
+
+    if operation == 250 { expect early is none }  // So no operation was left out.
+    expect result.exit_code == 0
+    run()
+    expect ((early else []) + take_all("collection")).join(" ") == three_messages
   })
 }

@@ -30,6 +30,7 @@ fn files_by_sender(inbox: Folders) -> Map<Sender, Files> {
 fn take_turn(inbox: Folders, sender: Sender, files: Files) {
   var current = Turn.begin(inbox, sender, files.held)
   for arrival in files.arrivals { current.receive(inbox, arrival.name, arrival.position) }
+  if not files.arrivals.is_empty() { inbox.sync(:spool) }
   current.release(inbox)
 }
 

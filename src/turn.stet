@@ -1,4 +1,4 @@
-// One sender's turn: its arrivals are stored, and whatever is then due is released.
+// One sender's turn: its arrivals are stored and answered, and whatever is then due is released.
 //
 // There's no separate recovery. A turn may stop after any step, and the next one finds what's left
 // to do in the folders.
@@ -14,7 +14,8 @@ pub fn Turn.begin(inbox: Folders, sender: Sender, take held: Set<Position>) -> T
 
 fn Turn.message(self, position: Position) -> Message { Message { sender: @sender, position } }
 
-// Deals with the file of this name in the spool.
+// Deals with the file of this name in the spool. It's removed last, since it's the only record
+// that a receipt is owed.
 pub fn Turn.receive(edit self, inbox: Folders, name: Str, position: Position) {
   message = @message(position)
   match @memory.judge(@held, position) {
@@ -26,6 +27,7 @@ pub fn Turn.receive(edit self, inbox: Folders, name: Str, position: Position) {
     :already_held | :already_released => Log.line("dropped a repeat of {message.name()}")
   }
 
+  inbox.write_receipt(message)
   inbox.remove_from_spool(name)
 }
 
@@ -47,4 +49,6 @@ pub fn Turn.release(edit self, inbox: Folders) {
     @held.swap_remove(position)
     Log.line("released {message.name()}")
   }
+
+  inbox.sync(:held)
 }

@@ -25,3 +25,4 @@ collect "a.1.1 b.1.1"
 send a.1.1 a.1.2
 "$PROGRAM" run box
 collect "a.1.2 a.1.3"
+same "$(cat box/outbox/a.1.2.receipt)" "received a.1.2"
