@@ -6,15 +6,24 @@ import io
 import ./memory { Memory }
 import ./names { Message, Sender }
 
+// This leaves room for a suffix in a file name's 255 bytes.
+const max_stem_bytes = 230
+
 pub type Place =
   | spool       // Senders' messages arrive here.
   | held        // Stored messages wait here for their turn.
   | memory      // There's a file here for each sender.
   | collection  // The collector takes released messages from here.
   | outbox      // Replies wait here to be sent.
+  | refused     // What couldn't be accepted is kept here for a person.
 
 // An inbox that nobody else is changing. The system drops the lock however this process ends.
 pub type Folders { path: Path, top: io.Folder, lock: io.Lock }
+
+// An open file in the spool, and how it was when it was found to be complete.
+pub type Spooled { pub readonly name: Text, file: io.File, stat: io.Stat }
+
+pub type Finding = complete(Spooled) | being_written | not_a_file | gone
 
 pub data DamagedMemory { path: Text }
 
@@ -69,15 +78,61 @@ pub fn Folders.save_memory(self, sender: Sender, remembered: Memory) {
   @top.save(memory_path(sender), remembered.encode())
 }
 
+// Looks at a name in the spool, without following a link or waiting on a pipe.
+pub fn Folders.inspect(self, name: Str) -> Finding {
+  path = "spool/{name}"
+  file = @top.open(path) catch e {
+    if e.reason is :missing { return :gone }
+    if e.reason is :link | :is_folder | :not_file { return :not_a_file }
+    fail e
+  }
+
+  // The stat comes first, so that a writer who opens the file after the next line is noticed.
+  stat = file.stat()
+  if @top.is_open_for_writing(path) == true { return :being_written }
+  :complete(Spooled { name, file, stat })
+}
+
+fn Spooled.read_with(self, use: fn([u8]) fails io.Error) {
+  @file.read_with(chunk => use(chunk))
+  if @file.stat() != @stat { fail @file.error(:changed) }
+}
+
+pub fn Folders.matches_held(self, spooled: Spooled, message: Message) -> Bool {
+  held = @top.open(held_path(message))
+  var at = 0, is_same = true
+  spooled.read_with(chunk => {
+    is_same = is_same and held.read_exact(at, chunk.size) == chunk
+    at += chunk.size
+  })
+
+  is_same and at == held.size()
+}
+
 // This copies the file, where a rename would be quicker, because only bytes that this process has
 // written and synced are known to be on the disk.
-pub fn Folders.store(self, name: Str, message: Message) {
-  file = @top.open("spool/{name}")
-  @top.save_with(held_path(message), add => file.read_with(chunk => add(chunk)))
+pub fn Folders.store(self, spooled: Spooled, message: Message) {
+  @top.save_with(held_path(message), add => spooled.read_with(chunk => add(chunk)))
 }
 
 pub fn Folders.write_receipt(self, message: Message) {
   @top.save("outbox/{message.name()}.receipt", "received {message.name()}\n")
+}
+
+pub fn Folders.write_refusal(self, message: Message, reason: Str) {
+  @top.save("outbox/{message.name()}.refusal", "refused {message.name()}: {reason}\n")
+}
+
+// Moves anything from the spool to refused/, where it replaces nothing.
+pub fn Folders.set_aside(self, name: Str) {
+  stem = "refused/{name.first_bytes(max_stem_bytes)}"
+  var target = copy stem, copies = 1
+  while @top.exists(target) {
+    copies += 1
+    target = "{stem}~{copies}"
+  }
+
+  @top.rename_new("spool/{name}", target)
 }
 
 // This is durable after `sync`. Until then the file may come back, which only makes it a repeat.

@@ -210,3 +210,53 @@ test "a collector and a sender can act at any point in a run" with scenarios {
     expect ((early else []) + take_all("collection")).join(" ") == three_messages
   })
 }
+
+test "a different text under a held message's number is refused, and kept" with scenarios {
+  with_inbox(() => {
+    _ = exchange("a.1.2")
+    _ = replies()
+    other = each("", "a.1.", "a.1.7", "a.1.2 and more")
+    write_file("box/spool/a.1.2", other)
+    expect exchange("a.1.1") == "a.1.1 a.1.2"
+    expect replies()
+      == ["received a.1.1", "refused a.1.2: a different message with this number is already stored"]
+    expect take_all("refused") == [other]
+  })
+}
+
+test "a file with a wrong name is set aside, and replaces no other" with scenarios {
+  with_inbox(() => {
+    for _ in 0..2 { expect exchange("notes.txt a.1.0") == "" }
+    expect names_in("refused") == ["a.1.0", "a.1.0~2", "notes.txt", "notes.txt~2"]
+    expect names_in("spool").is_empty() and replies().is_empty()
+  })
+}
+
+test "a file that can't be read doesn't stop its sender's others" with scenarios {
+  with_inbox(() => {
+    send("a.1.1 a.1.2 a.1.3")
+    main_host().edit_disk(disk => disk.denied = ["box/spool/a.1.2"])
+    expect run_command("run box").exit_code == 1
+    expect collect() == "a.1.1" and replies() == ["received a.1.1", "received a.1.3"]
+  })
+}
+
+test "a file that's rewritten at any point in a run is stored whole" with scenarios {
+  with_inbox(() => {
+    before = "x".repeat(20_000)
+    after = "y".repeat(30_000)
+    write_file("box/spool/a.1.1", before)
+    operation = each(1..=150)
+    (_, rewrite) = sim.pause_at_file_operation(
+      operation,
+      1m,
+      () => run_command("run box"),
+      _ => write_file("box/spool/a.1.1", after),
+    )
+
+    if operation == 150 { expect rewrite is none }  // So no operation was left out.
+    run()
+    released = collect()
+    expect released == before or released == after
+  })
+}

@@ -1,47 +1,92 @@
 // A pass over the whole inbox, in which each sender gets a turn.
-import ./folders { Folders }
+import io
+import ./folders { Folders, Spooled }
 import ./names { Position, Sender }
 import ./turn { Turn }
 
 // What a pass had to leave for a later one.
-pub data Outcome { has_failed: Bool = false }
+pub data Outcome { has_failed: Bool = false, has_unfinished_file: Bool = false }
 
 data Arrival { name: Text, position: Position }
 
 // The files of one sender.
 data Files { held: Set<Position> = Set(), arrivals: List<Arrival> = [] }
 
-fn files_by_sender(inbox: Folders) -> Map<Sender, Files> {
-  var senders = Map<Sender, Files>()
+// `strays` are the names in the spool that aren't messages' names.
+data Survey { senders: Map<Sender, Files> = Map(), strays: List<Text> = [] }
+
+fn survey(inbox: Folders) -> Survey {
+  var found = Survey {}
   for name in inbox.list(:held) {
     message = names.parse_message(name) else continue
-    senders.get_or_insert(message.sender, Files {}).held.add(message.position)
+    found.senders.get_or_insert(message.sender, Files {}).held.add(message.position)
   }
 
   for name in inbox.list(:spool) {
-    message = names.parse_message(name) else continue
-    arrival = Arrival { name, position: message.position }
-    senders.get_or_insert(message.sender, Files {}).arrivals.push(arrival)
+    if names.parse_message(name) is some(message) {
+      arrival = Arrival { name, position: message.position }
+      found.senders.get_or_insert(message.sender, Files {}).arrivals.push(arrival)
+    } else {
+      found.strays.push(name)
+    }
   }
 
-  senders
+  found
 }
 
-fn take_turn(inbox: Folders, sender: Sender, files: Files) {
+fn Outcome.report(edit self, problem: LogLine) {
+  Log.line("inbox: {problem}")
+  @has_failed = true
+}
+
+// Returns none unless the name is that of a complete file that can be read.
+fn pick_up(inbox: Folders, name: Str, edit outcome: Outcome) -> Spooled? {
+  finding = inbox.inspect(name) catch e {
+    outcome.report("{e}")
+    return none
+  }
+
+  match take finding {
+    :complete(spooled) => return spooled
+    :being_written => outcome.has_unfinished_file = true
+    :not_a_file => set_aside(inbox, name, "it isn't a regular file", edit outcome)
+    :gone => {}
+  }
+
+  none
+}
+
+fn set_aside(inbox: Folders, name: Str, reason: LogLine, edit outcome: Outcome) {
+  inbox.set_aside(name) catch e { return outcome.report("{e}") }
+  Log.line("refused {name}: {reason}")
+}
+
+fn take_turn(inbox: Folders, sender: Sender, files: Files, edit outcome: Outcome) {
   var current = Turn.begin(inbox, sender, files.held)
-  for arrival in files.arrivals { current.receive(inbox, arrival.name, arrival.position) }
+  for arrival in files.arrivals {
+    spooled = pick_up(inbox, arrival.name, edit outcome) else continue
+    current.receive(inbox, spooled, arrival.position) catch io.Error { reason: :changed, .. } {
+      outcome.has_unfinished_file = true
+    }
+  }
+
   if not files.arrivals.is_empty() { inbox.sync(:spool) }
   current.release(inbox)
 }
 
 // A failure ends only the turn of the sender that it's about.
 pub fn pass(inbox: Folders) -> Outcome {
+  found = survey(inbox)
   var outcome = Outcome {}
-  for sender, files in files_by_sender(inbox) {
-    take_turn(inbox, sender, files) catch e {
-      Log.line("inbox: {sender} has to wait: {e}")
-      outcome.has_failed = true
+  for sender, files in found.senders {
+    take_turn(inbox, sender, files, edit outcome) catch e {
+      outcome.report("{sender} has to wait: {e}")
     }
+  }
+
+  for name in found.strays {
+    if pick_up(inbox, name, edit outcome) is none { continue }
+    set_aside(inbox, name, "its name isn't SENDER.SERIES.NUMBER", edit outcome)
   }
 
   outcome

@@ -2,9 +2,13 @@
 //
 // There's no separate recovery. A turn may stop after any step, and the next one finds what's left
 // to do in the folders.
-import ./folders { Folders }
+import ./folders { Folders, Spooled }
 import ./memory { Memory }
 import ./names { Message, Position, Sender }
+
+table Refusal | reason: Str {
+  differs     | "a different message with this number is already stored"
+}
 
 pub type Turn { sender: Sender, memory: Memory, held: Set<Position> }
 
@@ -14,21 +18,30 @@ pub fn Turn.begin(inbox: Folders, sender: Sender, take held: Set<Position>) -> T
 
 fn Turn.message(self, position: Position) -> Message { Message { sender: @sender, position } }
 
-// Deals with the file of this name in the spool. It's removed last, since it's the only record
+// Deals with a file in the spool. It's removed last, since it's the only record
 // that a receipt is owed.
-pub fn Turn.receive(edit self, inbox: Folders, name: Str, position: Position) {
+pub fn Turn.receive(edit self, inbox: Folders, spooled: Spooled, position: Position) {
   message = @message(position)
   match @memory.judge(@held, position) {
     :new => {
-      inbox.store(name, message)
+      inbox.store(spooled, message)
       @held.add(position)
       Log.line("stored {message.name()}")
+    }
+    :already_held if not inbox.matches_held(spooled, message) => {
+      return refuse(inbox, spooled, message, :differs)
     }
     :already_held | :already_released => Log.line("dropped a repeat of {message.name()}")
   }
 
   inbox.write_receipt(message)
-  inbox.remove_from_spool(name)
+  inbox.remove_from_spool(spooled.name)
+}
+
+fn refuse(inbox: Folders, spooled: Spooled, message: Message, refusal: Refusal) {
+  inbox.write_refusal(message, refusal.reason)
+  inbox.set_aside(spooled.name)
+  Log.line("refused {message.name()}: {refusal.reason}")
 }
 
 // Saving the memory is what commits a release. Until then the collector can't see the message, and

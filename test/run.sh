@@ -26,3 +26,32 @@ send a.1.1 a.1.2
 "$PROGRAM" run box
 collect "a.1.2 a.1.3"
 same "$(cat box/outbox/a.1.2.receipt)" "received a.1.2"
+
+# Nothing but a regular file is read, and no name is too odd to be set aside.
+echo secret > secret
+ln -s "$PWD/secret" box/spool/c.1.1
+mkfifo box/spool/c.1.2
+mkdir box/spool/c.1.3
+python3 -c 'import socket; socket.socket(socket.AF_UNIX).bind("box/spool/c.1.4")'
+touch "box/spool/$(printf 'odd\377\nname')" "box/spool/$(printf '%0255d' 0)"
+"$PROGRAM" run box
+collect ""
+same "$(ls -A box/spool)" ""
+same "$(ls -Aq box/refused | wc -l)" 6
+
+# A file is left alone while its writer has it open.
+exec 3> box/spool/d.1.1
+printf half >&3
+"$PROGRAM" run box 3>&-
+collect ""
+test ! -e box/outbox/d.1.1.receipt
+echo way >&3
+exec 3>&-
+"$PROGRAM" run box
+collect halfway
+
+# The longest name that a message can have fits in every folder.
+long=$(printf '%0200d' 0)
+send "$long.1.1" "$long.999999.999999999999"
+"$PROGRAM" run box
+collect "$long.1.1"
