@@ -5,6 +5,7 @@ import file_details
 import io
 import ./memory { Memory }
 import ./names { Message, Sender }
+import ./ranges { Ranges }
 
 // This leaves room for a suffix in a file name's 255 bytes.
 const max_stem_bytes = 230
@@ -121,6 +122,18 @@ pub fn Folders.write_receipt(self, message: Message) {
 
 pub fn Folders.write_refusal(self, message: Message, reason: Str) {
   @top.save("outbox/{message.name()}.refusal", "refused {message.name()}: {reason}\n")
+}
+
+fn request_path(sender: Sender) -> Text { "outbox/{sender}.request" }
+
+pub fn Folders.write_request(self, sender: Sender, gaps: Ranges) {
+  lines = gaps.spans.map(span => "missing {sender} {names.span_text(span)}\n")
+  @top.save(request_path(sender), lines.join(""))
+}
+
+// Takes back a request that hasn't been sent yet.
+pub fn Folders.withdraw_request(self, sender: Sender) {
+  if @top.exists(request_path(sender)) { @top.remove(request_path(sender)) }
 }
 
 // Moves anything from the spool to refused/, where it replaces nothing.

@@ -116,8 +116,8 @@ test "every arrival gets a receipt, even one that's early or a repeat" with scen
   with_inbox(() => {
     for _ in 0..2 {
       _ = exchange("a.1.1 a.1.3")
-      expect names_in("outbox") == ["a.1.1.receipt", "a.1.3.receipt"]
-      expect replies() == ["received a.1.1", "received a.1.3"]
+      expect names_in("outbox") == ["a.1.1.receipt", "a.1.3.receipt", "a.request"]
+      expect replies() == ["received a.1.1", "received a.1.3", "missing a 1.2"]
     }
   })
 }
@@ -237,7 +237,8 @@ test "a file that can't be read doesn't stop its sender's others" with scenarios
     send("a.1.1 a.1.2 a.1.3")
     main_host().edit_disk(disk => disk.denied = ["box/spool/a.1.2"])
     expect run_command("run box").exit_code == 1
-    expect collect() == "a.1.1" and replies() == ["received a.1.1", "received a.1.3"]
+    expect collect() == "a.1.1"
+    expect replies() == ["received a.1.1", "received a.1.3", "missing a 1.2"]
   })
 }
 
@@ -258,5 +259,29 @@ test "a file that's rewritten at any point in a run is stored whole" with scenar
     run()
     released = collect()
     expect released == before or released == after
+  })
+}
+
+test "a request lists every gap, and is withdrawn when they're filled" with scenarios {
+  with_inbox(() => {
+    _ = exchange("a.1.2 a.1.6 b.1.1")
+    expect read_file("box/outbox/a.request") == "missing a 1.1\nmissing a 1.3-1.5\n"
+    expect read_file("box/outbox/b.request") is none
+    _ = exchange("a.1.1 a.1.3")
+    expect read_file("box/outbox/a.request") == "missing a 1.4-1.5\n"
+    _ = exchange("a.1.4 a.1.5")
+    expect read_file("box/outbox/a.request") is none
+  })
+}
+
+test "whatever fails, the next run leaves the right requests" with scenarios {
+  with_inbox(() => {
+    _ = exchange("a.1.2")
+    _ = take_all("outbox")
+    run()
+    send("a.1.1 b.1.2")
+    _ = simulate(() => run_command("run box"))
+    run()
+    expect replies() == ["received a.1.1", "received b.1.2", "missing b 1.1"]
   })
 }

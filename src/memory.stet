@@ -67,6 +67,19 @@ pub fn Memory.due(self, held: Set<Position>) -> List<Position> {
   held.keys().filter(position => position < first_gap).sorted()
 }
 
+// Returns what's missing, before the latest position that the sender is known to have reached.
+pub fn Memory.gaps(self, held: Set<Position>) -> Ranges {
+  claim every n: Int {
+    if result.covers(n) { not @accounts_for(held, n) }
+  }
+
+  claim every position in held {
+    every n in 0..position { result.covers(n) or @accounts_for(held, n) }
+  }
+
+  @accounted_for(held).holes()
+}
+
 pub fn Memory.record_release(edit self, positions: [Position]) {
   claim every n: Int {
     @released.covers(n) == ((old self).released.covers(n) or positions.any(each => each == n))

@@ -3,6 +3,8 @@
 // A message is called SENDER.SERIES.NUMBER, as in tax-board.1.42. Both numbers count from 1, and a
 // sender that restarts its numbering begins the next series.
 
+import ./ranges { Span }
+
 // These let a position fit in an Int.
 const max_series = 999_999
 const max_number = 999_999_999_999
@@ -51,6 +53,13 @@ pub fn parse_message(name: Str) -> Message? {
 }
 
 fn position_text(position: Position) -> Text { "{series_of(position)}.{number_of(position)}" }
+
+// Writes a range as FIRST-LAST, as in 1.3-1.5, or as a single position.
+pub fn span_text(span: Span) -> Text {
+  first = position_text(span.start)
+  if span.end - 1 == span.start { return first }
+  "{first}-{position_text(span.end - 1)}"
+}
 
 pub fn Message.name(self) -> Text { "{@sender}.{position_text(@position)}" }
 

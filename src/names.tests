@@ -42,3 +42,6 @@ test "sortable names sort as positions do" (first: Position, second: Position) {
   second_name = Message { sender: "a", position: second }.sortable_name()
   expect (first_name < second_name) == (first < second)
 }
+
+expect span_text(Span { start: 2, end: 3 }) == "1.3"
+expect span_text(Span { start: 2, end: 5 }) == "1.3-1.5"

@@ -17,6 +17,10 @@ data Survey { senders: Map<Sender, Files> = Map(), strays: List<Text> = [] }
 
 fn survey(inbox: Folders) -> Survey {
   var found = Survey {}
+
+  // A sender that has nothing held may still have a request to be written or withdrawn.
+  for name in inbox.list(:memory) { found.senders[Sender.of(name) else continue] = Files {} }
+
   for name in inbox.list(:held) {
     message = names.parse_message(name) else continue
     found.senders.get_or_insert(message.sender, Files {}).held.add(message.position)
@@ -72,6 +76,13 @@ fn take_turn(inbox: Folders, sender: Sender, files: Files, edit outcome: Outcome
 
   if not files.arrivals.is_empty() { inbox.sync(:spool) }
   current.release(inbox)
+
+  gaps = current.gaps()
+  if gaps.spans.is_empty() {
+    inbox.withdraw_request(sender)
+  } else {
+    inbox.write_request(sender, gaps)
+  }
 }
 
 // A failure ends only the turn of the sender that it's about.

@@ -5,6 +5,7 @@
 import ./folders { Folders, Spooled }
 import ./memory { Memory }
 import ./names { Message, Position, Sender }
+import ./ranges { Ranges }
 
 table Refusal | reason: Str {
   differs     | "a different message with this number is already stored"
@@ -17,6 +18,8 @@ pub fn Turn.begin(inbox: Folders, sender: Sender, take held: Set<Position>) -> T
 }
 
 fn Turn.message(self, position: Position) -> Message { Message { sender: @sender, position } }
+
+pub fn Turn.gaps(self) -> Ranges { @memory.gaps(@held) }
 
 // Deals with a file in the spool. It's removed last, since it's the only record
 // that a receipt is owed.
