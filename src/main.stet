@@ -2,28 +2,43 @@
 import cli
 import io
 import ./folders { Folders }
-import ./receiver
+import ./names { Sender }
+import ./receiver { Outcome }
 
 // Files agencies' messages once each, and in each sender's order.
 data Inbox { command: Command }
 
 type Command =
   | init(folder: cli.File)  // make an inbox's folders
-  | run(folder: cli.File)   // deal with all that's in the spool, and exit
+  | run(folder: cli.File)  // deal with all that's in the spool, and exit
+  | waive(folder: cli.File, sender: Sender, range: Text)  // stop waiting for missing messages
 
 Inbox is cli.Cli { command as "COMMAND" }
 
+fn open_and_tidy(folder: cli.File) -> Folders {
+  inbox = Folders.open(folder.path())
+  inbox.tidy()
+  inbox
+}
+
+fn exit_code(outcome: Outcome) -> u8 {
+  if outcome.has_failed { 1 } else { 0 }
+}
+
 fn perform(command: Command) -> u8 {
   match command {
-    :init(folder) => folders.create(folder.path())
-    :run(folder) => {
-      inbox = Folders.open(folder.path())
-      inbox.tidy()
-      if receiver.pass(inbox).has_failed { return 1 }
+    :init(folder) => {
+      folders.create(folder.path())
+      0
+    }
+    :run(folder) => exit_code(receiver.pass(open_and_tidy(folder)))
+    :waive(folder, sender, range) => {
+      span = names.parse_span(range)
+        else return cli.report(cli.invalid("inbox", "RANGE must be like 1.3 or 1.3-1.5"))
+
+      exit_code(receiver.waive(open_and_tidy(folder), sender, span))
     }
   }
-
-  0
 }
 
 fn main() -> u8 {

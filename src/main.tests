@@ -3,7 +3,7 @@ import io
 import sim
 import tasks
 import server/scenarios {
-  main_host, power_loss, read_file, run_command, set_disk_fault, write_file,
+  main_host, power_loss, read_file, run_command, set_disk_fault, wait, write_file,
 }
 
 fn with_inbox(scene: fn()) {
@@ -19,6 +19,8 @@ fn send(messages: Str) {
 }
 
 fn run() { expect run_command("run box").exit_code == 0 }
+
+fn waive(what: Str) -> Int { run_command("waive box {what}").exit_code }
 
 fn all_names_in(folder: Str) -> List<Text> {
   prefix = "box/{folder}/"
@@ -108,7 +110,9 @@ test "an inbox that has lost its memory folder doesn't start afresh" with scenar
 
 test "a wrong command line exits with 2" with scenarios {
   with_inbox(() => {
-    expect run_command(each("", "run", "fly box")).exit_code == 2
+    expect run_command(
+      each("", "run", "fly box", "waive box A 1.1", "waive box a 1.2-1.1")
+    ).exit_code == 2
   })
 }
 
@@ -283,5 +287,74 @@ test "whatever fails, the next run leaves the right requests" with scenarios {
     _ = simulate(() => run_command("run box"))
     run()
     expect replies() == ["received a.1.1", "received b.1.2", "missing b 1.1"]
+  })
+}
+
+test "a waiver releases what waited for it, and no more" with scenarios {
+  with_inbox(() => {
+    expect exchange("a.1.2 a.1.5 a.1.7 b.1.2") == ""
+    expect waive("a 1.3-1.4") == 0 and collect() == ""
+    expect waive("a 1.1") == 0 and collect() == "a.1.2 a.1.5"
+    expect read_file("box/outbox/a.request") == "missing a 1.6\n"
+  })
+}
+
+test "only what's missing can be waived" with scenarios {
+  with_inbox(() => {
+    expect exchange("a.1.1 a.1.4") == "a.1.1"
+    what = each("a 1.1-1.3", "a 1.2-1.4", "a 1.5", "b 1.1")
+    result = run_command("waive box {what}")
+    expect result.exit_code == 1 and result.stderr.contains("isn't missing all of")
+    expect exchange("a.1.2 a.1.3 a.1.5 b.1.1") == "a.1.2 a.1.3 a.1.4 a.1.5 b.1.1"
+  })
+}
+
+test "a message that's already in the spool isn't waived" with scenarios {
+  with_inbox(() => {
+    _ = exchange("a.1.2")
+    send("a.1.1")
+    expect waive("a 1.1") == 1 and collect() == "a.1.1 a.1.2"
+  })
+}
+
+test "a message that comes after its waiver is refused, and kept" with scenarios {
+  with_inbox(() => {
+    _ = exchange("a.1.2")
+    expect waive("a 1.1") == 0
+    _ = replies()
+    expect exchange("a.1.1") == "a.1.2"
+    expect replies() == ["refused a.1.1: it came after its number had been waived"]
+    expect take_all("refused") == ["a.1.1"]
+  })
+}
+
+test "whatever fails, a waiver can be given again, and then it lasts" with scenarios {
+  with_inbox(() => {
+    _ = exchange("a.1.2")
+    _ = simulate(() => waive("a 1.1"))
+    early = take_all("collection")
+    expect waive("a 1.1") == 0
+    power_loss()
+    send("a.1.1 a.1.2")
+    run()
+    expect early + take_all("collection") == ["a.1.2"]
+  })
+}
+
+test "a waiver that races two runs and the late message keeps the order" with scenarios {
+  with_inbox(() => {
+    _ = exchange("a.1.2")
+    codes = simulate(only: [], () => tasks.map_index(3, index => {
+      if index == 0 { return waive("a 1.1") }
+      if index == 1 {
+        wait(1ms * Sim.below(60))
+        send("a.1.1")
+      }
+
+      run_command("run box").exit_code
+    }))
+
+    expect codes[1] == 0 and codes[2] == 0
+    expect collect() == if codes[0] == 0 { "a.1.2" } else { "a.1.1 a.1.2" }
   })
 }

@@ -6,7 +6,7 @@ import crc
 import ./names { Position }
 import ./ranges { Ranges, Span }
 
-pub type Memory { pub readonly released: Ranges }
+pub type Memory { pub readonly released: Ranges, pub readonly waived: Ranges }
   // Nothing that was released is ever forgotten.
   claim every method {
     every n: Int {
@@ -15,13 +15,16 @@ pub type Memory { pub readonly released: Ranges }
   }
 
 // What a message that has just arrived turns out to be.
-pub type Verdict = new | already_held | already_released
+pub type Verdict = new | already_held | already_released | waived
 
-pub fn Memory.new() -> Memory { Memory { released: Ranges.new() } }
+pub fn Memory.new() -> Memory { Memory { released: Ranges.new(), waived: Ranges.new() } }
+
+// The order goes on without this position.
+pub spec fn Memory.skips(self, position: Int) -> Bool { @waived.covers(position) }
 
 // Nobody is waiting for this position.
 pub spec fn Memory.accounts_for(self, held: Set<Position>, position: Int) -> Bool {
-  @released.covers(position) or held.has(position)
+  @released.covers(position) or @skips(position) or held.has(position)
 }
 
 pub spec fn Memory.has_no_gap_before(self, held: Set<Position>, position: Int) -> Bool {
@@ -33,6 +36,7 @@ fn Memory.accounted_for(self, held: Set<Position>) -> Ranges {
 
   var all = ranges_of(held.keys())
   all.add_all(@released)
+  all.add_all(@waived)
   all
 }
 
@@ -51,6 +55,7 @@ pub fn Memory.judge(self, held: Set<Position>, position: Position) -> Verdict {
   claim if result is :already_held { held.has(position) }
 
   if @released.has(position) { return :already_released }
+  if @waived.has(position) { return :waived }
   if held.has(position) { :already_held } else { :new }
 }
 
@@ -88,12 +93,30 @@ pub fn Memory.record_release(edit self, positions: [Position]) {
   @released.add_all(ranges_of(positions))
 }
 
-data Saved { released: List<Span> }
+// Stops waiting for these positions. Returns false unless each is missing or was waived before, so
+// that a slip of the keyboard can't give up on messages that haven't been sent yet.
+pub fn Memory.waive(edit self, held: Set<Position>, span: Span) -> Bool {
+  claim identical(@released, old @released)
+  claim every n: Int {
+    @waived.covers(n) == ((old self).waived.covers(n) or result and span.has(n))
+  }
+
+  claim if result {
+    every n in span.start..span.end { not @released.covers(n) and not held.has(n) }
+  }
+
+  if @released.overlaps(span) or held.any(position => span.has(position)) { return false }
+  if span.end > @accounted_for(held).end() { return false }
+  @waived.add(span)
+  true
+}
+
+data Saved { released: List<Span>, waived: List<Span> = [] }
 Saved is Bytes { is_saved = true }
 
 // A flipped bit could make the receiver forget a release, so the bytes begin with their checksum.
 pub fn Memory.encode(self) -> List<u8> {
-  body = bytes.encode(Saved { released: @released.spans })
+  body = bytes.encode(Saved { released: @released.spans, waived: @waived.spans })
   concat([crc.crc32c(0, body).be_bytes(), body])
 }
 
@@ -103,5 +126,5 @@ pub fn Memory.decode(contents: [u8]) -> Memory? {
   body = contents[4..]
   if crc.crc32c(0, body) != checksum { return none }
   saved = try bytes.try_decode<Saved>(body)
-  Memory { released: Ranges.of(saved.released) }
+  Memory { released: Ranges.of(saved.released), waived: Ranges.of(saved.waived) }
 }

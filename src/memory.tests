@@ -23,7 +23,8 @@ test "ten thousand messages are remembered in a few bytes" {
 }
 
 test "a memory reads back, unless a bit is flipped or it's cut short" (index: u16, bit: u8) {
-  memory = having_released([0, 1, 2])
+  var memory = having_released([0, 1, 2])
+  expect memory.waive(Set.of([9]), Span { start: 4, end: 6 })
   var saved = memory.encode()
   expect Memory.decode(saved) == memory
 

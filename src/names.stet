@@ -15,7 +15,8 @@ const max_sender_bytes = 200
 // Upper case is left out so that one sender can't have two spellings.
 const sender_bytes = ascii_set_where(c => c is 'a'..='z' | '0'..='9' | '-' | '_')
 
-pub type Sender = Text where is_sender(it), "must be made of a-z, 0-9, - and _"
+pub type Sender = Text
+  where is_sender(it), "must be made of a-z, 0-9, - and _, and not begin with -"
 
 // A message's place in its sender's order. Each series has `max_number` places and follows the one
 // before, so one set of ranges can describe all that a sender has ever sent.
@@ -24,7 +25,9 @@ pub type Position = Int where 0 <= it < max_series * max_number
 pub data Message { sender: Sender, position: Position }
 
 pub fn is_sender(name: Str) -> Bool {
-  1 <= name.size <= max_sender_bytes and name.bytes.all(byte => sender_bytes.has(byte))
+  1 <= name.size <= max_sender_bytes
+    and name.bytes.all(byte => sender_bytes.has(byte))
+    and not name.starts_with("-")  // A command would take it for an option.
 }
 
 // Whoever writes a file gives it such a name until it's complete.
@@ -59,6 +62,14 @@ pub fn span_text(span: Span) -> Text {
   first = position_text(span.start)
   if span.end - 1 == span.start { return first }
   "{first}-{position_text(span.end - 1)}"
+}
+
+// Reads what `span_text` writes.
+pub fn parse_span(text: Str) -> Span? {
+  (first_text, last_text) = text.cut('-')
+  first = try parse_position(first_text)
+  last = try parse_position(last_text else first_text)
+  if first <= last { Span { start: first, end: last + 1 } } else { none }
 }
 
 pub fn Message.name(self) -> Text { "{@sender}.{position_text(@position)}" }

@@ -17,6 +17,7 @@ test "anything else isn't a message" {
     "a.1.+1",
     "a.1.1.1",
     "A.1.1",
+    "-a.1.1",
     "a b.1.1",
     "a.1000000.1",
     "a.1.1000000000000",
@@ -45,3 +46,9 @@ test "sortable names sort as positions do" (first: Position, second: Position) {
 
 expect span_text(Span { start: 2, end: 3 }) == "1.3"
 expect span_text(Span { start: 2, end: 5 }) == "1.3-1.5"
+expect parse_span(each("", "1.5-1.3", "1.3-", "-1.3", "1.3-5", "1.1-1.2-1.3")) is none
+
+test "a range reads back" (one: Position, other: Position) {
+  span = Span { start: min(one, other), end: max(one, other) + 1 }
+  expect parse_span(span_text(span)) == span
+}

@@ -32,11 +32,10 @@ fn Ranges.search(self, number: Int) -> Int {
 }
 
 pub fn Ranges.overlaps(self, span: Span) -> Bool {
-  claim if not result {
-    every n in span.start..span.end { not @covers(n) }
-  }
+  claim result == any n in span.start..span.end { @covers(n) }
 
   at = @search(span.start)
+  prove if at < @spans.size { @covers(max(span.start, @spans[at].start)) }
   at < @spans.size and @spans[at].start < span.end
 }
 

@@ -2,6 +2,7 @@
 import io
 import ./folders { Folders, Spooled }
 import ./names { Position, Sender }
+import ./ranges { Span }
 import ./turn { Turn }
 
 // What a pass had to leave for a later one.
@@ -101,4 +102,14 @@ pub fn pass(inbox: Folders) -> Outcome {
   }
 
   outcome
+}
+
+pub fn waive(inbox: Folders, sender: Sender, span: Span) -> Outcome {
+  // The missing messages may be in the spool by now. Whatever fails here is tried again below.
+  _ = pass(inbox)
+
+  found = survey(inbox)
+  var current = Turn.begin(inbox, sender, found.senders.get(sender)?.held else Set())
+  current.waive(inbox, span)
+  pass(inbox)
 }

@@ -5,10 +5,17 @@
 import ./folders { Folders, Spooled }
 import ./memory { Memory }
 import ./names { Message, Position, Sender }
-import ./ranges { Ranges }
+import ./ranges { Ranges, Span }
 
 table Refusal | reason: Str {
   differs     | "a different message with this number is already stored"
+  waived      | "it came after its number had been waived"
+}
+
+pub data NotMissing { sender: Sender, span: Span }
+
+pub NotMissing is Shown {
+  fn text(self) -> LogLine { "{@sender} isn't missing all of {names.span_text(@span)}" }
 }
 
 pub type Turn { sender: Sender, memory: Memory, held: Set<Position> }
@@ -31,6 +38,7 @@ pub fn Turn.receive(edit self, inbox: Folders, spooled: Spooled, position: Posit
       @held.add(position)
       Log.line("stored {message.name()}")
     }
+    :waived => return refuse(inbox, spooled, message, :waived)
     :already_held if not inbox.matches_held(spooled, message) => {
       return refuse(inbox, spooled, message, :differs)
     }
@@ -45,6 +53,12 @@ fn refuse(inbox: Folders, spooled: Spooled, message: Message, refusal: Refusal) 
   inbox.write_refusal(message, refusal.reason)
   inbox.set_aside(spooled.name)
   Log.line("refused {message.name()}: {refusal.reason}")
+}
+
+pub fn Turn.waive(edit self, inbox: Folders, span: Span) {
+  if not @memory.waive(@held, span) { fail NotMissing { sender: @sender, span } }
+  inbox.save_memory(@sender, @memory)
+  Log.line("waived {@sender} {names.span_text(span)}")
 }
 
 // Saving the memory is what commits a release. Until then the collector can't see the message, and
