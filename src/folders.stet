@@ -94,6 +94,8 @@ pub fn Folders.inspect(self, name: Str) -> Finding {
   :complete(Spooled { name, file, stat })
 }
 
+pub fn Spooled.is_empty(self) -> Bool { @stat.size == 0 }
+
 fn Spooled.read_with(self, use: fn([u8]) fails io.Error) {
   @file.read_with(chunk => use(chunk))
   if @file.stat() != @stat { fail @file.error(:changed) }

@@ -34,7 +34,7 @@ fn perform(command: Command) -> u8 {
     :run(folder) => exit_code(receiver.pass(open_and_tidy(folder)))
     :waive(folder, sender, range) => {
       span = names.parse_span(range)
-        else return cli.report(cli.invalid("inbox", "RANGE must be like 1.3 or 1.3-1.5"))
+        else return cli.report(cli.invalid("inbox", "RANGE must be like 1.3, 1.3-1.5 or 1.3-1.end"))
 
       exit_code(receiver.waive(open_and_tidy(folder), sender, span))
     }

@@ -6,7 +6,11 @@ import crc
 import ./names { Position }
 import ./ranges { Ranges, Span }
 
-pub type Memory { pub readonly released: Ranges, pub readonly waived: Ranges }
+pub type Memory {
+  pub readonly released: Ranges,
+  pub readonly waived: Ranges,  // An operator gave up on these.
+  pub readonly unused: Ranges,  // The sender restarted before it reached these.
+}
   // Nothing that was released is ever forgotten.
   claim every method {
     every n: Int {
@@ -15,12 +19,16 @@ pub type Memory { pub readonly released: Ranges, pub readonly waived: Ranges }
   }
 
 // What a message that has just arrived turns out to be.
-pub type Verdict = new | already_held | already_released | waived
+pub type Verdict = new | already_held | already_released | waived | unused
 
-pub fn Memory.new() -> Memory { Memory { released: Ranges.new(), waived: Ranges.new() } }
+pub fn Memory.new() -> Memory {
+  Memory { released: Ranges.new(), waived: Ranges.new(), unused: Ranges.new() }
+}
 
 // The order goes on without this position.
-pub spec fn Memory.skips(self, position: Int) -> Bool { @waived.covers(position) }
+pub spec fn Memory.skips(self, position: Int) -> Bool {
+  @waived.covers(position) or @unused.covers(position)
+}
 
 // Nobody is waiting for this position.
 pub spec fn Memory.accounts_for(self, held: Set<Position>, position: Int) -> Bool {
@@ -37,6 +45,7 @@ fn Memory.accounted_for(self, held: Set<Position>) -> Ranges {
   var all = ranges_of(held.keys())
   all.add_all(@released)
   all.add_all(@waived)
+  all.add_all(@unused)
   all
 }
 
@@ -56,6 +65,7 @@ pub fn Memory.judge(self, held: Set<Position>, position: Position) -> Verdict {
 
   if @released.has(position) { return :already_released }
   if @waived.has(position) { return :waived }
+  if @unused.has(position) { return :unused }
   if held.has(position) { :already_held } else { :new }
 }
 
@@ -93,10 +103,14 @@ pub fn Memory.record_release(edit self, positions: [Position]) {
   @released.add_all(ranges_of(positions))
 }
 
+fn Memory.has_received_any(self, held: Set<Position>, span: Span) -> Bool {
+  @released.overlaps(span) or held.any(position => span.has(position))
+}
+
 // Stops waiting for these positions. Returns false unless each is missing or was waived before, so
 // that a slip of the keyboard can't give up on messages that haven't been sent yet.
 pub fn Memory.waive(edit self, held: Set<Position>, span: Span) -> Bool {
-  claim identical(@released, old @released)
+  claim identical(self, Memory { ..old self, waived: @waived })
   claim every n: Int {
     @waived.covers(n) == ((old self).waived.covers(n) or result and span.has(n))
   }
@@ -105,18 +119,41 @@ pub fn Memory.waive(edit self, held: Set<Position>, span: Span) -> Bool {
     every n in span.start..span.end { not @released.covers(n) and not held.has(n) }
   }
 
-  if @released.overlaps(span) or held.any(position => span.has(position)) { return false }
+  if @has_received_any(held, span) or @unused.overlaps(span) { return false }
   if span.end > @accounted_for(held).end() { return false }
   @waived.add(span)
   true
 }
 
-data Saved { released: List<Span>, waived: List<Span> = [] }
+// Takes in an end notice. Returns false if that contradicts a message or another notice.
+pub fn Memory.end_series(edit self, held: Set<Position>, first_unused: Position) -> Bool {
+  spec tail = names.rest_of_series(first_unused)
+  claim identical(self, Memory { ..old self, unused: @unused })
+  claim every n: Int {
+    @unused.covers(n) == ((old self).unused.covers(n) or result and tail.has(n))
+  }
+
+  claim if result {
+    every n in tail.start..tail.end { not @released.covers(n) and not held.has(n) }
+  }
+
+  rest = names.rest_of_series(first_unused)
+  if @has_received_any(held, rest) { return false }
+
+  is_repeat = @unused.has(first_unused)
+    and (names.number_of(first_unused) == 1 or not @unused.has(first_unused - 1))
+  if @unused.overlaps(rest) and not is_repeat { return false }
+  @unused.add(rest)
+  true
+}
+
+data Saved { released: List<Span>, waived: List<Span> = [], unused: List<Span> = [] }
 Saved is Bytes { is_saved = true }
 
 // A flipped bit could make the receiver forget a release, so the bytes begin with their checksum.
 pub fn Memory.encode(self) -> List<u8> {
-  body = bytes.encode(Saved { released: @released.spans, waived: @waived.spans })
+  body =
+    bytes.encode(Saved { released: @released.spans, waived: @waived.spans, unused: @unused.spans })
   concat([crc.crc32c(0, body).be_bytes(), body])
 }
 
@@ -126,5 +163,9 @@ pub fn Memory.decode(contents: [u8]) -> Memory? {
   body = contents[4..]
   if crc.crc32c(0, body) != checksum { return none }
   saved = try bytes.try_decode<Saved>(body)
-  Memory { released: Ranges.of(saved.released), waived: Ranges.of(saved.waived) }
+  Memory {
+    released: Ranges.of(saved.released),
+    waived: Ranges.of(saved.waived),
+    unused: Ranges.of(saved.unused),
+  }
 }

@@ -25,6 +25,7 @@ test "ten thousand messages are remembered in a few bytes" {
 test "a memory reads back, unless a bit is flipped or it's cut short" (index: u16, bit: u8) {
   var memory = having_released([0, 1, 2])
   expect memory.waive(Set.of([9]), Span { start: 4, end: 6 })
+  expect memory.end_series(Set.of([9]), 10)
   var saved = memory.encode()
   expect Memory.decode(saved) == memory
 

@@ -1,7 +1,8 @@
 // How messages are numbered, and how files are named after them.
 //
 // A message is called SENDER.SERIES.NUMBER, as in tax-board.1.42. Both numbers count from 1, and a
-// sender that restarts its numbering begins the next series.
+// sender that restarts its numbering begins the next series. It closes the old one with an *end
+// notice*, which takes the first number that it didn't use, as in tax-board.1.43.end.
 
 import ./ranges { Span }
 
@@ -22,7 +23,7 @@ pub type Sender = Text
 // before, so one set of ranges can describe all that a sender has ever sent.
 pub type Position = Int where 0 <= it < max_series * max_number
 
-pub data Message { sender: Sender, position: Position }
+pub data Message { sender: Sender, position: Position, is_end_notice: Bool = false }
 
 pub fn is_sender(name: Str) -> Bool {
   1 <= name.size <= max_sender_bytes
@@ -34,7 +35,7 @@ pub fn is_sender(name: Str) -> Bool {
 pub fn is_hidden(name: Str) -> Bool { name.starts_with(".") }
 
 fn series_of(position: Position) -> Int { position / max_number + 1 }
-fn number_of(position: Position) -> Int { position % max_number + 1 }
+pub fn number_of(position: Position) -> Int { position % max_number + 1 }
 
 pub fn position_of(series: Int, number: Int) -> Position? {
   claim (result is not none) == (1 <= series <= max_series and 1 <= number <= max_number)
@@ -44,23 +45,37 @@ pub fn position_of(series: Int, number: Int) -> Position? {
   (series - 1) * max_number + number - 1
 }
 
+// This position and all those after it in its series.
+pub fn rest_of_series(position: Position) -> Span {
+  claim result.start == position
+  claim series_of(result.end - 1) == series_of(position) and number_of(result.end - 1) == max_number
+
+  Span { start: position, end: series_of(position) * max_number }
+}
+
 // Reads SERIES.NUMBER. Either may begin with zeros.
-pub fn parse_position(text: Str) -> Position? {
+fn parse_position(text: Str) -> Position? {
   (series, some(number)) = text.cut('.') else return none
   position_of(try series.parse_digits(10), try number.parse_digits(10))
 }
 
 pub fn parse_message(name: Str) -> Message? {
   (sender, some(position)) = name.cut('.') else return none
-  Message { sender: try Sender.of(sender), position: try parse_position(position) }
+  Message {
+    sender: try Sender.of(sender),
+    position: try parse_position(position.strip_suffix(".end") else position),
+    is_end_notice: position.ends_with(".end"),
+  }
 }
 
 fn position_text(position: Position) -> Text { "{series_of(position)}.{number_of(position)}" }
 
-// Writes a range as FIRST-LAST, as in 1.3-1.5, or as a single position.
+// Writes a range as FIRST-LAST, as in 1.3-1.5, or as a single position. A range that runs to the
+// end of a series is written as 1.3-1.end.
 pub fn span_text(span: Span) -> Text {
   first = position_text(span.start)
   if span.end - 1 == span.start { return first }
+  if number_of(span.end - 1) == max_number { return "{first}-{series_of(span.end - 1)}.end" }
   "{first}-{position_text(span.end - 1)}"
 }
 
@@ -68,11 +83,18 @@ pub fn span_text(span: Span) -> Text {
 pub fn parse_span(text: Str) -> Span? {
   (first_text, last_text) = text.cut('-')
   first = try parse_position(first_text)
-  last = try parse_position(last_text else first_text)
+  last = if last_text?.strip_suffix(".end") is some(series) {
+    try position_of(try series.parse_digits(10), max_number)
+  } else {
+    try parse_position(last_text else first_text)
+  }
+
   if first <= last { Span { start: first, end: last + 1 } } else { none }
 }
 
-pub fn Message.name(self) -> Text { "{@sender}.{position_text(@position)}" }
+pub fn Message.name(self) -> Text {
+  "{@sender}.{position_text(@position)}{if @is_end_notice { ".end" } else { "" }}"
+}
 
 // The same name with zeros added, so that sorting a sender's files by name puts them in order.
 pub fn Message.sortable_name(self) -> Text {

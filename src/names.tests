@@ -52,3 +52,12 @@ test "a range reads back" (one: Position, other: Position) {
   span = Span { start: min(one, other), end: max(one, other) + 1 }
   expect parse_span(span_text(span)) == span
 }
+
+test "an end notice has a name of its own" {
+  notice = Message { sender: "a", position: 2, is_end_notice: true }
+  expect parse_message("a.1.3.end") == notice and notice.name() == "a.1.3.end"
+  expect parse_message(each("a.end", "a.1.end", "a.1.3.end.end")) is none
+}
+
+expect span_text(rest_of_series(2)) == "1.3-1.end"
+expect parse_span("1.3-1.end") == rest_of_series(2)

@@ -8,7 +8,7 @@ import ./turn { Turn }
 // What a pass had to leave for a later one.
 pub data Outcome { has_failed: Bool = false, has_unfinished_file: Bool = false }
 
-data Arrival { name: Text, position: Position }
+data Arrival { name: Text, position: Position, is_end_notice: Bool }
 
 // The files of one sender.
 data Files { held: Set<Position> = Set(), arrivals: List<Arrival> = [] }
@@ -29,7 +29,7 @@ fn survey(inbox: Folders) -> Survey {
 
   for name in inbox.list(:spool) {
     if names.parse_message(name) is some(message) {
-      arrival = Arrival { name, position: message.position }
+      arrival = Arrival { name, position: message.position, is_end_notice: message.is_end_notice }
       found.senders.get_or_insert(message.sender, Files {}).arrivals.push(arrival)
     } else {
       found.strays.push(name)
@@ -68,8 +68,15 @@ fn set_aside(inbox: Folders, name: Str, reason: LogLine, edit outcome: Outcome) 
 
 fn take_turn(inbox: Folders, sender: Sender, files: Files, edit outcome: Outcome) {
   var current = Turn.begin(inbox, sender, files.held)
-  for arrival in files.arrivals {
+
+  // End notices come last, so that if one contradicts a message, it's the notice that's refused.
+  for arrival in files.arrivals.sorted_by(each => each.is_end_notice) {
     spooled = pick_up(inbox, arrival.name, edit outcome) else continue
+    if arrival.is_end_notice {
+      current.receive_end_notice(inbox, spooled, arrival.position)
+      continue
+    }
+
     current.receive(inbox, spooled, arrival.position) catch io.Error { reason: :changed, .. } {
       outcome.has_unfinished_file = true
     }

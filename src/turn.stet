@@ -7,9 +7,12 @@ import ./memory { Memory }
 import ./names { Message, Position, Sender }
 import ./ranges { Ranges, Span }
 
-table Refusal | reason: Str {
-  differs     | "a different message with this number is already stored"
-  waived      | "it came after its number had been waived"
+table Refusal     | reason: Str {
+  differs         | "a different message with this number is already stored"
+  waived          | "it came after its number had been waived"
+  unused          | "its series ended before this number"
+  wrong_end       | "its series didn't end at this number"
+  notice_has_text | "an end notice has to be empty"
 }
 
 pub data NotMissing { sender: Sender, span: Span }
@@ -39,6 +42,7 @@ pub fn Turn.receive(edit self, inbox: Folders, spooled: Spooled, position: Posit
       Log.line("stored {message.name()}")
     }
     :waived => return refuse(inbox, spooled, message, :waived)
+    :unused => return refuse(inbox, spooled, message, :unused)
     :already_held if not inbox.matches_held(spooled, message) => {
       return refuse(inbox, spooled, message, :differs)
     }
@@ -46,6 +50,20 @@ pub fn Turn.receive(edit self, inbox: Folders, spooled: Spooled, position: Posit
   }
 
   inbox.write_receipt(message)
+  inbox.remove_from_spool(spooled.name)
+}
+
+// Like `receive`, for an end notice. That's stored in the memory, and is never released.
+pub fn Turn.receive_end_notice(edit self, inbox: Folders, spooled: Spooled, position: Position) {
+  notice = Message { sender: @sender, position, is_end_notice: true }
+
+  // A sender may have taken the name for that of a last message, whose text mustn't be dropped.
+  if not spooled.is_empty() { return refuse(inbox, spooled, notice, :notice_has_text) }
+  if not @memory.end_series(@held, position) { return refuse(inbox, spooled, notice, :wrong_end) }
+  inbox.save_memory(@sender, @memory)
+  Log.line("stored {notice.name()}")
+
+  inbox.write_receipt(notice)
   inbox.remove_from_spool(spooled.name)
 }
 
