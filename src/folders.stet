@@ -42,11 +42,13 @@ pub fn create(path: Path) {
 pub fn Folders.open(path: Path) -> Folders {
   top = io.Folder.open_to_edit(path)
   lock = top.lock()
-
-  // A run that was killed may have left changes that can be seen but aren't on the disk yet. They
-  // have to be there before a receipt or a release relies on them.
-  for place in Place.all { top.subfolder(place.name).sync() }
   Folders { path, top, lock }
+}
+
+// A kill or a failed sync may have left changes that can be seen but aren't on the disk yet. They
+// have to be there before a receipt or a release relies on them. Fails if a folder is missing.
+pub fn Folders.settle(self) {
+  for place in Place.all { @top.subfolder(place.name).sync() }
 }
 
 // Removes the half-written files that a killed run left.

@@ -430,3 +430,15 @@ test "whatever fails, an end notice that has a receipt isn't forgotten" with sce
     expect exchange(if has_receipt { "" } else { "a.1.2.end" }) == "a.2.1"
   })
 }
+
+test "whatever fails during a waiver, a message that has a receipt isn't lost" with scenarios {
+  with_inbox(() => {
+    _ = exchange("a.1.2")
+    send("b.1.2")
+    _ = simulate(() => waive("a 1.1"))
+    has_receipt = replies().has("received b.1.2")
+    power_loss()
+    _ = take_all("spool")
+    expect exchange(if has_receipt { "b.1.1" } else { "b.1.1 b.1.2" }).ends_with("b.1.1 b.1.2")
+  })
+}

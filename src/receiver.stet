@@ -17,6 +17,7 @@ data Files { held: Set<Position> = Set(), arrivals: List<Arrival> = [] }
 data Survey { senders: Map<Sender, Files> = Map(), strays: List<Text> = [] }
 
 fn survey(inbox: Folders) -> Survey {
+  inbox.settle()
   var found = Survey {}
 
   // A sender that has nothing held may still have a request to be written or withdrawn.
