@@ -11,6 +11,7 @@ data Inbox { command: Command }
 type Command =
   | init(folder: cli.File)  // make an inbox's folders
   | run(folder: cli.File)  // deal with all that's in the spool, and exit
+  | status(folder: cli.File)  // list each sender's ranges
   | waive(folder: cli.File, sender: Sender, range: Text)  // stop waiting for missing messages
 
 Inbox is cli.Cli { command as "COMMAND" }
@@ -32,6 +33,12 @@ fn perform(command: Command) -> u8 {
       0
     }
     :run(folder) => exit_code(receiver.pass(open_and_tidy(folder)))
+    :status(folder) => {
+      // The lock is dropped before printing, so that a slow reader can't hold up the receiver.
+      (report, outcome) = receiver.status(Folders.open(folder.path()))
+      io.write_stdout(report)
+      exit_code(outcome)
+    }
     :waive(folder, sender, range) => {
       span = names.parse_span(range)
         else return cli.report(cli.invalid("inbox", "RANGE must be like 1.3, 1.3-1.5 or 1.3-1.end"))

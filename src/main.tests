@@ -442,3 +442,23 @@ test "whatever fails during a waiver, a message that has a receipt isn't lost" w
     expect exchange(if has_receipt { "b.1.1" } else { "b.1.1 b.1.2" }).ends_with("b.1.1 b.1.2")
   })
 }
+
+test "status lists each sender's ranges in order" with scenarios {
+  with_inbox(() => {
+    _ = exchange("a.1.1 a.1.2 a.1.4 a.1.5.end a.2.3 a.2.4 b.1.1")
+    expect waive("a 1.3") == 0
+    expect run_command("status box").stdout.lines() == [
+      "released a 1.1-1.2",
+      "waived a 1.3",
+      "released a 1.4",
+      "unused a 1.5-1.end",
+      "missing a 2.1-2.2",
+      "held a 2.3-2.4",
+      "released b 1.1",
+    ]
+
+    write_file("box/memory/a", "")
+    result = run_command("status box")
+    expect result.exit_code == 1 and result.stdout == "released b 1.1\n"
+  })
+}

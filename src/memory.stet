@@ -3,7 +3,7 @@
 // The messages that are `held` aren't part of the memory. Their files are the record of them.
 import bytes { Bytes }
 import crc
-import ./names { Position }
+import ./names { Position, Sender }
 import ./ranges { Ranges, Span }
 
 pub type Memory {
@@ -145,6 +145,18 @@ pub fn Memory.end_series(edit self, held: Set<Position>, first_unused: Position)
   if @unused.overlaps(rest) and not is_repeat { return false }
   @unused.add(rest)
   true
+}
+
+// Returns a line for each range and its state, in the sender's order.
+pub fn Memory.describe(self, held: Set<Position>, sender: Sender) -> Text {
+  var lines = List<(Span, Str)>()
+  for span in @released.spans { lines.push((span, "released")) }
+  for span in ranges_of(held.keys()).spans { lines.push((span, "held")) }
+  for span in @gaps(held).spans { lines.push((span, "missing")) }
+  for span in @waived.spans { lines.push((span, "waived")) }
+  for span in @unused.spans { lines.push((span, "unused")) }
+  lines.sort_by(((span, _)) => span.start)
+  lines.map(((span, state)) => "{state} {sender} {names.span_text(span)}\n").join("")
 }
 
 data Saved { released: List<Span>, waived: List<Span> = [], unused: List<Span> = [] }

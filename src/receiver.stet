@@ -121,3 +121,18 @@ pub fn waive(inbox: Folders, sender: Sender, span: Span) -> Outcome {
   current.waive(inbox, span)
   pass(inbox)
 }
+
+// Describes every sender whose memory can be read, and changes nothing.
+pub fn status(inbox: Folders) -> (Text, Outcome) {
+  var report = "", outcome = Outcome {}
+  for sender, files in survey(inbox).senders {
+    memory = inbox.load_memory(sender) catch e {
+      outcome.report("{e}")
+      continue
+    }
+
+    report.add(memory.describe(files.held, sender))
+  }
+
+  (report, outcome)
+}

@@ -55,3 +55,7 @@ long=$(printf '%0200d' 0)
 send "$long.1.1" "$long.999999.999999999999"
 "$PROGRAM" run box
 collect "$long.1.1"
+
+# A reader that doesn't read holds up nobody but its own `status`.
+seq -f box/held/e.000001.%012.0f 2 2 20000 | xargs touch
+"$PROGRAM" status box | { read -r _; timeout 20 flock box true; }
