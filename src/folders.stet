@@ -19,7 +19,7 @@ pub type Place =
   | refused     // What couldn't be accepted is kept here for a person.
 
 // An inbox that nobody else is changing. The system drops the lock however this process ends.
-pub type Folders { path: Path, top: io.Folder, lock: io.Lock }
+pub type Folders { top: io.Folder, lock: io.Lock }
 
 // An open file in the spool, and how it was when it was found to be complete.
 pub type Spooled { pub readonly name: Text, file: io.File, stat: io.Stat }
@@ -42,20 +42,23 @@ pub fn create(path: Path) {
 pub fn Folders.open(path: Path) -> Folders {
   top = io.Folder.open_to_edit(path)
   lock = top.lock()
-  Folders { path, top, lock }
+  Folders { top, lock }
+}
+
+// Also removes the half-written files that a killed run left.
+pub fn open_and_tidy(path: Path) -> Folders {
+  inbox = Folders.open(path)
+  for place in [Place.held, :memory, :outbox] {
+    _ = file_changes.remove_temps("{path}/{place.name}")
+  }
+
+  inbox
 }
 
 // A kill or a failed sync may have left changes that can be seen but aren't on the disk yet. They
 // have to be there before a receipt or a release relies on them. Fails if a folder is missing.
 pub fn Folders.settle(self) {
   for place in Place.all { @top.subfolder(place.name).sync() }
-}
-
-// Removes the half-written files that a killed run left.
-pub fn Folders.tidy(self) {
-  for place in [Place.held, :memory, :outbox] {
-    _ = file_changes.remove_temps("{@path}/{place.name}")
-  }
 }
 
 // Leaves out the files that are still being written under a hidden name.

@@ -4,6 +4,7 @@ import io
 import ./folders { Folders }
 import ./names { Sender }
 import ./receiver { Outcome }
+import ./watcher
 
 // Files agencies' messages once each, and in each sender's order.
 data Inbox { command: Command }
@@ -11,16 +12,19 @@ data Inbox { command: Command }
 type Command =
   | init(folder: cli.File)  // make an inbox's folders
   | run(folder: cli.File)  // deal with all that's in the spool, and exit
+  | watch(folder: cli.File, WatchOptions)  // deal with messages as they arrive
   | status(folder: cli.File)  // list each sender's ranges
   | waive(folder: cli.File, sender: Sender, range: Text)  // stop waiting for missing messages
 
 Inbox is cli.Cli { command as "COMMAND" }
 
-fn open_and_tidy(folder: cli.File) -> Folders {
-  inbox = Folders.open(folder.path())
-  inbox.tidy()
-  inbox
+data WatchOptions {
+  remind: Interval = 10m,  // how long to wait before asking again for the same messages
 }
+
+WatchOptions is cli.Cli { remind as "--remind DURATION" }
+
+type Interval = Duration where it > 0s
 
 fn exit_code(outcome: Outcome) -> u8 {
   if outcome.has_failed { 1 } else { 0 }
@@ -32,7 +36,11 @@ fn perform(command: Command) -> u8 {
       folders.create(folder.path())
       0
     }
-    :run(folder) => exit_code(receiver.pass(open_and_tidy(folder)))
+    :run(folder) => exit_code(receiver.run_once(folders.open_and_tidy(folder.path())))
+    :watch(folder, options) => {
+      watcher.watch(folder.path(), options.remind)
+      0
+    }
     :status(folder) => {
       // The lock is dropped before printing, so that a slow reader can't hold up the receiver.
       (report, outcome) = receiver.status(Folders.open(folder.path()))
@@ -43,7 +51,7 @@ fn perform(command: Command) -> u8 {
       span = names.parse_span(range)
         else return cli.report(cli.invalid("inbox", "RANGE must be like 1.3, 1.3-1.5 or 1.3-1.end"))
 
-      exit_code(receiver.waive(open_and_tidy(folder), sender, span))
+      exit_code(receiver.waive(folders.open_and_tidy(folder.path()), sender, span))
     }
   }
 }

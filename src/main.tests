@@ -3,7 +3,7 @@ import io
 import sim
 import tasks
 import server/scenarios {
-  main_host, power_loss, read_file, run_command, set_disk_fault, wait, write_file,
+  main_host, power_loss, read_file, run_command, set_disk_fault, start_command, wait, write_file,
 }
 
 fn with_inbox(scene: fn()) {
@@ -460,5 +460,62 @@ test "status lists each sender's ranges in order" with scenarios {
     write_file("box/memory/a", "")
     result = run_command("status box")
     expect result.exit_code == 1 and result.stdout == "released b 1.1\n"
+  })
+}
+
+test "watch releases what's waiting and what arrives, and lets a waiver in" with scenarios {
+  with_inbox(() => {
+    send("a.1.1")
+    watching = start_command("watch box")
+    wait(1s)
+    expect collect() == "a.1.1"
+    send("a.1.1 a.1.2 a.1.4")
+    wait(1s)
+    expect collect() == "a.1.2"
+    expect waive("a 1.3") == 0
+    send("a.1.3 a.1.5")
+    wait(1s)
+    expect collect() == "a.1.4 a.1.5"
+    watching.signal(:kill)
+  })
+}
+
+test "watch asks again when the gaps change or a reminder is due, and not otherwise"
+    with scenarios {
+  with_inbox(() => {
+    send("a.1.2")
+    watching = start_command("watch box --remind 1m")
+    wait(1s)
+    expect replies() == ["received a.1.2", "missing a 1.1"]
+    send("a.1.3")
+    wait(55s)
+    expect replies() == ["received a.1.3"]
+    wait(15s)
+    expect replies() == ["missing a 1.1"]
+    send("a.1.5")
+    wait(1s)
+    expect replies() == ["received a.1.5", "missing a 1.1\nmissing a 1.4"]
+    watching.signal(:kill)
+  })
+}
+
+test "watch carries on once a failing disk has recovered" with scenarios {
+  with_inbox(() => {
+    watching = start_command("watch box")
+    wait(1s)
+    set_disk_fault(each(:full, :error))
+    send("a.1.1")
+    wait(30s)
+    expect names_in("outbox").is_empty() and names_in("collection").is_empty()
+    set_disk_fault(:ok)
+    wait(11s)
+    expect collect() == "a.1.1" and replies() == ["received a.1.1"]
+    watching.signal(:kill)
+  })
+}
+
+test "watch doesn't start on a folder that isn't an inbox" with scenarios {
+  with_inbox(() => {
+    expect run_command(each("watch nowhere", "watch box/held")).exit_code == 1
   })
 }

@@ -3,6 +3,7 @@ import io
 import ./folders { Folders, Spooled }
 import ./names { Position, Sender }
 import ./ranges { Span }
+import ./requests { Requests }
 import ./turn { Turn }
 
 // What a pass had to leave for a later one.
@@ -67,7 +68,13 @@ fn set_aside(inbox: Folders, name: Str, reason: LogLine, edit outcome: Outcome) 
   Log.line("refused {name}: {reason}")
 }
 
-fn take_turn(inbox: Folders, sender: Sender, files: Files, edit outcome: Outcome) {
+fn take_turn(
+  inbox: Folders,
+  sender: Sender,
+  files: Files,
+  edit asked: Requests,
+  edit outcome: Outcome,
+) {
   var current = Turn.begin(inbox, sender, files.held)
 
   // End notices come last, so that if one contradicts a message, it's the notice that's refused.
@@ -85,21 +92,15 @@ fn take_turn(inbox: Folders, sender: Sender, files: Files, edit outcome: Outcome
 
   if not files.arrivals.is_empty() { inbox.sync(:spool) }
   current.release(inbox)
-
-  gaps = current.gaps()
-  if gaps.spans.is_empty() {
-    inbox.withdraw_request(sender)
-  } else {
-    inbox.write_request(sender, gaps)
-  }
+  asked.update(inbox, sender, current.gaps())
 }
 
 // A failure ends only the turn of the sender that it's about.
-pub fn pass(inbox: Folders) -> Outcome {
+pub fn pass(inbox: Folders, edit asked: Requests) -> Outcome {
   found = survey(inbox)
   var outcome = Outcome {}
   for sender, files in found.senders {
-    take_turn(inbox, sender, files, edit outcome) catch e {
+    take_turn(inbox, sender, files, edit asked, edit outcome) catch e {
       outcome.report("{sender} has to wait: {e}")
     }
   }
@@ -112,14 +113,20 @@ pub fn pass(inbox: Folders) -> Outcome {
   outcome
 }
 
+// Makes a pass that asks for all that's missing.
+pub fn run_once(inbox: Folders) -> Outcome {
+  var asked = Requests.new(0s)
+  pass(inbox, edit asked)
+}
+
 pub fn waive(inbox: Folders, sender: Sender, span: Span) -> Outcome {
   // The missing messages may be in the spool by now. Whatever fails here is tried again below.
-  _ = pass(inbox)
+  _ = run_once(inbox)
 
   found = survey(inbox)
   var current = Turn.begin(inbox, sender, found.senders.get(sender)?.held else Set())
   current.waive(inbox, span)
-  pass(inbox)
+  run_once(inbox)
 }
 
 // Describes every sender whose memory can be read, and changes nothing.

@@ -1,0 +1,29 @@
+// Decides when to ask a sender for its missing messages.
+//
+// None of this is saved. A request follows from the gaps, so a new process just asks again.
+import ./folders { Folders }
+import ./names { Sender }
+import ./ranges { Ranges }
+
+data Request { gaps: Ranges, written: MonotonicTime }
+
+pub type Requests { remind_after: Duration, latest: Map<Sender, Request> = Map() }
+
+pub fn Requests.new(remind_after: Duration) -> Requests { Requests { remind_after } }
+
+pub fn Requests.update(edit self, inbox: Folders, sender: Sender, gaps: Ranges) {
+  if gaps.spans.is_empty() {
+    @latest.swap_remove(sender)
+    return inbox.withdraw_request(sender)
+  }
+
+  now = Clock.monotonic()
+  if @latest.get(sender) is some(last)
+      and last.gaps == gaps
+      and now - last.written < @remind_after {
+    return
+  }
+
+  inbox.write_request(sender, gaps)
+  @latest[sender] = Request { gaps, written: now }
+}
