@@ -519,3 +519,68 @@ test "watch doesn't start on a folder that isn't an inbox" with scenarios {
     expect run_command(each("watch nowhere", "watch box/held")).exit_code == 1
   })
 }
+
+// These are few, so that steps often name the same message.
+type Series = Int where 1 <= it <= 2
+type Number = Int where 1 <= it <= 3
+type Step = send(Series, Number) | end_first_series | waive(Series, Number)
+type Steps = List<Step> where it.size <= 14
+
+// One sender as the README describes it, with no ranges. It sends three messages in each series.
+data Model { stored: List<Text> = [], waived: List<Text> = [], released: List<Text> = [] }
+
+const whole_order: List<Text> = ["1.1", "1.2", "1.3", "1.4.end", "2.1", "2.2", "2.3"]
+
+fn Model.deliver(edit self, id: Str) -> Bool {
+  if @waived.has(id) { return false }
+  @stored.push(id)
+  true
+}
+
+fn Model.waive(edit self, id: Str) -> Bool {
+  at = whole_order.find(id) else panic("every step names a message in the order")
+  if @stored.has(id) or not whole_order[at..].any(later => @stored.has(later)) { return false }
+  @waived.push(id)
+  true
+}
+
+fn Model.release(edit self) -> Text {
+  var due = List<Text>()
+  for id in whole_order {
+    if not @stored.has(id) and not @waived.has(id) { break }
+    if @stored.has(id) and not @released.has(id) and not id.ends_with(".end") {
+      @released.push(id)
+      due.push("a.{id}")
+    }
+  }
+
+  due.join(" ")
+}
+
+test "matches a simple model, while another sender is stuck" (steps: Steps) with scenarios {
+  with_inbox(() => {
+    var model = Model {}
+    send("stuck.1.2")
+    for step in steps {
+      match step {
+        :send(series, number) => {
+          id = "{series}.{number}"
+          send("a.{id}")
+          run()
+          expect replies().has("received a.{id}") == model.deliver(id)
+        }
+        :end_first_series => {
+          send("a.1.4.end")
+          run()
+          expect replies().has("received a.1.4.end") == model.deliver("1.4.end")
+        }
+        :waive(series, number) => {
+          id = "{series}.{number}"
+          expect (waive("a {id}") == 0) == model.waive(id)
+        }
+      }
+
+      expect collect() == model.release()
+    }
+  })
+}
