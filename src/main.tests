@@ -584,3 +584,14 @@ test "matches a simple model, while another sender is stuck" (steps: Steps) with
     }
   })
 }
+
+test "a message that doesn't fit on the disk doesn't hold back those before it" with scenarios {
+  with_inbox(() => {
+    send("a.1.1 a.1.2.end a.2.1")
+    write_file("box/spool/a.2.2", "x".repeat(200_000))
+    main_host().edit_disk(disk => disk.free_bytes = 100_000)
+    expect run_command("run box").exit_code == 1
+    expect collect() == "a.1.1 a.2.1" and names_in("spool") == ["a.2.2"]
+    expect replies() == ["received a.1.1", "received a.1.2.end", "received a.2.1"]
+  })
+}

@@ -34,7 +34,7 @@ pub fn is_sender(name: Str) -> Bool {
 // Whoever writes a file gives it such a name until it's complete.
 pub fn is_hidden(name: Str) -> Bool { name.starts_with(".") }
 
-fn series_of(position: Position) -> Int { position / max_number + 1 }
+pub fn series_of(position: Position) -> Int { position / max_number + 1 }
 pub fn number_of(position: Position) -> Int { position % max_number + 1 }
 
 pub fn position_of(series: Int, number: Int) -> Position? {

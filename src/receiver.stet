@@ -68,17 +68,14 @@ fn set_aside(inbox: Folders, name: Str, reason: LogLine, edit outcome: Outcome) 
   Log.line("refused {name}: {reason}")
 }
 
-fn take_turn(
-  inbox: Folders,
-  sender: Sender,
-  files: Files,
-  edit asked: Requests,
-  edit outcome: Outcome,
-) {
-  var current = Turn.begin(inbox, sender, files.held)
+// An end notice comes after its series' messages, so that if it contradicts one, it's the notice
+// that's refused.
+fn Arrival.rank(self) -> (Int, Bool, Int) {
+  (names.series_of(@position), @is_end_notice, @position)
+}
 
-  // End notices come last, so that if one contradicts a message, it's the notice that's refused.
-  for arrival in files.arrivals.sorted_by(each => each.is_end_notice) {
+fn receive_all(inbox: Folders, edit current: Turn, arrivals: [Arrival], edit outcome: Outcome) {
+  for arrival in arrivals.sorted_by(each => each.rank()) {
     spooled = pick_up(inbox, arrival.name, edit outcome) else continue
     if arrival.is_end_notice {
       current.receive_end_notice(inbox, spooled, arrival.position)
@@ -90,7 +87,20 @@ fn take_turn(
     }
   }
 
-  if not files.arrivals.is_empty() { inbox.sync(:spool) }
+  if not arrivals.is_empty() { inbox.sync(:spool) }
+}
+
+fn take_turn(
+  inbox: Folders,
+  sender: Sender,
+  files: Files,
+  edit asked: Requests,
+  edit outcome: Outcome,
+) {
+  var current = Turn.begin(inbox, sender, files.held)
+
+  // What's stored is released even if the rest can't be. Collecting it may be what makes room.
+  receive_all(inbox, edit current, files.arrivals, edit outcome) catch e { outcome.report("{e}") }
   current.release(inbox)
   asked.update(inbox, sender, current.gaps())
 }
