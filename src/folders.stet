@@ -120,6 +120,8 @@ pub fn Folders.matches_held(self, spooled: Spooled, message: Message) -> Bool {
 // This copies the file, where a rename would be quicker, because only bytes that this process has
 // written and synced are known to be on the disk.
 pub fn Folders.store(self, spooled: Spooled, message: Message) {
+  claim if succeeds { io.Folder.save_with(durable: true) returned _ }
+
   @top.save_with(held_path(message), add => spooled.read_with(chunk => add(chunk)))
 }
 

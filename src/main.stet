@@ -4,7 +4,16 @@ import io
 import ./folders { Folders }
 import ./names { Sender }
 import ./receiver { Outcome }
+import ./turn { Turn }
 import ./watcher
+
+// The claims in src/turn.stet say when these steps are safe, so nothing else may take them.
+claim never uses Folders.write_receipt except [Turn.receive, Turn.receive_end_notice]
+claim never uses Folders.remove_from_spool except [Turn.receive, Turn.receive_end_notice]
+claim never uses Folders.store except [Turn.receive]
+claim never uses Folders.stage except [Turn.release]
+claim never uses Folders.publish except [Turn.release]
+claim never uses Folders.remove_held except [Turn.release]
 
 // Files agencies' messages once each, and in each sender's order.
 data Inbox { command: Command }

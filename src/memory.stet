@@ -96,6 +96,7 @@ pub fn Memory.gaps(self, held: Set<Position>) -> Ranges {
 }
 
 pub fn Memory.record_release(edit self, positions: [Position]) {
+  claim identical(self, Memory { ..old self, released: @released })
   claim every n: Int {
     @released.covers(n) == ((old self).released.covers(n) or positions.any(each => each == n))
   }

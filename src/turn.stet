@@ -31,9 +31,18 @@ fn Turn.message(self, position: Position) -> Message { Message { sender: @sender
 
 pub fn Turn.gaps(self) -> Ranges { @memory.gaps(@held) }
 
-// Deals with a file in the spool. It's removed last, since it's the only record
-// that a receipt is owed.
+// Deals with a file in the spool. It's removed last, since it's the only record that a receipt is
+// owed.
 pub fn Turn.receive(edit self, inbox: Folders, spooled: Spooled, position: Position) {
+  spec was_stored = (old @held).has(position) or (old @memory).released.covers(position)
+  spec arrived = Message { sender: old @sender, position }
+  claim before Folders.store(_, _, stored) { stored == arrived and not was_stored }
+  claim before Folders.write_receipt(_, answered) {
+    answered == arrived and (was_stored or Folders.store returned _)
+  }
+
+  claim before Folders.remove_from_spool(_, _) { Folders.write_receipt returned _ }
+
   message = @message(position)
   match @memory.judge(@held, position) {
     :new => {
@@ -55,6 +64,15 @@ pub fn Turn.receive(edit self, inbox: Folders, spooled: Spooled, position: Posit
 
 // Like `receive`, for an end notice. That's stored in the memory, and is never released.
 pub fn Turn.receive_end_notice(edit self, inbox: Folders, spooled: Spooled, position: Position) {
+  claim before Folders.write_receipt(_, answered) {
+    answered == Message { sender: old @sender, position, is_end_notice: true }
+      and last Folders.save_memory(_, sender, saved) returned _
+      and sender == answered.sender
+      and saved.unused.covers(position)
+  }
+
+  claim before Folders.remove_from_spool(_, _) { Folders.write_receipt returned _ }
+
   notice = Message { sender: @sender, position, is_end_notice: true }
 
   // A sender may have taken the name for that of a last message, whose text mustn't be dropped.
@@ -82,6 +100,26 @@ pub fn Turn.waive(edit self, inbox: Folders, span: Span) {
 // Saving the memory is what commits a release. Until then the collector can't see the message, and
 // from then on it's never staged again.
 pub fn Turn.release(edit self, inbox: Folders) {
+  claim before Folders.stage(_, messages) {
+    every message in messages { not (old @memory).released.covers(message.position) }
+  }
+
+  claim before Folders.publish(_, message) {
+    last Folders.save_memory(_, sender, saved) returned _
+      and sender == message.sender
+      and saved.released.covers(message.position)
+  }
+
+  claim before Folders.publish(_, message) {
+    (old @memory).has_no_gap_before(old @held, message.position)
+  }
+
+  claim before Folders.publish(_, message) {
+    every Folders.publish(_, earlier) returned _ { earlier.position <= message.position }
+  }
+
+  claim before Folders.remove_held(_, message) { last Folders.publish(message: message) returned _ }
+
   due = @memory.due(@held)
   if due.is_empty() { return }
 
