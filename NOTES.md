@@ -20,3 +20,30 @@
 4. A gap holds back only its own sender, and nothing is held that has no gap before it.
 5. Whenever the receiver is killed, its next run finishes the releases, receipts and requests that
    it owed.
+
+## Other rules
+- A sender's name is 1 to 200 of `a-z`, `0-9`, `-` and `_`, and doesn't begin with `-`. A series goes
+  up to 999,999 and a number to 999,999,999,999. Leading zeros make no difference.
+- Every sender starts at 1.1. For one that joins later, or skips a series, waive the gap.
+- A file with any other name, or anything that isn't a regular file, is moved to refused/ with no
+  reply. A name that's taken there gets `~2`, `~3` and so on. Nothing empties that folder.
+- A message is refused if its number was waived, if it's past its series' end, or if it differs from
+  the held one of that number. An end notice is refused if it isn't empty, or if it contradicts a
+  message or an earlier notice.
+- A repeat gets another receipt.
+- A file that's still open for writing is left for later. Linux only tells that to the file's owner
+  or to root.
+- Only what's missing can be waived, so not a number beyond the sender's latest. A waiver first takes
+  in the spool. It can be repeated, but not taken back.
+- `run` and `waive` write a request for every sender that has a gap. `watch` does so when it starts,
+  when the gaps change, and for a reminder, which may be 10 seconds late. An unsent request is
+  removed once the gaps are closed.
+- A file that can't be read or stored stays in the spool, and `watch` tries it again within 10
+  seconds. If it can't be stored, its sender's later files wait too.
+- A sender whose memory is damaged waits until that's restored, and the others go on. A memory that
+  has been removed, or replaced by an older copy, isn't noticed, and lets repeats through.
+- Only `init` makes folders. Without one of them the other commands fail, and a `watch` that's
+  running keeps trying, unless it has lost the spool.
+- Senders take turns one at a time, so a long backlog from one delays the others while it's stored.
+- What's stored, released, refused or waived is logged on standard error. After a kill, a release may
+  be logged twice.
