@@ -94,6 +94,8 @@ pub fn Ranges.holes(self) -> Ranges {
   var holes = Ranges.new(), start = 0
   for at, span in @spans {
     invariant start == if at == 0 { 0 } else { @spans[at - 1].end }
+
+    // Every hole below `start` has been found.
     invariant every n: Int { holes.covers(n) == (0 <= n < start and not @covers(n)) }
 
     if start < span.start { holes.add(Span { start, end: span.start }) }

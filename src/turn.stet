@@ -43,6 +43,12 @@ pub fn Turn.receive(edit self, inbox: Folders, spooled: Spooled, position: Posit
 
   claim before Folders.remove_from_spool(_, _) { Folders.write_receipt returned _ }
 
+  // A later repeat gets its receipt on the strength of these two.
+  claim identical(@memory, old @memory)
+  claim every each in @held {
+    (old @held).has(each) or each == position and Folders.store returned _
+  }
+
   message = @message(position)
   match @memory.judge(@held, position) {
     :new => {
@@ -119,6 +125,9 @@ pub fn Turn.release(edit self, inbox: Folders) {
   }
 
   claim before Folders.remove_held(_, message) { last Folders.publish(message: message) returned _ }
+  claim every n: Int {
+    if @memory.released.covers(n) { (old @memory).released.covers(n) or (old @held).has(n) }
+  }
 
   due = @memory.due(@held)
   if due.is_empty() { return }
