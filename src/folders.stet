@@ -126,10 +126,14 @@ pub fn Folders.store(self, spooled: Spooled, message: Message) {
 }
 
 pub fn Folders.write_receipt(self, message: Message) {
+  claim if succeeds { io.Folder.save(durable: true) returned _ }
+
   @top.save("outbox/{message.name()}.receipt", "received {message.name()}\n")
 }
 
 pub fn Folders.write_refusal(self, message: Message, reason: Str) {
+  claim if succeeds { io.Folder.save(durable: true) returned _ }
+
   @top.save("outbox/{message.name()}.refusal", "refused {message.name()}: {reason}\n")
 }
 

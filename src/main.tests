@@ -230,6 +230,22 @@ test "a different text under a held message's number is refused, and kept" with 
   })
 }
 
+// A power cut during the move can leave the file in both folders, and then it's kept twice.
+test "whatever fails, a refused message gets its reply, and is kept" with scenarios {
+  with_inbox(() => {
+    _ = exchange("a.1.2")
+    _ = replies()
+    name = each("a.1.2", "a.1.3.end")
+    write_file("box/spool/{name}", "other")
+    _ = simulate(() => run_command("run box"))
+    run()
+    power_loss()
+    expect all_names_in("outbox") == ["{name}.refusal", "a.request"]
+    expect take_all("refused") is ["other"] | ["other", "other"]
+    expect all_names_in("spool").is_empty()
+  })
+}
+
 test "a file with a wrong name is set aside, and replaces no other" with scenarios {
   with_inbox(() => {
     for _ in 0..2 { expect exchange("notes.txt a.1.0") == "" }

@@ -31,6 +31,11 @@ fn Turn.message(self, position: Position) -> Message { Message { sender: @sender
 
 pub fn Turn.gaps(self) -> Ranges { @memory.gaps(@held) }
 
+spec fn has_replied_to(message: Message) -> Bool {
+  Folders.write_receipt(message: message) returned _
+    or Folders.write_refusal(message: message) returned _
+}
+
 // Deals with a file in the spool. It's removed last, since it's the only record that a receipt is
 // owed.
 pub fn Turn.receive(edit self, inbox: Folders, spooled: Spooled, position: Position) {
@@ -41,7 +46,22 @@ pub fn Turn.receive(edit self, inbox: Folders, spooled: Spooled, position: Posit
     answered == arrived and (was_stored or Folders.store returned _)
   }
 
-  claim before Folders.remove_from_spool(_, _) { Folders.write_receipt returned _ }
+  claim before Folders.remove_from_spool(_, name) {
+    name == spooled.name and Folders.write_receipt returned _
+  }
+
+  claim before Folders.set_aside(_, name) {
+    name == spooled.name and Folders.write_refusal(message: arrived) returned _
+  }
+
+  claim if succeeds { has_replied_to(arrived) }
+
+  // Refusing everything would keep those claims.
+  claim if succeeds and not (old @memory).accounts_for(old @held, position) {
+    @held.has(position) and Folders.write_receipt returned _
+  }
+
+  claim if succeeds and (old @memory).released.covers(position) { Folders.write_receipt returned _ }
 
   // A later repeat gets its receipt on the strength of these two.
   claim identical(@memory, old @memory)
@@ -70,14 +90,23 @@ pub fn Turn.receive(edit self, inbox: Folders, spooled: Spooled, position: Posit
 
 // Like `receive`, for an end notice. That's stored in the memory, and is never released.
 pub fn Turn.receive_end_notice(edit self, inbox: Folders, spooled: Spooled, position: Position) {
+  spec arrived = Message { sender: old @sender, position, is_end_notice: true }
   claim before Folders.write_receipt(_, answered) {
-    answered == Message { sender: old @sender, position, is_end_notice: true }
+    answered == arrived
       and last Folders.save_memory(_, sender, saved) returned _
       and sender == answered.sender
       and saved.unused.covers(position)
   }
 
-  claim before Folders.remove_from_spool(_, _) { Folders.write_receipt returned _ }
+  claim before Folders.remove_from_spool(_, name) {
+    name == spooled.name and Folders.write_receipt returned _
+  }
+
+  claim before Folders.set_aside(_, name) {
+    name == spooled.name and Folders.write_refusal(message: arrived) returned _
+  }
+
+  claim if succeeds { has_replied_to(arrived) }
 
   notice = Message { sender: @sender, position, is_end_notice: true }
 
@@ -91,6 +120,7 @@ pub fn Turn.receive_end_notice(edit self, inbox: Folders, spooled: Spooled, posi
   inbox.remove_from_spool(spooled.name)
 }
 
+// The file is moved last, since it's the only record that a refusal is owed.
 fn refuse(inbox: Folders, spooled: Spooled, message: Message, refusal: Refusal) {
   inbox.write_refusal(message, refusal.reason)
   inbox.set_aside(spooled.name)
