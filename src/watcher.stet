@@ -45,6 +45,9 @@ fn wait_for_arrival(edit spool: TreeWatch) {
 }
 
 fn may_be_arrival(change: unix.Change) -> Bool {
+  // Any of the lost events may have been an arrival.
+  claim if change.kind is :events_lost { result }
+
   is_hidden = names.is_hidden(system.decode_file_name(change.name))
   match change.kind {
     :moved_here | :closed_after_write => not is_hidden
