@@ -66,7 +66,11 @@ pub fn Folders.list(self, place: Place) -> List<Text> {
   @top.list_names(place.name).filter(name => not names.is_hidden(name))
 }
 
-pub fn Folders.sync(self, place: Place) { @top.sync(place.name) }
+pub fn Folders.sync(self, place: Place) {
+  claim if succeeds { io.Folder.sync(path: place.name) returned _ }
+
+  @top.sync(place.name)
+}
 
 fn memory_path(sender: Sender) -> Text { "memory/{sender}" }
 fn held_path(message: Message) -> Text { "held/{message.sortable_name()}" }
@@ -166,6 +170,20 @@ pub fn Folders.remove_from_spool(self, name: Str) { @top.remove("spool/{name}", 
 
 // Gives each message a hidden name in the collection, ready for `publish`.
 pub fn Folders.stage(self, messages: [Message]) {
+  claim if succeeds {
+    every message in messages {
+      any file_details.make_hard_link_in(_, from, at) returned _ {
+        from == held_path(message) and at == staged_path(message)
+      }
+    }
+  }
+
+  claim if succeeds {
+    after file_details.make_hard_link_in(_, _, _) returned _ {
+      Folders.sync(place: :collection) returned _
+    }
+  }
+
   for message in messages {
     @top.remove(staged_path(message), durable: false)
     file_details.make_hard_link_in(@top, held_path(message), staged_path(message))
@@ -178,6 +196,10 @@ pub fn Folders.stage(self, messages: [Message]) {
 // nothing. A move straight from held/ wouldn't do: after a power cut, a file that was moving
 // between two folders can be in both.
 pub fn Folders.publish(self, message: Message) {
+  claim if succeeds {
+    io.Folder.rename_new(durable: true) returned _ or io.Folder.exists returned false
+  }
+
   staged = staged_path(message)
   if @top.exists(staged) {
     @top.rename_new(staged, "collection/{message.sortable_name()}")

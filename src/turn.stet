@@ -133,6 +133,8 @@ pub fn Turn.waive(edit self, inbox: Folders, span: Span) {
   Log.line("waived {@sender} {names.span_text(span)}")
 }
 
+spec fn was_published(message: Message) -> Bool { Folders.publish(message: message) returned _ }
+
 // Saving the memory is what commits a release. Until then the collector can't see the message, and
 // from then on it's never staged again.
 pub fn Turn.release(edit self, inbox: Folders) {
@@ -152,6 +154,28 @@ pub fn Turn.release(edit self, inbox: Folders) {
 
   claim before Folders.publish(_, message) {
     every Folders.publish(_, earlier) returned _ { earlier.position <= message.position }
+  }
+
+  // A message that the memory lists is never staged again, so without its hidden name it'd be lost.
+  claim before Folders.save_memory(_, _, saved) {
+    every n: Position {
+      if saved.released.covers(n) and not (old @memory).released.covers(n) {
+        any Folders.stage(_, messages) returned _ {
+          messages.has(Message { sender: old @sender, position: n })
+        }
+      }
+    }
+  }
+
+  // Every message that's due is released.
+  claim every position in old @held {
+    if succeeds and (old @memory).has_no_gap_before(old @held, position) {
+      was_published(Message { sender: old @sender, position })
+    }
+  }
+
+  claim every position in old @held {
+    @held.has(position) or was_published(Message { sender: old @sender, position })
   }
 
   claim before Folders.remove_held(_, message) { last Folders.publish(message: message) returned _ }
