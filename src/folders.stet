@@ -77,6 +77,14 @@ fn held_path(message: Message) -> Text { "held/{message.sortable_name()}" }
 fn staged_path(message: Message) -> Text { "collection/.{message.sortable_name()}" }
 
 pub fn Folders.load_memory(self, sender: Sender) -> Memory {
+  // A memory that can't be read is never taken for a new one.
+  claim if succeeds {
+    io.Folder.read failed io.Error { reason: :missing, .. } and result == Memory.new()
+      or any io.Folder.read(_, _) returned contents { Memory.decode(contents) == result }
+  }
+
+  claim before io.Folder.read(_, path) { path == memory_path(sender) }
+
   path = memory_path(sender)
   contents = @top.read(path) catch io.Error { reason: :missing, .. } { return Memory.new() }
   Memory.decode(contents) else fail DamagedMemory { path: @top.name_of(path) }
@@ -84,6 +92,9 @@ pub fn Folders.load_memory(self, sender: Sender) -> Memory {
 
 pub fn Folders.save_memory(self, sender: Sender, remembered: Memory) {
   claim if succeeds { io.Folder.save(durable: true) returned _ }
+  claim before io.Folder.save(_, path, contents) {
+    path == memory_path(sender) and contents == remembered.encode()
+  }
 
   @top.save(memory_path(sender), remembered.encode())
 }

@@ -165,6 +165,8 @@ Saved is Bytes { is_saved = true }
 
 // A flipped bit could make the receiver forget a release, so the bytes begin with their checksum.
 pub fn Memory.encode(self) -> List<u8> {
+  claim Memory.decode(result) == self
+
   body =
     bytes.encode(Saved { released: @released.spans, waived: @waived.spans, unused: @unused.spans })
   concat([crc.crc32c(0, body).be_bytes(), body])

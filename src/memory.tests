@@ -1,3 +1,5 @@
+import codec
+
 fn having_released(positions: [Position]) -> Memory {
   var memory = Memory.new()
   memory.record_release(positions)
@@ -22,6 +24,8 @@ test "ten thousand messages are remembered in a few bytes" {
   expect having_released(List.filled_by(10_000, n => n)).encode().size < 64
 }
 
+test "any memory reads back" (memory: Memory) { expect Memory.decode(memory.encode()) == memory }
+
 test "a memory reads back, unless a bit is flipped or it's cut short" (index: u16, bit: u8) {
   var memory = having_released([0, 1, 2])
   expect memory.waive(Set.of([9]), Span { start: 4, end: 6 })
@@ -33,4 +37,18 @@ test "a memory reads back, unless a bit is flipped or it's cut short" (index: u1
   expect Memory.decode(saved[..at]) is none
   saved[at] ^= u8(1) << (bit % 8)
   expect Memory.decode(saved) is none
+}
+
+// saved/ records the fields, but not the checksum around them or what a position stands for.
+test "a memory that an earlier build saved still means the same" {
+  hex = "e3188616837fa8d4adfab2a102241ff4610604a102241ff4611cff0fa5d4e80aa102241ff4610300"
+  saved = codec.from_hex(hex) else panic("that's hex")
+  memory = Memory.decode(saved) else panic("it should read back")
+  expect memory.describe(Set(), "a").lines() == [
+    "released a 1.1-1.3",
+    "missing a 1.4",
+    "waived a 1.5-1.6",
+    "missing a 1.7-1.10",
+    "unused a 1.11-1.end",
+  ]
 }

@@ -7,15 +7,26 @@ pub fn Span.has(self, number: Int) -> Bool { @start <= number < @end }
 
 pub type Ranges { pub readonly spans: List<Span> = [] }
   // The ranges are in order and no two touch, so there's no shorter way to write the set.
-  claim every i in 0..@spans.size {
-    every j in i + 1..@spans.size { @spans[i].end < @spans[j].start }
+  claim are_apart(@spans)
+
+spec fn are_apart(spans: [Span]) -> Bool {
+  every i in 0..spans.size {
+    every j in i + 1..spans.size { spans[i].end < spans[j].start }
   }
+}
 
 pub fn Ranges.new() -> Ranges { Ranges {} }
 
 pub fn Ranges.of(spans: [Span]) -> Ranges {
+  claim if are_apart(spans) { result.spans == spans }
+
   var all = Ranges.new()
-  for span in spans { all.add(span) }
+  for at, span in spans {
+    invariant if are_apart(spans) { all.spans == spans[..at] }
+
+    all.add(span)
+  }
+
   all
 }
 
@@ -50,6 +61,8 @@ pub fn Ranges.add(edit self, span: Span) {
   claim every n: Int {
     @covers(n) == ((old self).covers(n) or span.start <= n < span.end)
   }
+
+  claim if every other in old @spans { other.end < span.start } { @spans == old @spans + [span] }
 
   // The ranges from `first` up to `after` overlap or touch the new one, and merge with it.
   first = @search(span.start - 1)
