@@ -7,13 +7,37 @@ import ./receiver { Outcome }
 import ./turn { Turn }
 import ./watcher
 
-// The claims in src/turn.stet say when these steps are safe, so nothing else may take them.
+// The claims in src/turn.stet and on `perform` say when these steps are safe, so nothing else may
+// take them.
 claim never uses Folders.write_receipt except [Turn.receive, Turn.receive_end_notice]
 claim never uses Folders.remove_from_spool except [Turn.receive, Turn.receive_end_notice]
 claim never uses Folders.store except [Turn.receive]
 claim never uses Folders.stage except [Turn.release]
 claim never uses Folders.publish except [Turn.release]
 claim never uses Folders.remove_held except [Turn.release]
+claim never uses Folders.save_memory except [Turn.receive_end_notice, Turn.waive, Turn.release]
+claim never uses Folders.save_memory except [perform]
+
+// Nor is there another way to change a file.
+claim never uses files except [
+  files.read,
+  folders.create,
+  Folders.open,
+  folders.open_and_tidy,
+  Folders.settle,
+  Folders.sync,
+  Folders.save_memory,
+  Folders.store,
+  Folders.write_receipt,
+  Folders.write_refusal,
+  Folders.write_request,
+  Folders.withdraw_request,
+  Folders.set_aside,
+  Folders.remove_from_spool,
+  Folders.stage,
+  Folders.publish,
+  Folders.remove_held,
+]
 
 // Files agencies' messages once each, and in each sender's order.
 data Inbox { command: Command }
@@ -39,7 +63,22 @@ fn exit_code(outcome: Outcome) -> u8 {
   if outcome.has_failed { 1 } else { 0 }
 }
 
+spec fn Command.waives(self, sender: Sender, position: Int) -> Bool {
+  self is :waive(_, named, range)
+    and named == sender
+    and names.parse_span(range) is some(span)
+    and span.has(position)
+}
+
 fn perform(command: Command) -> u8 {
+  // Only `waive` waives, and only the sender and the range that it names. No waiver is taken back.
+  claim before Folders.save_memory(_, sender, saved) {
+    last Folders.load_memory(_, owner) returned loaded and owner == sender and every n: Int {
+      saved.waived.covers(n) == loaded.waived.covers(n)
+        or saved.waived.covers(n) and command.waives(sender, n)
+    }
+  }
+
   match command {
     :init(folder) => {
       folders.create(folder.path())

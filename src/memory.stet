@@ -39,6 +39,13 @@ pub spec fn Memory.has_no_gap_before(self, held: Set<Position>, position: Int) -
   every earlier in 0..position { @accounts_for(held, earlier) }
 }
 
+// The sender is known to have passed this position, and it's still awaited.
+pub spec fn Memory.is_missing(self, held: Set<Position>, position: Int) -> Bool {
+  position >= 0
+    and not @accounts_for(held, position)
+    and any later: Int { later > position and @accounts_for(held, later) }
+}
+
 fn Memory.accounted_for(self, held: Set<Position>) -> Ranges {
   claim every n: Int { result.covers(n) == @accounts_for(held, n) }
 
@@ -120,6 +127,15 @@ pub fn Memory.waive(edit self, held: Set<Position>, span: Span) -> Bool {
     every n in span.start..span.end { not @released.covers(n) and not held.has(n) }
   }
 
+  // Whatever is missing can be waived, and nothing else.
+  claim if every n in span.start..span.end { (old self).is_missing(held, n) } { result }
+  claim if result {
+    every n in span.start..span.end {
+      (old self).is_missing(held, n) or (old self).waived.covers(n)
+    }
+  }
+
+  prove every position in held { not @is_missing(held, position) }
   if @has_received_any(held, span) or @unused.overlaps(span) { return false }
   if span.end > @accounted_for(held).end() { return false }
   @waived.add(span)

@@ -141,6 +141,8 @@ pub fn waive(inbox: Folders, sender: Sender, span: Span) -> Outcome {
 
 // Describes every sender whose memory can be read, and changes nothing.
 pub fn status(inbox: Folders) -> (Text, Outcome) {
+  claim never uses files except [files.read, Folders.settle]
+
   var report = "", outcome = Outcome {}
   for sender, files in survey(inbox).senders {
     memory = inbox.load_memory(sender) catch e {

@@ -128,6 +128,12 @@ fn refuse(inbox: Folders, spooled: Spooled, message: Message, refusal: Refusal) 
 }
 
 pub fn Turn.waive(edit self, inbox: Folders, span: Span) {
+  claim if succeeds {
+    last Folders.save_memory(_, sender, saved) returned _
+      and sender == old @sender
+      and every n in span.start..span.end { saved.waived.covers(n) }
+  }
+
   if not @memory.waive(@held, span) { fail NotMissing { sender: @sender, span } }
   inbox.save_memory(@sender, @memory)
   Log.line("waived {@sender} {names.span_text(span)}")
