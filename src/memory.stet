@@ -39,6 +39,13 @@ pub spec fn Memory.has_no_gap_before(self, held: Set<Position>, position: Int) -
   every earlier in 0..position { @accounts_for(held, earlier) }
 }
 
+// Everything before this position is released or skipped.
+pub spec fn Memory.is_settled_before(self, position: Int) -> Bool {
+  every earlier: Position {
+    if earlier < position { @released.covers(earlier) or @skips(earlier) }
+  }
+}
+
 // The sender is known to have passed this position, and it's still awaited.
 pub spec fn Memory.is_missing(self, held: Set<Position>, position: Int) -> Bool {
   position >= 0

@@ -1,0 +1,101 @@
+// The steps that a turn takes on the disk, and when each is safe, judged by what the turn knows.
+//
+// src/promise.stet proves that such steps keep the promise. None of this is compiled.
+import ./memory { Memory }
+import ./names { Position }
+
+pub spec type Step =
+  | store(Position)
+  | write_receipt(Position)
+  | stage(SpecSet<Position>)
+  | save_memory(Memory)
+  | publish(Position)
+  | remove_held(Position)
+
+// What a turn knows of its sender's files. A step that failed may still have happened.
+pub spec data Knowledge {
+  memory: Memory,  // It loaded this, or last tried to save it.
+  is_saved: Bool,
+  held: SpecSet<Position>,  // It found these or stored them, and may since have released them.
+  may_hold_more: Bool,
+  staged: SpecSet<Position>,
+  published: SpecSet<Position>,
+}
+
+pub spec fn Knowledge.at_start(memory: Memory, held: SpecSet<Position>) -> Knowledge {
+  Knowledge {
+    memory,
+    is_saved: true,
+    held,
+    may_hold_more: false,
+    staged: SpecSet<Position>(),
+    published: SpecSet<Position>(),
+  }
+}
+
+pub spec fn Knowledge.allows(self, step: Step) -> Bool {
+  match step {
+    :store(n) => not @has_received(n) and not @memory.skips(n)
+    :write_receipt(n) => @has_received(n)
+    :stage(all) => every n: Position {
+      if all.has(n) { @held.has(n) and not @memory.released.covers(n) }
+    }
+    :save_memory(next) => @allows_releases(next) and @allows_skips(next)
+    :publish(n) => @is_saved and @memory.released.covers(n) and every earlier: Position {
+      if earlier < n and @held.has(earlier) { @published.has(earlier) }
+    }
+    :remove_held(n) => @published.has(n)
+  }
+}
+
+pub spec fn Knowledge.has_received(self, n: Position) -> Bool {
+  @held.has(n) or @memory.released.covers(n)
+}
+
+// A message is only added once it's staged, and nothing before it is awaited.
+spec fn Knowledge.allows_releases(self, next: Memory) -> Bool {
+  every n: Position {
+    next.released.covers(n) == @memory.released.covers(n)
+      or next.released.covers(n) and @staged.has(n) and next.is_settled_before(n)
+  }
+}
+
+// A position is only given up if its message is known not to be on the disk.
+spec fn Knowledge.allows_skips(self, next: Memory) -> Bool {
+  every n: Position {
+    next.skips(n) == @memory.skips(n)
+      or next.skips(n) and not @has_received(n) and not @may_hold_more
+  }
+}
+
+pub spec fn Knowledge.after_success(self, step: Step) -> Knowledge {
+  match step {
+    :store(n) => Knowledge { ..self, held: @held.with_key(n) }
+    :stage(all) => Knowledge { ..self, staged: all }
+    :save_memory(next) => Knowledge { ..self, memory: next, is_saved: true }
+    :publish(n) => Knowledge { ..self, published: @published.with_key(n) }
+    :write_receipt(_) | :remove_held(_) => self
+  }
+}
+
+pub spec fn Knowledge.after_failure(self, step: Step) -> Knowledge {
+  match step {
+    :store(_) => Knowledge { ..self, may_hold_more: true }
+    :stage(_) => Knowledge { ..self, staged: SpecSet<Position>() }
+    :save_memory(next) => Knowledge { ..self, memory: next, is_saved: false }
+    :write_receipt(_) | :publish(_) | :remove_held(_) => self
+  }
+}
+
+// The turn has published each message that has no gap before it.
+pub spec fn Knowledge.is_finished(self) -> Bool {
+  every n: Position {
+    if @held.has(n) { @published.has(n) or @has_gap_before(n) }
+  }
+}
+
+spec fn Knowledge.has_gap_before(self, n: Position) -> Bool {
+  any earlier: Position {
+    earlier < n and not @has_received(earlier) and not @memory.skips(earlier)
+  }
+}
