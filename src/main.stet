@@ -4,6 +4,7 @@ import io
 import ./folders { Folders }
 import ./names { Sender }
 import ./receiver { Outcome }
+import ./steps { Steps }
 import ./turn { Turn }
 import ./watcher
 
@@ -17,6 +18,15 @@ claim never uses Folders.publish except [Turn.release]
 claim never uses Folders.remove_held except [Turn.release]
 claim never uses Folders.save_memory except [Turn.receive_end_notice, Turn.waive, Turn.release]
 claim never uses Folders.save_memory except [perform]
+
+// The proof in src/promise.stet counts on every such step being checked and noted by `Steps`.
+claim never uses Folders.store except [Steps.store]
+claim never uses Folders.write_receipt except [Steps.write_receipt, Turn.receive_end_notice]
+claim never uses Folders.stage except [Steps.stage]
+claim never uses Folders.save_memory except [Steps.save_memory]
+claim never uses Folders.publish except [Steps.publish]
+claim never uses Folders.remove_held except [Steps.remove_held]
+claim never uses Steps.begin except [Turn.begin]
 
 // Nor is there another way to change a file.
 claim never uses files except [

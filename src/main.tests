@@ -536,11 +536,11 @@ test "watch doesn't start on a folder that isn't an inbox" with scenarios {
   })
 }
 
-// These are few, so that steps often name the same message.
+// These are few, so that actions often name the same message.
 type Series = Int where 1 <= it <= 2
 type Number = Int where 1 <= it <= 3
-type Step = send(Series, Number) | end_first_series | waive(Series, Number)
-type Steps = List<Step> where it.size <= 14
+type Action = send(Series, Number) | end_first_series | waive(Series, Number)
+type Actions = List<Action> where it.size <= 14
 
 // One sender as the README describes it, with no ranges. It sends three messages in each series.
 data Model { stored: List<Text> = [], waived: List<Text> = [], released: List<Text> = [] }
@@ -554,7 +554,7 @@ fn Model.deliver(edit self, id: Str) -> Bool {
 }
 
 fn Model.waive(edit self, id: Str) -> Bool {
-  at = whole_order.find(id) else panic("every step names a message in the order")
+  at = whole_order.find(id) else panic("every action names a message in the order")
   if @stored.has(id) or not whole_order[at..].any(later => @stored.has(later)) { return false }
   @waived.push(id)
   true
@@ -573,12 +573,12 @@ fn Model.release(edit self) -> Text {
   due.join(" ")
 }
 
-test "matches a simple model, while another sender is stuck" (steps: Steps) with scenarios {
+test "matches a simple model, while another sender is stuck" (actions: Actions) with scenarios {
   with_inbox(() => {
     var model = Model {}
     send("stuck.1.2")
-    for step in steps {
-      match step {
+    for action in actions {
+      match action {
         :send(series, number) => {
           id = "{series}.{number}"
           send("a.{id}")

@@ -95,17 +95,17 @@ spec fn History.after(self, event: Event) -> History {
       History { disk: Disk { ..@disk, held }, turn: Knowledge.at_start(@disk.memory, held) }
     }
     :step_succeeds(step) if @turn.allows(step) => {
-      History { disk: @disk.after(step), turn: @turn.after_success(step) }
+      History { disk: @disk.after(step), turn: @turn.after(step, true) }
     }
     :step_fails(step, has_happened) if @turn.allows(step) => {
       disk = if has_happened { @disk.after(step) } else { @disk }
-      History { disk, turn: @turn.after_failure(step) }
+      History { disk, turn: @turn.after(step, false) }
     }
     :staging_fails(all, named) if @turn.allows(:stage(all)) => {
       hidden = @disk.hidden.difference(all).union(all.intersection(named))
-      History { disk: Disk { ..@disk, hidden }, turn: @turn.after_failure(:stage(all)) }
+      History { disk: Disk { ..@disk, hidden }, turn: @turn.after(:stage(all), false) }
     }
-    // No other step is tried.
+    // src/steps.stet proves that no other step is tried.
     else => self
   }
 }
@@ -157,7 +157,7 @@ spec fn History.is_knowledge_true(self, n: Position) -> Bool {
     and (if @disk.memory.skips(n) { @turn.memory.skips(n) })
     and (if @turn.held.has(n) { @disk.held.has(n) or @disk.shown.has(n) })
     and (if @disk.held.has(n) { @turn.held.has(n) or @turn.may_hold_more and not is_released })
-    and (if @turn.staged.has(n) { @turn.held.has(n) and (is_released or @disk.hidden.has(n)) })
+    and (if @turn.staged.has(n) { is_released or @turn.held.has(n) and @disk.hidden.has(n) })
     and (if @turn.published.has(n) { @disk.shown.has(n) })
     and (if @disk.receipts.has(n) { @turn.has_received(n) })
 }

@@ -16,7 +16,7 @@ pub spec type Step =
 pub spec data Knowledge {
   memory: Memory,  // It loaded this, or last tried to save it.
   is_saved: Bool,
-  held: SpecSet<Position>,  // It found these or stored them, and may since have released them.
+  held: SpecSet<Position>,  // It found these or stored them, and hasn't yet removed them.
   may_hold_more: Bool,
   staged: SpecSet<Position>,
   published: SpecSet<Position>,
@@ -42,7 +42,7 @@ pub spec fn Knowledge.allows(self, step: Step) -> Bool {
     }
     :save_memory(next) => @allows_releases(next) and @allows_skips(next)
     :publish(n) => @is_saved and @memory.released.covers(n) and every earlier: Position {
-      if earlier < n and @held.has(earlier) { @published.has(earlier) }
+      if earlier < n { not @held.has(earlier) }
     }
     :remove_held(n) => @published.has(n)
   }
@@ -53,7 +53,7 @@ pub spec fn Knowledge.has_received(self, n: Position) -> Bool {
 }
 
 // A message is only added once it's staged, and nothing before it is awaited.
-spec fn Knowledge.allows_releases(self, next: Memory) -> Bool {
+pub spec fn Knowledge.allows_releases(self, next: Memory) -> Bool {
   every n: Position {
     next.released.covers(n) == @memory.released.covers(n)
       or next.released.covers(n) and @staged.has(n) and next.is_settled_before(n)
@@ -61,24 +61,29 @@ spec fn Knowledge.allows_releases(self, next: Memory) -> Bool {
 }
 
 // A position is only given up if its message is known not to be on the disk.
-spec fn Knowledge.allows_skips(self, next: Memory) -> Bool {
+pub spec fn Knowledge.allows_skips(self, next: Memory) -> Bool {
   every n: Position {
     next.skips(n) == @memory.skips(n)
       or next.skips(n) and not @has_received(n) and not @may_hold_more
   }
 }
 
-pub spec fn Knowledge.after_success(self, step: Step) -> Knowledge {
+pub spec fn Knowledge.after(self, step: Step, has_succeeded: Bool) -> Knowledge {
+  if has_succeeded { @after_success(step) } else { @after_failure(step) }
+}
+
+spec fn Knowledge.after_success(self, step: Step) -> Knowledge {
   match step {
     :store(n) => Knowledge { ..self, held: @held.with_key(n) }
     :stage(all) => Knowledge { ..self, staged: all }
     :save_memory(next) => Knowledge { ..self, memory: next, is_saved: true }
     :publish(n) => Knowledge { ..self, published: @published.with_key(n) }
-    :write_receipt(_) | :remove_held(_) => self
+    :remove_held(n) => Knowledge { ..self, held: @held.without(n) }
+    :write_receipt(_) => self
   }
 }
 
-pub spec fn Knowledge.after_failure(self, step: Step) -> Knowledge {
+spec fn Knowledge.after_failure(self, step: Step) -> Knowledge {
   match step {
     :store(_) => Knowledge { ..self, may_hold_more: true }
     :stage(_) => Knowledge { ..self, staged: SpecSet<Position>() }
@@ -87,14 +92,14 @@ pub spec fn Knowledge.after_failure(self, step: Step) -> Knowledge {
   }
 }
 
-// The turn has published each message that has no gap before it.
+// Nothing is still held that has no gap before it.
 pub spec fn Knowledge.is_finished(self) -> Bool {
   every n: Position {
-    if @held.has(n) { @published.has(n) or @has_gap_before(n) }
+    if @held.has(n) { @has_gap_before(n) }
   }
 }
 
-spec fn Knowledge.has_gap_before(self, n: Position) -> Bool {
+pub spec fn Knowledge.has_gap_before(self, n: Position) -> Bool {
   any earlier: Position {
     earlier < n and not @has_received(earlier) and not @memory.skips(earlier)
   }

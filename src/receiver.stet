@@ -75,7 +75,12 @@ fn Arrival.rank(self) -> (Int, Bool, Int) {
 }
 
 fn receive_all(inbox: Folders, edit current: Turn, arrivals: [Arrival], edit outcome: Outcome) {
+  proved require current.knows_what_is_held()
+
   for arrival in arrivals.sorted_by(each => each.rank()) {
+    // After a failed store, an end notice could cover a message that's on the disk after all.
+    invariant current.knows_what_is_held()
+
     spooled = pick_up(inbox, arrival.name, edit outcome) else continue
     if arrival.is_end_notice {
       current.receive_end_notice(inbox, spooled, arrival.position)
@@ -97,6 +102,12 @@ fn take_turn(
   edit asked: Requests,
   edit outcome: Outcome,
 ) {
+  claim before Folders.save_memory(_, saved_for, saved) {
+    last Folders.load_memory(_, owner) returned loaded
+      and owner == saved_for
+      and saved.waived == loaded.waived
+  }
+
   var current = Turn.begin(inbox, sender, files.held)
 
   // What's stored is released even if the rest can't be. Collecting it may be what makes room.

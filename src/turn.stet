@@ -2,10 +2,12 @@
 //
 // There's no separate recovery. A turn may stop after any step, and the next one finds what's left
 // to do in the folders.
+import io
 import ./folders { Folders, Spooled }
 import ./memory { Memory }
 import ./names { Message, Position, Sender }
 import ./ranges { Ranges, Span }
+import ./steps { Steps }
 
 table Refusal     | reason: Str {
   differs         | "a different message with this number is already stored"
@@ -21,10 +23,29 @@ pub NotMissing is Shown {
   fn text(self) -> LogLine { "{@sender} isn't missing all of {names.span_text(@span)}" }
 }
 
-pub type Turn { sender: Sender, memory: Memory, held: Set<Position> }
+pub unique type Turn { sender: Sender, memory: Memory, held: Set<Position>, steps: Steps }
+  // What it goes by is what its steps have shown it.
+  claim @steps.sender == @sender and @steps.known.memory == @memory
+  claim every n: Position { @steps.known.held.has(n) == @held.has(n) }
+
+// No failed store has left it in doubt which messages are on the disk.
+pub spec fn Turn.knows_what_is_held(self) -> Bool { not @steps.known.may_hold_more }
+
+pub spec fn Turn.is_finished(self) -> Bool { @steps.known.is_finished() }
 
 pub fn Turn.begin(inbox: Folders, sender: Sender, take held: Set<Position>) -> Turn {
-  Turn { sender, memory: inbox.load_memory(sender), held }
+  claim if succeeds { result.knows_what_is_held() }
+  claim if succeeds {
+    result.sender == sender
+      and identical(result.held, old held)
+      and last Folders.load_memory(_, owner) returned loaded
+      and owner == sender
+      and result.memory == loaded
+  }
+
+  memory = inbox.load_memory(sender)
+  steps = Steps.begin(sender, memory, held)
+  Turn { sender, memory, held, steps }
 }
 
 fn Turn.message(self, position: Position) -> Message { Message { sender: @sender, position } }
@@ -63,6 +84,11 @@ pub fn Turn.receive(edit self, inbox: Folders, spooled: Spooled, position: Posit
 
   claim if succeeds and (old @memory).released.covers(position) { Folders.write_receipt returned _ }
 
+  claim if (old self).knows_what_is_held()
+      and (succeeds or fails io.Error { reason: :changed, .. }) {
+    @knows_what_is_held()
+  }
+
   // A later repeat gets its receipt on the strength of these two.
   claim identical(@memory, old @memory)
   claim every each in @held {
@@ -72,7 +98,7 @@ pub fn Turn.receive(edit self, inbox: Folders, spooled: Spooled, position: Posit
   message = @message(position)
   match @memory.judge(@held, position) {
     :new => {
-      inbox.store(spooled, message)
+      @steps.store(inbox, spooled, position)
       @held.add(position)
       Log.line("stored {message.name()}")
     }
@@ -84,12 +110,13 @@ pub fn Turn.receive(edit self, inbox: Folders, spooled: Spooled, position: Posit
     :already_held | :already_released => Log.line("dropped a repeat of {message.name()}")
   }
 
-  inbox.write_receipt(message)
+  @steps.write_receipt(inbox, position)
   inbox.remove_from_spool(spooled.name)
 }
 
 // Like `receive`, for an end notice. That's stored in the memory, and is never released.
 pub fn Turn.receive_end_notice(edit self, inbox: Folders, spooled: Spooled, position: Position) {
+  proved require @knows_what_is_held()
   spec arrived = Message { sender: old @sender, position, is_end_notice: true }
   claim before Folders.write_receipt(_, answered) {
     answered == arrived
@@ -107,13 +134,14 @@ pub fn Turn.receive_end_notice(edit self, inbox: Folders, spooled: Spooled, posi
   }
 
   claim if succeeds { has_replied_to(arrived) }
+  claim @knows_what_is_held()
 
   notice = Message { sender: @sender, position, is_end_notice: true }
 
   // A sender may have taken the name for that of a last message, whose text mustn't be dropped.
   if not spooled.is_empty() { return refuse(inbox, spooled, notice, :notice_has_text) }
   if not @memory.end_series(@held, position) { return refuse(inbox, spooled, notice, :wrong_end) }
-  inbox.save_memory(@sender, @memory)
+  @steps.save_memory(inbox, @memory)
   Log.line("stored {notice.name()}")
 
   inbox.write_receipt(notice)
@@ -128,14 +156,16 @@ fn refuse(inbox: Folders, spooled: Spooled, message: Message, refusal: Refusal) 
 }
 
 pub fn Turn.waive(edit self, inbox: Folders, span: Span) {
-  claim if succeeds {
-    last Folders.save_memory(_, sender, saved) returned _
-      and sender == old @sender
-      and every n in span.start..span.end { saved.waived.covers(n) }
+  proved require @knows_what_is_held()
+  claim if succeeds { Folders.save_memory returned _ }
+  claim before Folders.save_memory(_, sender, saved) {
+    sender == old @sender and every n: Int {
+      saved.waived.covers(n) == ((old @memory).waived.covers(n) or span.has(n))
+    }
   }
 
   if not @memory.waive(@held, span) { fail NotMissing { sender: @sender, span } }
-  inbox.save_memory(@sender, @memory)
+  @steps.save_memory(inbox, @memory)
   Log.line("waived {@sender} {names.span_text(span)}")
 }
 
@@ -152,6 +182,10 @@ pub fn Turn.release(edit self, inbox: Folders) {
     last Folders.save_memory(_, sender, saved) returned _
       and sender == message.sender
       and saved.released.covers(message.position)
+  }
+
+  claim before Folders.save_memory(_, sender, saved) {
+    sender == old @sender and saved.waived == (old @memory).waived
   }
 
   claim before Folders.publish(_, message) {
@@ -174,6 +208,7 @@ pub fn Turn.release(edit self, inbox: Folders) {
   }
 
   // Every message that's due is released.
+  claim if succeeds { @is_finished() }
   claim every position in old @held {
     if succeeds and (old @memory).has_no_gap_before(old @held, position) {
       was_published(Message { sender: old @sender, position })
@@ -190,19 +225,33 @@ pub fn Turn.release(edit self, inbox: Folders) {
   }
 
   due = @memory.due(@held)
+  prove every n: Position {
+    due.has(n) == (@held.has(n) and not @steps.known.has_gap_before(n))
+  }
+
   if due.is_empty() { return }
 
   uncommitted = due.filter(position => not @memory.released.has(position))
-  inbox.stage(uncommitted.map(position => @message(position)))
+  @steps.stage(inbox, uncommitted)
   @memory.record_release(due)
-  inbox.save_memory(@sender, @memory)
+  prove every n in due { @memory.is_settled_before(n) }
+  prove @steps.known.allows_releases(@memory)
+  prove @steps.known.allows_skips(@memory)
+  @steps.save_memory(inbox, @memory)
+  spec committed = @memory
 
-  for position in due {
-    message = @message(position)
-    inbox.publish(message)
-    inbox.remove_held(message)
+  for at, position in due {
+    invariant @steps.known.is_saved and @memory == committed
+    invariant every n: Position {
+      @held.has(n) == ((old @held).has(n) and not due[..at].has(n))
+    }
+
+    invariant every n in due[..at] { was_published(Message { sender: old @sender, position: n }) }
+
+    @steps.publish(inbox, position)
+    @steps.remove_held(inbox, position)
     @held.swap_remove(position)
-    Log.line("released {message.name()}")
+    Log.line("released {@message(position).name()}")
   }
 
   inbox.sync(:held)

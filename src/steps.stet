@@ -1,0 +1,94 @@
+// Ties the code to src/protocol.stet. A turn takes each of those steps through a method here, which
+// has its caller prove that the step is allowed, and notes what the turn knows afterwards.
+import io
+import ./folders { Folders, Spooled }
+import ./memory { Memory }
+import ./names { Message, Position, Sender }
+import ./protocol { Knowledge, Step }
+
+// It's unique because a copy wouldn't know of the steps that the original went on to take.
+pub unique type Steps { pub readonly sender: Sender, pub readonly known: ProofOnly<Knowledge> }
+
+pub fn Steps.begin(sender: Sender, memory: Memory, held: Set<Position>) -> Steps {
+  claim every n: Position { result.known.held.has(n) == held.has(n) }
+
+  Steps { sender, known: proof_only(Knowledge.at_start(memory, SpecSet.of(held.keys()))) }
+}
+
+fn Steps.message(self, position: Position) -> Message { Message { sender: @sender, position } }
+
+pub fn Steps.store(edit self, inbox: Folders, spooled: Spooled, position: Position) {
+  spec step = Step.store(position)
+  proved require @known.allows(step)
+  claim succeeds == Folders.store(message: (old self).message(position)) returned _
+
+  // The copy of a file that changed is given up before it gets its name.
+  claim if Folders.store failed io.Error { reason: :changed, .. } {
+    identical(@known, old @known)
+  } else {
+    identical(@known, (old @known).after(step, succeeds))
+  }
+
+  inbox.store(spooled, @message(position)) catch e {
+    if e.reason is not :changed { @known = proof_only(@known.after(step, false)) }
+    fail e
+  }
+
+  @known = proof_only(@known.after(step, true))
+}
+
+// This teaches the turn nothing.
+pub fn Steps.write_receipt(self, inbox: Folders, position: Position) {
+  proved require @known.allows(:write_receipt(position))
+  claim succeeds == Folders.write_receipt(message: @message(position)) returned _
+
+  inbox.write_receipt(@message(position))
+}
+
+pub fn Steps.stage(edit self, inbox: Folders, positions: [Position]) {
+  spec step = Step.stage(SpecSet.of(positions))
+  proved require @known.allows(step)
+  claim succeeds == Folders.stage returned _
+  claim identical(@known, (old @known).after(step, succeeds))
+
+  inbox.stage(positions.map(position => @message(position))) catch e {
+    @known = proof_only(@known.after(step, false))
+    fail e
+  }
+
+  @known = proof_only(@known.after(step, true))
+}
+
+pub fn Steps.save_memory(edit self, inbox: Folders, memory: Memory) {
+  spec step = Step.save_memory(memory)
+  proved require @known.allows(step)
+  claim succeeds == Folders.save_memory(_, old @sender, memory) returned _
+  claim identical(@known, (old @known).after(step, succeeds))
+
+  inbox.save_memory(@sender, memory) catch e {
+    @known = proof_only(@known.after(step, false))
+    fail e
+  }
+
+  @known = proof_only(@known.after(step, true))
+}
+
+pub fn Steps.publish(edit self, inbox: Folders, position: Position) {
+  spec step = Step.publish(position)
+  proved require @known.allows(step)
+  claim succeeds == Folders.publish(message: (old self).message(position)) returned _
+  claim identical(@known, (old @known).after(step, succeeds))
+
+  inbox.publish(@message(position))
+  @known = proof_only(@known.after(step, true))
+}
+
+pub fn Steps.remove_held(edit self, inbox: Folders, position: Position) {
+  spec step = Step.remove_held(position)
+  proved require @known.allows(step)
+  claim succeeds == Folders.remove_held(message: (old self).message(position)) returned _
+  claim identical(@known, (old @known).after(step, succeeds))
+
+  inbox.remove_held(@message(position))
+  @known = proof_only(@known.after(step, true))
+}
