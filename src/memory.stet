@@ -98,10 +98,7 @@ pub fn Memory.due(self, held: Set<Position>) -> List<Position> {
 
 // Returns what's missing, before the latest position that the sender is known to have reached.
 pub fn Memory.gaps(self, held: Set<Position>) -> Ranges {
-  claim every n: Int {
-    if result.covers(n) { not @accounts_for(held, n) }
-  }
-
+  claim every n: Int { result.covers(n) == @is_missing(held, n) }
   claim every position in held {
     every n in 0..position { result.covers(n) or @accounts_for(held, n) }
   }
@@ -159,6 +156,13 @@ pub fn Memory.end_series(edit self, held: Set<Position>, first_unused: Position)
 
   claim if result {
     every n in tail.start..tail.end { not @released.covers(n) and not held.has(n) }
+  }
+
+  // The first notice for a series is accepted, unless a message contradicts it.
+  claim if every n in tail.start..tail.end {
+    not @released.covers(n) and not held.has(n) and not (old self).unused.covers(n)
+  } {
+    result
   }
 
   rest = names.rest_of_series(first_unused)

@@ -17,19 +17,47 @@ data Files { held: Set<Position> = Set(), arrivals: List<Arrival> = [] }
 // `strays` are the names in the spool that aren't messages' names.
 data Survey { senders: Map<Sender, Files> = Map(), strays: List<Text> = [] }
 
+fn Survey.held_for(self, sender: Sender) -> Set<Position> { @senders.get(sender)?.held else Set() }
+
+// Each sender is taken to hold exactly the messages that these names in held/ stand for.
+spec fn Survey.matches(self, held_names: [Text]) -> Bool {
+  every sender: Sender, position: Position {
+    spec is_held = @senders.get(sender) is some(files) and files.held.has(position)
+    is_held == any name in held_names {
+      names.parse_message(name) is some(message)
+        and message.sender == sender
+        and message.position == position
+    }
+  }
+}
+
 fn survey(inbox: Folders) -> Survey {
+  claim before Folders.list(_, _) { Folders.settle returned _ }
+  claim if succeeds {
+    any Folders.list(_, place) returned listed { place is :held and result.matches(listed) }
+  }
+
   inbox.settle()
   var found = Survey {}
 
   // A sender that has nothing held may still have a request to be written or withdrawn.
-  for name in inbox.list(:memory) { found.senders[Sender.of(name) else continue] = Files {} }
+  for name in inbox.list(:memory) {
+    invariant found.matches([])
 
-  for name in inbox.list(:held) {
+    found.senders[Sender.of(name) else continue] = Files {}
+  }
+
+  held_names = inbox.list(:held)
+  for at, name in held_names {
+    invariant found.matches(held_names[..at])
+
     message = names.parse_message(name) else continue
     found.senders.get_or_insert(message.sender, Files {}).held.add(message.position)
   }
 
   for name in inbox.list(:spool) {
+    invariant found.matches(held_names)
+
     if names.parse_message(name) is some(message) {
       arrival = Arrival { name, position: message.position, is_end_notice: message.is_end_notice }
       found.senders.get_or_insert(message.sender, Files {}).arrivals.push(arrival)
@@ -108,6 +136,15 @@ fn take_turn(
       and saved.waived == loaded.waived
   }
 
+  claim Turn.begin.calls.size <= 1
+  claim before Turn.begin(_, owner, held) { owner == sender and held == files.held }
+  claim Turn.begin failed _ or Turn.release called
+  claim if succeeds {
+    Turn.release returned _
+      and last Turn.gaps returned gaps
+      and Requests.update(sender: sender, gaps: gaps) returned _
+  }
+
   var current = Turn.begin(inbox, sender, files.held)
 
   // What's stored is released even if the rest can't be. Collecting it may be what makes room.
@@ -118,6 +155,17 @@ fn take_turn(
 
 // A failure ends only the turn of the sender that it's about.
 pub fn pass(inbox: Folders, edit asked: Requests) -> Outcome {
+  claim survey failed _
+    or last survey returned found
+      and every sender, _ in found.senders { take_turn(sender: sender) called }
+
+  // Nothing has changed a sender's files between their listing and its turn.
+  claim before take_turn(_, sender, files) {
+    last survey returned found
+      and found.senders.get(sender) == files
+      and take_turn(sender: sender) never called
+  }
+
   found = survey(inbox)
   var outcome = Outcome {}
   for sender, files in found.senders {
@@ -141,11 +189,21 @@ pub fn run_once(inbox: Folders) -> Outcome {
 }
 
 pub fn waive(inbox: Folders, sender: Sender, span: Span) -> Outcome {
+  claim if succeeds { Turn.waive(span: span) returned _ }
+  claim before Turn.waive(_, _, _) {
+    last survey returned found
+      and last Turn.begin(_, owner, held) returned _
+      and owner == sender
+      and held == found.held_for(sender)
+  }
+
+  claim after Turn.waive(_, _, _) returned _ { run_once called }
+
   // The missing messages may be in the spool by now. Whatever fails here is tried again below.
   _ = run_once(inbox)
 
   found = survey(inbox)
-  var current = Turn.begin(inbox, sender, found.senders.get(sender)?.held else Set())
+  var current = Turn.begin(inbox, sender, found.held_for(sender))
   current.waive(inbox, span)
   run_once(inbox)
 }

@@ -12,6 +12,18 @@ pub type Requests { remind_after: Duration, latest: Map<Sender, Request> = Map()
 pub fn Requests.new(remind_after: Duration) -> Requests { Requests { remind_after } }
 
 pub fn Requests.update(edit self, inbox: Folders, sender: Sender, gaps: Ranges) {
+  // Gaps are asked for, unless this process has already asked for just those.
+  claim if succeeds and not gaps.spans.is_empty() {
+    Folders.write_request(_, sender, gaps) returned _ or (old @latest).get(sender)?.gaps == gaps
+  }
+
+  claim if succeeds and gaps.spans.is_empty() { Folders.withdraw_request(_, sender) returned _ }
+
+  // A request is only remembered once it has been written.
+  claim every asked, request in @latest {
+    (old @latest).get(asked) == request or Folders.write_request(_, asked, request.gaps) returned _
+  }
+
   if gaps.spans.is_empty() {
     @latest.swap_remove(sender)
     return inbox.withdraw_request(sender)

@@ -50,7 +50,11 @@ pub fn Turn.begin(inbox: Folders, sender: Sender, take held: Set<Position>) -> T
 
 fn Turn.message(self, position: Position) -> Message { Message { sender: @sender, position } }
 
-pub fn Turn.gaps(self) -> Ranges { @memory.gaps(@held) }
+pub fn Turn.gaps(self) -> Ranges {
+  claim every n: Int { result.covers(n) == @memory.is_missing(@held, n) }
+
+  @memory.gaps(@held)
+}
 
 spec fn has_replied_to(message: Message) -> Bool {
   Folders.write_receipt(message: message) returned _
