@@ -611,3 +611,68 @@ test "a message that doesn't fit on the disk doesn't hold back those before it" 
     expect replies() == ["received a.1.1", "received a.1.2.end", "received a.2.1"]
   })
 }
+
+type Id = Int where 0 <= it < 7  // an index in `whole_order`
+type Mishap = kill | power_cut | disk_error
+data Round { sent: (Id, Id), waived: Id?, mishap: Mishap, is_collected: Bool }
+
+// Runs a command, and returns its exit code. The mishap comes at any of its file operations.
+fn interrupt(command: Str, mishap: Mishap) -> Int {
+  operation = 1 + Sim.below(250)
+  if mishap is :disk_error {
+    main_host().edit_disk(disk => disk.failing_calls = [operation])
+    code = run_command(command).exit_code
+    main_host().edit_disk(disk => disk.failing_calls = [])
+    return code
+  }
+
+  (result, _) = sim.pause_at_file_operation(
+    operation,
+    1m,
+    () => run_command(command),
+    caller => sim.kill(caller),
+  )
+  if mishap is :power_cut { power_loss() }
+  result.exit_code
+}
+
+// The other tests interrupt one run. This tries what src/promise.stet assumes, over many.
+test "after one mishap upon another, each message is released once and in order" (
+  rounds: [Round; 8],
+) with scenarios {
+  with_inbox(() => {
+    all = whole_order.map(id => "a.{id}")
+    var collected = List<Text>(), answers = List<Text>()
+    var may_be_waived = Set<Text>(), surely_waived = Set<Text>()
+    for round in rounds {
+      send("{all[round.sent.0]} {all[round.sent.1]}")
+      if round.waived is some(id) and not all[id].ends_with(".end") {
+        may_be_waived.add(all[id])
+        code = interrupt("waive box a {whole_order[id]}", round.mishap)
+        if code == 0 { surely_waived.add(all[id]) }
+      } else {
+        _ = interrupt("run box", round.mishap)
+      }
+
+      if round.is_collected { collected.append(take_all("collection")) }
+      answers.append(replies())
+    }
+
+    // The spool is lost, and the sender only resends what has no receipt.
+    _ = take_all("spool")
+    send(all.filter(name => not answers.has("received {name}")).join(" "))
+    run()
+    collected.append(take_all("collection"))
+    answers.append(replies())
+
+    refused = all.filter(name => not answers.has("received {name}"))
+    for name in refused {
+      expect may_be_waived.has(name)
+      expect answers.has("refused {name}: it came after its number had been waived")
+    }
+
+    expect surely_waived.all(name => refused.has(name))
+    expect collected == all.filter(name => not refused.has(name) and not name.ends_with(".end"))
+    for folder in ["spool", "held", "collection"] { expect all_names_in(folder).is_empty() }
+  })
+}
