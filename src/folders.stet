@@ -58,6 +58,16 @@ pub fn open_and_tidy(path: Path) -> Folders {
 // A kill or a failed sync may have left changes that can be seen but aren't on the disk yet. They
 // have to be there before a receipt or a release relies on them. Fails if a folder is missing.
 pub fn Folders.settle(self) {
+  claim every place in Place.all {
+    if succeeds {
+      any io.Folder.subfolder(_, name) returned folder {
+        name == place.name and any io.Folder.sync(synced, path) returned _ {
+          synced.name == folder.name and path == ""
+        }
+      }
+    }
+  }
+
   for place in Place.all { @top.subfolder(place.name).sync() }
 }
 

@@ -254,6 +254,32 @@ test "a file with a wrong name is set aside, and replaces no other" with scenari
   })
 }
 
+test "the longest wrong name can be set aside twice" with scenarios {
+  with_inbox(() => {
+    for _ in 0..2 { expect exchange("x".repeat(255)) == "" }
+    expect take_all("refused").size == 2 and names_in("spool").is_empty()
+  })
+}
+
+test "a file that can't be set aside stays in the spool, and fails the run" with scenarios {
+  with_inbox(() => {
+    send("notes.txt a.1.1")
+    main_host().edit_disk(disk => disk.denied = ["box/refused/notes.txt"])
+    expect run_command("run box").exit_code == 1
+    expect collect() == "a.1.1" and names_in("spool") == ["notes.txt"]
+  })
+}
+
+test "a run removes the half-written files that a kill left" with scenarios {
+  with_inbox(() => {
+    send("a.1.2 b.1.1.end")
+    _ = simulate(() => run_command("run box"))
+    _ = take_all("spool")  // Saving the same file again would also remove it.
+    run()
+    for folder in ["held", "memory", "outbox"] { expect all_names_in(folder) == names_in(folder) }
+  })
+}
+
 test "a file that can't be read doesn't stop its sender's others" with scenarios {
   with_inbox(() => {
     send("a.1.1 a.1.2 a.1.3")
@@ -343,6 +369,16 @@ test "a message that comes after its waiver is refused, and kept" with scenarios
     expect exchange("a.1.1") == "a.1.2"
     expect replies() == ["refused a.1.1: it came after its number had been waived"]
     expect take_all("refused") == ["a.1.1"]
+  })
+}
+
+test "a waiver whose release fails says so, and the next run finishes it" with scenarios {
+  with_inbox(() => {
+    _ = exchange("a.1.2")
+    main_host().edit_disk(disk => disk.denied = ["box/collection/a.000001.000000000002"])
+    expect waive("a 1.1") == 1 and collect() == ""
+    main_host().edit_disk(disk => disk.denied = [])
+    expect exchange("") == "a.1.2"
   })
 }
 
@@ -511,6 +547,18 @@ test "watch asks again when the gaps change or a reminder is due, and not otherw
     send("a.1.5")
     wait(1s)
     expect replies() == ["received a.1.5", "missing a 1.1\nmissing a 1.4"]
+    watching.signal(:kill)
+  })
+}
+
+test "watch reminds more often than it would otherwise make a pass" with scenarios {
+  with_inbox(() => {
+    send("a.1.2")
+    watching = start_command("watch box --remind 2s")
+    wait(1s)
+    _ = replies()
+    wait(2s)
+    expect replies() == ["missing a 1.1"]
     watching.signal(:kill)
   })
 }

@@ -26,6 +26,8 @@ test "anything else isn't a message" {
   expect parse_message(name) is none
 }
 
+expect is_sender("abcdefghijklmnopqrstuvwxyz-0123456789_")
+
 test "the longest name is accepted, and no longer one" {
   longest = "{"a".repeat(200)}.999999.999999999999"
   expect parse_message(longest)?.name() == longest

@@ -39,14 +39,15 @@ collect ""
 same "$(ls -A box/spool)" ""
 same "$(ls -Aq box/refused | wc -l)" 6
 
-# A file is left alone while its writer has it open.
-exec 3> box/spool/d.1.1
+# A file is left alone while its writer has it open, even one with a wrong name.
+exec 3> box/spool/d.1.1 4> box/spool/d.part
 printf half >&3
-"$PROGRAM" run box 3>&-
+"$PROGRAM" run box 3>&- 4>&-
 collect ""
 test ! -e box/outbox/d.1.1.receipt
+test -e box/spool/d.part
 echo way >&3
-exec 3>&-
+exec 3>&- 4>&-
 "$PROGRAM" run box
 collect halfway
 
