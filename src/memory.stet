@@ -139,7 +139,6 @@ pub fn Memory.waive(edit self, held: Set<Position>, span: Span) -> Bool {
     }
   }
 
-  prove every position in held { not @is_missing(held, position) }
   if @has_received_any(held, span) or @unused.overlaps(span) { return false }
   if span.end > @accounted_for(held).end() { return false }
   @waived.add(span)

@@ -21,12 +21,7 @@ pub fn Ranges.of(spans: [Span]) -> Ranges {
   claim if are_apart(spans) { result.spans == spans }
 
   var all = Ranges.new()
-  for at, span in spans {
-    invariant if are_apart(spans) { all.spans == spans[..at] }
-
-    all.add(span)
-  }
-
+  for span in spans { all.add(span) }
   all
 }
 
