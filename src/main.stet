@@ -2,6 +2,7 @@
 import cli
 import io
 import ./folders { Folders }
+import ./memory { Memory }
 import ./names { Sender }
 import ./receiver { Outcome }
 import ./steps { Steps }
@@ -27,6 +28,15 @@ claim never uses Folders.save_memory except [Steps.save_memory]
 claim never uses Folders.publish except [Steps.publish]
 claim never uses Folders.remove_held except [Steps.remove_held]
 claim never uses Steps.begin except [Turn.begin]
+
+// It also counts on each turn starting from a fresh listing, which src/receiver.stet's claims
+// cover.
+claim never uses Turn.begin except [receiver.take_turn, receiver.waive]
+claim never uses receiver.take_turn except [receiver.pass]
+
+// Besides a waiver, only an end notice can close a gap without its message.
+claim never uses Memory.end_series except [Turn.receive_end_notice]
+claim never uses Turn.receive_end_notice except [receiver.receive_all]
 
 // Nor is there another way to change a file.
 claim never uses files except [

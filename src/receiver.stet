@@ -104,6 +104,13 @@ fn Arrival.rank(self) -> (Int, Bool, Int) {
 
 fn receive_all(inbox: Folders, edit current: Turn, arrivals: [Arrival], edit outcome: Outcome) {
   proved require current.knows_what_is_held()
+  claim before Turn.receive_end_notice(_, _, spooled, position) {
+    arrivals.has(Arrival { name: spooled.name, position, is_end_notice: true })
+  }
+
+  claim before Turn.receive(_, _, spooled, position) {
+    arrivals.has(Arrival { name: spooled.name, position, is_end_notice: false })
+  }
 
   for arrival in arrivals.sorted_by(each => each.rank()) {
     // After a failed store, an end notice could cover a message that's on the disk after all.

@@ -140,6 +140,14 @@ pub fn Turn.receive_end_notice(edit self, inbox: Folders, spooled: Spooled, posi
   claim if succeeds { has_replied_to(arrived) }
   claim @knows_what_is_held()
 
+  // It gives up on nothing but the rest of its own series.
+  claim before Folders.save_memory(_, _, saved) {
+    every n: Int {
+      saved.unused.covers(n)
+        == ((old @memory).unused.covers(n) or names.rest_of_series(position).has(n))
+    }
+  }
+
   notice = Message { sender: @sender, position, is_end_notice: true }
 
   // A sender may have taken the name for that of a last message, whose text mustn't be dropped.
@@ -163,7 +171,7 @@ pub fn Turn.waive(edit self, inbox: Folders, span: Span) {
   proved require @knows_what_is_held()
   claim if succeeds { Folders.save_memory returned _ }
   claim before Folders.save_memory(_, sender, saved) {
-    sender == old @sender and every n: Int {
+    sender == old @sender and saved.unused == (old @memory).unused and every n: Int {
       saved.waived.covers(n) == ((old @memory).waived.covers(n) or span.has(n))
     }
   }
@@ -189,7 +197,9 @@ pub fn Turn.release(edit self, inbox: Folders) {
   }
 
   claim before Folders.save_memory(_, sender, saved) {
-    sender == old @sender and saved.waived == (old @memory).waived
+    sender == old @sender
+      and saved.waived == (old @memory).waived
+      and saved.unused == (old @memory).unused
   }
 
   claim before Folders.publish(_, message) {
