@@ -29,8 +29,7 @@ claim never uses Folders.publish except [Steps.publish]
 claim never uses Folders.remove_held except [Steps.remove_held]
 claim never uses Steps.begin except [Turn.begin]
 
-// It also counts on each turn starting from a fresh listing, which src/receiver.stet's claims
-// cover.
+// It also counts on each turn starting from a fresh listing, as these functions claim.
 claim never uses Turn.begin except [receiver.take_turn, receiver.waive]
 claim never uses receiver.take_turn except [receiver.pass]
 
@@ -38,7 +37,7 @@ claim never uses receiver.take_turn except [receiver.pass]
 claim never uses Memory.end_series except [Turn.receive_end_notice]
 claim never uses Turn.receive_end_notice except [receiver.receive_all]
 
-// Nor is there another way to change a file.
+// There's no other way to change a file.
 claim never uses files except [
   files.read,
   folders.create,

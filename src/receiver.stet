@@ -76,6 +76,10 @@ fn Outcome.report(edit self, problem: LogLine) {
 
 // Returns none unless the name is that of a complete file that can be read.
 fn pick_up(inbox: Folders, name: Str, edit outcome: Outcome) -> Spooled? {
+  claim before Folders.set_aside(_, moved) {
+    moved == name and Folders.inspect returned :not_a_file
+  }
+
   finding = inbox.inspect(name) catch e {
     outcome.report("{e}")
     return none
@@ -143,6 +147,7 @@ fn take_turn(
       and saved.waived == loaded.waived
   }
 
+  claim never uses Folders.set_aside except [pick_up, Turn.receive, Turn.receive_end_notice]
   claim Turn.begin.calls.size <= 1
   claim before Turn.begin(_, owner, held) { owner == sender and held == files.held }
   claim Turn.begin failed _ or Turn.release called

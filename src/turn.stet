@@ -82,12 +82,15 @@ pub fn Turn.receive(edit self, inbox: Folders, spooled: Spooled, position: Posit
   claim if succeeds { has_replied_to(arrived) }
 
   // Refusing everything would keep those claims.
+  claim before Folders.write_refusal(_, _, _) {
+    (old @memory).accounts_for(old @held, position) and not (old @memory).released.covers(position)
+  }
+
   claim if succeeds and not (old @memory).accounts_for(old @held, position) {
     @held.has(position) and Folders.write_receipt returned _
   }
 
-  claim if succeeds and (old @memory).released.covers(position) { Folders.write_receipt returned _ }
-
+  // So the turn can go on to the next arrival.
   claim if (old self).knows_what_is_held()
       and (succeeds or fails io.Error { reason: :changed, .. }) {
     @knows_what_is_held()
@@ -170,6 +173,16 @@ fn refuse(inbox: Folders, spooled: Spooled, message: Message, refusal: Refusal) 
 pub fn Turn.waive(edit self, inbox: Folders, span: Span) {
   proved require @knows_what_is_held()
   claim if succeeds { Folders.save_memory returned _ }
+  claim if every n in span.start..span.end { (old @memory).is_missing(old @held, n) } {
+    Folders.save_memory called
+  }
+
+  claim before Folders.save_memory(_, _, _) {
+    every n in span.start..span.end {
+      (old @memory).is_missing(old @held, n) or (old @memory).waived.covers(n)
+    }
+  }
+
   claim before Folders.save_memory(_, sender, saved) {
     sender == old @sender and saved.unused == (old @memory).unused and every n: Int {
       saved.waived.covers(n) == ((old @memory).waived.covers(n) or span.has(n))
