@@ -16,10 +16,10 @@
 2. A receipt is written only for a message that's durably stored, so a message with a receipt is
    never lost.
 3. Each sender's messages are released in its order. None passes a gap, until that gap is filled or
-   explicitly waived.
+   explicitly waived, which only the `waive` command does.
 4. A gap holds back only its own sender, and nothing is held that has no gap before it.
-5. Whenever the receiver is killed, its next run finishes the releases, receipts and requests that
-   it owed.
+5. Whenever the receiver is killed, its next run finishes the releases, receipts, refusals and
+   requests that it owed.
 
 ## Other rules
 - A sender's name is 1 to 200 of `a-z`, `0-9`, `-` and `_`, and doesn't begin with `-`. A series goes
@@ -27,6 +27,7 @@
 - Every sender starts at 1.1. For one that joins later, or skips a series, waive the gap.
 - A file with any other name, or anything that isn't a regular file, is moved to refused/ with no
   reply. A name that's taken there gets `~2`, `~3` and so on. Nothing empties that folder.
+- After a power cut, a refused file may be kept twice.
 - A message is refused if its number was waived, if it's past its series' end, or if it differs from
   the held one of that number. An end notice is refused if it isn't empty, or if it contradicts a
   message or an earlier notice.
