@@ -724,3 +724,48 @@ test "after one mishap upon another, each message is released once and in order"
     for folder in ["spool", "held", "collection"] { expect all_names_in(folder).is_empty() }
   })
 }
+
+type Obstacle = unreadable | too_big | behind_one_too_big
+
+// Puts a.1.2 and a.1.3 in the spool, so that a.1.3 has to stay there until `remove_obstacles`.
+fn send_two_obstructed(obstacle: Obstacle) {
+  send("a.1.2 a.1.3")
+  match obstacle {
+    :unreadable => main_host().edit_disk(disk => disk.denied = ["box/spool/a.1.3"])
+    :too_big => write_file("box/spool/a.1.3", "x".repeat(200_000))
+    :behind_one_too_big => write_file("box/spool/a.1.2", "x".repeat(200_000))
+  }
+
+  main_host().edit_disk(disk => disk.free_bytes = 100_000)
+}
+
+fn remove_obstacles() {
+  main_host().edit_disk(disk => {
+    disk.denied = []
+    disk.free_bytes = 1_000_000
+  })
+}
+
+test "a message that's stuck in the spool isn't waived" with scenarios {
+  with_inbox(() => {
+    _ = exchange("a.1.4")
+    send_two_obstructed(each(Obstacle.all))
+    result = run_command("waive box a 1.3")
+    remove_obstacles()
+    send("a.1.1")
+    run()
+    expect names_in("refused").is_empty() and take_all("collection").size == 4
+    expect result.exit_code == 1 and result.stderr.contains("a.1.3 is still in the spool")
+  })
+}
+
+test "a message that's stuck in the spool isn't cut off by an end notice" with scenarios {
+  with_inbox(() => {
+    send("a.1.1 a.1.3.end a.2.1")
+    send_two_obstructed(each(Obstacle.all))
+    expect run_command("run box").exit_code == 1
+    remove_obstacles()
+    run()
+    expect names_in("refused") == ["a.1.3.end"] and take_all("collection").size == 3
+  })
+}

@@ -51,6 +51,15 @@ exec 3>&- 4>&-
 "$PROGRAM" run box
 collect halfway
 
+# Nor is it waived meanwhile.
+send f.1.2
+exec 3> box/spool/f.1.1
+if "$PROGRAM" waive box f 1.1 3>&-; then exit 1; fi
+echo f.1.1 >&3
+exec 3>&-
+"$PROGRAM" run box
+collect "f.1.1 f.1.2"
+
 # The longest name that a message can have fits in every folder.
 long=$(printf '%0200d' 0)
 send "$long.1.1" "$long.999999.999999999999"
