@@ -3,7 +3,7 @@ import cli
 import io
 import ./folders { Folders }
 import ./memory { Memory }
-import ./names { Sender }
+import ./names { Position, Sender }
 import ./receiver { Outcome }
 import ./steps { Steps }
 import ./turn { Turn }
@@ -96,6 +96,15 @@ fn perform(command: Command) -> u8 {
       saved.waived.covers(n) == loaded.waived.covers(n)
         or saved.waived.covers(n) and command.waives(sender, n)
     }
+  }
+
+  // A message that was found in the spool is never given up, whether or not it could be stored.
+  claim before Folders.save_memory(_, sender, saved) {
+    last receiver.survey returned found
+      and last Folders.load_memory(_, _) returned loaded
+      and every n: Position {
+        if found.has_in_spool(sender, n) { saved.skips(n) == loaded.skips(n) }
+      }
   }
 
   match command {

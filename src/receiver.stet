@@ -14,10 +14,18 @@ data Arrival { name: Text, position: Position, is_end_notice: Bool }
 // The files of one sender.
 data Files { held: Set<Position> = Set(), arrivals: List<Arrival> = [] }
 
+spec fn Files.has_in_spool(self, position: Position) -> Bool {
+  any arrival in @arrivals { arrival.position == position and not arrival.is_end_notice }
+}
+
 // `strays` are the names in the spool that aren't messages' names.
 data Survey { senders: Map<Sender, Files> = Map(), strays: List<Text> = [] }
 
 fn Survey.held_for(self, sender: Sender) -> Set<Position> { @senders.get(sender)?.held else Set() }
+
+pub spec fn Survey.has_in_spool(self, sender: Sender, position: Position) -> Bool {
+  @senders.get(sender) is some(files) and files.has_in_spool(position)
+}
 
 // Each sender is taken to hold exactly the messages that these names in held/ stand for.
 spec fn Survey.matches(self, held_names: [Text]) -> Bool {
@@ -145,6 +153,13 @@ fn take_turn(
     last Folders.load_memory(_, owner) returned loaded
       and owner == saved_for
       and saved.waived == loaded.waived
+  }
+
+  // A message that has reached the spool is never given up, whether or not it could be stored.
+  claim before Folders.save_memory(_, saved_for, saved) {
+    saved_for == sender and last Folders.load_memory(_, _) returned loaded and every n: Position {
+      if files.has_in_spool(n) { saved.skips(n) == loaded.skips(n) }
+    }
   }
 
   claim never uses Folders.set_aside except [pick_up, Turn.receive, Turn.receive_end_notice]
