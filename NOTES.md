@@ -36,6 +36,8 @@
   or to root.
 - Only what's missing can be waived, so not a number beyond the sender's latest. A waiver first takes
   in the spool. It can be repeated, but not taken back.
+- An awaited message that's stuck in the spool isn't given up. A waiver that covers it fails, and an
+  end notice that it would contradict waits. To waive it, move it out of the spool first.
 - `run` and `waive` write a request for every sender that has a gap. `watch` does so when it starts,
   when the gaps change, and for a reminder, which may be 10 seconds late. An unsent request is
   removed once the gaps are closed.

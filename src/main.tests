@@ -755,7 +755,7 @@ test "a message that's stuck in the spool isn't waived" with scenarios {
     send("a.1.1")
     run()
     expect names_in("refused").is_empty() and take_all("collection").size == 4
-    expect result.exit_code == 1 and result.stderr.contains("a.1.3 is still in the spool")
+    expect result.exit_code == 1 and result.stderr.contains(`"a.1.3" is still in the spool`)
   })
 }
 

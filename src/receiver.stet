@@ -1,13 +1,21 @@
 // A pass over the whole inbox, in which each sender gets a turn.
 import io
 import ./folders { Folders, Spooled }
-import ./names { Position, Sender }
+import ./names { Message, Position, Sender }
 import ./ranges { Span }
 import ./requests { Requests }
 import ./turn { Turn }
 
 // What a pass had to leave for a later one.
 pub data Outcome { has_failed: Bool = false, has_unfinished_file: Bool = false }
+
+pub data StillInSpool { message: Message }
+
+pub StillInSpool is Shown {
+  fn text(self) -> LogLine {
+    "{@message.name()} is still in the spool, so nothing was waived"
+  }
+}
 
 data Arrival { name: Text, position: Position, is_end_notice: Bool }
 
@@ -21,7 +29,7 @@ spec fn Files.has_in_spool(self, position: Position) -> Bool {
 // `strays` are the names in the spool that aren't messages' names.
 data Survey { senders: Map<Sender, Files> = Map(), strays: List<Text> = [] }
 
-fn Survey.held_for(self, sender: Sender) -> Set<Position> { @senders.get(sender)?.held else Set() }
+fn Survey.files_of(self, sender: Sender) -> Files { @senders.get(sender) else Files {} }
 
 pub spec fn Survey.has_in_spool(self, sender: Sender, position: Position) -> Bool {
   @senders.get(sender) is some(files) and files.has_in_spool(position)
@@ -114,6 +122,22 @@ fn Arrival.rank(self) -> (Int, Bool, Int) {
   (names.series_of(@position), @is_end_notice, @position)
 }
 
+// Finds a message in this range that has arrived but isn't stored yet, so that it only seems
+// missing.
+fn find_unstored(current: Turn, arrivals: [Arrival], span: Span) -> Position? {
+  claim if result is none {
+    every arrival in arrivals {
+      arrival.is_end_notice
+        or not span.has(arrival.position)
+        or not current.awaits(arrival.position)
+    }
+  }
+
+  arrivals.first_where(arrival => {
+    not arrival.is_end_notice and span.has(arrival.position) and current.awaits(arrival.position)
+  })?.position
+}
+
 fn receive_all(inbox: Folders, edit current: Turn, arrivals: [Arrival], edit outcome: Outcome) {
   proved require current.knows_what_is_held()
   claim before Turn.receive_end_notice(_, _, spooled, position) {
@@ -130,7 +154,11 @@ fn receive_all(inbox: Folders, edit current: Turn, arrivals: [Arrival], edit out
 
     spooled = pick_up(inbox, arrival.name, edit outcome) else continue
     if arrival.is_end_notice {
-      current.receive_end_notice(inbox, spooled, arrival.position)
+      // A notice can't be taken back, so it waits for a message that would contradict it.
+      if find_unstored(current, arrivals, names.rest_of_series(arrival.position)) is none {
+        current.receive_end_notice(inbox, spooled, arrival.position)
+      }
+
       continue
     }
 
@@ -221,7 +249,7 @@ pub fn waive(inbox: Folders, sender: Sender, span: Span) -> Outcome {
     last survey returned found
       and last Turn.begin(_, owner, held) returned _
       and owner == sender
-      and held == found.held_for(sender)
+      and held == found.files_of(sender).held
   }
 
   claim after Turn.waive(_, _, _) returned _ { run_once called }
@@ -229,8 +257,12 @@ pub fn waive(inbox: Folders, sender: Sender, span: Span) -> Outcome {
   // The missing messages may be in the spool by now. Whatever fails here is tried again below.
   _ = run_once(inbox)
 
-  found = survey(inbox)
-  var current = Turn.begin(inbox, sender, found.held_for(sender))
+  files = survey(inbox).files_of(sender)
+  var current = Turn.begin(inbox, sender, files.held)
+  if find_unstored(current, files.arrivals, span) is some(position) {
+    fail StillInSpool { message: Message { sender, position } }
+  }
+
   current.waive(inbox, span)
   run_once(inbox)
 }

@@ -50,6 +50,12 @@ pub fn Turn.begin(inbox: Folders, sender: Sender, take held: Set<Position>) -> T
 
 fn Turn.message(self, position: Position) -> Message { Message { sender: @sender, position } }
 
+pub fn Turn.awaits(self, position: Position) -> Bool {
+  claim result == not @memory.accounts_for(@held, position)
+
+  @memory.judge(@held, position) is :new
+}
+
 pub fn Turn.gaps(self) -> Ranges {
   claim every n: Int { result.covers(n) == @memory.is_missing(@held, n) }
 
