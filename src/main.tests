@@ -769,3 +769,59 @@ test "a message that's stuck in the spool isn't cut off by an end notice" with s
     expect names_in("refused") == ["a.1.3.end"] and take_all("collection").size == 3
   })
 }
+
+// Sends a file as README.md says to, so that it takes the place of any other with that name.
+fn send_by_rename(name: Str, text: Str) {
+  main_host().run_function(() => io.Folder.open_to_edit("box").save("spool/{name}", text))
+}
+
+test "a text that replaces a message before its receipt isn't removed unread" with scenarios {
+  with_inbox(() => {
+    write_file("box/spool/a.1.2", "first")
+    operation = each(1..=120)
+    (_, is_replaced) = sim.pause_at_file_operation(
+      operation,
+      1m,
+      () => run_command("run box"),
+      _ => {
+        if not names_in("outbox").is_empty() { return false }
+        send_by_rename("a.1.2", "second")
+        true
+      },
+    )
+
+    if operation == 120 { expect is_replaced is none }  // So no operation was left out.
+    if is_replaced != true { return }
+    run()
+    kept = (exchange("a.1.1"), take_all("refused").join(" "))
+    expect kept is ("a.1.1 second", "") | ("a.1.1 first", "second")
+  })
+}
+
+test "a file that its writer gives up on at any point in a run isn't stored" with scenarios {
+  with_inbox(() => {
+    is_resent = each(false, true)
+    operation = each(1..=120)
+    tasks.cancel_when(
+      () => main_host().run_function(() => {
+        writer = io.Folder.open_to_edit("box").open_to_write("spool/a.1.1")
+        writer.add("half")
+        _ = tasks.sleep(10m)
+      }),
+      () => {
+        wait(1s)
+        (_, given_up) = sim.pause_at_file_operation(
+          operation,
+          1m,
+          () => run_command("run box"),
+          _ => if is_resent { send_by_rename("a.1.1", "a.1.1") } else { _ = take_all("spool") },
+        )
+
+        if operation == 120 { expect given_up is none }  // So no operation was left out.
+      },
+    )
+
+    send_by_rename("a.1.1", "a.1.1")
+    expect exchange("") == "a.1.1"
+  })
+}
