@@ -775,6 +775,14 @@ fn send_by_rename(name: Str, text: Str) {
   main_host().run_function(() => io.Folder.open_to_edit("box").save("spool/{name}", text))
 }
 
+fn rewrite_in_place(name: Str, text: Str) {
+  main_host().run_function(() => {
+    file = io.Folder.open_to_edit("box").open_to_write("spool/{name}")
+    file.resize(0)
+    file.add(text)
+  })
+}
+
 test "a text that replaces a message before its receipt isn't removed unread" with scenarios {
   with_inbox(() => {
     write_file("box/spool/a.1.2", "first")
@@ -795,6 +803,49 @@ test "a text that replaces a message before its receipt isn't removed unread" wi
     run()
     kept = (exchange("a.1.1"), take_all("refused").join(" "))
     expect kept is ("a.1.1 second", "") | ("a.1.1 first", "second")
+  })
+}
+
+// There's a row for each way that a file can leave the spool. a.1.2 is held, with its name as text.
+table Replacement | file: Str   | first: Str | second: Str | is_acceptable: Bool {
+  same_again      | "a.1.3"     | "one"      | "one"       | true
+  repeat_by_other | "a.1.2"     | "a.1.2"    | "other"     | false
+  other_by_repeat | "a.1.2"     | "other"    | "a.1.2"     | true
+  notice_by_text  | "a.1.4.end" | ""         | "text"      | false
+  text_by_notice  | "a.1.4.end" | "text"     | ""          | true
+}
+
+test "a file that replaces one with no reply yet is judged by its own text" with scenarios {
+  with_inbox(() => {
+    _ = exchange("a.1.2")
+    _ = replies()
+    case = each(Replacement.all)
+    is_in_place = each(false, true)
+    write_file("box/spool/{case.file}", case.first)
+    operation = each(1..=120)
+    (_, is_replaced) = sim.pause_at_file_operation(
+      operation,
+      1m,
+      () => run_command("run box"),
+      _ => {
+        if not names_in("outbox").is_empty() { return false }
+        if is_in_place {
+          rewrite_in_place(case.file, case.second)
+        } else {
+          send_by_rename(case.file, case.second)
+        }
+
+        true
+      },
+    )
+
+    if operation == 120 { expect is_replaced is none }  // So no operation was left out.
+    if is_replaced != true { return }
+    run()
+    reply = if case.is_acceptable { "receipt" } else { "refusal" }
+    expect names_in("outbox").has("{case.file}.{reply}")
+    expect take_all("refused").has(case.second) == not case.is_acceptable
+    expect names_in("spool").is_empty()
   })
 }
 
