@@ -34,6 +34,8 @@
 - A repeat gets another receipt.
 - A file that's still open for writing is left for later. Linux only tells that to the file's owner
   or to root.
+- A file that replaces one that's being dealt with is left for the next pass. That can be missed
+  once the first one's reply is there, since Linux can't check a name and remove it in one step.
 - Only what's missing can be waived, so not a number beyond the sender's latest. A waiver first takes
   in the spool. It can be repeated, but not taken back.
 - An awaited message that's stuck in the spool isn't given up. A waiver that covers it fails, and an

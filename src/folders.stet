@@ -121,7 +121,16 @@ pub fn Folders.inspect(self, name: Str) -> Finding {
   // The stat comes first, so that a writer who opens the file after the next line is noticed.
   stat = file.stat()
   if @top.is_open_for_writing(path) == true { return :being_written }
-  :complete(Spooled { name, file, stat })
+
+  // That answer was about whatever has the name by now.
+  spooled = Spooled { name, file, stat }
+  if @still_has(spooled) { :complete(spooled) } else { :being_written }
+}
+
+// Returns false if its sender has replaced, rewritten or removed the file since it was opened.
+// Linux can't remove or move a name only if it's unchanged, so ask this just before.
+pub fn Folders.still_has(self, spooled: Spooled) -> Bool {
+  @top.stat("spool/{spooled.name}") == spooled.stat
 }
 
 pub fn Spooled.is_empty(self) -> Bool { @stat.size == 0 }

@@ -67,8 +67,12 @@ spec fn has_replied_to(message: Message) -> Bool {
     or Folders.write_refusal(message: message) returned _
 }
 
+spec fn is_found_unchanged(name: Str) -> Bool {
+  last Folders.still_has(_, checked) returned true and checked.name == name
+}
+
 // Deals with a file in the spool. It's removed last, since it's the only record that a receipt is
-// owed.
+// owed. A file that has taken its place meanwhile is left for the next pass.
 pub fn Turn.receive(edit self, inbox: Folders, spooled: Spooled, position: Position) {
   spec was_stored = (old @held).has(position) or (old @memory).released.covers(position)
   spec arrived = Message { sender: old @sender, position }
@@ -78,11 +82,13 @@ pub fn Turn.receive(edit self, inbox: Folders, spooled: Spooled, position: Posit
   }
 
   claim before Folders.remove_from_spool(_, name) {
-    name == spooled.name and Folders.write_receipt returned _
+    is_found_unchanged(name) and name == spooled.name and Folders.write_receipt returned _
   }
 
   claim before Folders.set_aside(_, name) {
-    name == spooled.name and Folders.write_refusal(message: arrived) returned _
+    is_found_unchanged(name)
+      and name == spooled.name
+      and Folders.write_refusal(message: arrived) returned _
   }
 
   claim if succeeds { has_replied_to(arrived) }
@@ -124,7 +130,7 @@ pub fn Turn.receive(edit self, inbox: Folders, spooled: Spooled, position: Posit
   }
 
   @steps.write_receipt(inbox, position)
-  inbox.remove_from_spool(spooled.name)
+  if inbox.still_has(spooled) { inbox.remove_from_spool(spooled.name) }
 }
 
 // Like `receive`, for an end notice. That's stored in the memory, and is never released.
@@ -139,11 +145,13 @@ pub fn Turn.receive_end_notice(edit self, inbox: Folders, spooled: Spooled, posi
   }
 
   claim before Folders.remove_from_spool(_, name) {
-    name == spooled.name and Folders.write_receipt returned _
+    is_found_unchanged(name) and name == spooled.name and Folders.write_receipt returned _
   }
 
   claim before Folders.set_aside(_, name) {
-    name == spooled.name and Folders.write_refusal(message: arrived) returned _
+    is_found_unchanged(name)
+      and name == spooled.name
+      and Folders.write_refusal(message: arrived) returned _
   }
 
   claim if succeeds { has_replied_to(arrived) }
@@ -166,13 +174,13 @@ pub fn Turn.receive_end_notice(edit self, inbox: Folders, spooled: Spooled, posi
   Log.line("stored {notice.name()}")
 
   inbox.write_receipt(notice)
-  inbox.remove_from_spool(spooled.name)
+  if inbox.still_has(spooled) { inbox.remove_from_spool(spooled.name) }
 }
 
 // The file is moved last, since it's the only record that a refusal is owed.
 fn refuse(inbox: Folders, spooled: Spooled, message: Message, refusal: Refusal) {
   inbox.write_refusal(message, refusal.reason)
-  inbox.set_aside(spooled.name)
+  if inbox.still_has(spooled) { inbox.set_aside(spooled.name) }
   Log.line("refused {message.name()}: {refusal.reason}")
 }
 
