@@ -80,3 +80,19 @@ test "a file that was open is tried again within a second, with no event" {
     expect io.read_text("box/collection/a.000001.000000000001") == "late"
   })
 }
+
+test "a tree in the spool doesn't stop the watch, though it has more folders than can be watched" {
+  Fs.max_watches = 5
+  tree = each("archive", ".upload")
+  is_there_at_start = each(false, true)
+  for n in 0..10 { io.make_folders("box/{tree}/{n}") }
+  folders.create("box")
+  if is_there_at_start { io.rename("box/{tree}", "box/spool/{tree}") }
+  while_watching(() => {
+    if not is_there_at_start { io.rename("box/{tree}", "box/spool/{tree}") }
+    wait(1s)
+    io.save("box/spool/a.1.1", "")
+    wait(500ms)
+    expect is_released()
+  })
+}
