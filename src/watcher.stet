@@ -24,7 +24,7 @@ pub fn watch(path: Path, remind_after: Duration) {
   folders.open_and_tidy(path).settle()
 
   // The watch begins before the first pass, so that nothing can arrive unseen between the two.
-  var spool = file_watch.watch_tree("{path}/spool", [])
+  var spool = file_watch.watch_tree_filtered("{path}/spool", [], is_unwatched)
   var asked = Requests.new(remind_after)
   loop {
     outcome = receiver.pass(Folders.open(path), edit asked) catch e {
@@ -38,8 +38,11 @@ pub fn watch(path: Path, remind_after: Duration) {
   }
 }
 
+// No message is in a folder, and a sender's folders could use up all the system's watches.
+fn is_unwatched(_path: [u8], is_folder: Bool) -> Bool { is_folder }
+
 fn wait_for_arrival(edit spool: TreeWatch) {
-  while spool.next() is some(changes) {
+  while spool.next_skipping(is_unwatched) is some(changes) {
     if changes.any(change => may_be_arrival(change)) { return }
   }
 }
