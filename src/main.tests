@@ -443,6 +443,15 @@ test "an old series' end can be waived, and a series can be empty" with scenario
   })
 }
 
+test "a waiver can be repeated after the end notice has come" with scenarios {
+  with_inbox(() => {
+    _ = exchange("a.1.1 a.2.1")
+    expect waive("a 1.2-1.end") == 0
+    _ = exchange("a.1.3.end")
+    expect waive("a 1.2-1.end") == 0
+  })
+}
+
 test "whatever contradicts a series' end is refused" with scenarios {
   with_inbox(() => {
     _ = exchange("a.1.1 a.1.4.end b.1.1 b.1.3")
