@@ -127,16 +127,11 @@ pub fn Memory.waive(edit self, held: Set<Position>, span: Span) -> Bool {
     @waived.covers(n) == ((old self).waived.covers(n) or result and span.has(n))
   }
 
-  claim if result {
-    every n in span.start..span.end { not @released.covers(n) and not held.has(n) }
-  }
-
-  // Whatever is missing can be waived, and nothing else.
-  claim if every n in span.start..span.end { (old self).is_missing(held, n) } { result }
-  claim if result {
-    every n in span.start..span.end {
-      (old self).is_missing(held, n) or (old self).waived.covers(n)
-    }
+  // Whatever is missing or waived can be waived, and nothing else.
+  claim result == every n in span.start..span.end {
+    not @released.covers(n)
+      and not held.has(n)
+      and ((old self).is_missing(held, n) or (old self).waived.covers(n))
   }
 
   if @has_received_any(held, span) or @unused.overlaps(span) { return false }
