@@ -134,8 +134,9 @@ pub fn Memory.waive(edit self, held: Set<Position>, span: Span) -> Bool {
       and ((old self).is_missing(held, n) or (old self).waived.covers(n))
   }
 
-  if @has_received_any(held, span) or @unused.overlaps(span) { return false }
-  if span.end > @accounted_for(held).end() { return false }
+  var waivable = @gaps(held)
+  waivable.add_all(@waived)
+  if @has_received_any(held, span) or not waivable.has_all(span) { return false }
   @waived.add(span)
   true
 }

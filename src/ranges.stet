@@ -52,6 +52,14 @@ pub fn Ranges.has(self, number: Int) -> Bool {
   at < @spans.size and @spans[at].start <= number
 }
 
+pub fn Ranges.has_all(self, span: Span) -> Bool {
+  claim result == every n in span.start..span.end { @covers(n) }
+
+  at = @search(span.start)
+  prove if at < @spans.size { not @covers(@spans[at].end) }
+  at < @spans.size and @spans[at].start <= span.start and span.end <= @spans[at].end
+}
+
 pub fn Ranges.add(edit self, span: Span) {
   claim every n: Int {
     @covers(n) == ((old self).covers(n) or span.start <= n < span.end)
@@ -88,7 +96,7 @@ pub fn Ranges.first_missing(self) -> Int {
 }
 
 // Returns the number after the highest in the set, or 0 if the set is empty.
-pub fn Ranges.end(self) -> Int {
+spec fn Ranges.end(self) -> Int {
   claim result == 0 or @covers(result - 1)
   claim every n: Int { not @covers(n) or n < result }
 
