@@ -174,12 +174,21 @@ pub fn Folders.write_refusal(self, message: Message, reason: Str) {
 fn request_path(sender: Sender) -> Text { "outbox/{sender}.request" }
 
 pub fn Folders.write_request(self, sender: Sender, gaps: Ranges) {
+  claim if succeeds {
+    io.Folder.save(path: request_path(sender), durable: true) returned _
+  }
+
   lines = gaps.spans.map(span => "missing {sender} {names.span_text(span)}\n")
   @top.save(request_path(sender), lines.join(""))
 }
 
 // Takes back a request that hasn't been sent yet.
 pub fn Folders.withdraw_request(self, sender: Sender) {
+  claim if succeeds {
+    io.Folder.remove(path: request_path(sender)) returned _
+      or io.Folder.exists(path: request_path(sender)) returned false
+  }
+
   if @top.exists(request_path(sender)) { @top.remove(request_path(sender)) }
 }
 

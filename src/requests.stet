@@ -24,6 +24,8 @@ pub fn Requests.update(edit self, inbox: Folders, sender: Sender, gaps: Ranges) 
     (old @latest).get(asked) == request or Folders.write_request(_, asked, request.gaps) returned _
   }
 
+  claim if gaps.spans.is_empty() { not @latest.has(sender) }
+
   if gaps.spans.is_empty() {
     @latest.swap_remove(sender)
     return inbox.withdraw_request(sender)
