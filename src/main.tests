@@ -885,3 +885,27 @@ test "a file that its writer gives up on at any point in a run isn't stored" wit
     expect exchange("") == "a.1.1"
   })
 }
+
+// Setting `files` causes no event.
+test "watch soon tries a file again that changed at any point in a pass" with scenarios {
+  with_inbox(() => {
+    send("a.1.1")
+    operation = each(1..=180)
+    (watching, change) = sim.pause_at_file_operation(
+      operation,
+      1m,
+      () => {
+        started = start_command("watch box")
+        wait(2s)
+        started
+      },
+      _ => main_host().edit_disk(disk => {
+        if edit disk.files.get("box/spool/a.1.1") is some(text) { text.extend(" and more") }
+      }),
+    )
+
+    if operation == 180 { expect change is none }  // So no operation was left out.
+    expect collect() is "a.1.1" | "a.1.1 and more"
+    watching.signal(:kill)
+  })
+}

@@ -96,3 +96,17 @@ test "a tree in the spool doesn't stop the watch, though it has more folders tha
     expect is_released()
   })
 }
+
+// A file that can't be read is logged once in each pass.
+test "however fast events come, the lock is left free between passes" {
+  while_watching(() => {
+    arrive_unreported()
+    Fs.denied = ["box/spool/a.1.1"]
+    for _ in 0..100 {
+      Watch.after(0s, :moved_here, "box/spool/b.1.1")
+      wait(10ms)
+    }
+
+    expect 5 <= Log.lines.size <= 10  // Each pass takes a while, and is followed by 100 ms of rest.
+  })
+}
