@@ -10,6 +10,19 @@
   here its unseen end counts as a gap, until the sender says where it ended or an operator waives it.
 - **What if a waived message arrives after all?** Releasing it would break the order, so here it's
   refused and kept for a person to look at.
+- **How should a lost memory be recovered?** A memory that has been removed, or replaced by an older
+  copy, isn't noticed, and `init` remakes a missing memory/. The receiver then asks for messages
+  that it has released, and releases them again. Any backup is such an older copy, so a damaged
+  memory has no safe repair. That would take a second copy, or a command that tells the receiver how
+  far a sender had got.
+- **Can the collector be trusted to leave hidden names alone?** Here it is. If one is removed after
+  a kill, its message is logged as released and never shown, though it has a receipt. Staging in
+  another folder would prevent that, but counts on a move between folders surviving a power cut.
+- **Can a sender's mistake be undone?** Here it can't. A stray a.1.2000 is held for good, and gets
+  the true end notice refused. A wrong end notice gets the rest of its series refused. The
+  alternative is a command that takes back a held message or a notice.
+- **Should a message keep its permissions?** Here it gets the receiver's umask, so one that was
+  private in the spool may be readable by all in held/ and collection/.
 
 ## Rules that must always hold
 1. No message is released twice, even if the collector has already removed it.
@@ -45,8 +58,8 @@
   removed once the gaps are closed.
 - A file that can't be read or stored stays in the spool, and `watch` tries it again within 10
   seconds. If it can't be stored, its sender's later files wait too.
-- A sender whose memory is damaged waits until that's restored, and the others go on. A memory that
-  has been removed, or replaced by an older copy, isn't noticed, and lets repeats through.
+- A sender whose memory is damaged waits until that's restored, and the others go on.
+- A held message has no checksum, so one that's damaged on the disk is released as it is.
 - Only `init` makes folders. Without one of them the other commands fail, and a `watch` that's
   running keeps trying, unless it has lost the spool.
 - Senders take turns one at a time, so a long backlog from one delays the others while it's stored.
