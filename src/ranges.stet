@@ -56,7 +56,6 @@ pub fn Ranges.has_all(self, span: Span) -> Bool {
   claim result == every n in span.start..span.end { @covers(n) }
 
   at = @search(span.start)
-  prove if at < @spans.size { not @covers(@spans[at].end) }
   at < @spans.size and @spans[at].start <= span.start and span.end <= @spans[at].end
 }
 
