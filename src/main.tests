@@ -3,7 +3,8 @@ import io
 import sim
 import tasks
 import server/scenarios {
-  main_host, power_loss, read_file, run_command, set_disk_fault, start_command, wait, write_file,
+  main_host, power_loss, read_file, read_file_bytes, run_command, set_disk_fault, start_command,
+  wait, write_file,
 }
 
 fn with_inbox(scene: fn()) {
@@ -907,5 +908,53 @@ test "watch soon tries a file again that changed at any point in a pass" with sc
     if operation == 180 { expect change is none }  // So no operation was left out.
     expect collect() is "a.1.1" | "a.1.1 and more"
     watching.signal(:kill)
+  })
+}
+
+fn remove(path: Str) {
+  main_host().run_function(() => io.Folder.open_to_edit("box").remove_tree(path))
+}
+
+fn status() -> Text {
+  result = run_command("status box")
+  expect result.exit_code == 0
+  result.stdout
+}
+
+type Loss = removed | folder_removed | folder_remade | emptied | garbled | rolled_back
+
+// Spoils sender a's record in this folder. `older` is what it once held.
+fn spoil(folder: Str, loss: Loss, older: [u8]) {
+  path = "box/{folder}/a"
+  match loss {
+    :removed => remove("{folder}/a")
+    :folder_removed => remove(folder)
+    :folder_remade => {
+      remove(folder)
+      expect run_command("init box").exit_code == 0
+    }
+    :emptied => write_file(path, "")
+    :garbled => write_file(path, "junk\n")
+    :rolled_back => write_file(path, older)
+  }
+}
+
+fn record_in(folder: Str) -> List<u8> {
+  read_file_bytes("box/{folder}/a") else panic("a has no record in {folder}")
+}
+
+test "a memory that's lost, damaged or older is repaired, and nothing is released again"
+    with scenarios {
+  with_inbox(() => {
+    expect exchange("a.1.1") == "a.1.1"
+    older = record_in("memory")
+    expect exchange("a.1.2") == "a.1.2"
+    _ = replies()
+    spoil("memory", each(Loss.all), older)
+    send("a.1.1 a.1.2")
+    result = run_command("run box")
+    expect collect() == "" and replies() == ["received a.1.1", "received a.1.2"]
+    expect result.exit_code == 0 and result.stderr.contains("repaired the record of a in memory/")
+    expect status() == "released a 1.1-1.2\n"
   })
 }
