@@ -694,45 +694,49 @@ fn interrupt(command: Str, mishap: Mishap) -> Int {
   result.exit_code
 }
 
+// Plays the rounds, lets the sender finish, and checks all that the collector got.
+fn check_promise(rounds: [Round], after_round: fn(Int)) {
+  all = whole_order.map(id => "a.{id}")
+  var collected = List<Text>(), answers = List<Text>()
+  var may_be_waived = Set<Text>(), surely_waived = Set<Text>()
+  for at, round in rounds {
+    send("{all[round.sent.0]} {all[round.sent.1]}")
+    if round.waived is some(id) and not all[id].ends_with(".end") {
+      may_be_waived.add(all[id])
+      code = interrupt("waive box a {whole_order[id]}", round.mishap)
+      if code == 0 { surely_waived.add(all[id]) }
+    } else {
+      _ = interrupt("run box", round.mishap)
+    }
+
+    if round.is_collected { collected.append(take_all("collection")) }
+    answers.append(replies())
+    after_round(at)
+  }
+
+  // The spool is lost, and the sender only resends what has no receipt.
+  _ = take_all("spool")
+  send(all.filter(name => not answers.has("received {name}")).join(" "))
+  run()
+  collected.append(take_all("collection"))
+  answers.append(replies())
+
+  refused = all.filter(name => not answers.has("received {name}"))
+  for name in refused {
+    expect may_be_waived.has(name)
+    expect answers.has("refused {name}: it came after its number had been waived")
+  }
+
+  expect surely_waived.all(name => refused.has(name))
+  expect collected == all.filter(name => not refused.has(name) and not name.ends_with(".end"))
+  for folder in ["spool", "held", "collection"] { expect all_names_in(folder).is_empty() }
+}
+
 // The other tests interrupt one run. This tries what src/promise.stet assumes, over many.
 test "after one mishap upon another, each message is released once and in order" (
   rounds: [Round; 8],
 ) with scenarios {
-  with_inbox(() => {
-    all = whole_order.map(id => "a.{id}")
-    var collected = List<Text>(), answers = List<Text>()
-    var may_be_waived = Set<Text>(), surely_waived = Set<Text>()
-    for round in rounds {
-      send("{all[round.sent.0]} {all[round.sent.1]}")
-      if round.waived is some(id) and not all[id].ends_with(".end") {
-        may_be_waived.add(all[id])
-        code = interrupt("waive box a {whole_order[id]}", round.mishap)
-        if code == 0 { surely_waived.add(all[id]) }
-      } else {
-        _ = interrupt("run box", round.mishap)
-      }
-
-      if round.is_collected { collected.append(take_all("collection")) }
-      answers.append(replies())
-    }
-
-    // The spool is lost, and the sender only resends what has no receipt.
-    _ = take_all("spool")
-    send(all.filter(name => not answers.has("received {name}")).join(" "))
-    run()
-    collected.append(take_all("collection"))
-    answers.append(replies())
-
-    refused = all.filter(name => not answers.has("received {name}"))
-    for name in refused {
-      expect may_be_waived.has(name)
-      expect answers.has("refused {name}: it came after its number had been waived")
-    }
-
-    expect surely_waived.all(name => refused.has(name))
-    expect collected == all.filter(name => not refused.has(name) and not name.ends_with(".end"))
-    for folder in ["spool", "held", "collection"] { expect all_names_in(folder).is_empty() }
-  })
+  with_inbox(() => check_promise(rounds, _ => {}))
 }
 
 type Obstacle = unreadable | too_big | behind_one_too_big
@@ -921,6 +925,8 @@ fn status() -> Text {
   result.stdout
 }
 
+const record_folders: List<Text> = ["memory"]
+
 type Loss = removed | folder_removed | folder_remade | emptied | garbled | rolled_back
 
 // Spoils sender a's record in this folder. `older` is what it once held.
@@ -956,5 +962,31 @@ test "a memory that's lost, damaged or older is repaired, and nothing is release
     expect collect() == "" and replies() == ["received a.1.1", "received a.1.2"]
     expect result.exit_code == 0 and result.stderr.contains("repaired the record of a in memory/")
     expect status() == "released a 1.1-1.2\n"
+  })
+}
+
+// `folder` and `version` choose among the record's folders, and among all that it has ever held.
+data Accident { folder: u8, loss: Loss, version: u8 }
+
+fn Accident.place(self) -> Text { record_folders[Int(@folder) % record_folders.size] }
+
+test "whatever happens to one record at a time, each message is released once and in order" (
+  rounds: [Round; 6],
+  accidents: [Accident; 6],
+) with scenarios {
+  with_inbox(() => {
+    send("a.1.1")
+    run()
+    var copies = Map.of(record_folders, folder => (folder, List.filled(1, record_in(folder))))
+    check_promise(rounds, at => {
+      accident = accidents[at]
+      folder = accident.place()
+      edit versions = copies.get(folder) else panic("each folder has a copy")
+      if read_file_bytes("box/{folder}/a") is some(contents) { versions.push(contents) }
+      spoil(folder, accident.loss, versions[Int(accident.version) % versions.size])
+
+      // The next round interrupts the repair, unless the other record is the next to go.
+      if accidents.get(at + 1)?.place() != folder { run() }
+    })
   })
 }
