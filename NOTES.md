@@ -10,11 +10,6 @@
   here its unseen end counts as a gap, until the sender says where it ended or an operator waives it.
 - **What if a waived message arrives after all?** Releasing it would break the order, so here it's
   refused and kept for a person to look at.
-- **How should a lost memory be recovered?** A memory that has been removed, or replaced by an older
-  copy, isn't noticed, and `init` remakes a missing memory/. The receiver then asks for messages
-  that it has released, and releases them again. Any backup is such an older copy, so a damaged
-  memory has no safe repair. That would take a second copy, or a command that tells the receiver how
-  far a sender had got.
 - **Can the collector be trusted to leave hidden names alone?** Here it is. If one is removed after
   a kill, its message is logged as released and never shown, though it has a receipt. Staging in
   another folder would prevent that, but counts on a move between folders surviving a power cut.
@@ -25,7 +20,8 @@
   private in the spool may be readable by all in held/ and collection/.
 
 ## Rules that must always hold
-1. No message is released twice, even if the collector has already removed it.
+1. No message is released twice, even if the collector has already removed it, or one of its
+   sender's two records is lost, damaged or rolled back.
 2. A receipt is written only for a message that's durably stored, so a message with a receipt is
    never lost.
 3. Each sender's messages are released in its order. None passes a gap, until that gap is filled or
@@ -33,6 +29,8 @@
 4. A gap holds back only its own sender, and nothing is held that has no gap before it.
 5. Whenever the receiver is killed, its next run finishes the releases, receipts, refusals and
    requests that it owed.
+6. No message is shown to the collector until both records list it, whatever is killed or loses
+   power, even during a repair.
 
 ## Other rules
 - A sender's name is 1 to 200 of `a-z`, `0-9`, `-` and `_`, and doesn't begin with `-`. A series goes
@@ -58,10 +56,14 @@
   removed once the gaps are closed.
 - A file that can't be read or stored stays in the spool, and `watch` tries it again within 10
   seconds. If it can't be stored, its sender's later files wait too.
-- A sender whose memory is damaged waits until that's restored, and the others go on.
+- A record that can't be read, as for its permissions or a disk error, isn't taken for a damaged one,
+  since it may be the better of the two. Its sender waits. Remove it, and it's repaired.
+- A repair is also logged after a kill between saving the two records, and for each sender on the
+  first pass over an inbox that has no mirror/ yet.
 - A held message has no checksum, so one that's damaged on the disk is released as it is.
-- Only `init` makes folders. Without one of them the other commands fail, and a `watch` that's
-  running keeps trying, unless it has lost the spool.
+- A pass remakes memory/ or mirror/ if the other is there. Otherwise only `init` makes folders.
+  Without one of them the other commands fail, and a `watch` that's running keeps trying, unless it
+  has lost the spool.
 - Senders take turns one at a time, so a long backlog from one delays the others while it's stored.
 - What's stored, released, refused or waived is logged on standard error. After a kill, a release may
   be logged twice.

@@ -6,6 +6,7 @@ import io
 import ./memory { Memory }
 import ./names { Message, Sender }
 import ./ranges { Ranges }
+import ./records { Record }
 
 // This leaves room for a suffix in a file name's 255 bytes.
 const max_stem_bytes = 230
@@ -13,10 +14,13 @@ const max_stem_bytes = 230
 pub type Place =
   | spool       // Senders' messages arrive here.
   | held        // Stored messages wait here for their turn.
-  | memory      // There's a file here for each sender.
+  | memory      // There's a record here of each sender's memory.
+  | mirror      // And here's a second.
   | collection  // The collector takes released messages from here.
   | outbox      // Replies wait here to be sent.
   | refused     // What couldn't be accepted is kept here for a person.
+
+const record_places = [Place.memory, :mirror]
 
 // An inbox that nobody else is changing. The system drops the lock however this process ends.
 pub type Folders { top: io.Folder, lock: io.Lock }
@@ -26,14 +30,19 @@ pub type Spooled { pub readonly name: Text, file: io.File, stat: io.Stat }
 
 pub type Finding = complete(Spooled) | being_written | not_a_file | gone
 
+// A sender's memory, and the places where its record is missing, damaged or older.
+pub data Loaded { memory: Memory, to_repair: List<Place> }
+
 pub data DamagedMemory { path: Text }
 
 pub DamagedMemory is Shown {
-  fn text(self) -> LogLine { "{@path} is damaged" }
+  fn text(self) -> LogLine {
+    "{@path} is damaged, and there's no good record to repair it from"
+  }
 }
 
-// Only `init` calls this. If a run made the folders that it didn't find, a lost memory would look
-// like a new inbox, and old messages would be released again.
+// Only `init` calls this. If a run made the folders that it didn't find, an inbox that had lost
+// both folders of records would look like a new one, and old messages would be released again.
 pub fn create(path: Path) {
   top = io.Folder.open_or_create(path)
   for place in Place.all { top.make_folders(place.name) }
@@ -48,31 +57,51 @@ pub fn Folders.open(path: Path) -> Folders {
 // Also removes the half-written files that a killed run left.
 pub fn open_and_tidy(path: Path) -> Folders {
   inbox = Folders.open(path)
-  for place in [Place.held, :memory, :outbox] {
-    _ = file_changes.remove_temps("{path}/{place.name}")
+  for place in [Place.held, :memory, :mirror, :outbox] {
+    if not inbox.needs_remaking(place) { _ = file_changes.remove_temps("{path}/{place.name}") }
   }
 
   inbox
 }
 
+// One folder of records may be missing, so long as the other is there.
+fn Folders.needs_remaking(self, place: Place) -> Bool {
+  record_places.has(place)
+    and not @top.exists(place.name)
+    and record_places.any(other => @top.exists(other.name))
+}
+
+pub fn Folders.remake_record_folder(self) {
+  for place in record_places {
+    if @needs_remaking(place) { @top.make_folders(place.name) }
+  }
+}
+
 // A kill or a failed sync may have left changes that can be seen but aren't on the disk yet. They
-// have to be there before a receipt or a release relies on them. Fails if a folder is missing.
+// have to be there before a receipt or a release relies on them. Fails if a folder is missing,
+// unless that can be remade.
 pub fn Folders.settle(self) {
   claim every place in Place.all {
     if succeeds {
-      any io.Folder.subfolder(_, name) returned folder {
-        name == place.name and any io.Folder.sync(synced, path) returned _ {
-          synced.name == folder.name and path == ""
+      Folders.needs_remaking(place: place) returned true
+        or any io.Folder.subfolder(_, name) returned folder {
+          name == place.name and any io.Folder.sync(synced, path) returned _ {
+            synced.name == folder.name and path == ""
+          }
         }
-      }
     }
   }
 
-  for place in Place.all { @top.subfolder(place.name).sync() }
+  for place in Place.all {
+    if not @needs_remaking(place) { @top.subfolder(place.name).sync() }
+  }
+
+  @top.sync()  // This has the name of a folder that was remade.
 }
 
 // Leaves out the files that are still being written under a hidden name.
 pub fn Folders.list(self, place: Place) -> List<Text> {
+  if @needs_remaking(place) { return [] }
   @top.list_names(place.name).filter(name => not names.is_hidden(name))
 }
 
@@ -82,31 +111,59 @@ pub fn Folders.sync(self, place: Place) {
   @top.sync(place.name)
 }
 
-fn memory_path(sender: Sender) -> Text { "memory/{sender}" }
+fn record_path(place: Place, sender: Sender) -> Text { "{place.name}/{sender}" }
 fn held_path(message: Message) -> Text { "held/{message.sortable_name()}" }
 fn staged_path(message: Message) -> Text { "collection/.{message.sortable_name()}" }
 
-pub fn Folders.load_memory(self, sender: Sender) -> Memory {
-  // A memory that can't be read is never taken for a new one.
+// Any other failure to read it may pass, and a repair would then overwrite the better record.
+fn Folders.read_record(self, place: Place, sender: Sender) -> Record {
   claim if succeeds {
-    io.Folder.read failed io.Error { reason: :missing, .. } and result == Memory.new()
-      or any io.Folder.read(_, _) returned contents { Memory.decode(contents) == result }
+    match result {
+      :missing => io.Folder.read failed io.Error { reason: :missing, .. }
+      :damaged => any io.Folder.read(_, _) returned contents { Memory.decode(contents) is none }
+      :intact(found) => any io.Folder.read(_, _) returned contents {
+        Memory.decode(contents) == found
+      }
+    }
   }
 
-  claim before io.Folder.read(_, path) { path == memory_path(sender) }
+  claim before io.Folder.read(_, path) { path == record_path(place, sender) }
 
-  path = memory_path(sender)
-  contents = @top.read(path) catch io.Error { reason: :missing, .. } { return Memory.new() }
-  Memory.decode(contents) else fail DamagedMemory { path: @top.name_of(path) }
+  contents = @top.read(record_path(place, sender)) catch io.Error { reason: :missing, .. } {
+    return :missing
+  }
+
+  if Memory.decode(contents) is some(found) { :intact(found) } else { :damaged }
+}
+
+pub fn Folders.load_memory(self, sender: Sender) -> Loaded {
+  first = @read_record(:memory, sender)
+  second = @read_record(:mirror, sender)
+  memory = records.recover(first, second) else {
+    damaged: Place = if first is :damaged { :memory } else { :mirror }
+    fail DamagedMemory { path: @top.name_of(record_path(damaged, sender)) }
+  }
+
+  var to_repair = List<Place>()
+  if not first.is_up_to_date(memory) { to_repair.push(:memory) }
+  if not second.is_up_to_date(memory) { to_repair.push(:mirror) }
+  Loaded { memory, to_repair }
 }
 
 pub fn Folders.save_memory(self, sender: Sender, remembered: Memory) {
-  claim if succeeds { io.Folder.save(durable: true) returned _ }
-  claim before io.Folder.save(_, path, contents) {
-    path == memory_path(sender) and contents == remembered.encode()
+  claim every place in record_places {
+    if succeeds {
+      io.Folder.save(path: record_path(place, sender), durable: true) returned _
+    }
   }
 
-  @top.save(memory_path(sender), remembered.encode())
+  claim before io.Folder.save(_, path, contents) {
+    record_places.any(place => path == record_path(place, sender))
+      and contents == remembered.encode()
+  }
+
+  contents = remembered.encode()
+  for place in record_places { @top.save(record_path(place, sender), contents) }
 }
 
 // Looks at a name in the spool, without following a link or waiting on a pipe.

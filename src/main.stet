@@ -17,7 +17,14 @@ claim never uses Folders.store except [Turn.receive]
 claim never uses Folders.stage except [Turn.release]
 claim never uses Folders.publish except [Turn.release]
 claim never uses Folders.remove_held except [Turn.release]
-claim never uses Folders.save_memory except [Turn.receive_end_notice, Turn.waive, Turn.release]
+
+claim never uses Folders.save_memory except [
+  Turn.begin,
+  Turn.receive_end_notice,
+  Turn.waive,
+  Turn.release,
+]
+
 claim never uses Folders.save_memory except [perform]
 
 // The proof in src/promise.stet counts on every such step being checked and noted by `Steps`.
@@ -43,6 +50,7 @@ claim never uses files except [
   folders.create,
   Folders.open,
   folders.open_and_tidy,
+  Folders.remake_record_folder,
   Folders.settle,
   Folders.sync,
   Folders.save_memory,
@@ -93,7 +101,7 @@ fn perform(command: Command) -> u8 {
   // Only `waive` waives, and only the sender and the range that it names. No waiver is taken back.
   claim before Folders.save_memory(_, sender, saved) {
     last Folders.load_memory(_, owner) returned loaded and owner == sender and every n: Int {
-      saved.waived.covers(n) == loaded.waived.covers(n)
+      saved.waived.covers(n) == loaded.memory.waived.covers(n)
         or saved.waived.covers(n) and command.waives(sender, n)
     }
   }
@@ -103,7 +111,7 @@ fn perform(command: Command) -> u8 {
     last receiver.survey returned found
       and last Folders.load_memory(_, _) returned loaded
       and every n: Position {
-        if found.has_in_spool(sender, n) { saved.skips(n) == loaded.skips(n) }
+        if found.has_in_spool(sender, n) { saved.skips(n) == loaded.memory.skips(n) }
       }
   }
 

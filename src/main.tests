@@ -91,23 +91,31 @@ test "a file with a hidden name is left alone" with scenarios {
   })
 }
 
-test "a damaged memory stops its own sender and no other" with scenarios {
+test "a sender that has no good record waits, and no other does" with scenarios {
   with_inbox(() => {
     expect exchange("a.1.1") == "a.1.1"
-    write_file("box/memory/a", "")
+    (damaged, other) = each(("memory", "mirror"), ("mirror", "memory"))
+    write_file("box/{damaged}/a", "")
+    other_loss = each(Loss.removed, :folder_removed, :garbled)
+    spoil(other, other_loss, [])
+    named = if other_loss is :garbled { "memory" } else { damaged }
     send("a.1.1 b.1.1")
-    result = run_command("run box")
-    expect result.exit_code == 1 and result.stderr.contains(`"box/memory/a" is damaged`)
-    expect collect() == "b.1.1" and names_in("spool") == ["a.1.1"]
+    for expected in ["b.1.1", ""] {
+      result = run_command("run box")
+      expect result.exit_code == 1 and result.stderr.contains("\"box/{named}/a\" is damaged")
+      expect collect() == expected and names_in("spool") == ["a.1.1"]
+    }
   })
 }
 
-test "an inbox that has lost its memory folder doesn't start afresh" with scenarios {
+test "an inbox that has lost both folders of records doesn't start afresh" with scenarios {
   with_inbox(() => {
     expect exchange("a.1.1") == "a.1.1"
-    main_host().run_function(() => io.remove_tree("box/memory"))
+    for folder in record_folders { remove(folder) }
     send("a.1.1")
-    expect run_command("run box").exit_code == 1 and collect() == ""
+    for _ in 0..2 {
+      expect run_command("run box").exit_code == 1 and collect() == ""
+    }
   })
 }
 
@@ -277,7 +285,9 @@ test "a run removes the half-written files that a kill left" with scenarios {
     _ = simulate(() => run_command("run box"))
     _ = take_all("spool")  // Saving the same file again would also remove it.
     run()
-    for folder in ["held", "memory", "outbox"] { expect all_names_in(folder) == names_in(folder) }
+    for folder in ["held", "memory", "mirror", "outbox"] {
+      expect all_names_in(folder) == names_in(folder)
+    }
   })
 }
 
@@ -519,7 +529,7 @@ test "status lists each sender's ranges in order" with scenarios {
       "released b 1.1",
     ]
 
-    write_file("box/memory/a", "")
+    for folder in record_folders { write_file("box/{folder}/a", "") }
     result = run_command("status box")
     expect result.exit_code == 1 and result.stdout == "released b 1.1\n"
   })
@@ -676,7 +686,7 @@ data Round { sent: (Id, Id), waived: Id?, mishap: Mishap, is_collected: Bool }
 
 // Runs a command, and returns its exit code. The mishap comes at any of its file operations.
 fn interrupt(command: Str, mishap: Mishap) -> Int {
-  operation = 1 + Sim.below(250)
+  operation = 1 + Sim.below(320)
   if mishap is :disk_error {
     main_host().edit_disk(disk => disk.failing_calls = [operation])
     code = run_command(command).exit_code
@@ -895,7 +905,7 @@ test "a file that its writer gives up on at any point in a run isn't stored" wit
 test "watch soon tries a file again that changed at any point in a pass" with scenarios {
   with_inbox(() => {
     send("a.1.1")
-    operation = each(1..=180)
+    operation = each(1..=240)
     (watching, change) = sim.pause_at_file_operation(
       operation,
       1m,
@@ -909,7 +919,7 @@ test "watch soon tries a file again that changed at any point in a pass" with sc
       }),
     )
 
-    if operation == 180 { expect change is none }  // So no operation was left out.
+    if operation == 240 { expect change is none }  // So no operation was left out.
     expect collect() is "a.1.1" | "a.1.1 and more"
     watching.signal(:kill)
   })
@@ -925,7 +935,7 @@ fn status() -> Text {
   result.stdout
 }
 
-const record_folders: List<Text> = ["memory"]
+const record_folders: List<Text> = ["memory", "mirror"]
 
 type Loss = removed | folder_removed | folder_remade | emptied | garbled | rolled_back
 
@@ -949,18 +959,19 @@ fn record_in(folder: Str) -> List<u8> {
   read_file_bytes("box/{folder}/a") else panic("a has no record in {folder}")
 }
 
-test "a memory that's lost, damaged or older is repaired, and nothing is released again"
+test "a record that's lost, damaged or older is repaired, and nothing is released again"
     with scenarios {
   with_inbox(() => {
     expect exchange("a.1.1") == "a.1.1"
-    older = record_in("memory")
+    folder = each(record_folders)
+    older = record_in(folder)
     expect exchange("a.1.2") == "a.1.2"
     _ = replies()
-    spoil("memory", each(Loss.all), older)
+    spoil(folder, each(Loss.all), older)
     send("a.1.1 a.1.2")
     result = run_command("run box")
     expect collect() == "" and replies() == ["received a.1.1", "received a.1.2"]
-    expect result.exit_code == 0 and result.stderr.contains("repaired the record of a in memory/")
+    expect result.exit_code == 0 and result.stderr.contains("repaired the record of a in {folder}/")
     expect status() == "released a 1.1-1.2\n"
   })
 }

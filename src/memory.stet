@@ -170,6 +170,16 @@ pub fn Memory.end_series(edit self, held: Set<Position>, first_unused: Position)
   true
 }
 
+// Returns all that either remembers. A memory only grows, so there's no need to know which is
+// newer.
+pub fn Memory.merged(self, other: Memory) -> Memory {
+  var all = copy self
+  all.released.add_all(other.released)
+  all.waived.add_all(other.waived)
+  all.unused.add_all(other.unused)
+  all
+}
+
 // Returns a line for each range and its state, in the sender's order.
 pub fn Memory.describe(self, held: Set<Position>, sender: Sender) -> Text {
   var lines = List<(Span, Str)>()

@@ -56,8 +56,8 @@ fn survey(inbox: Folders) -> Survey {
   inbox.settle()
   var found = Survey {}
 
-  // A sender that has nothing held may still have a request to be written or withdrawn.
-  for name in inbox.list(:memory) {
+  // A sender that has nothing held may still have a record to repair, or a request to update.
+  for name in (inbox.list(:memory) + inbox.list(:mirror)).sorted() {
     invariant found.matches([])
 
     found.senders[Sender.of(name) else continue] = Files {}
@@ -180,13 +180,13 @@ fn take_turn(
   claim before Folders.save_memory(_, saved_for, saved) {
     last Folders.load_memory(_, owner) returned loaded
       and owner == saved_for
-      and saved.waived == loaded.waived
+      and saved.waived == loaded.memory.waived
   }
 
   // A message that has reached the spool is never given up, whether or not it could be stored.
   claim before Folders.save_memory(_, saved_for, saved) {
     saved_for == sender and last Folders.load_memory(_, _) returned loaded and every n: Position {
-      if files.has_in_spool(n) { saved.skips(n) == loaded.skips(n) }
+      if files.has_in_spool(n) { saved.skips(n) == loaded.memory.skips(n) }
     }
   }
 
@@ -211,6 +211,7 @@ fn take_turn(
 // A failure ends only the turn of the sender that it's about.
 pub fn pass(inbox: Folders, edit asked: Requests) -> Outcome {
   claim survey failed _
+    or Folders.remake_record_folder failed _
     or last survey returned found
       and every sender, _ in found.senders { take_turn(sender: sender) called }
 
@@ -222,6 +223,7 @@ pub fn pass(inbox: Folders, edit asked: Requests) -> Outcome {
   }
 
   found = survey(inbox)
+  inbox.remake_record_folder()
   var outcome = Outcome {}
   for sender, files in found.senders {
     take_turn(inbox, sender, files, edit asked, edit outcome) catch e {
@@ -273,12 +275,12 @@ pub fn status(inbox: Folders) -> (Text, Outcome) {
 
   var report = "", outcome = Outcome {}
   for sender, files in survey(inbox).senders {
-    memory = inbox.load_memory(sender) catch e {
+    loaded = inbox.load_memory(sender) catch e {
       outcome.report("{e}")
       continue
     }
 
-    report.add(memory.describe(files.held, sender))
+    report.add(loaded.memory.describe(files.held, sender))
   }
 
   (report, outcome)

@@ -3,7 +3,7 @@
 // There's no separate recovery. A turn may stop after any step, and the next one finds what's left
 // to do in the folders.
 import io
-import ./folders { Folders, Spooled }
+import ./folders { Folders, Loaded, Spooled }
 import ./memory { Memory }
 import ./names { Message, Position, Sender }
 import ./ranges { Ranges, Span }
@@ -33,6 +33,7 @@ pub spec fn Turn.knows_what_is_held(self) -> Bool { not @steps.known.may_hold_mo
 
 pub spec fn Turn.is_finished(self) -> Bool { @steps.known.is_finished() }
 
+// Repairs the sender's records, if they need it.
 pub fn Turn.begin(inbox: Folders, sender: Sender, take held: Set<Position>) -> Turn {
   claim if succeeds { result.knows_what_is_held() }
   claim if succeeds {
@@ -40,11 +41,13 @@ pub fn Turn.begin(inbox: Folders, sender: Sender, take held: Set<Position>) -> T
       and identical(result.held, old held)
       and last Folders.load_memory(_, owner) returned loaded
       and owner == sender
-      and result.memory == loaded
+      and result.memory == loaded.memory
   }
 
-  memory = inbox.load_memory(sender)
-  steps = Steps.begin(sender, memory, held)
+  Loaded { memory, to_repair } = inbox.load_memory(sender)
+  var steps = Steps.begin(sender, memory, held)
+  if not to_repair.is_empty() { steps.save_memory(inbox, memory) }
+  for place in to_repair { Log.line("repaired the record of {sender} in {place.name}/") }
   Turn { sender, memory, held, steps }
 }
 
@@ -210,8 +213,8 @@ pub fn Turn.waive(edit self, inbox: Folders, span: Span) {
 
 spec fn was_published(message: Message) -> Bool { Folders.publish(message: message) returned _ }
 
-// Saving the memory is what commits a release. Until then the collector can't see the message, and
-// from then on it's never staged again.
+// Saving the memory is what commits a release. The collector can't see the message until both
+// records list it, and it's never staged again while either does.
 pub fn Turn.release(edit self, inbox: Folders) {
   claim before Folders.stage(_, messages) {
     every message in messages { not (old @memory).released.covers(message.position) }
