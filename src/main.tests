@@ -1,4 +1,5 @@
 // These tests run the real main on a simulated machine.
+import codec
 import io
 import sim
 import tasks
@@ -94,10 +95,10 @@ test "a file with a hidden name is left alone" with scenarios {
 test "a sender that has no good record waits, and no other does" with scenarios {
   with_inbox(() => {
     expect exchange("a.1.1") == "a.1.1"
-    (damaged, other) = each(("memory", "mirror"), ("mirror", "memory"))
+    damaged = each(record_folders)
     write_file("box/{damaged}/a", "")
     other_loss = each(Loss.removed, :folder_removed, :garbled)
-    spoil(other, other_loss, [])
+    spoil(other_than(damaged), other_loss, [])
     named = if other_loss is :garbled { "memory" } else { damaged }
     send("a.1.1 b.1.1")
     for expected in ["b.1.1", ""] {
@@ -937,6 +938,10 @@ fn status() -> Text {
 
 const record_folders: List<Text> = ["memory", "mirror"]
 
+fn other_than(folder: Str) -> Text {
+  if folder == "memory" { "mirror" } else { "memory" }
+}
+
 type Loss = removed | folder_removed | folder_remade | emptied | garbled | rolled_back
 
 // Spoils sender a's record in this folder. `older` is what it once held.
@@ -999,5 +1004,108 @@ test "whatever happens to one record at a time, each message is released once an
       // The next round interrupts the repair, unless the other record is the next to go.
       if accidents.get(at + 1)?.place() != folder { run() }
     })
+  })
+}
+
+fn all_files() -> Map<Text, List<u8>> { main_host().edit_disk(disk => copy disk.files) }
+
+fn has_folder(folder: Str) -> Bool {
+  main_host().edit_disk(disk => disk.is_folder("box/{folder}"))
+}
+
+test "status shows the true state until the repair, which forgets nothing" with scenarios {
+  with_inbox(() => {
+    _ = exchange("a.1.1 b.1.1")
+    folder = each(record_folders)
+    older = record_in(folder)
+    _ = exchange("a.1.3 a.1.4.end a.2.2")
+    expect waive("a 1.2") == 0
+    true_state = status()
+    spoil(folder, each(Loss.all), older)
+
+    before = (all_files(), has_folder(folder))
+    expect status() == true_state and (all_files(), has_folder(folder)) == before
+
+    // Nothing has arrived, and the repaired record is then all that's left.
+    expect run_command("run box").stderr.contains("repaired the record of a")
+    expect run_command("run box").stderr == ""
+    remove(other_than(folder))
+    expect status() == true_state
+  })
+}
+
+test "records that each lack something are repaired from both" with scenarios {
+  with_inbox(() => {
+    _ = exchange("a.1.1 a.1.5")
+    older = record_in("memory")
+    expect waive("a 1.4") == 0
+    with_waiver = record_in("memory")
+    for folder in record_folders { write_file("box/{folder}/a", older) }
+    _ = exchange("a.1.2")
+    write_file("box/{each(record_folders)}/a", with_waiver)
+    expect exchange("a.1.2 a.1.3") == "a.1.3 a.1.5"
+  })
+}
+
+test "a record that can't be read isn't overwritten from an older one" with scenarios {
+  with_inbox(() => {
+    _ = exchange("a.1.1")
+    folder = each(record_folders)
+    older = record_in(folder)
+    _ = exchange("a.1.2")
+    spoil(other_than(folder), :rolled_back, older)
+    send("a.1.2 b.1.1")
+    main_host().edit_disk(disk => disk.denied = ["box/{folder}/a"])
+    expect run_command("run box").exit_code == 1 and collect() == "b.1.1"
+    remove_obstacles()
+    expect exchange("") == "" and status() == "released a 1.1-1.2\nreleased b 1.1\n"
+  })
+}
+
+// The second run may count on what the first left unsynced, so a power cut follows it too.
+test "whatever fails, even in a repair, a shown message is in both records" with scenarios {
+  with_inbox(() => {
+    expect exchange("a.1.1") == "a.1.1"
+    spoiled = each<Str?>(none, "memory", "mirror")
+    if spoiled is some(folder) { remove(folder) }
+    send("a.1.2")
+    _ = simulate(() => run_command("run box"))
+    if names_in("collection").is_empty() { run() }
+    expect collect() == "a.1.2"
+    power_loss()
+
+    expect record_in("memory") == record_in("mirror")
+    remove("memory")
+    expect exchange("a.1.1 a.1.2") == ""
+  })
+}
+
+test "an inbox that an earlier build wrote is protected after its first pass" with scenarios {
+  with_inbox(() => {
+    remove("mirror")
+    hex = "e3188616837fa8d4adfab2a102241ff4610604a102241ff4611cff0fa5d4e80aa102241ff4610300"
+    write_file("box/memory/a", codec.from_hex(hex) else panic("that's hex"))
+    state = status()
+    expect state.starts_with("released a 1.1-1.3\n") and not has_folder("mirror")
+    run()
+    remove("memory/a")
+    expect exchange("a.1.1 a.1.3") == "" and status() == state
+  })
+}
+
+test "watch repairs a record that's lost while it runs" with scenarios {
+  with_inbox(() => {
+    expect exchange("a.1.1") == "a.1.1"
+    remove("mirror")
+    watching = start_command("watch box")
+    for folder in record_folders {
+      wait(11s)
+      remove(folder)
+    }
+
+    send("a.1.1 a.1.2")
+    wait(1s)
+    expect collect() == "a.1.2"
+    watching.signal(:kill)
   })
 }
