@@ -1109,3 +1109,26 @@ test "watch repairs a record that's lost while it runs" with scenarios {
     watching.signal(:kill)
   })
 }
+
+test "whatever fails, a restored copy that's ahead of the other record loses no message"
+    with scenarios {
+  with_inbox(() => {
+    expect exchange("a.1.1") == "a.1.1"
+    older = record_in("mirror")
+
+    // This leaves what a kill between the two saves would. Then the first record is lost.
+    send("a.1.2")
+    main_host().edit_disk(disk => disk.denied = ["box/collection/a.000001.000000000002"])
+    expect run_command("run box").exit_code == 1
+    remove_obstacles()
+    spoil("mirror", :rolled_back, older)
+    ahead = record_in("memory")
+    remove("memory/a")
+
+    _ = simulate(() => run_command("run box"))
+    early = take_all("collection")
+    write_file("box/memory/a", ahead)
+    run()
+    expect early + take_all("collection") == ["a.1.2"]
+  })
+}
