@@ -264,16 +264,24 @@ pub fn Folders.set_aside(self, name: Str) {
 // This is durable after `sync`. Until then the file may come back, which only makes it a repeat.
 pub fn Folders.remove_from_spool(self, name: Str) { @top.remove("spool/{name}", durable: false) }
 
-// Gives each message a hidden name in the collection, ready for `publish`.
+fn Folders.is_staged(self, message: Message) -> Bool {
+  hidden = @top.stat(staged_path(message)) else return false
+  @top.stat(held_path(message)) == hidden
+}
+
+// Gives each message a hidden name in the collection, ready for `publish`. One that's already there
+// is left alone, since a lost record that lists its release may yet be restored.
 pub fn Folders.stage(self, messages: [Message]) {
   claim if succeeds {
     every message in messages {
-      any file_details.make_hard_link_in(_, from, at) returned _ {
-        from == held_path(message) and at == staged_path(message)
-      }
+      Folders.is_staged(message: message) returned true
+        or any file_details.make_hard_link_in(_, from, at) returned _ {
+          from == held_path(message) and at == staged_path(message)
+        }
     }
   }
 
+  claim if succeeds { Folders.sync(place: :collection) returned _ }
   claim if succeeds {
     after file_details.make_hard_link_in(_, _, _) returned _ {
       Folders.sync(place: :collection) returned _
@@ -281,6 +289,7 @@ pub fn Folders.stage(self, messages: [Message]) {
   }
 
   for message in messages {
+    if @is_staged(message) { continue }
     @top.remove(staged_path(message), durable: false)
     file_details.make_hard_link_in(@top, held_path(message), staged_path(message))
   }
