@@ -1132,3 +1132,18 @@ test "whatever fails, a restored copy that's ahead of the other record loses no 
     expect early + take_all("collection") == ["a.1.2"]
   })
 }
+
+const reuse_reason = "its number was already used, so begin a new series"
+
+test "a new text under a released number is refused, and kept" with scenarios {
+  with_inbox(() => {
+    expect exchange("a.1.1 a.1.2") == "a.1.1 a.1.2"
+    _ = replies()
+    write_file("box/spool/a.1.1", "new one")
+    write_file("box/spool/a.1.2", "new two")
+    expect exchange("") == ""
+    expect take_all("refused") == ["new one", "new two"]
+    expect replies() == ["refused a.1.1: {reuse_reason}", "refused a.1.2: {reuse_reason}"]
+    expect status() == "released a 1.1-1.2\nreused a 1\n"
+  })
+}
