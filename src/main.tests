@@ -1147,3 +1147,58 @@ test "a new text under a released number is refused, and kept" with scenarios {
     expect status() == "released a 1.1-1.2\nreused a 1\n"
   })
 }
+
+type LongNumber = Int where 1 <= it <= 13
+
+// Each series has thirteen numbers. A waiver moves the tenth release, and so which have
+// fingerprints.
+data Beginning { waived: (LongNumber?, LongNumber?), first_batch: LongNumber }
+data Resend { series: Series, number: LongNumber, is_new_text: Bool, lost_record: u8? }
+
+// Releases two series, in several passes, and returns the names in the order of their release.
+fn release_two_series(beginning: Beginning) -> List<Text> {
+  var released = List<Text>()
+  for series, waived in [beginning.waived.0, beginning.waived.1] {
+    all = List.filled_by(13, n => "a.{series + 1}.{n + 1}")
+    sent = all.filter(name => name != "a.{series + 1}.{waived else 0}")
+    send(sent.first_items(beginning.first_batch).join(" "))
+    run()
+    send("{sent.join(" ")} a.{series + 1}.14.end")
+    run()
+    if waived is some(number) { expect waive("a {series + 1}.{number}") == 0 }
+    released.append(sent)
+  }
+
+  expect take_all("collection") == released
+  _ = replies()
+  released
+}
+
+// The model keeps whole texts. A message's first text is its name.
+test "a text under a released number is kept, unless it's a repeat or can't be told from one" (
+  beginning: Beginning,
+  resends: [Resend; 8],
+) with scenarios {
+  with_inbox(() => {
+    released = release_two_series(beginning)
+    ranges = status()
+    var reused = Set<Int>()
+    for resend in resends {
+      name = "a.{resend.series}.{resend.number}"
+      in_series = released.filter(other => other.starts_with("a.{resend.series}."))
+      rank = in_series.find(name) else continue
+      is_refused = if rank < 10 { resend.is_new_text } else { reused.has(resend.series) }
+      if is_refused { reused.add(resend.series) }
+
+      text = if resend.is_new_text { "{name}!" } else { copy name }
+      write_file("box/spool/{name}", text)
+      expect exchange("") == "" and names_in("spool").is_empty()
+      expect take_all("refused") == if is_refused { [text] } else { [] }
+      expect replies()
+        == [if is_refused { "refused {name}: {reuse_reason}" } else { "received {name}" }]
+
+      if resend.lost_record is some(which) { remove("{record_folders[which % 2]}/a") }
+      expect status() == ranges + reused.keys().sorted().map(n => "reused a {n}\n").join("")
+    }
+  })
+}
