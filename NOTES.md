@@ -2,10 +2,7 @@
 
 ## Open questions
 - **How does a sender show that it has restarted its numbering?** SPEC.md doesn't say. Here each
-  message names a *series*, which the sender raises by one at each restart. A sender that reuses a
-  number *within* a series can't be told from one that resends, once the first message has been
-  released, because only number ranges are remembered. It gets a receipt, and the second text is
-  dropped. Catching that would take a checksum for every message, for ever.
+  message names a *series*, which the sender raises by one at each restart.
 - **When is a restarted sender's old series over?** Its last messages may still be on their way. So
   here its unseen end counts as a gap, until the sender says where it ended or an operator waives it.
 - **What if a waived message arrives after all?** Releasing it would break the order, so here it's
@@ -31,6 +28,8 @@
    requests that it owed.
 6. No message is shown to the collector until both records list it, whatever is killed or loses
    power, even during a repair.
+7. A text that doesn't match its number's fingerprint never gets a receipt, is never released and is
+   never thrown away.
 
 ## Other rules
 - A sender's name is 1 to 200 of `a-z`, `0-9`, `-` and `_`, and doesn't begin with `-`. A series goes
@@ -42,7 +41,12 @@
 - A message is refused if its number was waived, if it's past its series' end, or if it differs from
   the held one of that number. An end notice is refused if it isn't empty, or if it contradicts a
   message or an earlier notice.
-- A repeat gets another receipt.
+- A repeat gets another receipt, unless its series is reused and it has no fingerprint.
+- The first ten releases of a series are counted with those that have no fingerprint, and without
+  waived numbers. A different text under a number that's only held doesn't make its series reused.
+- A refusal doesn't take back an unsent receipt for an earlier text of that number.
+- A pass takes a sender's arrivals in the order of their numbers, so one with no fingerprint gets a
+  receipt if only a higher number shows the reuse.
 - A file that's still open for writing is left for later. Linux only tells that to the file's owner
   or to root.
 - A file that replaces one that's being dealt with is left for the next pass. That can be missed

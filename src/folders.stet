@@ -1,9 +1,11 @@
 // Every read and write of the inbox's folders. Each change is durable when its method returns,
 // unless the method says otherwise.
+import arrays
 import file_changes
 import file_details
 import io
-import ./memory { Memory }
+import sha256 { Sha256 }
+import ./memory { Fingerprint, Memory }
 import ./names { Message, Sender }
 import ./ranges { Ranges }
 import ./records { Record }
@@ -195,6 +197,23 @@ pub fn Spooled.is_empty(self) -> Bool { @stat.size == 0 }
 fn Spooled.read_with(self, use: fn([u8]) fails io.Error) {
   @file.read_with(chunk => use(chunk))
   if @file.stat() != @stat { fail @file.error(:changed) }
+}
+
+fn fingerprint_of(hash: Sha256) -> Fingerprint {
+  digest = hash.digest()
+  arrays.filled_by(at => digest[at])
+}
+
+pub fn Spooled.fingerprint(self) -> Fingerprint {
+  var hash = Sha256.new()
+  @read_with(chunk => hash.add(chunk))
+  fingerprint_of(hash)
+}
+
+pub fn Folders.fingerprint_held(self, message: Message) -> Fingerprint {
+  var hash = Sha256.new()
+  @top.open(held_path(message)).read_with(chunk => hash.add(chunk))
+  fingerprint_of(hash)
 }
 
 pub fn Folders.matches_held(self, spooled: Spooled, message: Message) -> Bool {

@@ -20,6 +20,7 @@ claim never uses Folders.remove_held except [Turn.release]
 
 claim never uses Folders.save_memory except [
   Turn.begin,
+  Turn.receive,
   Turn.receive_end_notice,
   Turn.waive,
   Turn.release,

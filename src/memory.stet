@@ -6,11 +6,22 @@ import crc
 import ./names { Position, Sender }
 import ./ranges { Ranges, Span }
 
+// A sender that resets its counter is caught by its first few messages.
+const fingerprints_per_series = 10
+
+// The first half of the SHA-256 of a message's text.
+pub type Fingerprint = [u8; 16]
+
 pub type Memory {
   pub readonly released: Ranges,
   pub readonly waived: Ranges,  // An operator gave up on these.
   pub readonly unused: Ranges,  // The sender restarted before it reached these.
+  pub readonly fingerprints: Map<Position, Fingerprint> = Map(),
+  pub readonly reused: Ranges = Ranges.new(),  // These are series, and not positions.
 }
+  // So a text that comes under such a number is never stored or released.
+  claim every position, _ in @fingerprints { @released.covers(position) }
+
   // Nothing that was released is ever forgotten.
   claim every method {
     every n: Int {
@@ -51,6 +62,10 @@ pub spec fn Memory.is_missing(self, held: Set<Position>, position: Int) -> Bool 
   position >= 0
     and not @accounts_for(held, position)
     and any later: Int { later > position and @accounts_for(held, later) }
+}
+
+pub spec fn Memory.differs_only_in_reuse(self, other: Memory) -> Bool {
+  identical(self, Memory { ..other, reused: @reused })
 }
 
 fn Memory.accounted_for(self, held: Set<Position>) -> Ranges {
@@ -106,6 +121,13 @@ pub fn Memory.gaps(self, held: Set<Position>) -> Ranges {
   @accounted_for(held).holes()
 }
 
+// Returns those of these messages whose release will be one of the first ten in their series.
+pub fn Memory.needing_fingerprints(self, positions: [Position]) -> List<Position> {
+  var all = copy @released
+  all.add_all(ranges_of(positions))
+  positions.filter(position => all.count(names.series_so_far(position)) <= fingerprints_per_series)
+}
+
 pub fn Memory.record_release(edit self, positions: [Position]) {
   claim identical(self, Memory { ..old self, released: @released })
   claim every n: Int {
@@ -113,6 +135,25 @@ pub fn Memory.record_release(edit self, positions: [Position]) {
   }
 
   @released.add_all(ranges_of(positions))
+}
+
+// The first fingerprint of a message is the one that's kept.
+pub fn Memory.record_fingerprints(edit self, taken: Map<Position, Fingerprint>) {
+  proved require every position, _ in taken { @released.covers(position) }
+
+  for position, fingerprint in taken {
+    if not @fingerprints.has(position) { @fingerprints[position] = fingerprint }
+  }
+}
+
+// A different text has come under a released number in this position's series.
+pub fn Memory.is_series_reused(self, position: Position) -> Bool {
+  @reused.has(names.series_of(position))
+}
+
+pub fn Memory.record_reuse(edit self, position: Position) {
+  series = names.series_of(position)
+  @reused.add(Span { start: series, end: series + 1 })
 }
 
 fn Memory.has_received_any(self, held: Set<Position>, span: Span) -> Bool {
@@ -177,10 +218,13 @@ pub fn Memory.merged(self, other: Memory) -> Memory {
   all.released.add_all(other.released)
   all.waived.add_all(other.waived)
   all.unused.add_all(other.unused)
+  all.reused.add_all(other.reused)
+  all.record_fingerprints(other.fingerprints)
   all
 }
 
-// Returns a line for each range and its state, in the sender's order.
+// Returns a line for each range and its state, in the sender's order, and then one for each
+// series that was reused.
 pub fn Memory.describe(self, held: Set<Position>, sender: Sender) -> Text {
   var lines = List<(Span, Str)>()
   for span in @released.spans { lines.push((span, "released")) }
@@ -189,18 +233,36 @@ pub fn Memory.describe(self, held: Set<Position>, sender: Sender) -> Text {
   for span in @waived.spans { lines.push((span, "waived")) }
   for span in @unused.spans { lines.push((span, "unused")) }
   lines.sort_by(((span, _)) => span.start)
-  lines.map(((span, state)) => "{state} {sender} {names.span_text(span)}\n").join("")
+  var text = lines.map(((span, state)) => "{state} {sender} {names.span_text(span)}\n").join("")
+  for span in @reused.spans {
+    for series in span.start..span.end { text.add("reused {sender} {series}\n") }
+  }
+
+  text
 }
 
-data Saved { released: List<Span>, waived: List<Span> = [], unused: List<Span> = [] }
+data Saved {
+  released: List<Span>,
+  waived: List<Span> = [],
+  unused: List<Span> = [],
+  fingerprints: Map<Position, Fingerprint> = Map(),
+  reused: List<Span> = [],
+}
+
 Saved is Bytes { is_saved = true }
 
 // A flipped bit could make the receiver forget a release, so the bytes begin with their checksum.
 pub fn Memory.encode(self) -> List<u8> {
   claim Memory.decode(result) == self
 
-  body =
-    bytes.encode(Saved { released: @released.spans, waived: @waived.spans, unused: @unused.spans })
+  body = bytes.encode(Saved {
+    released: @released.spans,
+    waived: @waived.spans,
+    unused: @unused.spans,
+    fingerprints: @fingerprints,
+    reused: @reused.spans,
+  })
+
   concat([crc.crc32c(0, body).be_bytes(), body])
 }
 
@@ -210,9 +272,13 @@ pub fn Memory.decode(contents: [u8]) -> Memory? {
   body = contents[4..]
   if crc.crc32c(0, body) != checksum { return none }
   saved = try bytes.try_decode<Saved>(body)
+  released = Ranges.of(saved.released)
+  if not saved.fingerprints.all((position, _) => released.has(position)) { return none }
   Memory {
-    released: Ranges.of(saved.released),
+    released,
     waived: Ranges.of(saved.waived),
     unused: Ranges.of(saved.unused),
+    fingerprints: saved.fingerprints,
+    reused: Ranges.of(saved.reused),
   }
 }

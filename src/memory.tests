@@ -24,6 +24,16 @@ test "ten thousand messages are remembered in a few bytes" {
   expect having_released(List.filled_by(10_000, n => n)).encode().size < 64
 }
 
+test "an unbroken series takes a few hundred bytes with its fingerprints, however late it comes" {
+  start = names.position_of(each(1, 999_999), 1) else panic("that's a position")
+  positions: List<Position> = List.filled_by(10_000, n => start + n)
+  first = Memory.new().needing_fingerprints(positions)
+  expect first == positions[..10]
+  var memory = having_released(positions)
+  memory.record_fingerprints(Map.of(first, position => (position, [u8(255); 16])))
+  expect memory.encode().size < 400
+}
+
 test "any memory reads back" (memory: Memory) { expect Memory.decode(memory.encode()) == memory }
 
 test "a memory reads back, unless a bit is flipped or it's cut short" (index: u16, bit: u8) {

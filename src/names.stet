@@ -53,6 +53,14 @@ pub fn rest_of_series(position: Position) -> Span {
   Span { start: position, end: series_of(position) * max_number }
 }
 
+// This position and all those before it in its series.
+pub fn series_so_far(position: Position) -> Span {
+  claim result.end == position + 1
+  claim series_of(result.start) == series_of(position) and number_of(result.start) == 1
+
+  Span { start: (series_of(position) - 1) * max_number, end: position + 1 }
+}
+
 // Reads SERIES.NUMBER. Either may begin with zeros.
 fn parse_position(text: Str) -> Position? {
   (series, some(number)) = text.cut('.') else return none

@@ -59,6 +59,17 @@ pub fn Ranges.has_all(self, span: Span) -> Bool {
   at < @spans.size and @spans[at].start <= span.start and span.end <= @spans[at].end
 }
 
+// Returns how many of the numbers in `span` are in the set.
+pub fn Ranges.count(self, span: Span) -> Int {
+  var total = 0
+  for other in @spans[@search(span.start)..] {
+    if other.start >= span.end { break }
+    total += min(other.end, span.end) - max(other.start, span.start)
+  }
+
+  total
+}
+
 pub fn Ranges.add(edit self, span: Span) {
   claim every n: Int {
     @covers(n) == ((old self).covers(n) or span.start <= n < span.end)

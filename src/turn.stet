@@ -4,13 +4,14 @@
 // to do in the folders.
 import io
 import ./folders { Folders, Loaded, Spooled }
-import ./memory { Memory }
+import ./memory { Fingerprint, Memory }
 import ./names { Message, Position, Sender }
 import ./ranges { Ranges, Span }
 import ./steps { Steps }
 
 table Refusal     | reason: Str {
   differs         | "a different message with this number is already stored"
+  reused          | "its number was already used, so begin a new series"
   waived          | "it came after its number had been waived"
   unused          | "its series ended before this number"
   wrong_end       | "its series didn't end at this number"
@@ -74,6 +75,12 @@ spec fn is_found_unchanged(name: Str) -> Bool {
   last Folders.still_has(_, checked) returned true and checked.name == name
 }
 
+// Judges a text that has come under a released number.
+fn Turn.is_reuse(self, spooled: Spooled, position: Position) -> Bool {
+  kept = @memory.fingerprints.get(position) else return @memory.is_series_reused(position)
+  spooled.fingerprint() != kept
+}
+
 // Deals with a file in the spool. It's removed last, since it's the only record that a receipt is
 // owed. A file that has taken its place meanwhile is left for the next pass.
 pub fn Turn.receive(edit self, inbox: Folders, spooled: Spooled, position: Position) {
@@ -98,7 +105,8 @@ pub fn Turn.receive(edit self, inbox: Folders, spooled: Spooled, position: Posit
 
   // Refusing everything would keep those claims.
   claim before Folders.write_refusal(_, _, _) {
-    (old @memory).accounts_for(old @held, position) and not (old @memory).released.covers(position)
+    (old @memory).accounts_for(old @held, position)
+      and (not (old @memory).released.covers(position) or Turn.is_reuse returned true)
   }
 
   claim if succeeds and not (old @memory).accounts_for(old @held, position) {
@@ -112,7 +120,7 @@ pub fn Turn.receive(edit self, inbox: Folders, spooled: Spooled, position: Posit
   }
 
   // A later repeat gets its receipt on the strength of these two.
-  claim identical(@memory, old @memory)
+  claim @memory.differs_only_in_reuse(old @memory)
   claim every each in @held {
     (old @held).has(each) or each == position and Folders.store returned _
   }
@@ -128,6 +136,15 @@ pub fn Turn.receive(edit self, inbox: Folders, spooled: Spooled, position: Posit
     :unused => return refuse(inbox, spooled, message, :unused)
     :already_held if not inbox.matches_held(spooled, message) => {
       return refuse(inbox, spooled, message, :differs)
+    }
+    :already_released if @is_reuse(spooled, position) => {
+      // The file is the only evidence of the reuse, until that's saved.
+      if not @memory.is_series_reused(position) {
+        @memory.record_reuse(position)
+        @steps.save_memory(inbox, @memory)
+      }
+
+      return refuse(inbox, spooled, message, :reused)
     }
     :already_held | :already_released => Log.line("dropped a repeat of {message.name()}")
   }
@@ -276,8 +293,14 @@ pub fn Turn.release(edit self, inbox: Folders) {
   if due.is_empty() { return }
 
   uncommitted = due.filter(position => not @memory.released.has(position))
+  var fingerprints = Map<Position, Fingerprint>()
+  for position in @memory.needing_fingerprints(uncommitted) {
+    fingerprints[position] = inbox.fingerprint_held(@message(position))
+  }
+
   @steps.stage(inbox, uncommitted)
   @memory.record_release(due)
+  @memory.record_fingerprints(fingerprints)
   prove every n in due { @memory.is_settled_before(n) }
   prove @steps.known.allows_releases(@memory)
   prove @steps.known.allows_skips(@memory)

@@ -15,7 +15,7 @@ seq -f box/spool/a.1.%.0f 1 2 "$count" | xargs touch
 test "$(ls box/collection | wc -l)" = "$count"
 test "$(ls box/outbox | wc -l)" = "$count"
 test "$("$PROGRAM" status box)" = "released a 1.1-1.$count"
-test "$(wc -c < box/memory/a)" -lt 64
+test "$(wc -c < box/memory/a)" -lt 300
 
 # The long one is stored, and then compared with a repeat, before it's released.
 head -c "${BYTES:-50000000}" /dev/urandom > long
