@@ -831,29 +831,32 @@ test "a text that replaces a message before its receipt isn't removed unread" wi
   })
 }
 
-// There's a row for each way that a file can leave the spool. a.1.2 is held, with its name as text.
+// There's a row for each way that a file can leave the spool. a.1.2 is held and b.1.1 was released,
+// each with its name as text.
 table Replacement | file: Str   | first: Str | second: Str | is_acceptable: Bool {
   same_again      | "a.1.3"     | "one"      | "one"       | true
   repeat_by_other | "a.1.2"     | "a.1.2"    | "other"     | false
   other_by_repeat | "a.1.2"     | "other"    | "a.1.2"     | true
+  repeat_by_reuse | "b.1.1"     | "b.1.1"    | "other"     | false
+  reuse_by_repeat | "b.1.1"     | "other"    | "b.1.1"     | true
   notice_by_text  | "a.1.4.end" | ""         | "text"      | false
   text_by_notice  | "a.1.4.end" | "text"     | ""          | true
 }
 
 test "a file that replaces one with no reply yet is judged by its own text" with scenarios {
   with_inbox(() => {
-    _ = exchange("a.1.2")
+    _ = exchange("a.1.2 b.1.1")
     _ = replies()
     case = each(Replacement.all)
     is_in_place = each(false, true)
     write_file("box/spool/{case.file}", case.first)
-    operation = each(1..=120)
+    operation = each(1..=200)
     (_, is_replaced) = sim.pause_at_file_operation(
       operation,
       1m,
       () => run_command("run box"),
       _ => {
-        if not names_in("outbox").is_empty() { return false }
+        if names_in("outbox").any(name => name.starts_with(case.file)) { return false }
         if is_in_place {
           rewrite_in_place(case.file, case.second)
         } else {
@@ -864,7 +867,7 @@ test "a file that replaces one with no reply yet is judged by its own text" with
       },
     )
 
-    if operation == 120 { expect is_replaced is none }  // So no operation was left out.
+    if operation == 200 { expect is_replaced is none }  // So no operation was left out.
     if is_replaced != true { return }
     run()
     reply = if case.is_acceptable { "receipt" } else { "refusal" }
@@ -1080,11 +1083,14 @@ test "whatever fails, even in a repair, a shown message is in both records" with
   })
 }
 
+fn write_memory(hex: Str) {
+  write_file("box/memory/a", codec.from_hex(hex) else panic("that's hex"))
+}
+
 test "an inbox that an earlier build wrote is protected after its first pass" with scenarios {
   with_inbox(() => {
     remove("mirror")
-    hex = "e3188616837fa8d4adfab2a102241ff4610604a102241ff4611cff0fa5d4e80aa102241ff4610300"
-    write_file("box/memory/a", codec.from_hex(hex) else panic("that's hex"))
+    write_memory("e3188616837fa8d4adfab2a102241ff4610604a102241ff4611cff0fa5d4e80aa102241ff4610300")
     state = status()
     expect state.starts_with("released a 1.1-1.3\n") and not has_folder("mirror")
     run()
@@ -1200,5 +1206,132 @@ test "a text under a released number is kept, unless it's a repeat or can't be t
       if resend.lost_record is some(which) { remove("{record_folders[which % 2]}/a") }
       expect status() == ranges + reused.keys().sorted().map(n => "reused a {n}\n").join("")
     }
+  })
+}
+
+test "the ticket's cases: a damaged record, a reused number, and then a new series" with scenarios {
+  with_inbox(() => {
+    for n in 1..=12 { write_file("box/spool/tax.1.{n}", "return {n}\n") }
+    write_file("box/spool/land.1.1", "plot 1\n")
+    run()
+    expect take_all("collection").size == 13
+
+    write_file("box/memory/tax", "junk\n")
+    for n in [1, 12, 13] { write_file("box/spool/tax.1.{n}", "return {n}\n") }
+    expect_run_logs("repaired")
+    expect collect() == "return 13\n"
+
+    write_file("box/memory/tax", "")
+    expect status() == "released land 1.1\nreleased tax 1.1-1.13\n"
+
+    write_file("box/spool/tax.1.10", "a new text\n")
+    write_file("box/spool/tax.1.14", "return 14\n")
+    write_file("box/spool/land.1.1", "plot 1\n")
+    expect_run_logs("refused")
+    expect collect() == "return 14\n" and take_all("refused") == ["a new text\n"]
+
+    write_file("box/memory/tax", "junk\n")
+    write_file("box/spool/tax.1.12", "another new text\n")
+    expect_run_logs("refused")
+    expect take_all("refused") == ["another new text\n"]
+
+    send("tax.1.15.end")
+    write_file("box/spool/tax.2.1", "a new text\n")
+    expect_run_logs("released")
+    expect status().lines() == [
+      "released land 1.1",
+      "released tax 1.1-1.14",
+      "unused tax 1.15-1.end",
+      "released tax 2.1",
+      "reused tax 1",
+    ]
+  })
+}
+
+fn expect_run_logs(word: Str) {
+  result = run_command("run box")
+  expect result.exit_code == 0 and result.stdout == "" and result.stderr.contains(word)
+}
+
+test "in a reused series, held numbers, waivers and end notices are treated as in any other"
+    with scenarios {
+  with_inbox(() => {
+    _ = exchange("a.1.1 a.1.3 b.1.1")
+    write_file("box/spool/a.1.1", "new")
+    run()
+    _ = replies()
+    expect exchange("a.1.3 a.1.4 a.1.5.end") == "" and waive("a 1.2") == 0
+    expect replies() == ["received a.1.3", "received a.1.4", "received a.1.5.end"]
+    expect collect() == "a.1.3 a.1.4" and take_all("refused") == ["new"]
+    expect status().ends_with("unused a 1.5-1.end\nreused a 1\nreleased b 1.1\n")
+  })
+}
+
+test "what an earlier build released has no fingerprint, but counts toward the ten" with scenarios {
+  with_inbox(() => {
+    write_memory("9dac1a1e837fa8d4adfab26060a102241ff4610800")  // It released 1.1-1.8.
+    expect exchange("a.1.9 a.1.10 a.1.11") == "a.1.9 a.1.10 a.1.11"
+    _ = replies()
+    for (number, reply) in [(8, "receipt"), (11, "receipt"), (10, "refusal"), (8, "refusal")] {
+      write_file("box/spool/a.1.{number}", "new")
+      run()
+      expect names_in("outbox") == ["a.1.{number}.{reply}"]
+      _ = replies()
+    }
+  })
+}
+
+test "whatever fails, a text that doesn't match is kept with no receipt, and its series is marked"
+    with scenarios {
+  with_inbox(() => {
+    _ = exchange("a.1.1")
+    _ = replies()
+    write_file("box/spool/a.1.1", "new")
+    _ = simulate(() => run_command("run box"))
+    remove(each(record_folders))
+    run()
+    power_loss()
+    expect all_names_in("outbox") == ["a.1.1.refusal"] and collect() == ""
+    expect take_all("refused") is ["new"] | ["new", "new"]
+    expect status() == "released a 1.1\nreused a 1\n"
+  })
+}
+
+test "whatever fails, a released message has its fingerprint" with scenarios {
+  with_inbox(() => {
+    send("a.1.1")
+    _ = simulate(() => run_command("run box"))
+    remove(each(record_folders))
+    expect exchange("") == "a.1.1"
+    write_file("box/spool/a.1.1", "new")
+    run()
+    expect take_all("refused") == ["new"]
+  })
+}
+
+test "a fingerprint covers all of a text, even an empty or a long one" with scenarios {
+  with_inbox(() => {
+    long = "x".repeat(300_000)
+    (first, second) = each(("", "x"), ("x", ""), ("{long}a", "{long}b"), ("a{long}", "b{long}"))
+    for text in [first, first, second] {
+      expect names_in("refused").is_empty()
+      write_file("box/spool/a.1.1", text)
+      run()
+    }
+
+    expect take_all("collection") == [first] and take_all("refused") == [second]
+  })
+}
+
+// This pins the hash as well as the layout. The middle line is half of `printf a.1.1 | sha256sum`.
+test "a fingerprint that an earlier build saved still matches its text" with scenarios {
+  with_inbox(() => {
+    write_memory(
+      "13bf52f085df13522b7fa8d4adfab2a102241ff4610201620050"
+        + "244fb9609cafec2acd924384340ea0ba"
+        + "6060a102241ff4610100"
+    )
+    expect exchange("a.1.1") == "" and replies() == ["received a.1.1"]
+    expect status() == "released a 1.1\nreused a 1\n"
   })
 }

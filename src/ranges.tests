@@ -30,4 +30,6 @@ test "ranges act as a plain set does" (added: List<(Small, Width)>, start: Small
   expect plain.count(n => n < ranges.first_missing()) == ranges.first_missing()
   expect ranges.overlaps(Span { start, end: start + width })
     == plain.any(n => start <= n < start + width)
+  expect ranges.count(Span { start, end: start + width })
+    == plain.count(n => start <= n < start + width)
 }
