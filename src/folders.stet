@@ -94,6 +94,10 @@ pub fn Folders.settle(self) {
     }
   }
 
+  claim if succeeds {
+    any io.Folder.sync(synced, path) returned _ { synced.name == @top.name and path == "" }
+  }
+
   for place in Place.all {
     if not @needs_remaking(place) { @top.subfolder(place.name).sync() }
   }
@@ -139,6 +143,14 @@ fn Folders.read_record(self, place: Place, sender: Sender) -> Record {
 }
 
 pub fn Folders.load_memory(self, sender: Sender) -> Loaded {
+  claim if succeeds {
+    last Folders.read_record(_, :memory, sender) returned first
+      and last Folders.read_record(_, :mirror, sender) returned second
+      and records.recover(first, second) == result.memory
+      and result.to_repair.is_empty()
+        == (first.is_up_to_date(result.memory) and second.is_up_to_date(result.memory))
+  }
+
   first = @read_record(:memory, sender)
   second = @read_record(:mirror, sender)
   memory = records.recover(first, second) else {

@@ -68,6 +68,26 @@ pub spec fn Memory.differs_only_in_reuse(self, other: Memory) -> Bool {
   identical(self, Memory { ..other, reused: @reused })
 }
 
+// This remembers all that the other does.
+pub spec fn Memory.includes(self, other: Memory) -> Bool {
+  every n: Int {
+    (if other.released.covers(n) { @released.covers(n) })
+      and (if other.waived.covers(n) { @waived.covers(n) })
+      and (if other.unused.covers(n) { @unused.covers(n) })
+      and (if other.reused.covers(n) { @reused.covers(n) })
+  }
+}
+
+// This remembers what either of those does, and nothing else.
+pub spec fn Memory.is_union_of(self, one: Memory, other: Memory) -> Bool {
+  every n: Int {
+    @released.covers(n) == (one.released.covers(n) or other.released.covers(n))
+      and @waived.covers(n) == (one.waived.covers(n) or other.waived.covers(n))
+      and @unused.covers(n) == (one.unused.covers(n) or other.unused.covers(n))
+      and @reused.covers(n) == (one.reused.covers(n) or other.reused.covers(n))
+  }
+}
+
 fn Memory.accounted_for(self, held: Set<Position>) -> Ranges {
   claim every n: Int { result.covers(n) == @accounts_for(held, n) }
 
@@ -123,6 +143,8 @@ pub fn Memory.gaps(self, held: Set<Position>) -> Ranges {
 
 // Returns those of these messages whose release will be one of the first ten in their series.
 pub fn Memory.needing_fingerprints(self, positions: [Position]) -> List<Position> {
+  claim every position in result { positions.has(position) }
+
   var all = copy @released
   all.add_all(ranges_of(positions))
   positions.filter(position => all.count(names.series_so_far(position)) <= fingerprints_per_series)
@@ -140,6 +162,10 @@ pub fn Memory.record_release(edit self, positions: [Position]) {
 // The first fingerprint of a message is the one that's kept.
 pub fn Memory.record_fingerprints(edit self, taken: Map<Position, Fingerprint>) {
   proved require every position, _ in taken { @released.covers(position) }
+  claim identical(self, Memory { ..old self, fingerprints: @fingerprints })
+  claim every n: Position {
+    @fingerprints.get(n) == ((old @fingerprints).get(n) else taken.get(n))
+  }
 
   for position, fingerprint in taken {
     if not @fingerprints.has(position) { @fingerprints[position] = fingerprint }
@@ -214,6 +240,11 @@ pub fn Memory.end_series(edit self, held: Set<Position>, first_unused: Position)
 // Returns all that either remembers. A memory only grows, so there's no need to know which is
 // newer.
 pub fn Memory.merged(self, other: Memory) -> Memory {
+  claim result.is_union_of(self, other)
+  claim every n: Position {
+    result.fingerprints.get(n) == (@fingerprints.get(n) else other.fingerprints.get(n))
+  }
+
   var all = copy self
   all.released.add_all(other.released)
   all.waived.add_all(other.waived)

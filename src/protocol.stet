@@ -14,8 +14,8 @@ pub spec type Step =
 
 // What a turn knows of its sender's files. A step that failed may still have happened.
 pub spec data Knowledge {
-  memory: Memory,  // It loaded this, or last tried to save it.
-  is_saved: Bool,
+  memory: Memory,           // It loaded this, or last tried to save it.
+  is_saved: Bool,           // It has saved that in both records.
   held: SpecSet<Position>,  // It found these or stored them, and hasn't yet removed them.
   may_hold_more: Bool,
   staged: SpecSet<Position>,
@@ -25,7 +25,7 @@ pub spec data Knowledge {
 pub spec fn Knowledge.at_start(memory: Memory, held: SpecSet<Position>) -> Knowledge {
   Knowledge {
     memory,
-    is_saved: true,
+    is_saved: false,
     held,
     may_hold_more: false,
     staged: SpecSet<Position>(),

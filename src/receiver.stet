@@ -151,6 +151,9 @@ fn receive_all(inbox: Folders, edit current: Turn, arrivals: [Arrival], edit out
   for arrival in arrivals.sorted_by(each => each.rank()) {
     // After a failed store, an end notice could cover a message that's on the disk after all.
     invariant current.knows_what_is_held()
+    invariant every other in arrivals {
+      other.is_end_notice or current.skips(other.position) == (old current).skips(other.position)
+    }
 
     spooled = pick_up(inbox, arrival.name, edit outcome) else continue
     if arrival.is_end_notice {

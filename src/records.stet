@@ -1,10 +1,26 @@
 // A sender's memory is saved in two records, so that it can be recovered from either.
 import ./memory { Memory }
+import ./names { Position }
 
 pub type Record = intact(Memory) | missing | damaged
 
+spec fn Record.contents(self) -> Memory {
+  if self is :intact(memory) { memory } else { Memory.new() }
+}
+
 // Returns all that either record remembers, or none if there's no telling what was saved.
 pub fn recover(first: Record, second: Record) -> Memory? {
+  // Damage is never taken for a new sender, and one good record is enough.
+  claim (result is not none)
+    == (first is :intact(_) or second is :intact(_) or first is :missing and second is :missing)
+
+  claim if result is some(memory) {
+    memory.is_union_of(first.contents(), second.contents()) and every n: Position {
+      memory.fingerprints.get(n)
+        == (first.contents().fingerprints.get(n) else second.contents().fingerprints.get(n))
+    }
+  }
+
   match (first, second) {
     (:intact(one), :intact(other)) => one.merged(other)
     (:intact(only), _) | (_, :intact(only)) => copy only
@@ -15,6 +31,8 @@ pub fn recover(first: Record, second: Record) -> Memory? {
 
 // A sender has no records until there's something to remember.
 pub fn Record.is_up_to_date(self, memory: Memory) -> Bool {
+  claim result == (self is not :damaged and @contents() == memory)
+
   match self {
     :intact(saved) => saved == memory
     :missing => memory == Memory.new()

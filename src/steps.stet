@@ -63,6 +63,12 @@ pub fn Steps.save_memory(edit self, inbox: Folders, memory: Memory) {
   spec step = Step.save_memory(memory)
   proved require @known.allows(step)
   claim succeeds == Folders.save_memory(_, old @sender, memory) returned _
+  claim if succeeds {
+    last Folders.save_memory(_, sender, saved) returned _
+      and sender == @sender
+      and identical(saved, memory)
+  }
+
   claim identical(@known, (old @known).after(step, succeeds))
 
   inbox.save_memory(@sender, memory) catch e {

@@ -26,11 +26,13 @@ pub NotMissing is Shown {
 
 pub unique type Turn { sender: Sender, memory: Memory, held: Set<Position>, steps: Steps }
   // What it goes by is what its steps have shown it.
-  claim @steps.sender == @sender and @steps.known.memory == @memory
+  claim @steps.sender == @sender and identical(@steps.known.memory, @memory)
   claim every n: Position { @steps.known.held.has(n) == @held.has(n) }
 
 // No failed store has left it in doubt which messages are on the disk.
 pub spec fn Turn.knows_what_is_held(self) -> Bool { not @steps.known.may_hold_more }
+
+pub spec fn Turn.skips(self, position: Position) -> Bool { @memory.skips(position) }
 
 pub spec fn Turn.is_finished(self) -> Bool { @steps.known.is_finished() }
 
@@ -42,7 +44,8 @@ pub fn Turn.begin(inbox: Folders, sender: Sender, take held: Set<Position>) -> T
       and identical(result.held, old held)
       and last Folders.load_memory(_, owner) returned loaded
       and owner == sender
-      and result.memory == loaded.memory
+      and identical(result.memory, loaded.memory)
+      and (loaded.to_repair.is_empty() or Folders.save_memory(_, sender, loaded.memory) returned _)
   }
 
   Loaded { memory, to_repair } = inbox.load_memory(sender)
@@ -119,6 +122,10 @@ pub fn Turn.receive(edit self, inbox: Folders, spooled: Spooled, position: Posit
     @knows_what_is_held()
   }
 
+  claim before Folders.save_memory(_, sender, saved) {
+    sender == old @sender and saved.differs_only_in_reuse(old @memory)
+  }
+
   // A later repeat gets its receipt on the strength of these two.
   claim @memory.differs_only_in_reuse(old @memory)
   claim every each in @held {
@@ -149,6 +156,7 @@ pub fn Turn.receive(edit self, inbox: Folders, spooled: Spooled, position: Posit
     :already_held | :already_released => Log.line("dropped a repeat of {message.name()}")
   }
 
+  prove @steps.known.has_received(position)
   @steps.write_receipt(inbox, position)
   if inbox.still_has(spooled) { inbox.remove_from_spool(spooled.name) }
 }
@@ -228,6 +236,26 @@ pub fn Turn.waive(edit self, inbox: Folders, span: Span) {
   Log.line("waived {@sender} {names.span_text(span)}")
 }
 
+// Reads those of these held messages that need a fingerprint.
+fn Turn.take_fingerprints(
+  self,
+  inbox: Folders,
+  positions: [Position],
+) -> Map<Position, Fingerprint> {
+  claim if succeeds {
+    every position, _ in result { positions.has(position) }
+  }
+
+  var taken = Map<Position, Fingerprint>()
+  for position in @memory.needing_fingerprints(positions) {
+    invariant every earlier, _ in taken { positions.has(earlier) }
+
+    taken[position] = inbox.fingerprint_held(@message(position))
+  }
+
+  taken
+}
+
 spec fn was_published(message: Message) -> Bool { Folders.publish(message: message) returned _ }
 
 // Saving the memory is what commits a release. The collector can't see the message until both
@@ -293,11 +321,7 @@ pub fn Turn.release(edit self, inbox: Folders) {
   if due.is_empty() { return }
 
   uncommitted = due.filter(position => not @memory.released.has(position))
-  var fingerprints = Map<Position, Fingerprint>()
-  for position in @memory.needing_fingerprints(uncommitted) {
-    fingerprints[position] = inbox.fingerprint_held(@message(position))
-  }
-
+  fingerprints = @take_fingerprints(inbox, uncommitted)
   @steps.stage(inbox, uncommitted)
   @memory.record_release(due)
   @memory.record_fingerprints(fingerprints)
@@ -308,7 +332,7 @@ pub fn Turn.release(edit self, inbox: Folders) {
   spec committed = @memory
 
   for at, position in due {
-    invariant @steps.known.is_saved and @memory == committed
+    invariant @steps.known.is_saved and identical(@memory, committed)
     invariant every n: Position {
       @held.has(n) == ((old @held).has(n) and not due[..at].has(n))
     }
