@@ -107,6 +107,11 @@ fn perform(command: Command) -> u8 {
     }
   }
 
+  // No save forgets anything that was loaded.
+  claim before Folders.save_memory(_, _, saved) {
+    last Folders.load_memory(_, _) returned loaded and saved.forgets_nothing_of(loaded.memory)
+  }
+
   // A message that was found in the spool is never given up, whether or not it could be stored.
   claim before Folders.save_memory(_, sender, saved) {
     last receiver.survey returned found

@@ -22,12 +22,8 @@ pub type Memory {
   // So a text that comes under such a number is never stored or released.
   claim every position, _ in @fingerprints { @released.covers(position) }
 
-  // Nothing that was released is ever forgotten.
-  claim every method {
-    every n: Int {
-      if (old self).released.covers(n) { @released.covers(n) }
-    }
-  }
+  // Nothing is ever forgotten, and no fingerprint is changed.
+  claim every method { @forgets_nothing_of(old self) }
 
 // What a message that has just arrived turns out to be.
 pub type Verdict = new | already_held | already_released | waived | unused
@@ -68,7 +64,7 @@ pub spec fn Memory.differs_only_in_reuse(self, other: Memory) -> Bool {
   identical(self, Memory { ..other, reused: @reused })
 }
 
-// This remembers all that the other does.
+// This has all the ranges that the other does.
 pub spec fn Memory.includes(self, other: Memory) -> Bool {
   every n: Int {
     (if other.released.covers(n) { @released.covers(n) })
@@ -78,7 +74,13 @@ pub spec fn Memory.includes(self, other: Memory) -> Bool {
   }
 }
 
-// This remembers what either of those does, and nothing else.
+pub spec fn Memory.forgets_nothing_of(self, earlier: Memory) -> Bool {
+  @includes(earlier) and every n: Position {
+    if earlier.fingerprints.get(n) is some(kept) { @fingerprints.get(n) == kept }
+  }
+}
+
+// This has the ranges that either of those does, and no others.
 pub spec fn Memory.is_union_of(self, one: Memory, other: Memory) -> Bool {
   every n: Int {
     @released.covers(n) == (one.released.covers(n) or other.released.covers(n))

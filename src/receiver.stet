@@ -140,6 +140,7 @@ fn find_unstored(current: Turn, arrivals: [Arrival], span: Span) -> Position? {
 
 fn receive_all(inbox: Folders, edit current: Turn, arrivals: [Arrival], edit outcome: Outcome) {
   proved require current.knows_what_is_held()
+  claim current.memory.forgets_nothing_of((old current).memory)
   claim before Turn.receive_end_notice(_, _, spooled, position) {
     arrivals.has(Arrival { name: spooled.name, position, is_end_notice: true })
   }
@@ -151,8 +152,10 @@ fn receive_all(inbox: Folders, edit current: Turn, arrivals: [Arrival], edit out
   for arrival in arrivals.sorted_by(each => each.rank()) {
     // After a failed store, an end notice could cover a message that's on the disk after all.
     invariant current.knows_what_is_held()
+    invariant current.memory.forgets_nothing_of((old current).memory)
     invariant every other in arrivals {
-      other.is_end_notice or current.skips(other.position) == (old current).skips(other.position)
+      other.is_end_notice
+        or current.memory.skips(other.position) == (old current).memory.skips(other.position)
     }
 
     spooled = pick_up(inbox, arrival.name, edit outcome) else continue
@@ -184,6 +187,10 @@ fn take_turn(
     last Folders.load_memory(_, owner) returned loaded
       and owner == saved_for
       and saved.waived == loaded.memory.waived
+  }
+
+  claim before Folders.save_memory(_, _, saved) {
+    last Folders.load_memory(_, _) returned loaded and saved.forgets_nothing_of(loaded.memory)
   }
 
   // A message that has reached the spool is never given up, whether or not it could be stored.

@@ -24,15 +24,18 @@ pub NotMissing is Shown {
   fn text(self) -> LogLine { "{@sender} isn't missing all of {names.span_text(@span)}" }
 }
 
-pub unique type Turn { sender: Sender, memory: Memory, held: Set<Position>, steps: Steps }
+pub unique type Turn {
+  sender: Sender,
+  pub readonly memory: Memory,
+  held: Set<Position>,
+  steps: Steps,
+}
   // What it goes by is what its steps have shown it.
   claim @steps.sender == @sender and identical(@steps.known.memory, @memory)
   claim every n: Position { @steps.known.held.has(n) == @held.has(n) }
 
 // No failed store has left it in doubt which messages are on the disk.
 pub spec fn Turn.knows_what_is_held(self) -> Bool { not @steps.known.may_hold_more }
-
-pub spec fn Turn.skips(self, position: Position) -> Bool { @memory.skips(position) }
 
 pub spec fn Turn.is_finished(self) -> Bool { @steps.known.is_finished() }
 
@@ -80,6 +83,16 @@ spec fn is_found_unchanged(name: Str) -> Bool {
 
 // Judges a text that has come under a released number.
 fn Turn.is_reuse(self, spooled: Spooled, position: Position) -> Bool {
+  claim if succeeds {
+    if @memory.fingerprints.get(position) is some(kept) {
+      last Spooled.fingerprint(hashed) returned found
+        and hashed.name == spooled.name
+        and result == (found != kept)
+    } else {
+      result == @memory.reused.covers(names.series_of(position))
+    }
+  }
+
   kept = @memory.fingerprints.get(position) else return @memory.is_series_reused(position)
   spooled.fingerprint() != kept
 }
@@ -89,6 +102,8 @@ fn Turn.is_reuse(self, spooled: Spooled, position: Position) -> Bool {
 pub fn Turn.receive(edit self, inbox: Folders, spooled: Spooled, position: Position) {
   spec was_stored = (old @held).has(position) or (old @memory).released.covers(position)
   spec arrived = Message { sender: old @sender, position }
+  spec series = names.series_of(position)
+  spec was_reused = (old @memory).reused.covers(series)
   claim before Folders.store(_, _, stored) { stored == arrived and not was_stored }
   claim before Folders.write_receipt(_, answered) {
     answered == arrived and (was_stored or Folders.store returned _)
@@ -106,11 +121,28 @@ pub fn Turn.receive(edit self, inbox: Folders, spooled: Spooled, position: Posit
 
   claim if succeeds { has_replied_to(arrived) }
 
-  // Refusing everything would keep those claims.
-  claim before Folders.write_refusal(_, _, _) {
-    (old @memory).accounts_for(old @held, position)
-      and (not (old @memory).released.covers(position) or Turn.is_reuse returned true)
+  // A text that doesn't match its number's fingerprint gets no receipt, so it's never removed.
+  claim before Folders.write_receipt(_, _) {
+    if (old @memory).fingerprints.get(position) is some(kept) {
+      last Spooled.fingerprint(hashed) returned found
+        and hashed.name == spooled.name
+        and found == kept
+    } else {
+      not ((old @memory).released.covers(position) and was_reused)
+    }
   }
+
+  // A released number is only refused in a series that's known to be reused, and not if it matches.
+  claim before Folders.write_refusal(_, _, _) {
+    if (old @memory).released.covers(position) {
+      Turn.is_reuse(position: position) returned true
+        and (was_reused
+          or last Folders.save_memory(_, _, saved) returned _ and saved.reused.covers(series))
+    }
+  }
+
+  // Refusing everything would keep those claims.
+  claim before Folders.write_refusal(_, _, _) { (old @memory).accounts_for(old @held, position) }
 
   claim if succeeds and not (old @memory).accounts_for(old @held, position) {
     @held.has(position) and Folders.write_receipt returned _
@@ -122,9 +154,18 @@ pub fn Turn.receive(edit self, inbox: Folders, spooled: Spooled, position: Posit
     @knows_what_is_held()
   }
 
+  // Only a text that doesn't match makes a series reused, and only its own.
   claim before Folders.save_memory(_, sender, saved) {
-    sender == old @sender and saved.differs_only_in_reuse(old @memory)
+    sender == old @sender
+      and saved.differs_only_in_reuse(old @memory)
+      and (old @memory).fingerprints.has(position)
+      and Turn.is_reuse(position: position) returned true
+      and every n: Int {
+        saved.reused.covers(n) == ((old @memory).reused.covers(n) or n == series)
+      }
   }
+
+  claim @memory.forgets_nothing_of(old @memory)
 
   // A later repeat gets its receipt on the strength of these two.
   claim @memory.differs_only_in_reuse(old @memory)
@@ -184,8 +225,14 @@ pub fn Turn.receive_end_notice(edit self, inbox: Folders, spooled: Spooled, posi
 
   claim if succeeds { has_replied_to(arrived) }
   claim @knows_what_is_held()
+  claim @memory.forgets_nothing_of(old @memory)
+  claim before Folders.save_memory(_, _, saved) { saved.forgets_nothing_of(old @memory) }
 
   // It gives up on nothing but the rest of its own series.
+  claim every n: Int {
+    @memory.skips(n) == (old @memory).skips(n) or names.rest_of_series(position).has(n)
+  }
+
   claim before Folders.save_memory(_, _, saved) {
     every n: Int {
       saved.unused.covers(n)
@@ -215,6 +262,7 @@ fn refuse(inbox: Folders, spooled: Spooled, message: Message, refusal: Refusal) 
 pub fn Turn.waive(edit self, inbox: Folders, span: Span) {
   proved require @knows_what_is_held()
   claim if succeeds { Folders.save_memory returned _ }
+  claim before Folders.save_memory(_, _, saved) { saved.forgets_nothing_of(old @memory) }
   claim if every n in span.start..span.end { (old @memory).is_missing(old @held, n) } {
     Folders.save_memory called
   }
@@ -271,6 +319,7 @@ pub fn Turn.release(edit self, inbox: Folders) {
       and saved.released.covers(message.position)
   }
 
+  claim before Folders.save_memory(_, _, saved) { saved.forgets_nothing_of(old @memory) }
   claim before Folders.save_memory(_, sender, saved) {
     sender == old @sender
       and saved.waived == (old @memory).waived
