@@ -1,20 +1,8 @@
 # Notes
 
 ## Open questions
-- **How does a sender show that it has restarted its numbering?** SPEC.md doesn't say. Here each
-  message names a *series*, which the sender raises by one at each restart.
-- **When is a restarted sender's old series over?** Its last messages may still be on their way. So
-  here its unseen end counts as a gap, until the sender says where it ended or an operator waives it.
-- **What if a waived message arrives after all?** Releasing it would break the order, so here it's
-  refused and kept for a person to look at.
-- **Can the collector be trusted to leave hidden names alone?** Here it is. If one is removed after
-  a kill, its message is logged as released and never shown, though it has a receipt. Staging in
-  another folder would prevent that, but counts on a move between folders surviving a power cut.
-- **Can a sender's mistake be undone?** Here it can't. A stray a.1.2000 is held for good, and gets
-  the true end notice refused. A wrong end notice gets the rest of its series refused. The
-  alternative is a command that takes back a held message or a notice.
-- **Should a message keep its permissions?** Here it gets the receiver's umask, so one that was
-  private in the spool may be readable by all in held/ and collection/.
+- **Should a lost memory/ folder wait for `init`?** Here it doesn't. It counts as one missing record
+  for each sender, so a pass remakes it, so long as mirror/ is there.
 
 ## Rules that must always hold
 1. No message is released twice, even if the collector has already removed it, or one of its
@@ -32,15 +20,23 @@
    never thrown away.
 
 ## Other rules
-- A sender's name is 1 to 200 of `a-z`, `0-9`, `-` and `_`, and doesn't begin with `-`. A series goes
-  up to 999,999 and a number to 999,999,999,999. Leading zeros make no difference.
+- A sender's name is 1 to 200 of `a-z`, `0-9`, `-` and `_`, and doesn't begin with `-`. A series
+  goes up to 999,999 and a number to 999,999,999,999. Leading zeros make no difference.
+- A sender declares a restart by a new series, which waits for the old one's end. That's a gap until
+  the sender says where it ended, or an operator waives it.
 - Every sender starts at 1.1. For one that joins later, or skips a series, waive the gap.
 - A file with any other name, or anything that isn't a regular file, is moved to refused/ with no
   reply. A name that's taken there gets `~2`, `~3` and so on. Nothing empties that folder.
 - After a power cut, a refused file may be kept twice.
-- A message is refused if its number was waived, if it's past its series' end, or if it differs from
-  the held one of that number. An end notice is refused if it isn't empty, or if it contradicts a
-  message or an earlier notice.
+- A message that comes after its waiver is refused and kept, since releasing it would break the
+  order.
+- So is one that's past its series' end, or that differs from the held one of that number. An end
+  notice is refused if it isn't empty, or if it contradicts a message or an earlier notice.
+- A stray number or a wrong end notice can't be undone, for now. A stray a.1.2000 is held for good,
+  and gets the true end notice refused. A wrong end notice gets the rest of its series refused.
+- The collector must leave hidden names alone. If it removes one after a kill, that message is
+  logged as released and never shown, though it has a receipt.
+- Copies get the receiver's umask, whatever the permissions were in the spool.
 - A repeat gets another receipt, unless its series is reused and it has no fingerprint.
 - The first ten releases of a series are counted with those that have no fingerprint, and without
   waived numbers. A different text under a number that's only held doesn't make its series reused.
@@ -51,8 +47,8 @@
   or to root.
 - A file that replaces one that's being dealt with is left for the next pass. That can be missed
   once the first one's reply is there, since Linux can't check a name and remove it in one step.
-- Only what's missing can be waived, so not a number beyond the sender's latest. A waiver first takes
-  in the spool. It can be repeated, but not taken back.
+- Only what's missing can be waived, so not a number beyond the sender's latest. A waiver first
+  takes in the spool. It can be repeated, but not taken back.
 - An awaited message that's stuck in the spool isn't given up. A waiver that covers it fails, and an
   end notice that it would contradict waits. To waive it, move it out of the spool first.
 - `run` and `waive` write a request for every sender that has a gap. `watch` does so when it starts,
@@ -60,8 +56,10 @@
   removed once the gaps are closed.
 - A file that can't be read or stored stays in the spool, and `watch` tries it again within 10
   seconds. If it can't be stored, its sender's later files wait too.
-- A record that can't be read, as for its permissions or a disk error, isn't taken for a damaged one,
-  since it may be the better of the two. Its sender waits. Remove it, and it's repaired.
+- A record that can't be read, as for its permissions or a disk error, isn't taken for a damaged
+  one, since it may be the better of the two. Its sender waits. Remove it, and it's repaired.
+- If each record has something that the other lacks, both are kept. So restoring a copy can bring
+  back a waiver or an end notice that a kill had cut short.
 - A repair is also logged after a kill between saving the two records, and for each sender on the
   first pass over an inbox that has no mirror/ yet.
 - A held message has no checksum, so one that's damaged on the disk is released as it is.
@@ -69,5 +67,5 @@
   Without one of them the other commands fail, and a `watch` that's running keeps trying, unless it
   has lost the spool.
 - Senders take turns one at a time, so a long backlog from one delays the others while it's stored.
-- What's stored, released, refused or waived is logged on standard error. After a kill, a release may
-  be logged twice.
+- What's stored, released, refused, waived or repaired is logged on standard error. After a kill, a
+  release may be logged twice.
