@@ -1,5 +1,6 @@
 #!/usr/bin/env python3
-"""Kills the built program, $PROGRAM, again and again, while senders resend and a collector works."""
+"""Kills the built program, $PROGRAM, again and again, while senders resend, a collector works and
+records are spoiled."""
 import os
 import random
 import subprocess
@@ -14,6 +15,7 @@ order = {s: [f"{s}.{series}.{n}" for series in (1, 2) for n in range(1, PER_SERI
 everything = [name for s in SENDERS for name in order[s] + [f"{s}.1.{PER_SERIES + 1}.end"]]
 unanswered = set(everything)
 collected = {s: [] for s in SENDERS}
+spoiled = set()  # These senders have a record that hasn't been repaired yet.
 
 
 def send(name):
@@ -44,6 +46,29 @@ def collect():
             os.remove(f"box/collection/{name}")
 
 
+def read_record(path):
+    if os.path.exists(path):
+        with open(path, "rb") as file:
+            return file.read()
+
+
+def spoil_a_record():
+    sender = rng.choice(SENDERS)
+    paths = [f"box/{folder}/{sender}" for folder in ("memory", "mirror")]
+    first, second = map(read_record, paths)
+    if first == second:
+        spoiled.discard(sender)
+    if sender in spoiled or first is None or second is None:
+        return
+
+    spoiled.add(sender)
+    path = rng.choice(paths)
+    if rng.random() < 0.5:
+        os.remove(path)
+    else:
+        os.truncate(path, rng.randrange(os.path.getsize(path)))
+
+
 subprocess.run([PROGRAM, "init", "box"], check=True)
 deadline = time.monotonic() + 50
 kills = 0
@@ -64,6 +89,7 @@ while unanswered and time.monotonic() < deadline:
             receiver.wait()
 
     kills += 1
+    spoil_a_record()
     read_receipts()
 
 # On a slow disk some may be left. What has a receipt isn't sent again, so a loss would show.
