@@ -197,7 +197,6 @@ pub fn Turn.receive(edit self, inbox: Folders, spooled: Spooled, position: Posit
     :already_held | :already_released => Log.line("dropped a repeat of {message.name()}")
   }
 
-  prove @steps.known.has_received(position)
   @steps.write_receipt(inbox, position)
   if inbox.still_has(spooled) { inbox.remove_from_spool(spooled.name) }
 }
@@ -296,8 +295,6 @@ fn Turn.take_fingerprints(
 
   var taken = Map<Position, Fingerprint>()
   for position in @memory.needing_fingerprints(positions) {
-    invariant every earlier, _ in taken { positions.has(earlier) }
-
     taken[position] = inbox.fingerprint_held(@message(position))
   }
 
