@@ -3,6 +3,9 @@
 ## Open questions
 - **Should a lost memory/ folder wait for `init`?** Here it doesn't. It counts as one missing record
   for each sender, so a pass remakes it, so long as mirror/ is there.
+- **Is a brief exception to rule 7 acceptable?** Linux can't check a name and remove it in one step.
+  So a text that replaces a true repeat in the spool, in the instant between those two calls, is
+  removed unread. A sender avoids that by not reusing a name until it has left the spool.
 
 ## Rules that must always hold
 1. No message is released twice, even if the collector has already removed it, or one of its

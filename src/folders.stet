@@ -68,6 +68,10 @@ pub fn open_and_tidy(path: Path) -> Folders {
 
 // One folder of records may be missing, so long as the other is there.
 fn Folders.needs_remaking(self, place: Place) -> Bool {
+  claim if succeeds and result {
+    place is :memory | :mirror and io.Folder.exists(path: place.name) returned false
+  }
+
   record_places.has(place)
     and not @top.exists(place.name)
     and record_places.any(other => @top.exists(other.name))
@@ -296,6 +300,13 @@ pub fn Folders.set_aside(self, name: Str) {
 pub fn Folders.remove_from_spool(self, name: Str) { @top.remove("spool/{name}", durable: false) }
 
 fn Folders.is_staged(self, message: Message) -> Bool {
+  claim if succeeds and result {
+    last io.Folder.stat(_, staged_path(message)) returned hidden
+      and hidden is not none
+      and last io.Folder.stat(_, held_path(message)) returned held
+      and held == hidden
+  }
+
   hidden = @top.stat(staged_path(message)) else return false
   @top.stat(held_path(message)) == hidden
 }

@@ -45,6 +45,9 @@ claim never uses receiver.take_turn except [receiver.pass]
 claim never uses Memory.end_series except [Turn.receive_end_notice]
 claim never uses Turn.receive_end_notice except [receiver.receive_all]
 
+// The claims on `Turn.receive` say when a series counts as reused.
+claim never uses Memory.record_reuse except [Turn.receive]
+
 // There's no other way to change a file.
 claim never uses files except [
   files.read,
