@@ -1,6 +1,5 @@
 // Every read and write of the inbox's folders. Each change is durable when its method returns,
 // unless the method says otherwise.
-import arrays
 import file_changes
 import file_details
 import io
@@ -217,7 +216,9 @@ fn Spooled.read_with(self, use: fn([u8]) fails io.Error) {
 
 fn fingerprint_of(hash: Sha256) -> Fingerprint {
   digest = hash.digest()
-  arrays.filled_by(at => digest[at])
+  var half: Fingerprint = [0; 16]
+  for at in 0..half.size { half[at] = digest[at] }
+  half
 }
 
 pub fn Spooled.fingerprint(self) -> Fingerprint {
