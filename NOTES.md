@@ -1,26 +1,32 @@
 # Notes
 
 ## Open questions
-- **Should a lost memory/ folder wait for `init`?** Here it doesn't. It counts as one missing record
-  for each sender, so a pass remakes it, so long as mirror/ is there.
-- **Is a brief exception to rule 7 acceptable?** Linux can't check a name and remove it in one step.
-  So a text that replaces a true repeat in the spool, in the instant between those two calls, is
-  removed unread. A sender avoids that by not reusing a name until it has left the spool.
+- **Has a file arrived again if it never left the spool?** Here it has. A run that's killed just
+  after storing a message or an end notice leaves its file in the spool, where it can't be told from
+  a resend. If that's taken back before any pass has removed the file, it's stored again.
 
 ## Rules that must always hold
 1. No message is released twice, even if the collector has already removed it, or one of its
    sender's two records is lost, damaged or rolled back.
 2. A receipt is written only for a message that's durably stored, so a message with a receipt is
-   never lost.
-3. Each sender's messages are released in its order. None passes a gap, until that gap is filled or
-   explicitly waived, which only the `waive` command does.
+   held or has been released, unless `reject` took it back.
+3. Each sender's messages are released in its order, whatever is taken back. None passes a gap,
+   until that gap is filled or explicitly waived, which only the `waive` command does.
 4. A gap holds back only its own sender, and nothing is held that has no gap before it.
-5. Whenever the receiver is killed, its next run finishes the releases, receipts, refusals and
-   requests that it owed.
+5. Whenever the receiver is killed, its next run finishes the releases, receipts, refusals,
+   requests and take-backs that it owed.
 6. No message is shown to the collector until both records list it, whatever is killed or loses
    power, even during a repair.
 7. A text that doesn't match its number's fingerprint never gets a receipt, is never released and is
-   never thrown away.
+   never thrown away. The one accepted limit is a text that replaces a true repeat in the spool, in
+   the instant between checking that repeat and removing it.
+8. Only `reject` and `reopen` take anything back, and only what they name. Its text is kept, its
+   sender is told, and it only returns if it arrives again, through any kill, power cut or one
+   spoiled record. While it still stands, no refusal says that it was taken back.
+9. Releases, waivers, fingerprints and reused series are never taken back. A release counts from
+   when it's committed, even if the collector hasn't seen it.
+10. One spoiled record neither brings back an end that was taken back, nor loses one that was
+    accepted since.
 
 ## Other rules
 - A sender's name is 1 to 200 of `a-z`, `0-9`, `-` and `_`, and doesn't begin with `-`. A series
@@ -35,15 +41,22 @@
   order.
 - So is one that's past its series' end, or that differs from the held one of that number. An end
   notice is refused if it isn't empty, or if it contradicts a message or an earlier notice.
-- A stray number or a wrong end notice can't be undone, for now. A stray a.1.2000 is held for good,
-  and gets the true end notice refused. A wrong end notice gets the rest of its series refused.
+- `reject` takes back all that's held in its range or none of it, even if it's killed. It leaves an
+  end notice in that range alone. `reopen` keeps nothing in refused/, since a notice has no text.
+- Numbers that were waived stay waived when their series is reopened, so nothing waits for them.
+- If a take-back can't be finished, as on a full disk, it still counts. Its sender waits, and passes
+  fail, until it can be.
+- A `reject` or `reopen` that fails may still repair its sender's records, and finish a take-back
+  that was cut short.
+- A new receipt doesn't withdraw the unsent refusal of a take-back, so both may be in the outbox. A
+  later refusal under the same name replaces it.
 - The collector must leave hidden names alone. If it removes one after a kill, that message is
   logged as released and never shown, though it has a receipt.
 - Copies get the receiver's umask, whatever the permissions were in the spool.
 - A repeat gets another receipt, unless its series is reused and it has no fingerprint.
 - The first ten releases of a series are counted with those that have no fingerprint, and without
   waived numbers. A different text under a number that's only held doesn't make its series reused.
-- A refusal doesn't take back an unsent receipt for an earlier text of that number.
+- Refusing an arrival doesn't withdraw an unsent receipt for an earlier text of that number.
 - A pass takes a sender's arrivals in the order of their numbers, so one with no fingerprint gets a
   receipt if only a higher number shows the reuse.
 - A file that's still open for writing is left for later. Linux only tells that to the file's owner
@@ -54,21 +67,24 @@
   takes in the spool. It can be repeated, but not taken back.
 - An awaited message that's stuck in the spool isn't given up. A waiver that covers it fails, and an
   end notice that it would contradict waits. To waive it, move it out of the spool first.
-- `run` and `waive` write a request for every sender that has a gap. `watch` does so when it starts,
-  when the gaps change, and for a reminder, which may be 10 seconds late. An unsent request is
-  removed once the gaps are closed.
+- `run`, `waive`, `reject` and `reopen` write a request for every sender that has a gap. `watch`
+  does so when it starts, when the gaps change, after a take-back, and for a reminder, which may be
+  10 seconds late. An unsent request is removed once the gaps are closed.
 - A file that can't be read or stored stays in the spool, and `watch` tries it again within 10
   seconds. If it can't be stored, its sender's later files wait too.
 - A record that can't be read, as for its permissions or a disk error, isn't taken for a damaged
   one, since it may be the better of the two. Its sender waits. Remove it, and it's repaired.
 - If each record has something that the other lacks, both are kept. So restoring a copy can bring
-  back a waiver or an end notice that a kill had cut short.
+  back a waiver or an end notice that a kill had cut short. But a record from before a take-back
+  has no say about ends, and none at all if that take-back found a message due for release.
+- Restoring a copy that lists a release which a kill had cut short makes a take-back too late after
+  all, if that was killed before it had saved the records. It's dropped, and nobody is told.
 - A repair is also logged after a kill between saving the two records, and for each sender on the
   first pass over an inbox that has no mirror/ yet.
 - A held message has no checksum, so one that's damaged on the disk is released as it is.
-- A pass remakes memory/ or mirror/ if the other is there. Otherwise only `init` makes folders.
-  Without one of them the other commands fail, and a `watch` that's running keeps trying, unless it
-  has lost the spool.
+- A pass remakes a lost memory/ or mirror/ without `init`, if the other is there. Otherwise only
+  `init` makes folders. Without one of them the other commands fail, and a `watch` that's running
+  keeps trying, unless it has lost the spool.
 - Senders take turns one at a time, so a long backlog from one delays the others while it's stored.
-- What's stored, released, refused, waived or repaired is logged on standard error. After a kill, a
-  release may be logged twice.
+- What's stored, released, refused, waived, rejected, reopened or repaired is logged on standard
+  error. After a kill, a release or a take-back may be logged twice.
