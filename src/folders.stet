@@ -5,7 +5,7 @@ import file_details
 import io
 import sha256 { Sha256 }
 import ./memory { Fingerprint, Memory }
-import ./names { Message, Sender }
+import ./names { Message, Sender, TakeBack }
 import ./ranges { Ranges }
 import ./records { Record }
 
@@ -14,7 +14,7 @@ const max_stem_bytes = 230
 
 pub type Place =
   | spool       // Senders' messages arrive here.
-  | held        // Stored messages wait here for their turn.
+  | held        // Stored messages wait here for their turn, and so does an order to take back.
   | memory      // There's a record here of each sender's memory.
   | mirror      // And here's a second.
   | collection  // The collector takes released messages from here.
@@ -122,6 +122,8 @@ pub fn Folders.sync(self, place: Place) {
 
 fn record_path(place: Place, sender: Sender) -> Text { "{place.name}/{sender}" }
 fn held_path(message: Message) -> Text { "held/{message.sortable_name()}" }
+fn order_path(sender: Sender, order: TakeBack) -> Text { "held/{order.name(sender)}" }
+fn receipt_path(message: Message) -> Text { "outbox/{message.name()}.receipt" }
 fn staged_path(message: Message) -> Text { "collection/.{message.sortable_name()}" }
 
 // Any other failure to read it may pass, and a repair would then overwrite the better record.
@@ -255,13 +257,19 @@ pub fn Folders.store(self, spooled: Spooled, message: Message) {
 pub fn Folders.write_receipt(self, message: Message) {
   claim if succeeds { io.Folder.save(durable: true) returned _ }
 
-  @top.save("outbox/{message.name()}.receipt", "received {message.name()}\n")
+  @top.save(receipt_path(message), "received {message.name()}\n")
 }
 
 pub fn Folders.write_refusal(self, message: Message, reason: Str) {
   claim if succeeds { io.Folder.save(durable: true) returned _ }
 
   @top.save("outbox/{message.name()}.refusal", "refused {message.name()}: {reason}\n")
+}
+
+// Tells the sender of something that was taken back.
+pub fn Folders.revoke_receipt(self, message: Message) {
+  @top.remove(receipt_path(message))
+  @write_refusal(message, "an operator took it back, so its receipt no longer stands")
 }
 
 fn request_path(sender: Sender) -> Text { "outbox/{sender}.request" }
@@ -285,8 +293,8 @@ pub fn Folders.withdraw_request(self, sender: Sender) {
   if @top.exists(request_path(sender)) { @top.remove(request_path(sender)) }
 }
 
-// Moves anything from the spool to refused/, where it replaces nothing.
-pub fn Folders.set_aside(self, name: Str) {
+// Moves anything to refused/, where it replaces nothing.
+fn Folders.move_to_refused(self, path: Str, name: Str) {
   stem = "refused/{name.first_bytes(max_stem_bytes)}"
   var target = copy stem, copies = 1
   while @top.exists(target) {
@@ -294,7 +302,28 @@ pub fn Folders.set_aside(self, name: Str) {
     target = "{stem}~{copies}"
   }
 
-  @top.rename_new("spool/{name}", target)
+  @top.rename_new(path, target)
+}
+
+pub fn Folders.set_aside(self, name: Str) { @move_to_refused("spool/{name}", name) }
+
+// A run that was killed before it could commit the release may have left a hidden name.
+pub fn Folders.set_aside_held(self, message: Message) {
+  @top.remove(staged_path(message))
+  @move_to_refused(held_path(message), message.name())
+}
+
+// This is what commits a take-back. It's a file of its own so that no spoiled record can undo it.
+pub fn Folders.place_order(self, sender: Sender, order: TakeBack) {
+  @top.save(order_path(sender, order), "") catch e {
+    // If it was the sync that failed, the file is there, and the next pass would carry it out.
+    @top.remove(order_path(sender, order))
+    fail e
+  }
+}
+
+pub fn Folders.remove_order(self, sender: Sender, order: TakeBack) {
+  @top.remove(order_path(sender, order))
 }
 
 // This is durable after `sync`. Until then the file may come back, which only makes it a repeat.

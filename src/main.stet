@@ -38,7 +38,7 @@ claim never uses Folders.remove_held except [Steps.remove_held]
 claim never uses Steps.begin except [Turn.begin]
 
 // It also counts on each turn starting from a fresh listing, as these functions claim.
-claim never uses Turn.begin except [receiver.take_turn, receiver.waive]
+claim never uses Turn.begin except [receiver.take_turn, receiver.waive, receiver.begin_alone]
 claim never uses receiver.take_turn except [receiver.pass]
 
 // Besides a waiver, only an end notice can close a gap without its message.
@@ -68,6 +68,10 @@ claim never uses files except [
   Folders.stage,
   Folders.publish,
   Folders.remove_held,
+  Folders.place_order,
+  Folders.revoke_receipt,
+  Folders.set_aside_held,
+  Folders.remove_order,
 ]
 
 // Files agencies' messages once each, and in each sender's order.
@@ -79,6 +83,7 @@ type Command =
   | watch(folder: cli.File, WatchOptions)  // deal with messages as they arrive
   | status(folder: cli.File)  // list each sender's ranges
   | waive(folder: cli.File, sender: Sender, range: Text)  // stop waiting for missing messages
+  | reject(folder: cli.File, sender: Sender, range: Text)  // take back held messages
 
 Inbox is cli.Cli { command as "COMMAND" }
 
@@ -92,6 +97,10 @@ type Interval = Duration where it > 0s
 
 fn exit_code(outcome: Outcome) -> u8 {
   if outcome.has_failed { 1 } else { 0 }
+}
+
+fn report_wrong_range() -> u8 {
+  cli.report(cli.invalid("inbox", "RANGE must be like 1.3, 1.3-1.5 or 1.3-1.end"))
 }
 
 spec fn Command.waives(self, sender: Sender, position: Int) -> Bool {
@@ -141,10 +150,12 @@ fn perform(command: Command) -> u8 {
       exit_code(outcome)
     }
     :waive(folder, sender, range) => {
-      span = names.parse_span(range)
-        else return cli.report(cli.invalid("inbox", "RANGE must be like 1.3, 1.3-1.5 or 1.3-1.end"))
-
+      span = names.parse_span(range) else return report_wrong_range()
       exit_code(receiver.waive(folders.open_and_tidy(folder.path()), sender, span))
+    }
+    :reject(folder, sender, range) => {
+      span = names.parse_span(range) else return report_wrong_range()
+      exit_code(receiver.reject(folders.open_and_tidy(folder.path()), sender, span))
     }
   }
 }

@@ -1335,3 +1335,126 @@ test "a fingerprint that an earlier build saved still matches its text" with sce
     expect status() == "released a 1.1\nreused a 1\n"
   })
 }
+
+fn taken_back(name: Str) -> Text {
+  "refused {name}: an operator took it back, so its receipt no longer stands"
+}
+
+// Runs a command that should succeed, and returns its log.
+fn log_of(command: Str) -> Text {
+  result = run_command(command)
+  expect result.exit_code == 0 and result.stdout == ""
+  result.stderr
+}
+
+// Runs a command that should fail, and change no file.
+fn expect_to_fail(command: Str, reason: Str) {
+  before = all_files()
+  result = run_command(command)
+  expect result.exit_code == 1 and result.stdout == "" and result.stderr.contains(reason)
+  expect all_files() == before
+}
+
+test "reject takes back what's held in its range, and nothing else" with scenarios {
+  with_inbox(() => {
+    _ = exchange("a.1.2 a.1.4 a.1.6 a.1.7.end a.2.1 b.1.4")
+    expect waive("a 1.5") == 0
+    write_file("box/refused/a.1.4", "earlier")
+    expect log_of("reject box a 1.3-1.end").lines() == ["rejected a.1.4", "rejected a.1.6"]
+    expect names_in("refused") == ["a.1.4", "a.1.4~2", "a.1.6"]
+    expect take_all("refused") == ["earlier", "a.1.4", "a.1.6"]
+    expect replies() == [
+      "received a.1.2",
+      taken_back("a.1.4"),
+      taken_back("a.1.6"),
+      "received a.1.7.end",
+      "received a.2.1",
+      "missing a 1.1\nmissing a 1.3-1.4\nmissing a 1.6",
+      "received b.1.4",
+      "missing b 1.1-1.3",
+    ]
+
+    expect exchange("a.1.1 a.1.3 a.1.4 a.1.6") == "a.1.1 a.1.2 a.1.3 a.1.4 a.1.6 a.2.1"
+  })
+}
+
+test "whatever comes under a rejected number is new, even if it was waiting" with scenarios {
+  with_inbox(() => {
+    _ = exchange("a.1.2")
+    text = each("a.1.2", "other")
+    send("a.1.1")
+    write_file("box/spool/a.1.2", text)
+    _ = log_of("reject box a 1.2")
+    expect collect() == "a.1.1 {text}" and take_all("refused") == ["a.1.2"]
+    expect replies() == ["received a.1.1", "received a.1.2", taken_back("a.1.2")]
+  })
+}
+
+test "a sender with nothing left is gone, and so is its request" with scenarios {
+  with_inbox(() => {
+    _ = exchange("a.1.7")
+    if each(false, true) { remove(each(record_folders)) }
+    _ = log_of("reject box a 1.7")
+    expect status() == "" and replies() == [taken_back("a.1.7")]
+    expect all_names_in("held").is_empty()
+  })
+}
+
+test "a reject that's too late or finds nothing held changes nothing" with scenarios {
+  with_inbox(() => {
+    _ = exchange("a.1.1 a.1.3")
+    send("a.1.2 a.1.4 b.1.2 notes.txt")
+    expect_to_fail("reject box a {each("1.1", "1.1-1.3")}", "too late")
+    for what in ["a 1.2", "a 1.4-2.end", "b 1.2"] {
+      expect_to_fail("reject box {what}", "has no held message")
+    }
+  })
+}
+
+test "a malformed sender or range exits with 2" with scenarios {
+  with_inbox(() => {
+    what = each("a", "A 1.1", "a 1", "a 1.0", "a 1.2-1.1", "a 1.2.end")
+    expect run_command("reject box {what}").exit_code == 2
+  })
+}
+
+test "whatever fails, a reject has taken back all or nothing, as status shows" with scenarios {
+  with_inbox(() => {
+    _ = exchange("a.1.2 a.1.4")
+    (before, unsent) = (status(), all_names_in("outbox"))
+    code = simulate(() => run_command("reject box a 1.1-1.end").exit_code)
+    if each(false, true) { power_loss() }
+    state = status()
+    remove(each(record_folders))
+    run()
+    power_loss()
+    expect status() == state
+    if state == before {
+      expect code != 0 and all_names_in("outbox") == unsent and all_names_in("refused").is_empty()
+      expect exchange("a.1.1 a.1.3") == "a.1.1 a.1.2 a.1.3 a.1.4"
+    } else {
+      expect state == "" and all_names_in("held").is_empty()
+      expect replies() == [taken_back("a.1.2"), taken_back("a.1.4")]
+      expect Set.of(take_all("refused")) == Set.of(["a.1.2", "a.1.4"])
+      expect exchange("a.1.1 a.1.3") == "a.1.1"
+    }
+  })
+}
+
+test "wherever a run was cut short, a message is either rejected or released" with scenarios {
+  with_inbox(() => {
+    _ = exchange("a.1.2")
+    send("a.1.1")
+    _ = simulate(() => run_command("run box"))
+    is_committed = status().contains("released")
+    result = run_command("reject box a 1.2")
+    expect result.exit_code == if is_committed { 1 } else { 0 }
+    expect result.stderr.contains("too late") == is_committed
+    run()
+    expect collect() == if is_committed { "a.1.1 a.1.2" } else { "a.1.1" }
+    expect all_names_in("collection").is_empty()
+
+    write_file("box/spool/a.1.2", "other")
+    expect exchange("") == if is_committed { "" } else { "other" }
+  })
+}

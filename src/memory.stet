@@ -3,7 +3,7 @@
 // The messages that are `held` aren't part of the memory. Their files are the record of them.
 import bytes { Bytes }
 import crc
-import ./names { Position, Sender }
+import ./names { Position, Sender, TakeBack }
 import ./ranges { Ranges, Span }
 
 // A sender that resets its counter is caught by its first few messages.
@@ -18,6 +18,7 @@ pub type Memory {
   pub readonly unused: Ranges,  // The sender restarted before it reached these.
   pub readonly fingerprints: Map<Position, Fingerprint> = Map(),
   pub readonly reused: Ranges = Ranges.new(),  // These are series, and not positions.
+  pub readonly take_backs: Size = 0,  // This goes up with each one, to tell which record is newer.
 }
   // So a text that comes under such a number is never stored or released.
   claim every position, _ in @fingerprints { @released.covers(position) }
@@ -239,6 +240,23 @@ pub fn Memory.end_series(edit self, held: Set<Position>, first_unused: Position)
   true
 }
 
+// A release is never taken back.
+pub fn Memory.is_too_late_for(self, order: TakeBack) -> Bool {
+  match order {
+    :reject(span) => @released.overlaps(span)
+  }
+}
+
+// Returns the held messages that this order takes back.
+pub fn Memory.rejected_by(self, held: Set<Position>, order: TakeBack) -> List<Position> {
+  if @is_too_late_for(order) { return [] }
+  held.keys().filter(position => order.rejects(position)).sorted()
+}
+
+pub fn Memory.after_take_back(take self) -> Memory {
+  Memory { ..self, take_backs: @take_backs + 1 }
+}
+
 // Returns all that either remembers. A memory only grows, so there's no need to know which is
 // newer.
 pub fn Memory.merged(self, other: Memory) -> Memory {
@@ -253,6 +271,7 @@ pub fn Memory.merged(self, other: Memory) -> Memory {
   all.unused.add_all(other.unused)
   all.reused.add_all(other.reused)
   all.record_fingerprints(other.fingerprints)
+  all.take_backs = max(@take_backs, other.take_backs)
   all
 }
 
@@ -280,6 +299,7 @@ data Saved {
   unused: List<Span> = [],
   fingerprints: Map<Position, Fingerprint> = Map(),
   reused: List<Span> = [],
+  take_backs: Size = 0,
 }
 
 Saved is Bytes { is_saved = true }
@@ -294,6 +314,7 @@ pub fn Memory.encode(self) -> List<u8> {
     unused: @unused.spans,
     fingerprints: @fingerprints,
     reused: @reused.spans,
+    take_backs: @take_backs,
   })
 
   concat([crc.crc32c(0, body).be_bytes(), body])
@@ -313,5 +334,6 @@ pub fn Memory.decode(contents: [u8]) -> Memory? {
     unused: Ranges.of(saved.unused),
     fingerprints: saved.fingerprints,
     reused: Ranges.of(saved.reused),
+    take_backs: saved.take_backs,
   }
 }

@@ -108,3 +108,29 @@ pub fn Message.name(self) -> Text {
 pub fn Message.sortable_name(self) -> Text {
   "{@sender}.{series_of(@position).zero_pad(6)}.{number_of(@position).zero_pad(12)}"
 }
+
+// What an operator has ordered to be taken back from a sender.
+pub type TakeBack = reject(Span)
+
+pub fn TakeBack.rejects(self, position: Int) -> Bool {
+  match self {
+    :reject(span) => span.has(position)
+  }
+}
+
+// An order is an empty file, whose name says all of it, as in tax-board.reject.1.100-1.end.
+pub fn TakeBack.name(self, sender: Sender) -> Text {
+  match self {
+    :reject(span) => "{sender}.reject.{span_text(span)}"
+  }
+}
+
+pub fn parse_take_back(name: Str) -> (Sender, TakeBack)? {
+  (sender, some(rest)) = name.cut('.') else return none
+  order: TakeBack = match rest.cut('.') {
+    ("reject", some(range)) => :reject(try parse_span(range))
+    else => return none
+  }
+
+  (try Sender.of(sender), order)
+}

@@ -1,7 +1,8 @@
 // A pass over the whole inbox, in which each sender gets a turn.
 import io
 import ./folders { Folders, Spooled }
-import ./names { Message, Position, Sender }
+import ./memory { Memory }
+import ./names { Message, Position, Sender, TakeBack }
 import ./ranges { Span }
 import ./requests { Requests }
 import ./turn { Turn }
@@ -19,8 +20,9 @@ pub StillInSpool is Shown {
 
 data Arrival { name: Text, position: Position, is_end_notice: Bool }
 
-// The files of one sender.
-data Files { held: Set<Position> = Set(), arrivals: List<Arrival> = [] }
+// The files of one sender. It has one order at most, since that's finished before another is
+// placed.
+data Files { held: Set<Position> = Set(), order: TakeBack? = none, arrivals: List<Arrival> = [] }
 
 spec fn Files.has_in_spool(self, position: Position) -> Bool {
   any arrival in @arrivals { arrival.position == position and not arrival.is_end_notice }
@@ -67,8 +69,11 @@ fn survey(inbox: Folders) -> Survey {
   for at, name in held_names {
     invariant found.matches(held_names[..at])
 
-    message = names.parse_message(name) else continue
-    found.senders.get_or_insert(message.sender, Files {}).held.add(message.position)
+    if names.parse_message(name) is some(message) {
+      found.senders.get_or_insert(message.sender, Files {}).held.add(message.position)
+    } else if names.parse_take_back(name) is some((sender, order)) {
+      found.senders.get_or_insert(sender, Files {}).order = order
+    }
   }
 
   for name in inbox.list(:spool) {
@@ -212,7 +217,7 @@ fn take_turn(
       and Requests.update(sender: sender, gaps: gaps) returned _
   }
 
-  var current = Turn.begin(inbox, sender, files.held)
+  var current = Turn.begin(inbox, sender, files.held, files.order)
 
   // What's stored is released even if the rest can't be. Collecting it may be what makes room.
   receive_all(inbox, edit current, files.arrivals, edit outcome) catch e { outcome.report("{e}") }
@@ -272,13 +277,31 @@ pub fn waive(inbox: Folders, sender: Sender, span: Span) -> Outcome {
   _ = run_once(inbox)
 
   files = survey(inbox).files_of(sender)
-  var current = Turn.begin(inbox, sender, files.held)
+  var current = Turn.begin(inbox, sender, files.held, files.order)
   if find_unstored(current, files.arrivals, span) is some(position) {
     fail StillInSpool { message: Message { sender, position } }
   }
 
   current.waive(inbox, span)
   run_once(inbox)
+}
+
+// The spool isn't taken in first, since an arrival could make it too late to take something back.
+fn begin_alone(inbox: Folders, sender: Sender) -> Turn {
+  files = survey(inbox).files_of(sender)
+  inbox.remake_record_folder()
+  Turn.begin(inbox, sender, files.held, files.order)
+}
+
+pub fn reject(inbox: Folders, sender: Sender, span: Span) -> Outcome {
+  begin_alone(inbox, sender).reject(inbox, span)
+  run_once(inbox)
+}
+
+// What an order names has been taken back, even if that isn't finished yet.
+fn Files.describe(self, memory: Memory, sender: Sender) -> Text {
+  order = @order else return memory.describe(@held, sender)
+  memory.describe(@held.difference(Set.of(memory.rejected_by(@held, order))), sender)
 }
 
 // Describes every sender whose memory can be read, and changes nothing.
@@ -292,7 +315,7 @@ pub fn status(inbox: Folders) -> (Text, Outcome) {
       continue
     }
 
-    report.add(loaded.memory.describe(files.held, sender))
+    report.add(files.describe(loaded.memory, sender))
   }
 
   (report, outcome)

@@ -5,9 +5,10 @@
 import io
 import ./folders { Folders, Loaded, Spooled }
 import ./memory { Fingerprint, Memory }
-import ./names { Message, Position, Sender }
+import ./names { Message, Position, Sender, TakeBack }
 import ./ranges { Ranges, Span }
 import ./steps { Steps }
+import ./take_backs
 
 table Refusal     | reason: Str {
   differs         | "a different message with this number is already stored"
@@ -22,6 +23,19 @@ pub data NotMissing { sender: Sender, span: Span }
 
 pub NotMissing is Shown {
   fn text(self) -> LogLine { "{@sender} isn't missing all of {names.span_text(@span)}" }
+}
+
+pub type CannotTakeBack = released(Sender, Span) | not_held(Sender, Span)
+
+pub CannotTakeBack is Shown {
+  fn text(self) -> LogLine {
+    match self {
+      :released(sender, span) => {
+        "it's too late, since {sender} has a released message in {names.span_text(span)}"
+      }
+      :not_held(sender, span) => "{sender} has no held message in {names.span_text(span)}"
+    }
+  }
 }
 
 pub unique type Turn {
@@ -39,8 +53,13 @@ pub spec fn Turn.knows_what_is_held(self) -> Bool { not @steps.known.may_hold_mo
 
 pub spec fn Turn.is_finished(self) -> Bool { @steps.known.is_finished() }
 
-// Repairs the sender's records, if they need it.
-pub fn Turn.begin(inbox: Folders, sender: Sender, take held: Set<Position>) -> Turn {
+// Repairs the sender's records, if they need it, and finishes the order that's `pending`.
+pub fn Turn.begin(
+  inbox: Folders,
+  sender: Sender,
+  take held: Set<Position>,
+  pending: TakeBack?,
+) -> Turn {
   claim if succeeds { result.knows_what_is_held() }
   claim if succeeds {
     result.sender == sender
@@ -51,10 +70,15 @@ pub fn Turn.begin(inbox: Folders, sender: Sender, take held: Set<Position>) -> T
       and (loaded.to_repair.is_empty() or Folders.save_memory(_, sender, loaded.memory) returned _)
   }
 
-  Loaded { memory, to_repair } = inbox.load_memory(sender)
+  Loaded { memory: recovered, to_repair } = inbox.load_memory(sender)
+  var memory = recovered
   var steps = Steps.begin(sender, memory, held)
   if not to_repair.is_empty() { steps.save_memory(inbox, memory) }
   for place in to_repair { Log.line("repaired the record of {sender} in {place.name}/") }
+  if pending is some(order) {
+    take_backs.finish(inbox, edit steps, edit memory, edit held, order)
+  }
+
   Turn { sender, memory, held, steps }
 }
 
@@ -281,6 +305,14 @@ pub fn Turn.waive(edit self, inbox: Folders, span: Span) {
   if not @memory.waive(@held, span) { fail NotMissing { sender: @sender, span } }
   @steps.save_memory(inbox, @memory)
   Log.line("waived {@sender} {names.span_text(span)}")
+}
+
+// This ends the turn. The next one carries out the order.
+pub fn Turn.reject(take self, inbox: Folders, span: Span) {
+  order = TakeBack.reject(span)
+  if @memory.is_too_late_for(order) { fail CannotTakeBack.released(@sender, span) }
+  if not @held.any(position => span.has(position)) { fail CannotTakeBack.not_held(@sender, span) }
+  inbox.place_order(@sender, order)
 }
 
 // Reads those of these held messages that need a fingerprint.
