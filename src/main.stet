@@ -84,6 +84,7 @@ type Command =
   | status(folder: cli.File)  // list each sender's ranges
   | waive(folder: cli.File, sender: Sender, range: Text)  // stop waiting for missing messages
   | reject(folder: cli.File, sender: Sender, range: Text)  // take back held messages
+  | reopen(folder: cli.File, sender: Sender, series: Text)  // take back a series' end notice
 
 Inbox is cli.Cli { command as "COMMAND" }
 
@@ -156,6 +157,12 @@ fn perform(command: Command) -> u8 {
     :reject(folder, sender, range) => {
       span = names.parse_span(range) else return report_wrong_range()
       exit_code(receiver.reject(folders.open_and_tidy(folder.path()), sender, span))
+    }
+    :reopen(folder, sender, number) => {
+      series = names.parse_series(number)
+        else return cli.report(cli.invalid("inbox", "SERIES must be a number from 1 to 999999"))
+
+      exit_code(receiver.reopen(folders.open_and_tidy(folder.path()), sender, series))
     }
   }
 }

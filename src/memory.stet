@@ -3,7 +3,7 @@
 // The messages that are `held` aren't part of the memory. Their files are the record of them.
 import bytes { Bytes }
 import crc
-import ./names { Position, Sender, TakeBack }
+import ./names { Position, Sender, Series, TakeBack }
 import ./ranges { Ranges, Span }
 
 // A sender that resets its counter is caught by its first few messages.
@@ -240,10 +240,16 @@ pub fn Memory.end_series(edit self, held: Set<Position>, first_unused: Position)
   true
 }
 
-// A release is never taken back.
+// Returns the position that this series' end notice took.
+pub fn Memory.end_of(self, series: Series) -> Position? {
+  try @unused.first_in(names.whole_series(series))
+}
+
+// A release is never taken back, and nothing can be awaited ahead of one.
 pub fn Memory.is_too_late_for(self, order: TakeBack) -> Bool {
   match order {
     :reject(span) => @released.overlaps(span)
+    :reopen(notice) => @released.overlaps(names.after_series(names.series_of(notice)))
   }
 }
 
@@ -253,12 +259,18 @@ pub fn Memory.rejected_by(self, held: Set<Position>, order: TakeBack) -> List<Po
   held.keys().filter(position => order.rejects(position)).sorted()
 }
 
-pub fn Memory.after_take_back(take self) -> Memory {
-  Memory { ..self, take_backs: @take_backs + 1 }
+pub fn Memory.after_take_back(self, order: TakeBack) -> Memory {
+  var next = copy self
+  next.take_backs += 1
+  if order is :reopen(notice) and not @is_too_late_for(order) {
+    next.unused = @unused.without(names.whole_series(names.series_of(notice)))
+  }
+
+  next
 }
 
-// Returns all that either remembers. A memory only grows, so there's no need to know which is
-// newer.
+// Returns all that either remembers, except for the ends in one that's from before a take-back.
+// Nothing else ever leaves a memory, so for the rest there's no need to know which is newer.
 pub fn Memory.merged(self, other: Memory) -> Memory {
   claim result.is_union_of(self, other)
   claim every n: Position {
@@ -268,7 +280,8 @@ pub fn Memory.merged(self, other: Memory) -> Memory {
   var all = copy self
   all.released.add_all(other.released)
   all.waived.add_all(other.waived)
-  all.unused.add_all(other.unused)
+  if other.take_backs > @take_backs { all.unused = Ranges.new() }
+  if other.take_backs >= @take_backs { all.unused.add_all(other.unused) }
   all.reused.add_all(other.reused)
   all.record_fingerprints(other.fingerprints)
   all.take_backs = max(@take_backs, other.take_backs)

@@ -23,6 +23,8 @@ pub type Sender = Text
 // before, so one set of ranges can describe all that a sender has ever sent.
 pub type Position = Int where 0 <= it < max_series * max_number
 
+pub type Series = Int where 1 <= it <= max_series
+
 pub data Message { sender: Sender, position: Position, is_end_notice: Bool = false }
 
 pub fn is_sender(name: Str) -> Bool {
@@ -60,6 +62,17 @@ pub fn series_so_far(position: Position) -> Span {
 
   Span { start: (series_of(position) - 1) * max_number, end: position + 1 }
 }
+
+pub fn whole_series(series: Series) -> Span {
+  Span { start: (series - 1) * max_number, end: series * max_number }
+}
+
+// Every position in a later series.
+pub fn after_series(series: Series) -> Span {
+  Span { start: series * max_number, end: Int.max_value() }
+}
+
+pub fn parse_series(text: Str) -> Series? { Series.of(try text.parse_digits(10)) }
 
 // Reads SERIES.NUMBER. Either may begin with zeros.
 fn parse_position(text: Str) -> Position? {
@@ -110,18 +123,17 @@ pub fn Message.sortable_name(self) -> Text {
 }
 
 // What an operator has ordered to be taken back from a sender.
-pub type TakeBack = reject(Span)
+pub type TakeBack = reject(Span) | reopen(notice: Position)
 
 pub fn TakeBack.rejects(self, position: Int) -> Bool {
-  match self {
-    :reject(span) => span.has(position)
-  }
+  self is :reject(span) and span.has(position)
 }
 
 // An order is an empty file, whose name says all of it, as in tax-board.reject.1.100-1.end.
 pub fn TakeBack.name(self, sender: Sender) -> Text {
   match self {
     :reject(span) => "{sender}.reject.{span_text(span)}"
+    :reopen(notice) => "{sender}.reopen.{position_text(notice)}"
   }
 }
 
@@ -129,6 +141,7 @@ pub fn parse_take_back(name: Str) -> (Sender, TakeBack)? {
   (sender, some(rest)) = name.cut('.') else return none
   order: TakeBack = match rest.cut('.') {
     ("reject", some(range)) => :reject(try parse_span(range))
+    ("reopen", some(notice)) => :reopen(try parse_position(notice))
     else => return none
   }
 

@@ -65,7 +65,8 @@ expect span_text(rest_of_series(2)) == "1.3-1.end"
 expect parse_span("1.3-1.end") == rest_of_series(2)
 
 test "an order's name reads back, and is no message's" (one: Position, other: Position) {
-  order = TakeBack.reject(Span { start: min(one, other), end: max(one, other) + 1 })
+  span = Span { start: min(one, other), end: max(one, other) + 1 }
+  order = each(TakeBack.reject(span), TakeBack.reopen(one))
   expect parse_take_back(order.name("a")) == ("a", order)
   expect parse_message(order.name("a")) is none
   expect parse_take_back(Message { sender: "a", position: one }.sortable_name()) is none

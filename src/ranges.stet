@@ -97,6 +97,24 @@ pub fn Ranges.add_all(edit self, other: Ranges) {
   for span in other.spans { @add(span) }
 }
 
+pub fn Ranges.without(self, span: Span) -> Ranges {
+  var left = Ranges.new()
+  for other in @spans {
+    if other.start < span.start { left.add(Span { ..other, end: min(other.end, span.start) }) }
+    if other.end > span.end {
+      left.add(Span { ..other, start: max(other.start, span.end) })
+    }
+  }
+
+  left
+}
+
+// Returns the lowest of the numbers in `span` that's in the set.
+pub fn Ranges.first_in(self, span: Span) -> Int? {
+  if not @overlaps(span) { return none }
+  max(span.start, @spans[@search(span.start)].start)
+}
+
 // Returns the lowest number, from 0 up, that isn't in the set.
 pub fn Ranges.first_missing(self) -> Int {
   claim result >= 0 and not @covers(result)

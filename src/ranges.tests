@@ -32,4 +32,9 @@ test "ranges act as a plain set does" (added: List<(Small, Width)>, start: Small
     == plain.any(n => start <= n < start + width)
   expect ranges.count(Span { start, end: start + width })
     == plain.count(n => start <= n < start + width)
+
+  span = Span { start, end: start + width }
+  expect ranges.first_in(span) == plain.keys().filter(n => span.has(n)).min()
+  left = ranges.without(span)
+  for n in -1..50 { expect left.has(n) == (plain.has(n) and not span.has(n)) }
 }

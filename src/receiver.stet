@@ -2,7 +2,7 @@
 import io
 import ./folders { Folders, Spooled }
 import ./memory { Memory }
-import ./names { Message, Position, Sender, TakeBack }
+import ./names { Message, Position, Sender, Series, TakeBack }
 import ./ranges { Span }
 import ./requests { Requests }
 import ./turn { Turn }
@@ -167,7 +167,8 @@ fn receive_all(inbox: Folders, edit current: Turn, arrivals: [Arrival], edit out
 
     spooled = pick_up(inbox, arrival.name, edit outcome) else continue
     if arrival.is_end_notice {
-      // A notice can't be taken back, so it waits for a message that would contradict it.
+      // Only an operator can take a notice back, so it waits for a message that would contradict
+      // it.
       if find_unstored(current, arrivals, names.rest_of_series(arrival.position)) is none {
         current.receive_end_notice(inbox, spooled, arrival.position)
       }
@@ -298,10 +299,16 @@ pub fn reject(inbox: Folders, sender: Sender, span: Span) -> Outcome {
   run_once(inbox)
 }
 
+pub fn reopen(inbox: Folders, sender: Sender, series: Series) -> Outcome {
+  begin_alone(inbox, sender).reopen(inbox, series)
+  run_once(inbox)
+}
+
 // What an order names has been taken back, even if that isn't finished yet.
 fn Files.describe(self, memory: Memory, sender: Sender) -> Text {
   order = @order else return memory.describe(@held, sender)
-  memory.describe(@held.difference(Set.of(memory.rejected_by(@held, order))), sender)
+  held = @held.difference(Set.of(memory.rejected_by(@held, order)))
+  memory.after_take_back(order).describe(held, sender)
 }
 
 // Describes every sender whose memory can be read, and changes nothing.

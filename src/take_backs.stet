@@ -14,15 +14,19 @@ pub fn finish(
   edit held: Set<Position>,
   order: TakeBack,
 ) {
-  rejected = memory.rejected_by(held, order)
-
-  // A sender that has records gets a turn in every pass, so its request is withdrawn even if
-  // nothing else is left of it.
-  memory = memory.after_take_back()
+  // Even a rejection is saved. A sender that has records gets a turn in every pass, so its request
+  // is withdrawn even if nothing else is left of it.
+  memory = memory.after_take_back(order)
   steps.save_memory(inbox, memory)
 
+  if order is :reopen(position) and not memory.is_too_late_for(order) {
+    notice = Message { sender: steps.sender, position, is_end_notice: true }
+    inbox.revoke_receipt(notice)
+    Log.line("reopened {notice.name()}")
+  }
+
   // The file is moved last, since it's the only record that a refusal is owed.
-  for position in rejected {
+  for position in memory.rejected_by(held, order) {
     message = Message { sender: steps.sender, position }
     inbox.revoke_receipt(message)
     Log.line("rejected {message.name()}")

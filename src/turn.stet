@@ -5,7 +5,7 @@
 import io
 import ./folders { Folders, Loaded, Spooled }
 import ./memory { Fingerprint, Memory }
-import ./names { Message, Position, Sender, TakeBack }
+import ./names { Message, Position, Sender, Series, TakeBack }
 import ./ranges { Ranges, Span }
 import ./steps { Steps }
 import ./take_backs
@@ -25,7 +25,11 @@ pub NotMissing is Shown {
   fn text(self) -> LogLine { "{@sender} isn't missing all of {names.span_text(@span)}" }
 }
 
-pub type CannotTakeBack = released(Sender, Span) | not_held(Sender, Span)
+pub type CannotTakeBack =
+  | released(Sender, Span)
+  | not_held(Sender, Span)
+  | later_series_released(Sender, Series)
+  | not_ended(Sender, Series)
 
 pub CannotTakeBack is Shown {
   fn text(self) -> LogLine {
@@ -34,6 +38,10 @@ pub CannotTakeBack is Shown {
         "it's too late, since {sender} has a released message in {names.span_text(span)}"
       }
       :not_held(sender, span) => "{sender} has no held message in {names.span_text(span)}"
+      :later_series_released(sender, series) => {
+        "it's too late, since {sender} has a released message after series {series}"
+      }
+      :not_ended(sender, series) => "{sender} has no end notice for series {series}"
     }
   }
 }
@@ -312,6 +320,14 @@ pub fn Turn.reject(take self, inbox: Folders, span: Span) {
   order = TakeBack.reject(span)
   if @memory.is_too_late_for(order) { fail CannotTakeBack.released(@sender, span) }
   if not @held.any(position => span.has(position)) { fail CannotTakeBack.not_held(@sender, span) }
+  inbox.place_order(@sender, order)
+}
+
+// Like `reject`, for a series' end notice.
+pub fn Turn.reopen(take self, inbox: Folders, series: Series) {
+  notice = @memory.end_of(series) else fail CannotTakeBack.not_ended(@sender, series)
+  order = TakeBack.reopen(notice)
+  if @memory.is_too_late_for(order) { fail CannotTakeBack.later_series_released(@sender, series) }
   inbox.place_order(@sender, order)
 }
 
