@@ -1610,3 +1610,19 @@ test "the ticket's cases: two stray messages, a wrong end notice, and two that a
     ]
   })
 }
+
+test "watch asks again if what was taken back returns before its next pass" with scenarios {
+  with_inbox(() => {
+    (name, command) = each(("a.1.3", "reject box a 1.3"), ("a.1.3.end", "reopen box a 1"))
+    send(name)
+    watching = start_command("watch box")
+    wait(1s)
+    _ = replies()
+    _ = log_of(command)
+    expect replies() == [taken_back(name)]
+    send(name)
+    wait(1s)
+    expect replies() == ["received {name}", "missing a 1.1-1.2"]
+    watching.signal(:kill)
+  })
+}

@@ -223,7 +223,7 @@ fn take_turn(
   // What's stored is released even if the rest can't be. Collecting it may be what makes room.
   receive_all(inbox, edit current, files.arrivals, edit outcome) catch e { outcome.report("{e}") }
   current.release(inbox)
-  asked.update(inbox, sender, current.gaps())
+  asked.update(inbox, sender, current.gaps(), current.memory.take_backs)
 }
 
 // A failure ends only the turn of the sender that it's about.

@@ -5,16 +5,21 @@ import ./folders { Folders }
 import ./names { Sender }
 import ./ranges { Ranges }
 
-data Request { gaps: Ranges, written: MonotonicTime }
+// Gaps can come back after a take-back, whose command has changed the request meanwhile.
+data Request { gaps: Ranges, take_backs: Size, written: MonotonicTime }
 
 pub type Requests { remind_after: Duration, latest: Map<Sender, Request> = Map() }
 
 pub fn Requests.new(remind_after: Duration) -> Requests { Requests { remind_after } }
 
-pub fn Requests.update(edit self, inbox: Folders, sender: Sender, gaps: Ranges) {
-  // Gaps are asked for, unless this process has already asked for just those.
+pub fn Requests.update(edit self, inbox: Folders, sender: Sender, gaps: Ranges, take_backs: Size) {
+  // Gaps are asked for, unless this process has already asked for just those since the last
+  // take-back.
   claim if succeeds and not gaps.spans.is_empty() {
-    Folders.write_request(_, sender, gaps) returned _ or (old @latest).get(sender)?.gaps == gaps
+    Folders.write_request(_, sender, gaps) returned _
+      or (old @latest).get(sender) is some(last)
+        and last.gaps == gaps
+        and last.take_backs == take_backs
   }
 
   claim if succeeds and gaps.spans.is_empty() { Folders.withdraw_request(_, sender) returned _ }
@@ -34,10 +39,11 @@ pub fn Requests.update(edit self, inbox: Folders, sender: Sender, gaps: Ranges) 
   now = Clock.monotonic()
   if @latest.get(sender) is some(last)
       and last.gaps == gaps
+      and last.take_backs == take_backs
       and now - last.written < @remind_after {
     return
   }
 
   inbox.write_request(sender, gaps)
-  @latest[sender] = Request { gaps, written: now }
+  @latest[sender] = Request { gaps, take_backs, written: now }
 }
