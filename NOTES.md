@@ -76,7 +76,7 @@
   one, since it may be the better of the two. Its sender waits. Remove it, and it's repaired.
 - If each record has something that the other lacks, both are kept. So restoring a copy can bring
   back a waiver or an end notice that a kill had cut short. But a record from before a take-back
-  has no say about ends, and none at all if that take-back found a message due for release.
+  has no say about ends, and none at all if that take-back found a release in progress.
 - Restoring a copy that lists a release which a kill had cut short makes a take-back too late after
   all, if that was killed before it had saved the records. It's dropped, and nobody is told.
 - A repair is also logged after a kill between saving the two records, and for each sender on the

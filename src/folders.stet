@@ -329,7 +329,7 @@ pub fn Folders.remove_order(self, sender: Sender, order: TakeBack) {
 // This is durable after `sync`. Until then the file may come back, which only makes it a repeat.
 pub fn Folders.remove_from_spool(self, name: Str) { @top.remove("spool/{name}", durable: false) }
 
-fn Folders.is_staged(self, message: Message) -> Bool {
+pub fn Folders.is_staged(self, message: Message) -> Bool {
   claim if succeeds and result {
     last io.Folder.stat(_, staged_path(message)) returned hidden
       and hidden is not none

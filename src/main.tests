@@ -1626,3 +1626,64 @@ test "watch asks again if what was taken back returns before its next pass" with
     watching.signal(:kill)
   })
 }
+
+// Leaves what a kill between the two saves of a release would, and then loses the first record.
+// Returns what that record held.
+fn lose_half_saved_release(messages: Str, first_due: Str) -> List<u8> {
+  older = record_in("mirror")
+  send(messages)
+  main_host().edit_disk(disk => disk.denied = ["box/collection/{first_due}"])
+  expect run_command("run box").exit_code == 1
+  remove_obstacles()
+  spoil("mirror", :rolled_back, older)
+  ahead = record_in("memory")
+  remove("memory/a")
+  ahead
+}
+
+test "whatever fails, a restored copy doesn't pass a rejected message off as released"
+    with scenarios {
+  with_inbox(() => {
+    expect exchange("a.1.1") == "a.1.1"
+    ahead = lose_half_saved_release("a.1.2 a.1.3.end a.2.1", "a.000001.000000000002")
+    code = simulate(() => run_command("reject box a 1.2-2.1").exit_code)
+    write_file("box/memory/a", ahead)
+    state = status()
+    run()
+    if state.contains("released a 2.1") {
+      expect code != 0 and collect() == "a.1.2 a.2.1" and names_in("refused").is_empty()
+      expect not names_in("outbox").any(name => name.ends_with(".refusal"))
+    } else {
+      expect replies().has(taken_back("a.1.2"))
+      expect exchange("a.1.2 a.1.3.end a.2.1") == "a.1.2 a.2.1"
+    }
+  })
+}
+
+test "whatever fails, a restored copy doesn't put a release past a reopened series" with scenarios {
+  with_inbox(() => {
+    _ = exchange("a.1.2.end a.2.1")
+    ahead = lose_half_saved_release("a.1.1", "a.000001.000000000001")
+    code = simulate(() => run_command("reopen box a 1").exit_code)
+    write_file("box/memory/a", ahead)
+    is_too_late = status().contains("released a 2.1")
+    expect exchange("a.1.2 a.1.3.end")
+      == if is_too_late { "a.1.1 a.2.1" } else { "a.1.1 a.1.2 a.2.1" }
+    expect replies().has(taken_back("a.1.2.end")) == not is_too_late
+    expect code != 0 or not is_too_late
+  })
+}
+
+test "an older record that has a release which the newer lacks is otherwise believed"
+    with scenarios {
+  with_inbox(() => {
+    _ = exchange("a.1.1 a.1.5")
+    older = record_in("memory")
+    _ = log_of("reject box a 1.5")
+    newer = record_in("memory")
+    for folder in record_folders { write_file("box/{folder}/a", older) }
+    expect exchange("a.1.2") == "a.1.2"
+    write_file("box/{each(record_folders)}/a", newer)
+    expect exchange("a.1.2 a.1.3") == "a.1.3"
+  })
+}

@@ -19,6 +19,7 @@ pub type Memory {
   pub readonly fingerprints: Map<Position, Fingerprint> = Map(),
   pub readonly reused: Ranges = Ranges.new(),  // These are series, and not positions.
   pub readonly take_backs: Size = 0,  // This goes up with each one, to tell which record is newer.
+  pub readonly oldest_trusted: Size = 0,  // A record with fewer take-backs than this is ignored.
 }
   // So a text that comes under such a number is never stored or released.
   claim every position, _ in @fingerprints { @released.covers(position) }
@@ -259,14 +260,21 @@ pub fn Memory.rejected_by(self, held: Set<Position>, order: TakeBack) -> List<Po
   held.keys().filter(position => order.rejects(position)).sorted()
 }
 
-pub fn Memory.after_take_back(self, order: TakeBack) -> Memory {
+// If a message is staged, a record that was lost may list its release, which is now overruled. Were
+// that record restored and believed, the message would never be shown, even if it arrived again.
+pub fn Memory.after_take_back(self, order: TakeBack, is_any_staged: Bool = false) -> Memory {
   var next = copy self
   next.take_backs += 1
+  if is_any_staged { next.oldest_trusted = next.take_backs }
   if order is :reopen(notice) and not @is_too_late_for(order) {
     next.unused = @unused.without(names.whole_series(names.series_of(notice)))
   }
 
   next
+}
+
+pub fn Memory.overrules(self, other: Memory) -> Bool {
+  other.take_backs < @take_backs and other.take_backs < @oldest_trusted
 }
 
 // Returns all that either remembers, except for the ends in one that's from before a take-back.
@@ -285,6 +293,7 @@ pub fn Memory.merged(self, other: Memory) -> Memory {
   all.reused.add_all(other.reused)
   all.record_fingerprints(other.fingerprints)
   all.take_backs = max(@take_backs, other.take_backs)
+  all.oldest_trusted = max(@oldest_trusted, other.oldest_trusted)
   all
 }
 
@@ -313,6 +322,7 @@ data Saved {
   fingerprints: Map<Position, Fingerprint> = Map(),
   reused: List<Span> = [],
   take_backs: Size = 0,
+  oldest_trusted: Size = 0,
 }
 
 Saved is Bytes { is_saved = true }
@@ -328,6 +338,7 @@ pub fn Memory.encode(self) -> List<u8> {
     fingerprints: @fingerprints,
     reused: @reused.spans,
     take_backs: @take_backs,
+    oldest_trusted: @oldest_trusted,
   })
 
   concat([crc.crc32c(0, body).be_bytes(), body])
@@ -348,5 +359,6 @@ pub fn Memory.decode(contents: [u8]) -> Memory? {
     fingerprints: saved.fingerprints,
     reused: Ranges.of(saved.reused),
     take_backs: saved.take_backs,
+    oldest_trusted: saved.oldest_trusted,
   }
 }

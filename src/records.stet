@@ -22,6 +22,8 @@ pub fn recover(first: Record, second: Record) -> Memory? {
   }
 
   match (first, second) {
+    (:intact(one), :intact(other)) if one.overrules(other) => copy one
+    (:intact(one), :intact(other)) if other.overrules(one) => copy other
     (:intact(one), :intact(other)) => one.merged(other)
     (:intact(only), _) | (_, :intact(only)) => copy only
     (:missing, :missing) => Memory.new()

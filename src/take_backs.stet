@@ -14,9 +14,11 @@ pub fn finish(
   edit held: Set<Position>,
   order: TakeBack,
 ) {
+  is_any_staged = held.any(position => inbox.is_staged(Message { sender: steps.sender, position }))
+
   // Even a rejection is saved. A sender that has records gets a turn in every pass, so its request
   // is withdrawn even if nothing else is left of it.
-  memory = memory.after_take_back(order)
+  memory = memory.after_take_back(order, is_any_staged)
   steps.save_memory(inbox, memory)
 
   if order is :reopen(position) and not memory.is_too_late_for(order) {
