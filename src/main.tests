@@ -1687,3 +1687,251 @@ test "an older record that has a release which the newer lacks is otherwise beli
     expect exchange("a.1.2 a.1.3") == "a.1.3"
   })
 }
+
+// There are four places in each of two series. The fourth stands for the rest of its series, so no
+// message has it.
+type Slot = Int where 0 <= it < 8
+type Move = send(Series, Number) | end(Slot) | reject(Slot, Slot) | reopen(Series)
+data Play { move: Move, mishap: Mishap?, accident: Accident }
+
+fn slot_id(slot: Int) -> Text { "{slot / 4 + 1}.{slot % 4 + 1}" }
+
+// One sender as README.md describes it, with all that it should have been told.
+data Desk {
+  held: Set<Int> = Set(),
+  released: Set<Int> = Set(),
+  ends: Map<Int, Int> = Map(),  // The first unused slot, by series.
+  told: List<Text> = [],
+  kept: List<Text> = [],
+}
+
+fn Desk.is_unused(self, slot: Int) -> Bool { @ends.get(slot / 4 + 1) is some(end) and end <= slot }
+
+fn Desk.answer(edit self, name: Str, text: Str, is_accepted: Bool) {
+  @told.push(if is_accepted { "{name}.receipt" } else { "{name}.refusal" })
+  if not is_accepted { @kept.push(text) }
+}
+
+fn Desk.send(edit self, slot: Int) {
+  name = "a.{slot_id(slot)}"
+  @answer(name, name, not @is_unused(slot))
+  if not @is_unused(slot) and not @released.has(slot) { @held.add(slot) }
+}
+
+fn Desk.end(edit self, slot: Int) {
+  series = slot / 4 + 1
+  is_accepted = (@ends.get(series) else slot) == slot
+    and not @held.union(@released).any(other => slot <= other < series * 4)
+  @answer("a.{slot_id(slot)}.end", "", is_accepted)
+  if is_accepted { @ends[series] = slot }
+}
+
+// These two return what the command should say if it fails.
+fn Desk.reject(edit self, first: Int, last: Int) -> Str? {
+  if @released.any(slot => first <= slot <= last) { return "too late" }
+  named = @held.keys().filter(slot => first <= slot <= last).sorted()
+  if named.is_empty() { return "has no held message" }
+  for slot in named {
+    @held.swap_remove(slot)
+    @answer("a.{slot_id(slot)}", "a.{slot_id(slot)}", false)
+  }
+
+  none
+}
+
+fn Desk.reopen(edit self, series: Int) -> Str? {
+  end = @ends.get(series) else return "has no end notice"
+  if @released.any(slot => slot >= series * 4) { return "too late" }
+  @told.push("a.{slot_id(end)}.end.refusal")
+  @ends.swap_remove(series)
+  none
+}
+
+fn Desk.release(edit self) -> Text {
+  var due = List<Text>()
+  for slot in 0..8 {
+    if @released.has(slot) or @is_unused(slot) { continue }
+    if not @held.has(slot) { break }
+    @held.swap_remove(slot)
+    @released.add(slot)
+    due.push("a.{slot_id(slot)}")
+  }
+
+  due.join(" ")
+}
+
+// Returns whether the command took anything back.
+fn try_take_back(command: Str, reason_to_fail: Str?, mishap: Mishap?) -> Bool {
+  before = status()
+  if reason_to_fail is some(reason) {
+    expect_to_fail(command, reason)
+    return false
+  }
+
+  code = if mishap is some(kind) {
+    interrupt(command, kind)
+  } else {
+    run_command(command).exit_code
+  }
+
+  is_taken_back = status() != before
+  expect if mishap is none { code == 0 and is_taken_back } else { code != 0 or is_taken_back }
+  is_taken_back
+}
+
+// Spoils one of sender a's records, which may go back to anything that's in `copies`.
+fn Accident.happen(self, edit copies: Map<Text, List<List<u8>>>) {
+  for folder in record_folders {
+    if read_file_bytes("box/{folder}/a") is some(contents) {
+      copies.get_or_insert(folder, []).push(contents)
+    }
+  }
+
+  versions = copies.get(@place()) else return
+  if copies.has(other_than(@place())) {
+    spoil(@place(), @loss, versions[Int(@version) % versions.size])
+  }
+}
+
+test "taking back matches a simple model, through mishaps and spoiled records" (plays: [Play; 10])
+    with scenarios {
+  with_inbox(() => {
+    var desk = Desk {}, copies = Map<Text, List<List<u8>>>()
+
+    // There's something to take back from the start.
+    send("a.1.2 a.1.3.end a.2.1")
+    for slot in [1, 4] { desk.send(slot) }
+    desk.end(2)
+    run()
+
+    for play in plays {
+      _ = (replies(), take_all("refused"))
+      desk = Desk { ..desk, told: [], kept: [] }
+      var next = copy desk
+      match play.move {
+        :send(series, number) => {
+          send("a.{series}.{number}")
+          desk.send((series - 1) * 4 + number - 1)
+        }
+        :end(slot) => {
+          send("a.{slot_id(slot)}.end")
+          desk.end(slot)
+        }
+        :reject(one, other) => {
+          (first, last) = (min(one, other), max(one, other))
+          command = "reject box a {slot_id(first)}-{slot_id(last)}"
+          if try_take_back(command, next.reject(first, last), play.mishap) { desk = next }
+        }
+        :reopen(series) => {
+          if try_take_back("reopen box a {series}", next.reopen(series), play.mishap) {
+            desk = next
+          }
+        }
+      }
+
+      state = status()
+      play.accident.happen(edit copies)
+      expect status() == state
+      run()
+      expect collect() == desk.release()
+      expect names_in("outbox").filter(name => name != "a.request") == desk.told
+      expect Set.of(take_all("refused")) == Set.of(desk.kept)
+      expect all_names_in("held").size == desk.held.size
+    }
+  })
+}
+
+type Undoing = nothing | reject(Id, Id) | reopen
+data Attempt { sent: (Id, Id), undoing: Undoing, mishap: Mishap, accident: Accident }
+
+// No run gets to tidy up here, unless the other record is the next to be spoiled.
+test "after one mishap upon another, only what was named is taken back, and its sender is told" (
+  attempts: [Attempt; 8],
+) with scenarios {
+  with_inbox(() => {
+    all = whole_order.map(id => "a.{id}")
+    _ = exchange("a.1.2 a.1.4.end a.2.1")
+    var named = Set<Text>(), standing = Set<Text>(), told = Set<Text>()
+    var collected = List<Text>(), copies = Map<Text, List<List<u8>>>()
+    for at, attempt in attempts {
+      send("{all[attempt.sent.0]} {all[attempt.sent.1]}")
+      command = match attempt.undoing {
+        :nothing => "run box"
+        :reject(one, other) => {
+          (first, last) = (min(one, other), max(one, other))
+          named.extend(all[first..=last].filter(name => not name.ends_with(".end")))
+          "reject box a {whole_order[first].trim_suffix(".end")}-{whole_order[last].trim_suffix(".end")}"
+        }
+        :reopen => {
+          named.add("a.1.4.end")
+          "reopen box a 1"
+        }
+      }
+
+      _ = interrupt(command, attempt.mishap)
+      attempt.accident.happen(edit copies)
+      if attempts.get(at + 1)?.accident.place() != attempt.accident.place() { run() }
+      collected.append(take_all("collection"))
+
+      // A receipt is read before its refusal, so a number that has both is sent again.
+      for reply in replies() {
+        if reply.strip_prefix("received ") is some(name) { standing.add(name) }
+        if all.first_where(name => reply == taken_back(name)) is some(name) {
+          expect named.has(name)
+          standing.swap_remove(name)
+          if not name.ends_with(".end") { told.add(name) }
+        }
+      }
+    }
+
+    // The spool is lost, and the sender only resends what has no receipt that stands.
+    _ = take_all("spool")
+    send(all.filter(name => not standing.has(name)).join(" "))
+    run()
+    expect collected + take_all("collection") == all.filter(name => not name.ends_with(".end"))
+    expect Set.of(take_all("refused")) == told
+    for folder in ["spool", "held", "collection"] { expect all_names_in(folder).is_empty() }
+  })
+}
+
+test "a take-back that races two runs and the missing message keeps the order" with scenarios {
+  with_inbox(() => {
+    _ = exchange("a.1.2.end a.2.1")
+    command = each("reject box a 2.1", "reopen box a 1")
+    codes = simulate(only: [], () => tasks.map_index(3, index => {
+      wait(1ms * Sim.below(60))
+      if index == 0 { return run_command(command).exit_code }
+      if index == 1 { send("a.1.1") }
+      run_command("run box").exit_code
+    }))
+
+    expect codes[1] == 0 and codes[2] == 0
+    expect collect() == if codes[0] == 0 { "a.1.1" } else { "a.1.1 a.2.1" }
+    expect names_in("outbox").any(name => name.ends_with(".refusal")) == (codes[0] == 0)
+  })
+}
+
+test "a take-back that can't be finished holds back only its own sender" with scenarios {
+  with_inbox(() => {
+    _ = exchange("a.1.2")
+    send("a.1.1 b.1.1")
+    main_host().edit_disk(disk => disk.denied = ["box/refused/a.1.2"])
+    expect run_command("reject box a 1.2").exit_code == 1
+    expect collect() == "b.1.1" and status() == "released b 1.1\n"
+    remove_obstacles()
+    expect exchange("") == "a.1.1" and take_all("refused") == ["a.1.2"]
+  })
+}
+
+test "a reject that fails to save its order takes nothing back" with scenarios {
+  with_inbox(() => {
+    _ = exchange("a.1.2")
+    operation = each(1..=150)
+    main_host().edit_disk(disk => disk.failing_calls = [operation])
+    result = run_command("reject box a 1.2")
+    main_host().edit_disk(disk => disk.failing_calls = [])
+    if result.stderr.contains("a.reject.1.2") and not result.stderr.contains("has to wait") {
+      expect result.exit_code == 1 and status().contains("held a 1.2")
+    }
+  })
+}
