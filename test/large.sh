@@ -28,3 +28,14 @@ touch box/spool/b.1.1
 "$PROGRAM" run box 2> log
 cmp long box/collection/b.000001.000000000002
 test -z "$(ls box/refused)"
+
+# One command takes back a whole backlog, and another an end that all of it waits behind.
+seq -f box/spool/c.2.%.0f 2 2 "$count" | xargs touch
+touch box/spool/c.1.2.end
+"$PROGRAM" run box 2> log
+"$PROGRAM" reopen box c 1 2> log
+"$PROGRAM" reject box c 1.1-999999.end 2> log
+test "$(grep -c rejected log)" = $((count / 2))
+test "$(ls box/refused | wc -l)" = $((count / 2))
+test "$(ls box/outbox | grep -c '^c\.')" = $((count / 2 + 1))
+test -z "$(ls -A box/held)"

@@ -69,3 +69,10 @@ collect "$long.1.1"
 # A reader that doesn't read holds up nobody but its own `status`.
 seq -f box/held/e.000001.%012.0f 2 2 20000 | xargs touch
 "$PROGRAM" status box | { read -r _; timeout 20 flock box true; }
+
+# So does the longest order to take back.
+rm box/held/e.*
+send "$long.999999.999999999998"
+"$PROGRAM" run box
+"$PROGRAM" reject box "$long" 999999.999999999997-999999.999999999998
+test -e "box/refused/$long.999999.999999999998"
