@@ -268,6 +268,11 @@ pub fn Folders.write_refusal(self, message: Message, reason: Str) {
 
 // Tells the sender of something that was taken back.
 pub fn Folders.revoke_receipt(self, message: Message) {
+  claim if succeeds { Folders.write_refusal(message: message) returned _ }
+  claim before Folders.write_refusal(_, _, _) {
+    io.Folder.remove(path: receipt_path(message), durable: true) returned _
+  }
+
   @top.remove(receipt_path(message))
   @write_refusal(message, "an operator took it back, so its receipt no longer stands")
 }
@@ -309,12 +314,20 @@ pub fn Folders.set_aside(self, name: Str) { @move_to_refused("spool/{name}", nam
 
 // A run that was killed before it could commit the release may have left a hidden name.
 pub fn Folders.set_aside_held(self, message: Message) {
+  claim if succeeds {
+    io.Folder.rename_new(from: held_path(message), durable: true) returned _
+  }
+
   @top.remove(staged_path(message))
   @move_to_refused(held_path(message), message.name())
 }
 
 // This is what commits a take-back. It's a file of its own so that no spoiled record can undo it.
 pub fn Folders.place_order(self, sender: Sender, order: TakeBack) {
+  claim if succeeds {
+    io.Folder.save(path: order_path(sender, order), durable: true) returned _
+  }
+
   @top.save(order_path(sender, order), "") catch e {
     // If it was the sync that failed, the file is there, and the next pass would carry it out.
     @top.remove(order_path(sender, order))
@@ -323,6 +336,10 @@ pub fn Folders.place_order(self, sender: Sender, order: TakeBack) {
 }
 
 pub fn Folders.remove_order(self, sender: Sender, order: TakeBack) {
+  claim if succeeds {
+    io.Folder.remove(path: order_path(sender, order), durable: true) returned _
+  }
+
   @top.remove(order_path(sender, order))
 }
 

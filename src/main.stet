@@ -3,9 +3,10 @@ import cli
 import io
 import ./folders { Folders }
 import ./memory { Memory }
-import ./names { Position, Sender }
+import ./names { Position, Sender, TakeBack }
 import ./receiver { Outcome }
 import ./steps { Steps }
+import ./take_backs
 import ./turn { Turn }
 import ./watcher
 
@@ -35,6 +36,10 @@ claim never uses Folders.stage except [Steps.stage]
 claim never uses Folders.save_memory except [Steps.save_memory]
 claim never uses Folders.publish except [Steps.publish]
 claim never uses Folders.remove_held except [Steps.remove_held]
+claim never uses Folders.place_order except [Steps.place_order]
+claim never uses Folders.revoke_receipt except [take_backs.finish]
+claim never uses Folders.set_aside_held except [Steps.set_aside_held]
+claim never uses Folders.remove_order except [Steps.remove_order]
 claim never uses Steps.begin except [Turn.begin]
 
 // It also counts on each turn starting from a fresh listing, as these functions claim.
@@ -44,6 +49,12 @@ claim never uses receiver.take_turn except [receiver.pass]
 // Besides a waiver, only an end notice can close a gap without its message.
 claim never uses Memory.end_series except [Turn.receive_end_notice]
 claim never uses Turn.receive_end_notice except [receiver.receive_all]
+
+// The claims on `perform` say who can place an order, and those on `finish` how it's carried out.
+claim never uses Folders.place_order except [perform]
+claim never uses Folders.set_aside_held except [take_backs.finish]
+claim never uses Folders.remove_order except [take_backs.finish]
+claim never uses take_backs.finish except [Turn.begin]
 
 // The claims on `Turn.receive` say when a series counts as reused.
 claim never uses Memory.record_reuse except [Turn.receive]
@@ -111,6 +122,16 @@ spec fn Command.waives(self, sender: Sender, position: Int) -> Bool {
     and span.has(position)
 }
 
+spec fn Command.orders(self, sender: Sender, order: TakeBack) -> Bool {
+  match order {
+    :reject(span) =>
+      self is :reject(_, named, range) and named == sender and names.parse_span(range) == span
+    :reopen(notice) => self is :reopen(_, named, number)
+      and named == sender
+      and names.parse_series(number) == names.series_of(notice)
+  }
+}
+
 fn perform(command: Command) -> u8 {
   // Only `waive` waives, and only the sender and the range that it names. No waiver is taken back.
   claim before Folders.save_memory(_, sender, saved) {
@@ -120,9 +141,14 @@ fn perform(command: Command) -> u8 {
     }
   }
 
-  // No save forgets anything that was loaded.
-  claim before Folders.save_memory(_, _, saved) {
-    last Folders.load_memory(_, _) returned loaded and saved.forgets_nothing_of(loaded.memory)
+  // Only `reject` and `reopen` order a take-back, and only of what they name.
+  claim before Folders.place_order(_, sender, order) { command.orders(sender, order) }
+
+  // No save forgets anything that was loaded, except an end that there's an order to take back.
+  claim before Folders.save_memory(_, sender, saved) {
+    last receiver.survey returned found
+      and last Folders.load_memory(_, _) returned loaded
+      and saved.follows(loaded.memory, found.order_for(sender))
   }
 
   // A message that was found in the spool is never given up, whether or not it could be stored.
@@ -130,7 +156,9 @@ fn perform(command: Command) -> u8 {
     last receiver.survey returned found
       and last Folders.load_memory(_, _) returned loaded
       and every n: Position {
-        if found.has_in_spool(sender, n) { saved.skips(n) == loaded.memory.skips(n) }
+        if found.has_in_spool(sender, n) {
+          saved.skips_as(loaded.memory, found.order_for(sender), n)
+        }
       }
   }
 

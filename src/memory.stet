@@ -66,30 +66,83 @@ pub spec fn Memory.differs_only_in_reuse(self, other: Memory) -> Bool {
   identical(self, Memory { ..other, reused: @reused })
 }
 
-// This has all the ranges that the other does.
-pub spec fn Memory.includes(self, other: Memory) -> Bool {
+// This has all the ranges that the other does, leaving aside which series have ended.
+pub spec fn Memory.includes_all_but_ends(self, other: Memory) -> Bool {
   every n: Int {
     (if other.released.covers(n) { @released.covers(n) })
       and (if other.waived.covers(n) { @waived.covers(n) })
-      and (if other.unused.covers(n) { @unused.covers(n) })
       and (if other.reused.covers(n) { @reused.covers(n) })
   }
 }
 
-pub spec fn Memory.forgets_nothing_of(self, earlier: Memory) -> Bool {
-  @includes(earlier) and every n: Position {
+// This has all the ranges that the other does, and nothing was taken back between them.
+pub spec fn Memory.includes(self, other: Memory) -> Bool {
+  @includes_all_but_ends(other) and @take_backs == other.take_backs and every n: Int {
+    if other.unused.covers(n) { @unused.covers(n) }
+  }
+}
+
+spec fn Memory.keeps_fingerprints_of(self, earlier: Memory) -> Bool {
+  every n: Position {
     if earlier.fingerprints.get(n) is some(kept) { @fingerprints.get(n) == kept }
   }
 }
 
-// This has the ranges that either of those does, and no others.
-pub spec fn Memory.is_union_of(self, one: Memory, other: Memory) -> Bool {
-  every n: Int {
+pub spec fn Memory.forgets_nothing_of(self, earlier: Memory) -> Bool {
+  @includes(earlier) and @keeps_fingerprints_of(earlier)
+}
+
+pub spec fn Memory.is_unused_after(self, order: TakeBack, position: Int) -> Bool {
+  @unused.covers(position) and (@is_too_late_for(order) or not order.reopens(position))
+}
+
+// This has counted one more take-back, and lost nothing but the end that the order names.
+pub spec fn Memory.is_after(self, earlier: Memory, order: TakeBack) -> Bool {
+  @take_backs == earlier.take_backs + 1
+    and identical(@released, earlier.released)
+    and identical(@waived, earlier.waived)
+    and identical(@fingerprints, earlier.fingerprints)
+    and identical(@reused, earlier.reused)
+    and every n: Int { @unused.covers(n) == earlier.is_unused_after(order, n) }
+}
+
+// A turn forgets nothing of what it loaded, except an end that it found an order to take back.
+pub spec fn Memory.follows(self, loaded: Memory, pending: TakeBack?) -> Bool {
+  order = pending else return @forgets_nothing_of(loaded)
+  @includes_all_but_ends(loaded) and @keeps_fingerprints_of(loaded) and every n: Int {
+    if loaded.is_unused_after(order, n) { @unused.covers(n) }
+  }
+}
+
+// The turn has changed nothing about whether this position is skipped, except by that order.
+pub spec fn Memory.skips_as(self, loaded: Memory, pending: TakeBack?, position: Int) -> Bool {
+  @skips(position)
+    == if pending is some(order) and @take_backs != loaded.take_backs {
+      loaded.waived.covers(position) or loaded.is_unused_after(order, position)
+    } else {
+      loaded.skips(position)
+    }
+}
+
+// An end counts unless the other record has seen a later take-back.
+pub spec fn is_unused_in(one: Memory, other: Memory, position: Int) -> Bool {
+  one.unused.covers(position) and one.take_backs >= other.take_backs
+    or other.unused.covers(position) and other.take_backs >= one.take_backs
+}
+
+// This has the ranges that either of those does, and no others, but only the ends that count.
+spec fn Memory.is_union_of(self, one: Memory, other: Memory) -> Bool {
+  @take_backs == max(one.take_backs, other.take_backs) and every n: Int {
     @released.covers(n) == (one.released.covers(n) or other.released.covers(n))
       and @waived.covers(n) == (one.waived.covers(n) or other.waived.covers(n))
-      and @unused.covers(n) == (one.unused.covers(n) or other.unused.covers(n))
+      and @unused.covers(n) == is_unused_in(one, other, n)
       and @reused.covers(n) == (one.reused.covers(n) or other.reused.covers(n))
   }
+}
+
+pub spec fn Memory.is_recovered_from(self, one: Memory, other: Memory) -> Bool {
+  if one.overrules(other) { return identical(self, one) }
+  if other.overrules(one) { identical(self, other) } else { @is_union_of(one, other) }
 }
 
 fn Memory.accounted_for(self, held: Set<Position>) -> Ranges {
@@ -243,19 +296,27 @@ pub fn Memory.end_series(edit self, held: Set<Position>, first_unused: Position)
 
 // Returns the position that this series' end notice took.
 pub fn Memory.end_of(self, series: Series) -> Position? {
+  claim if result is some(notice) { names.series_of(notice) == series and @unused.covers(notice) }
+  claim every n: Position {
+    if names.series_of(n) == series and @unused.covers(n) { result is some(notice) and notice <= n }
+  }
+
   try @unused.first_in(names.whole_series(series))
 }
 
 // A release is never taken back, and nothing can be awaited ahead of one.
 pub fn Memory.is_too_late_for(self, order: TakeBack) -> Bool {
-  match order {
-    :reject(span) => @released.overlaps(span)
-    :reopen(notice) => @released.overlaps(names.after_series(names.series_of(notice)))
-  }
+  claim result == any n: Int { order.blocking_span().has(n) and @released.covers(n) }
+
+  @released.overlaps(order.blocking_span())
 }
 
 // Returns the held messages that this order takes back.
 pub fn Memory.rejected_by(self, held: Set<Position>, order: TakeBack) -> List<Position> {
+  claim every n: Position {
+    result.has(n) == (held.has(n) and order.rejects(n) and not @is_too_late_for(order))
+  }
+
   if @is_too_late_for(order) { return [] }
   held.keys().filter(position => order.rejects(position)).sorted()
 }
@@ -263,6 +324,8 @@ pub fn Memory.rejected_by(self, held: Set<Position>, order: TakeBack) -> List<Po
 // If a message is staged, a record that was lost may list its release, which is now overruled. Were
 // that record restored and believed, the message would never be shown, even if it arrived again.
 pub fn Memory.after_take_back(self, order: TakeBack, is_any_staged: Bool = false) -> Memory {
+  claim result.is_after(self, order)
+
   var next = copy self
   next.take_backs += 1
   if is_any_staged { next.oldest_trusted = next.take_backs }

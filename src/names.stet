@@ -64,12 +64,9 @@ pub fn series_so_far(position: Position) -> Span {
 }
 
 pub fn whole_series(series: Series) -> Span {
-  Span { start: (series - 1) * max_number, end: series * max_number }
-}
+  claim every position: Position { result.has(position) == (series_of(position) == series) }
 
-// Every position in a later series.
-pub fn after_series(series: Series) -> Span {
-  Span { start: series * max_number, end: Int.max_value() }
+  Span { start: (series - 1) * max_number, end: series * max_number }
 }
 
 pub fn parse_series(text: Str) -> Series? { Series.of(try text.parse_digits(10)) }
@@ -127,6 +124,18 @@ pub type TakeBack = reject(Span) | reopen(notice: Position)
 
 pub fn TakeBack.rejects(self, position: Int) -> Bool {
   self is :reject(span) and span.has(position)
+}
+
+pub spec fn TakeBack.reopens(self, position: Int) -> Bool {
+  self is :reopen(notice) and whole_series(series_of(notice)).has(position)
+}
+
+// A release here makes it too late. Past an end notice, those can only be of later series.
+pub fn TakeBack.blocking_span(self) -> Span {
+  match self {
+    :reject(span) => span
+    :reopen(notice) => Span { start: notice, end: Int.max_value() }
+  }
 }
 
 // An order is an empty file, whose name says all of it, as in tax-board.reject.1.100-1.end.

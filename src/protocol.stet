@@ -2,7 +2,7 @@
 //
 // src/promise.stet proves that such steps keep the promise. None of this is compiled.
 import ./memory { Memory }
-import ./names { Position }
+import ./names { Position, TakeBack }
 
 pub spec type Step =
   | store(Position)
@@ -11,6 +11,10 @@ pub spec type Step =
   | save_memory(Memory)
   | publish(Position)
   | remove_held(Position)
+  | place_order(TakeBack)
+  | revoke_receipt(Position)
+  | set_aside_held(Position)
+  | remove_order
 
 // What a turn knows of its sender's files. A step that failed may still have happened.
 pub spec data Knowledge {
@@ -20,9 +24,17 @@ pub spec data Knowledge {
   may_hold_more: Bool,
   staged: SpecSet<Position>,
   published: SpecSet<Position>,
+  pending: TakeBack?,  // It found this order, and hasn't yet removed it.
+  is_applied: Bool,    // Both records have what the order does to the memory.
+  revoked: SpecSet<Position>,
+  is_over: Bool,  // It can't tell what's pending or held any more.
 }
 
-pub spec fn Knowledge.at_start(memory: Memory, held: SpecSet<Position>) -> Knowledge {
+pub spec fn Knowledge.at_start(
+  memory: Memory,
+  held: SpecSet<Position>,
+  pending: TakeBack?,
+) -> Knowledge {
   Knowledge {
     memory,
     is_saved: false,
@@ -30,21 +42,55 @@ pub spec fn Knowledge.at_start(memory: Memory, held: SpecSet<Position>) -> Knowl
     may_hold_more: false,
     staged: SpecSet<Position>(),
     published: SpecSet<Position>(),
+    pending,
+    is_applied: false,
+    revoked: SpecSet<Position>(),
+    is_over: false,
   }
 }
 
+pub spec fn Knowledge.is_ordinary(self) -> Bool { @pending is none and not @is_over }
+
 pub spec fn Knowledge.allows(self, step: Step) -> Bool {
+  if @is_over { return false }
+  if @pending is some(order) { return @allows_for(order, step) }
+
   match step {
     :store(n) => not @has_received(n) and not @memory.skips(n)
     :write_receipt(n) => @has_received(n)
     :stage(all) => every n: Position {
       if all.has(n) { @held.has(n) and not @memory.released.covers(n) }
     }
-    :save_memory(next) => @allows_releases(next) and @allows_skips(next)
+    :save_memory(next) => next.includes(@memory) and @allows_releases(next) and @allows_skips(next)
     :publish(n) => @is_saved and @memory.released.covers(n) and every earlier: Position {
       if earlier < n { not @held.has(earlier) }
     }
     :remove_held(n) => @published.has(n)
+    :place_order(order) => every n: Int { is_in_time(order, @memory, n) }
+    :revoke_receipt(_) | :set_aside_held(_) | :remove_order => false
+  }
+}
+
+// While an order is pending, a turn can only repair the records and carry it out.
+spec fn Knowledge.allows_for(self, order: TakeBack, step: Step) -> Bool {
+  match step {
+    :save_memory(next) => identical(next, @memory) or next.is_after(@memory, order)
+    :revoke_receipt(n) => @is_applied and order.rejects(n)
+    :set_aside_held(n) => @revoked.has(n)
+    :remove_order => @is_applied and every n: Position {
+      if @held.has(n) and order.rejects(n) { @memory.is_too_late_for(order) }
+    }
+    :store(_) | :write_receipt(_) | :stage(_) | :publish(_) | :remove_held(_) | :place_order(_) =>
+      false
+  }
+}
+
+// Nothing is released that the order names, or that follows anything that it reopens.
+pub spec fn is_in_time(order: TakeBack, memory: Memory, n: Int) -> Bool {
+  if order.blocking_span().has(n) {
+    not memory.released.covers(n)
+  } else {
+    not (order.reopens(n) and memory.unused.covers(n))
   }
 }
 
@@ -76,10 +122,19 @@ spec fn Knowledge.after_success(self, step: Step) -> Knowledge {
   match step {
     :store(n) => Knowledge { ..self, held: @held.with_key(n) }
     :stage(all) => Knowledge { ..self, staged: all }
-    :save_memory(next) => Knowledge { ..self, memory: next, is_saved: true }
+    :save_memory(next) => Knowledge {
+      ..self,
+      memory: next,
+      is_saved: true,
+      is_applied: next.take_backs != @memory.take_backs,
+    }
     :publish(n) => Knowledge { ..self, published: @published.with_key(n) }
     :remove_held(n) => Knowledge { ..self, held: @held.without(n) }
     :write_receipt(_) => self
+    :place_order(_) => Knowledge { ..self, is_over: true }
+    :revoke_receipt(n) => Knowledge { ..self, revoked: @revoked.with_key(n) }
+    :set_aside_held(n) => Knowledge { ..self, held: @held.without(n) }
+    :remove_order => Knowledge { ..self, pending: none, is_applied: false }
   }
 }
 
@@ -87,14 +142,15 @@ spec fn Knowledge.after_failure(self, step: Step) -> Knowledge {
   match step {
     :store(_) => Knowledge { ..self, may_hold_more: true }
     :stage(_) => Knowledge { ..self, staged: SpecSet<Position>() }
-    :save_memory(next) => Knowledge { ..self, memory: next, is_saved: false }
-    :write_receipt(_) | :publish(_) | :remove_held(_) => self
+    :save_memory(next) => Knowledge { ..self, memory: next, is_saved: false, is_applied: false }
+    :write_receipt(_) | :publish(_) | :remove_held(_) | :revoke_receipt(_) => self
+    :place_order(_) | :set_aside_held(_) | :remove_order => Knowledge { ..self, is_over: true }
   }
 }
 
 // Nothing is still held that has no gap before it.
 pub spec fn Knowledge.is_finished(self) -> Bool {
-  every n: Position {
+  @is_ordinary() and every n: Position {
     if @held.has(n) { @has_gap_before(n) }
   }
 }

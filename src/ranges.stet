@@ -98,8 +98,14 @@ pub fn Ranges.add_all(edit self, other: Ranges) {
 }
 
 pub fn Ranges.without(self, span: Span) -> Ranges {
+  claim every n: Int { result.covers(n) == (@covers(n) and not span.has(n)) }
+
   var left = Ranges.new()
-  for other in @spans {
+  for at, other in @spans {
+    invariant every n: Int {
+      left.covers(n) == (not span.has(n) and any i in 0..at { @spans[i].has(n) })
+    }
+
     if other.start < span.start { left.add(Span { ..other, end: min(other.end, span.start) }) }
     if other.end > span.end {
       left.add(Span { ..other, start: max(other.start, span.end) })
@@ -111,6 +117,9 @@ pub fn Ranges.without(self, span: Span) -> Ranges {
 
 // Returns the lowest of the numbers in `span` that's in the set.
 pub fn Ranges.first_in(self, span: Span) -> Int? {
+  claim if result is some(first) { span.has(first) and @covers(first) }
+  claim every n in span.start..(result else span.end) { not @covers(n) }
+
   if not @overlaps(span) { return none }
   max(span.start, @spans[@search(span.start)].start)
 }

@@ -33,6 +33,8 @@ data Survey { senders: Map<Sender, Files> = Map(), strays: List<Text> = [] }
 
 fn Survey.files_of(self, sender: Sender) -> Files { @senders.get(sender) else Files {} }
 
+pub spec fn Survey.order_for(self, sender: Sender) -> TakeBack? { @senders.get(sender)?.order }
+
 pub spec fn Survey.has_in_spool(self, sender: Sender, position: Position) -> Bool {
   @senders.get(sender) is some(files) and files.has_in_spool(position)
 }
@@ -49,10 +51,29 @@ spec fn Survey.matches(self, held_names: [Text]) -> Bool {
   }
 }
 
+// A sender is taken to have an order just if one of these names is such an order.
+spec fn Survey.has_orders_in(self, held_names: [Text]) -> Bool {
+  every sender: Sender {
+    if @order_for(sender) is some(order) {
+      any name in held_names { order_named(name, sender) == order }
+    } else {
+      every name in held_names { order_named(name, sender) is none }
+    }
+  }
+}
+
+spec fn order_named(name: Str, sender: Sender) -> TakeBack? {
+  if names.parse_message(name) is not none { return none }
+  (owner, order) = try names.parse_take_back(name)
+  if owner == sender { order } else { none }
+}
+
 fn survey(inbox: Folders) -> Survey {
   claim before Folders.list(_, _) { Folders.settle returned _ }
   claim if succeeds {
-    any Folders.list(_, place) returned listed { place is :held and result.matches(listed) }
+    any Folders.list(_, place) returned listed {
+      place is :held and result.matches(listed) and result.has_orders_in(listed)
+    }
   }
 
   inbox.settle()
@@ -60,14 +81,14 @@ fn survey(inbox: Folders) -> Survey {
 
   // A sender that has nothing held may still have a record to repair, or a request to update.
   for name in (inbox.list(:memory) + inbox.list(:mirror)).sorted() {
-    invariant found.matches([])
+    invariant found.matches([]) and found.has_orders_in([])
 
     found.senders[Sender.of(name) else continue] = Files {}
   }
 
   held_names = inbox.list(:held)
   for at, name in held_names {
-    invariant found.matches(held_names[..at])
+    invariant found.matches(held_names[..at]) and found.has_orders_in(held_names[..at])
 
     if names.parse_message(name) is some(message) {
       found.senders.get_or_insert(message.sender, Files {}).held.add(message.position)
@@ -77,7 +98,7 @@ fn survey(inbox: Folders) -> Survey {
   }
 
   for name in inbox.list(:spool) {
-    invariant found.matches(held_names)
+    invariant found.matches(held_names) and found.has_orders_in(held_names)
 
     if names.parse_message(name) is some(message) {
       arrival = Arrival { name, position: message.position, is_end_notice: message.is_end_notice }
@@ -198,19 +219,22 @@ fn take_turn(
   }
 
   claim before Folders.save_memory(_, _, saved) {
-    last Folders.load_memory(_, _) returned loaded and saved.forgets_nothing_of(loaded.memory)
+    last Folders.load_memory(_, _) returned loaded and saved.follows(loaded.memory, files.order)
   }
 
   // A message that has reached the spool is never given up, whether or not it could be stored.
   claim before Folders.save_memory(_, saved_for, saved) {
     saved_for == sender and last Folders.load_memory(_, _) returned loaded and every n: Position {
-      if files.has_in_spool(n) { saved.skips(n) == loaded.memory.skips(n) }
+      if files.has_in_spool(n) { saved.skips_as(loaded.memory, files.order, n) }
     }
   }
 
   claim never uses Folders.set_aside except [pick_up, Turn.receive, Turn.receive_end_notice]
   claim Turn.begin.calls.size <= 1
-  claim before Turn.begin(_, owner, held) { owner == sender and held == files.held }
+  claim before Turn.begin(_, owner, held, pending) {
+    owner == sender and held == files.held and pending == files.order
+  }
+
   claim Turn.begin failed _ or Turn.release called
   claim if succeeds {
     Turn.release returned _
@@ -267,9 +291,10 @@ pub fn waive(inbox: Folders, sender: Sender, span: Span) -> Outcome {
   claim if succeeds { Turn.waive(span: span) returned _ }
   claim before Turn.waive(_, _, _) {
     last survey returned found
-      and last Turn.begin(_, owner, held) returned _
+      and last Turn.begin(_, owner, held, pending) returned _
       and owner == sender
       and held == found.files_of(sender).held
+      and pending == found.order_for(sender)
   }
 
   claim after Turn.waive(_, _, _) returned _ { run_once called }
@@ -289,17 +314,30 @@ pub fn waive(inbox: Folders, sender: Sender, span: Span) -> Outcome {
 
 // The spool isn't taken in first, since an arrival could make it too late to take something back.
 fn begin_alone(inbox: Folders, sender: Sender) -> Turn {
+  claim before Turn.begin(_, owner, held, pending) {
+    last survey returned found
+      and owner == sender
+      and held == found.files_of(sender).held
+      and pending == found.order_for(sender)
+  }
+
   files = survey(inbox).files_of(sender)
   inbox.remake_record_folder()
   Turn.begin(inbox, sender, files.held, files.order)
 }
 
 pub fn reject(inbox: Folders, sender: Sender, span: Span) -> Outcome {
+  claim before run_once(_) { Folders.place_order returned _ }
+  claim after Folders.place_order(_, _, _) returned _ { run_once called }
+
   begin_alone(inbox, sender).reject(inbox, span)
   run_once(inbox)
 }
 
 pub fn reopen(inbox: Folders, sender: Sender, series: Series) -> Outcome {
+  claim before run_once(_) { Folders.place_order returned _ }
+  claim after Folders.place_order(_, _, _) returned _ { run_once called }
+
   begin_alone(inbox, sender).reopen(inbox, series)
   run_once(inbox)
 }

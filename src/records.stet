@@ -14,10 +14,15 @@ pub fn recover(first: Record, second: Record) -> Memory? {
   claim (result is not none)
     == (first is :intact(_) or second is :intact(_) or first is :missing and second is :missing)
 
-  claim if result is some(memory) {
-    memory.is_union_of(first.contents(), second.contents()) and every n: Position {
+  spec in_first = first.contents()
+  spec in_second = second.contents()
+  claim if result is some(memory) { memory.is_recovered_from(in_first, in_second) }
+  claim if result is some(memory)
+      and not in_first.overrules(in_second)
+      and not in_second.overrules(in_first) {
+    every n: Position {
       memory.fingerprints.get(n)
-        == (first.contents().fingerprints.get(n) else second.contents().fingerprints.get(n))
+        == (in_first.fingerprints.get(n) else in_second.fingerprints.get(n))
     }
   }
 

@@ -3,16 +3,21 @@
 import io
 import ./folders { Folders, Spooled }
 import ./memory { Memory }
-import ./names { Message, Position, Sender }
+import ./names { Message, Position, Sender, TakeBack }
 import ./protocol { Knowledge, Step }
 
 // It's unique because a copy wouldn't know of the steps that the original went on to take.
 pub unique type Steps { pub readonly sender: Sender, pub readonly known: ProofOnly<Knowledge> }
 
-pub fn Steps.begin(sender: Sender, memory: Memory, held: Set<Position>) -> Steps {
+pub fn Steps.begin(
+  sender: Sender,
+  memory: Memory,
+  held: Set<Position>,
+  pending: TakeBack?,
+) -> Steps {
   claim every n: Position { result.known.held.has(n) == held.has(n) }
 
-  Steps { sender, known: proof_only(Knowledge.at_start(memory, SpecSet.of(held.keys()))) }
+  Steps { sender, known: proof_only(Knowledge.at_start(memory, SpecSet.of(held.keys()), pending)) }
 }
 
 fn Steps.message(self, position: Position) -> Message { Message { sender: @sender, position } }
@@ -96,5 +101,51 @@ pub fn Steps.remove_held(edit self, inbox: Folders, position: Position) {
   claim identical(@known, (old @known).after(step, succeeds))
 
   inbox.remove_held(@message(position))
+  @known = proof_only(@known.after(step, true))
+}
+
+// No step can follow this one.
+pub fn Steps.place_order(take self, inbox: Folders, order: TakeBack) {
+  proved require @known.allows(:place_order(order))
+  claim succeeds == Folders.place_order(_, old @sender, order) returned _
+
+  inbox.place_order(@sender, order)
+}
+
+pub fn Steps.revoke_receipt(edit self, inbox: Folders, position: Position) {
+  spec step = Step.revoke_receipt(position)
+  proved require @known.allows(step)
+  claim succeeds == Folders.revoke_receipt(message: (old self).message(position)) returned _
+  claim identical(@known, (old @known).after(step, succeeds))
+
+  inbox.revoke_receipt(@message(position))
+  @known = proof_only(@known.after(step, true))
+}
+
+pub fn Steps.set_aside_held(edit self, inbox: Folders, position: Position) {
+  spec step = Step.set_aside_held(position)
+  proved require @known.allows(step)
+  claim succeeds == Folders.set_aside_held(message: (old self).message(position)) returned _
+  claim identical(@known, (old @known).after(step, succeeds))
+
+  inbox.set_aside_held(@message(position)) catch e {
+    @known = proof_only(@known.after(step, false))
+    fail e
+  }
+
+  @known = proof_only(@known.after(step, true))
+}
+
+pub fn Steps.remove_order(edit self, inbox: Folders, order: TakeBack) {
+  spec step = Step.remove_order
+  proved require @known.pending == order and @known.allows(step)
+  claim succeeds == Folders.remove_order(_, old @sender, order) returned _
+  claim identical(@known, (old @known).after(step, succeeds))
+
+  inbox.remove_order(@sender, order) catch e {
+    @known = proof_only(@known.after(step, false))
+    fail e
+  }
+
   @known = proof_only(@known.after(step, true))
 }

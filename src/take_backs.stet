@@ -14,6 +14,58 @@ pub fn finish(
   edit held: Set<Position>,
   order: TakeBack,
 ) {
+  spec sender = old steps.sender
+  spec is_in_time = not (old memory).is_too_late_for(order)
+  proved require steps.known.pending == order and not steps.known.is_over
+  proved require not steps.known.may_hold_more and identical(steps.known.memory, memory)
+  proved require every n: Position { steps.known.held.has(n) == held.has(n) }
+  claim steps.sender == sender
+  claim if succeeds {
+    steps.known.is_ordinary()
+      and not steps.known.may_hold_more
+      and identical(steps.known.memory, memory)
+      and memory.is_after(old memory, order)
+      and every n: Position {
+        steps.known.held.has(n) == held.has(n)
+          and held.has(n) == ((old held).has(n) and not (is_in_time and order.rejects(n)))
+      }
+  }
+
+  claim before Folders.save_memory(_, owner, saved) {
+    owner == sender and saved.is_after(old memory, order)
+  }
+
+  // The sender is only told of what the order names, and only once that's in both records.
+  claim before Folders.revoke_receipt(_, message) {
+    is_in_time
+      and Folders.save_memory returned _
+      and message.sender == sender
+      and if message.is_end_notice {
+        order == :reopen(message.position)
+      } else {
+        order.rejects(message.position) and (old held).has(message.position)
+      }
+  }
+
+  claim before Folders.set_aside_held(_, message) {
+    Folders.revoke_receipt(message: message) returned _
+  }
+
+  // The order stays until the sender has been told of all of it, and every text is kept.
+  claim before Folders.remove_order(_, _, _) {
+    if is_in_time and order is :reopen(position) {
+      Folders.revoke_receipt(message: Message { sender, position, is_end_notice: true }) returned _
+    }
+  }
+
+  claim before Folders.remove_order(_, _, _) {
+    every position in old held {
+      if is_in_time and order.rejects(position) {
+        Folders.set_aside_held(message: Message { sender, position }) returned _
+      }
+    }
+  }
+
   is_any_staged = held.any(position => inbox.is_staged(Message { sender: steps.sender, position }))
 
   // Even a rejection is saved. A sender that has records gets a turn in every pass, so its request
@@ -28,13 +80,24 @@ pub fn finish(
   }
 
   // The file is moved last, since it's the only record that a refusal is owed.
-  for position in memory.rejected_by(held, order) {
-    message = Message { sender: steps.sender, position }
-    inbox.revoke_receipt(message)
-    Log.line("rejected {message.name()}")
-    inbox.set_aside_held(message)
+  rejected = memory.rejected_by(held, order)
+  for at, position in rejected {
+    invariant steps.known.pending == order and steps.known.is_applied and not steps.known.is_over
+    invariant not steps.known.may_hold_more and identical(steps.known.memory, memory)
+    invariant every n: Position {
+      steps.known.held.has(n) == held.has(n)
+        and held.has(n) == ((old held).has(n) and not rejected[..at].has(n))
+    }
+
+    invariant every n in rejected[..at] {
+      Folders.set_aside_held(message: Message { sender, position: n }) returned _
+    }
+
+    steps.revoke_receipt(inbox, position)
+    Log.line("rejected {Message { sender: steps.sender, position }.name()}")
+    steps.set_aside_held(inbox, position)
     held.swap_remove(position)
   }
 
-  inbox.remove_order(steps.sender, order)
+  steps.remove_order(inbox, order)
 }

@@ -55,6 +55,7 @@ pub unique type Turn {
   // What it goes by is what its steps have shown it.
   claim @steps.sender == @sender and identical(@steps.known.memory, @memory)
   claim every n: Position { @steps.known.held.has(n) == @held.has(n) }
+  claim @steps.known.is_ordinary()
 
 // No failed store has left it in doubt which messages are on the disk.
 pub spec fn Turn.knows_what_is_held(self) -> Bool { not @steps.known.may_hold_more }
@@ -71,16 +72,28 @@ pub fn Turn.begin(
   claim if succeeds { result.knows_what_is_held() }
   claim if succeeds {
     result.sender == sender
-      and identical(result.held, old held)
       and last Folders.load_memory(_, owner) returned loaded
       and owner == sender
-      and identical(result.memory, loaded.memory)
       and (loaded.to_repair.is_empty() or Folders.save_memory(_, sender, loaded.memory) returned _)
+      and if pending is some(order) {
+        result.memory.is_after(loaded.memory, order) and take_backs.finish(order: order) returned _
+      } else {
+        identical(result.memory, loaded.memory) and identical(result.held, old held)
+      }
+  }
+
+  claim before take_backs.finish(_, _, _, _, order) { pending == order }
+  claim before Folders.save_memory(_, saved_for, saved) {
+    last Folders.load_memory(_, owner) returned loaded
+      and owner == sender
+      and saved_for == sender
+      and (identical(saved, loaded.memory)
+        or pending is some(order) and saved.is_after(loaded.memory, order))
   }
 
   Loaded { memory: recovered, to_repair } = inbox.load_memory(sender)
   var memory = recovered
-  var steps = Steps.begin(sender, memory, held)
+  var steps = Steps.begin(sender, memory, held, pending)
   if not to_repair.is_empty() { steps.save_memory(inbox, memory) }
   for place in to_repair { Log.line("repaired the record of {sender} in {place.name}/") }
   if pending is some(order) {
@@ -317,18 +330,45 @@ pub fn Turn.waive(edit self, inbox: Folders, span: Span) {
 
 // This ends the turn. The next one carries out the order.
 pub fn Turn.reject(take self, inbox: Folders, span: Span) {
+  // It's ordered just if something in the range is held, and nothing there is released.
+  spec is_possible = (any n in old @held { span.has(n) })
+    and every n in span.start..span.end { not (old @memory).released.covers(n) }
+  claim Folders.place_order called == is_possible
+  claim succeeds == Folders.place_order(_, old @sender, :reject(span)) returned _
+  claim before Folders.place_order(_, sender, placed) {
+    sender == old @sender and placed == :reject(span)
+  }
+
   order = TakeBack.reject(span)
   if @memory.is_too_late_for(order) { fail CannotTakeBack.released(@sender, span) }
   if not @held.any(position => span.has(position)) { fail CannotTakeBack.not_held(@sender, span) }
-  inbox.place_order(@sender, order)
+  (take @steps).place_order(inbox, order)
 }
 
 // Like `reject`, for a series' end notice.
 pub fn Turn.reopen(take self, inbox: Folders, series: Series) {
+  claim succeeds == Folders.place_order returned _
+  claim before Folders.place_order(_, sender, placed) {
+    sender == old @sender and (old @memory).end_of(series) is some(end) and placed == :reopen(end)
+  }
+
+  claim if (old @memory).end_of(series) is some(end) and every n: Int {
+    if (old @memory).released.covers(n) { n < end }
+  } {
+    Folders.place_order called
+  }
+
+  // Nothing of a later series has been released.
+  claim before Folders.place_order(_, _, _) {
+    every n: Position {
+      if (old @memory).released.covers(n) { names.series_of(n) <= series }
+    }
+  }
+
   notice = @memory.end_of(series) else fail CannotTakeBack.not_ended(@sender, series)
   order = TakeBack.reopen(notice)
   if @memory.is_too_late_for(order) { fail CannotTakeBack.later_series_released(@sender, series) }
-  inbox.place_order(@sender, order)
+  (take @steps).place_order(inbox, order)
 }
 
 // Reads those of these held messages that need a fingerprint.
