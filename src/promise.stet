@@ -393,14 +393,15 @@ proof fn stays_consistent(before: History, event: Event) {
   require before.is_consistent()
   claim before.after(event).is_consistent()
 
+  // The prover manages these one at a time.
   spec next = before.after(event)
-  prove is_increasing(next.disk.shown) by { cases event }
-  prove next.is_order_known() by { cases event }
-  prove next.are_take_backs_counted() by { cases event }
-  prove next.are_records_in_step() by { cases event }
-  prove next.is_order_in_time() by { cases event }
-  prove next.does_every_memory_fit() by { cases event }
-  prove next.turn.is_over or every n: Position { next.is_knowledge_true(n) } by { cases event }
+  prove is_increasing(next.disk.shown)
+  prove next.is_order_known()
+  prove next.are_take_backs_counted()
+  prove next.are_records_in_step()
+  prove next.is_order_in_time()
+  prove next.does_every_memory_fit()
+  prove next.turn.is_over or every n: Position { next.is_knowledge_true(n) }
 }
 
 proof fn always_consistent(events: [Event]) {

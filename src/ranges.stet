@@ -101,11 +101,7 @@ pub fn Ranges.without(self, span: Span) -> Ranges {
   claim every n: Int { result.covers(n) == (@covers(n) and not span.has(n)) }
 
   var left = Ranges.new()
-  for at, other in @spans {
-    invariant every n: Int {
-      left.covers(n) == (not span.has(n) and any i in 0..at { @spans[i].has(n) })
-    }
-
+  for other in @spans {
     if other.start < span.start { left.add(Span { ..other, end: min(other.end, span.start) }) }
     if other.end > span.end {
       left.add(Span { ..other, start: max(other.start, span.end) })

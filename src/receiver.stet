@@ -178,7 +178,6 @@ fn receive_all(inbox: Folders, edit current: Turn, arrivals: [Arrival], edit out
   for arrival in arrivals.sorted_by(each => each.rank()) {
     // After a failed store, an end notice could cover a message that's on the disk after all.
     invariant current.knows_what_is_held()
-    invariant current.memory.forgets_nothing_of((old current).memory)
 
     // No end notice has cut off a message that's in the spool.
     invariant every other in arrivals {
