@@ -1860,7 +1860,8 @@ test "after one mishap upon another, only what was named is taken back, and its 
         :reject(one, other) => {
           (first, last) = (min(one, other), max(one, other))
           named.extend(all[first..=last].filter(name => not name.ends_with(".end")))
-          "reject box a {whole_order[first].trim_suffix(".end")}-{whole_order[last].trim_suffix(".end")}"
+          range = "{whole_order[first]}-{whole_order[last]}".replace(".end", "")
+          "reject box a {range}"
         }
         :reopen => {
           named.add("a.1.4.end")
