@@ -1,9 +1,9 @@
 # Notes
 
 ## Open questions
-- **Has a file arrived again if it never left the spool?** Here it has. A run that's killed just
-  after storing a message or an end notice leaves its file in the spool, where it can't be told from
-  a resend. If that's taken back before any pass has removed the file, it's stored again.
+- **Is the same text under another type a repeat?** Here it is, since the type is only carried
+  along. So once tax.1.3.xml is stored, the same text as tax.1.3.pdf or tax.1.3 gets a receipt and
+  is dropped, and the collector gets the .xml. To change a held message's type, reject it first.
 
 ## Rules that must always hold
 1. No message is released twice, even if the collector has already removed it, or one of its
@@ -27,10 +27,17 @@
    when it's committed, even if the collector hasn't seen it.
 10. One spoiled record neither brings back an end that was taken back, nor loses one that was
     accepted since.
+11. A message reaches the collector with the type that it came with, or with none if it had none,
+    through any kill or power cut.
+12. Types change nothing for a sender that uses none.
 
 ## Other rules
 - A sender's name is 1 to 200 of `a-z`, `0-9`, `-` and `_`, and doesn't begin with `-`. A series
   goes up to 999,999 and a number to 999,999,999,999. Leading zeros make no difference.
+- A message's name may end with one type: `.xml`, `.json`, `.pdf` or `.asice`. An end notice has
+  none. The type stays on the file, in collection/ or refused/, and is left out of replies,
+  requests, ranges, `status` and the log. Nothing checks it against the text.
+- If one pass finds several files for a number, it takes them in the order of their names.
 - A sender declares a restart by a new series, which waits for the old one's end. That's a gap until
   the sender says where it ended, or an operator waives it.
 - Every sender starts at 1.1. For one that joins later, or skips a series, waive the gap.
@@ -43,6 +50,7 @@
   notice is refused if it isn't empty, or if it contradicts a message or an earlier notice.
 - `reject` takes back all that's held in its range or none of it, even if it's killed. It leaves an
   end notice in that range alone. `reopen` keeps nothing in refused/, since a notice has no text.
+- A file that a killed run left in the spool counts as a new arrival, even after a take-back.
 - Numbers that were waived stay waived when their series is reopened, so nothing waits for them.
 - If a take-back can't be finished, as on a full disk, it still counts. Its sender waits, and passes
   fail, until it can be.
