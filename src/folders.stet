@@ -319,7 +319,7 @@ pub fn Folders.set_aside_held(self, message: Message) {
   }
 
   @top.remove(staged_path(message))
-  @move_to_refused(held_path(message), message.name())
+  @move_to_refused(held_path(message), message.file_name())
 }
 
 // This is what commits a take-back. It's a file of its own so that no spoiled record can undo it.

@@ -1936,3 +1936,110 @@ test "a reject that fails to save its order takes nothing back" with scenarios {
     }
   })
 }
+
+// Empties a folder, and returns NAME=TEXT for each file.
+fn take_named(folder: Str) -> List<Text> {
+  listed = names_in(folder)
+  texts = take_all(folder)
+  List.filled_by(listed.size, at => "{listed[at]}={texts[at]}")
+}
+
+test "the ticket's cases: mixed types, four wrong names and a rejected PDF" with scenarios {
+  with_inbox(() => {
+    send("tax.1.1.xml tax.1.2 tax.1.4.pdf land.1.1.asice land.1.2.json")
+    expect_run_logs("released")
+    waiting = "released land 1.1-1.2\nreleased tax 1.1-1.2\nmissing tax 1.3\nheld tax 1.4\n"
+    expect status() == waiting
+
+    send("tax.1.3.tmp tax.1.3.XML tax.1.3.xml.pdf")
+    write_file("box/spool/tax.1.3.end.xml", "")
+    expect_run_logs("refused")
+    expect status() == waiting
+
+    send("tax.1.3.xml")
+    expect log_of("reject box tax 1.4").contains("rejected")
+    send("tax.1.4.end tax.2.1.pdf")
+    expect_run_logs("released")
+    expect status().lines() == [
+      "released land 1.1-1.2",
+      "released tax 1.1-1.3",
+      "unused tax 1.4-1.end",
+      "released tax 2.1",
+    ]
+
+    expect take_named("collection") == [
+      "land.000001.000000000001.asice=land.1.1.asice",
+      "land.000001.000000000002.json=land.1.2.json",
+      "tax.000001.000000000001.xml=tax.1.1.xml",
+      "tax.000001.000000000002=tax.1.2",
+      "tax.000001.000000000003.xml=tax.1.3.xml",
+      "tax.000002.000000000001.pdf=tax.2.1.pdf",
+    ]
+
+    expect names_in("refused")
+      == ["tax.1.3.XML", "tax.1.3.end.xml", "tax.1.3.tmp", "tax.1.3.xml.pdf", "tax.1.4.pdf"]
+  })
+}
+
+test "replies leave out the type, and a file that's refused or rejected keeps it" with scenarios {
+  with_inbox(() => {
+    _ = exchange("a.1.2.pdf")
+    expect take_named("outbox") == ["a.1.2.receipt=received a.1.2\n", "a.request=missing a 1.1\n"]
+    write_file("box/spool/a.1.2.pdf", "other")
+    run()
+    expect names_in("outbox") == ["a.1.2.refusal", "a.request"]
+    expect replies()[0] == "refused a.1.2: a different message with this number is already stored"
+
+    _ = exchange("a.1.2.pdf")
+    expect log_of("reject box a 1.2") == "rejected a.1.2\n"
+    expect take_named("outbox") == ["a.1.2.refusal={taken_back("a.1.2")}\n"]
+    expect take_named("refused") == ["a.1.2.pdf=other", "a.1.2.pdf~2=a.1.2.pdf"]
+  })
+}
+
+const endings: List<Text> = ["", ".xml", ".json", ".pdf", ".asice"]
+
+test "only its text tells a repeat, and the type that was stored first stands" with scenarios {
+  with_inbox(() => {
+    (first, second) = (each(endings), each(endings))
+    (is_released, is_repeat) = (each(false, true), each(false, true))
+    write_file("box/spool/a.1.2{first}", "text")
+    if is_released { send("a.1.1") }
+    run()
+    _ = replies()
+
+    write_file("box/spool/a.1.2{second}", if is_repeat { "text" } else { "other" })
+    send("a.1.1")
+    run()
+    expect names_in("outbox")
+      == ["a.1.1.receipt", if is_repeat { "a.1.2.receipt" } else { "a.1.2.refusal" }]
+    expect take_named("collection")
+      == ["a.000001.000000000001=a.1.1", "a.000001.000000000002{first}=text"]
+    expect take_named("refused") == if is_repeat { [] } else { ["a.1.2{second}=other"] }
+    expect status().contains("reused") == (is_released and not is_repeat)
+    for folder in ["spool", "held"] { expect all_names_in(folder).is_empty() }
+  })
+}
+
+test "of several files for a number in one pass, the first by name is stored" with scenarios {
+  with_inbox(() => {
+    send("a.1.1.xml a.1.1.json")
+    write_file("box/spool/a.1.1.pdf", "a.1.1.json")
+    run()
+    expect take_named("collection") == ["a.000001.000000000001.json=a.1.1.json"]
+    expect take_named("refused") == ["a.1.1.xml=a.1.1.xml"]
+  })
+}
+
+test "what comes under a rejected number has its own type, even if it was waiting" with scenarios {
+  with_inbox(() => {
+    (first, second) = (each(endings), each(endings))
+    write_file("box/spool/a.1.2{first}", "text")
+    run()
+    send("a.1.1")
+    write_file("box/spool/a.1.2{second}", "text")
+    _ = log_of("reject box a 1.2")
+    expect take_named("collection").last() == "a.000001.000000000002{second}=text"
+    expect take_named("refused") == ["a.1.2{first}=text"]
+  })
+}

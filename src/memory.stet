@@ -3,7 +3,7 @@
 // The messages that are `held` aren't part of the memory. Their files are the record of them.
 import bytes { Bytes }
 import crc
-import ./names { Position, Sender, Series, TakeBack }
+import ./names { FileType, Position, Sender, Series, TakeBack }
 import ./ranges { Ranges, Span }
 
 // A sender that resets its counter is caught by its first few messages.
@@ -11,6 +11,9 @@ const fingerprints_per_series = 10
 
 // The first half of the SHA-256 of a message's text.
 pub type Fingerprint = [u8; 16]
+
+// A sender's held messages, each with the type that's in its file's name.
+pub type Held = Map<Position, FileType>
 
 pub type Memory {
   pub readonly released: Ranges,
@@ -40,11 +43,11 @@ pub spec fn Memory.skips(self, position: Int) -> Bool {
 }
 
 // Nobody is waiting for this position.
-pub spec fn Memory.accounts_for(self, held: Set<Position>, position: Int) -> Bool {
+pub spec fn Memory.accounts_for(self, held: Held, position: Int) -> Bool {
   @released.covers(position) or @skips(position) or held.has(position)
 }
 
-pub spec fn Memory.has_no_gap_before(self, held: Set<Position>, position: Int) -> Bool {
+pub spec fn Memory.has_no_gap_before(self, held: Held, position: Int) -> Bool {
   every earlier in 0..position { @accounts_for(held, earlier) }
 }
 
@@ -56,7 +59,7 @@ pub spec fn Memory.is_settled_before(self, position: Int) -> Bool {
 }
 
 // The sender is known to have passed this position, and it's still awaited.
-pub spec fn Memory.is_missing(self, held: Set<Position>, position: Int) -> Bool {
+pub spec fn Memory.is_missing(self, held: Held, position: Int) -> Bool {
   position >= 0
     and not @accounts_for(held, position)
     and any later: Int { later > position and @accounts_for(held, later) }
@@ -145,7 +148,7 @@ pub spec fn Memory.is_recovered_from(self, one: Memory, other: Memory) -> Bool {
   if other.overrules(one) { identical(self, other) } else { @is_union_of(one, other) }
 }
 
-fn Memory.accounted_for(self, held: Set<Position>) -> Ranges {
+fn Memory.accounted_for(self, held: Held) -> Ranges {
   claim every n: Int { result.covers(n) == @accounts_for(held, n) }
 
   var all = ranges_of(held.keys())
@@ -164,7 +167,7 @@ fn ranges_of(positions: [Position]) -> Ranges {
   all
 }
 
-pub fn Memory.judge(self, held: Set<Position>, position: Position) -> Verdict {
+pub fn Memory.judge(self, held: Held, position: Position) -> Verdict {
   claim (result is :new) == not @accounts_for(held, position)
   claim (result is :already_released) == @released.covers(position)
   claim if result is :already_held { held.has(position) }
@@ -177,10 +180,10 @@ pub fn Memory.judge(self, held: Set<Position>, position: Position) -> Verdict {
 
 // Returns the held messages whose turn has come, in order. That includes those whose release was
 // committed by a run that didn't get to finish it.
-pub fn Memory.due(self, held: Set<Position>) -> List<Position> {
+pub fn Memory.due(self, held: Held) -> List<Position> {
   claim result.is_sorted()
   claim every position in result { held.has(position) and @has_no_gap_before(held, position) }
-  claim every position in held {
+  claim every position, _ in held {
     if @has_no_gap_before(held, position) { result.has(position) }
   }
 
@@ -189,9 +192,9 @@ pub fn Memory.due(self, held: Set<Position>) -> List<Position> {
 }
 
 // Returns what's missing, before the latest position that the sender is known to have reached.
-pub fn Memory.gaps(self, held: Set<Position>) -> Ranges {
+pub fn Memory.gaps(self, held: Held) -> Ranges {
   claim every n: Int { result.covers(n) == @is_missing(held, n) }
-  claim every position in held {
+  claim every position, _ in held {
     every n in 0..position { result.covers(n) or @accounts_for(held, n) }
   }
 
@@ -239,13 +242,13 @@ pub fn Memory.record_reuse(edit self, position: Position) {
   @reused.add(Span { start: series, end: series + 1 })
 }
 
-fn Memory.has_received_any(self, held: Set<Position>, span: Span) -> Bool {
-  @released.overlaps(span) or held.any(position => span.has(position))
+fn Memory.has_received_any(self, held: Held, span: Span) -> Bool {
+  @released.overlaps(span) or held.any((position, _) => span.has(position))
 }
 
 // Stops waiting for these positions. Returns false unless each is missing or was waived before, so
 // that a slip of the keyboard can't give up on messages that haven't been sent yet.
-pub fn Memory.waive(edit self, held: Set<Position>, span: Span) -> Bool {
+pub fn Memory.waive(edit self, held: Held, span: Span) -> Bool {
   claim identical(self, Memory { ..old self, waived: @waived })
   claim every n: Int {
     @waived.covers(n) == ((old self).waived.covers(n) or result and span.has(n))
@@ -266,7 +269,7 @@ pub fn Memory.waive(edit self, held: Set<Position>, span: Span) -> Bool {
 }
 
 // Takes in an end notice. Returns false if that contradicts a message or another notice.
-pub fn Memory.end_series(edit self, held: Set<Position>, first_unused: Position) -> Bool {
+pub fn Memory.end_series(edit self, held: Held, first_unused: Position) -> Bool {
   spec tail = names.rest_of_series(first_unused)
   claim identical(self, Memory { ..old self, unused: @unused })
   claim every n: Int {
@@ -312,7 +315,7 @@ pub fn Memory.is_too_late_for(self, order: TakeBack) -> Bool {
 }
 
 // Returns the held messages that this order takes back.
-pub fn Memory.rejected_by(self, held: Set<Position>, order: TakeBack) -> List<Position> {
+pub fn Memory.rejected_by(self, held: Held, order: TakeBack) -> List<Position> {
   claim every n: Position {
     result.has(n) == (held.has(n) and order.rejects(n) and not @is_too_late_for(order))
   }
@@ -362,7 +365,7 @@ pub fn Memory.merged(self, other: Memory) -> Memory {
 
 // Returns a line for each range and its state, in the sender's order, and then one for each
 // series that was reused.
-pub fn Memory.describe(self, held: Set<Position>, sender: Sender) -> Text {
+pub fn Memory.describe(self, held: Held, sender: Sender) -> Text {
   var lines = List<(Span, Str)>()
   for span in @released.spans { lines.push((span, "released")) }
   for span in ranges_of(held.keys()).spans { lines.push((span, "held")) }

@@ -6,15 +6,19 @@ fn having_released(positions: [Position]) -> Memory {
   memory
 }
 
+fn holding(positions: [Position]) -> Held {
+  Map.of(positions, position => (position, FileType.untyped))
+}
+
 test "messages are due in order, as far as the first gap" {
-  expect having_released([0]).due(Set.of([4, 2, 1])) == [1, 2]
-  expect Memory.new().due(Set.of([1, 2])).is_empty()
-  expect Memory.new().due(Set()).is_empty()
+  expect having_released([0]).due(holding([4, 2, 1])) == [1, 2]
+  expect Memory.new().due(holding([1, 2])).is_empty()
+  expect Memory.new().due(Map()).is_empty()
 }
 
 test "a repeat is known for what it is" {
   memory = having_released([0, 1])
-  held: Set<Position> = Set.of([1, 3])
+  held = holding([1, 3])
   expect memory.judge(held, 1) == :already_released
   expect memory.judge(held, 2) == :new
   expect memory.judge(held, 3) == :already_held
@@ -38,8 +42,8 @@ test "any memory reads back" (memory: Memory) { expect Memory.decode(memory.enco
 
 test "a memory reads back, unless a bit is flipped or it's cut short" (index: u16, bit: u8) {
   var memory = having_released([0, 1, 2])
-  expect memory.waive(Set.of([9]), Span { start: 4, end: 6 })
-  expect memory.end_series(Set.of([9]), 10)
+  expect memory.waive(holding([9]), Span { start: 4, end: 6 })
+  expect memory.end_series(holding([9]), 10)
   var saved = memory.encode()
   expect Memory.decode(saved) == memory
 
@@ -54,7 +58,7 @@ test "a memory that an earlier build saved still means the same" {
   hex = "e3188616837fa8d4adfab2a102241ff4610604a102241ff4611cff0fa5d4e80aa102241ff4610300"
   saved = codec.from_hex(hex) else panic("that's hex")
   memory = Memory.decode(saved) else panic("it should read back")
-  expect memory.describe(Set(), "a").lines() == [
+  expect memory.describe(Map(), "a").lines() == [
     "released a 1.1-1.3",
     "missing a 1.4",
     "waived a 1.5-1.6",

@@ -3,6 +3,9 @@
 // A message is called SENDER.SERIES.NUMBER, as in tax-board.1.42. Both numbers count from 1, and a
 // sender that restarts its numbering begins the next series. It closes the old one with an *end
 // notice*, which takes the first number that it didn't use, as in tax-board.1.43.end.
+//
+// A message's file may end with a type, as in tax-board.1.42.xml, which doesn't make it another
+// message.
 
 import ./ranges { Span }
 
@@ -25,7 +28,21 @@ pub type Position = Int where 0 <= it < max_series * max_number
 
 pub type Series = Int where 1 <= it <= max_series
 
-pub data Message { sender: Sender, position: Position, is_end_notice: Bool = false }
+// `untyped` comes last, since every name has its ending.
+pub table FileType | ending: Str {
+  xml              | ".xml"
+  json             | ".json"
+  pdf              | ".pdf"
+  asice            | ".asice"
+  untyped          | ""
+}
+
+pub data Message {
+  sender: Sender,
+  position: Position,
+  is_end_notice: Bool = false,
+  file_type: FileType = :untyped,
+}
 
 pub fn is_sender(name: Str) -> Bool {
   1 <= name.size <= max_sender_bytes
@@ -78,11 +95,13 @@ fn parse_position(text: Str) -> Position? {
 }
 
 pub fn parse_message(name: Str) -> Message? {
-  (sender, some(position)) = name.cut('.') else return none
+  (sender, some(rest)) = name.cut('.') else return none
+  file_type = try FileType.all.first_where(each => rest.ends_with(each.ending))
   Message {
     sender: try Sender.of(sender),
-    position: try parse_position(position.strip_suffix(".end") else position),
-    is_end_notice: position.ends_with(".end"),
+    position: try parse_position(rest.strip_suffix(".end") else rest.trim_suffix(file_type.ending)),
+    is_end_notice: rest.ends_with(".end"),
+    file_type,
   }
 }
 
@@ -110,13 +129,17 @@ pub fn parse_span(text: Str) -> Span? {
   if first <= last { Span { start: first, end: last + 1 } } else { none }
 }
 
+// Replies and the log use this name, which leaves out the type.
 pub fn Message.name(self) -> Text {
   "{@sender}.{position_text(@position)}{if @is_end_notice { ".end" } else { "" }}"
 }
 
-// The same name with zeros added, so that sorting a sender's files by name puts them in order.
+pub fn Message.file_name(self) -> Text { "{@name()}{@file_type.ending}" }
+
+// The file's name with zeros added, so that sorting a sender's files by name puts them in order.
 pub fn Message.sortable_name(self) -> Text {
-  "{@sender}.{series_of(@position).zero_pad(6)}.{number_of(@position).zero_pad(12)}"
+  (series, number) = (series_of(@position), number_of(@position))
+  "{@sender}.{series.zero_pad(6)}.{number.zero_pad(12)}{@file_type.ending}"
 }
 
 // What an operator has ordered to be taken back from a sender.

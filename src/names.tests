@@ -35,8 +35,8 @@ test "the longest name is accepted, and no longer one" {
 }
 
 test "both spellings read back" (position: Position) {
-  message = Message { sender: "a", position }
-  expect parse_message(message.name()) == message
+  message = Message { sender: "a", position, file_type: each(FileType.all) }
+  expect parse_message(message.file_name()) == message
   expect parse_message(message.sortable_name()) == message
 }
 
@@ -44,6 +44,34 @@ test "sortable names sort as positions do" (first: Position, second: Position) {
   first_name = Message { sender: "a", position: first }.sortable_name()
   second_name = Message { sender: "a", position: second }.sortable_name()
   expect (first_name < second_name) == (first < second)
+}
+
+test "a name may end with a type, which only its file keeps" {
+  ending = each(".xml", ".json", ".pdf", ".asice", "")
+  message = parse_message("xml.01.3{ending}") else panic("that's a message")
+  expect message.position == 2 and not message.is_end_notice
+  expect message.name() == "xml.1.3" and message.file_name() == "xml.1.3{ending}"
+  expect message.sortable_name() == "xml.000001.000000000003{ending}"
+}
+
+test "any other ending is a wrong name" {
+  rest = each(
+    "1.3.tmp",
+    "1.3.XML",
+    "1.3.xml.pdf",
+    "1.3.xml.xml",
+    "1.3.end.xml",
+    "1.3.xml.end",
+    "1.3.xml~2",
+    "1.3.untyped",
+    "1.3.",
+    "1.3..xml",
+    "1.3xml",
+    "1.xml",
+    "1..xml",
+    "xml",
+  )
+  expect parse_message("tax.{rest}") is none
 }
 
 expect span_text(Span { start: 2, end: 3 }) == "1.3"

@@ -1,8 +1,8 @@
 // A pass over the whole inbox, in which each sender gets a turn.
 import io
 import ./folders { Folders, Spooled }
-import ./memory { Memory }
-import ./names { Message, Position, Sender, Series, TakeBack }
+import ./memory { Held, Memory }
+import ./names { FileType, Message, Position, Sender, Series, TakeBack }
 import ./ranges { Span }
 import ./requests { Requests }
 import ./turn { Turn }
@@ -18,11 +18,11 @@ pub StillInSpool is Shown {
   }
 }
 
-data Arrival { name: Text, position: Position, is_end_notice: Bool }
+data Arrival { name: Text, position: Position, is_end_notice: Bool, file_type: FileType }
 
 // The files of one sender. It has one order at most, since that's finished before another is
 // placed.
-data Files { held: Set<Position> = Set(), order: TakeBack? = none, arrivals: List<Arrival> = [] }
+data Files { held: Held = Map(), order: TakeBack? = none, arrivals: List<Arrival> = [] }
 
 spec fn Files.has_in_spool(self, position: Position) -> Bool {
   any arrival in @arrivals { arrival.position == position and not arrival.is_end_notice }
@@ -91,7 +91,8 @@ fn survey(inbox: Folders) -> Survey {
     invariant found.matches(held_names[..at]) and found.has_orders_in(held_names[..at])
 
     if names.parse_message(name) is some(message) {
-      found.senders.get_or_insert(message.sender, Files {}).held.add(message.position)
+      edit files = found.senders.get_or_insert(message.sender, Files {})
+      files.held[message.position] = message.file_type
     } else if names.parse_take_back(name) is some((sender, order)) {
       found.senders.get_or_insert(sender, Files {}).order = order
     }
@@ -100,9 +101,9 @@ fn survey(inbox: Folders) -> Survey {
   for name in inbox.list(:spool) {
     invariant found.matches(held_names) and found.has_orders_in(held_names)
 
-    if names.parse_message(name) is some(message) {
-      arrival = Arrival { name, position: message.position, is_end_notice: message.is_end_notice }
-      found.senders.get_or_insert(message.sender, Files {}).arrivals.push(arrival)
+    if names.parse_message(name) is some(Message { sender, position, is_end_notice, file_type }) {
+      arrival = Arrival { name, position, is_end_notice, file_type }
+      found.senders.get_or_insert(sender, Files {}).arrivals.push(arrival)
     } else {
       found.strays.push(name)
     }
@@ -168,11 +169,13 @@ fn receive_all(inbox: Folders, edit current: Turn, arrivals: [Arrival], edit out
   proved require current.knows_what_is_held()
   claim current.memory.forgets_nothing_of((old current).memory)
   claim before Turn.receive_end_notice(_, _, spooled, position) {
-    arrivals.has(Arrival { name: spooled.name, position, is_end_notice: true })
+    any arrival in arrivals {
+      arrival.name == spooled.name and arrival.position == position and arrival.is_end_notice
+    }
   }
 
-  claim before Turn.receive(_, _, spooled, position) {
-    arrivals.has(Arrival { name: spooled.name, position, is_end_notice: false })
+  claim before Turn.receive(_, _, spooled, position, file_type) {
+    arrivals.has(Arrival { name: spooled.name, position, is_end_notice: false, file_type })
   }
 
   for arrival in arrivals.sorted_by(each => each.rank()) {
@@ -196,7 +199,9 @@ fn receive_all(inbox: Folders, edit current: Turn, arrivals: [Arrival], edit out
       continue
     }
 
-    current.receive(inbox, spooled, arrival.position) catch io.Error { reason: :changed, .. } {
+    current.receive(
+      inbox, spooled, arrival.position, arrival.file_type,
+    ) catch io.Error { reason: :changed, .. } {
       outcome.has_unfinished_file = true
     }
   }
@@ -344,7 +349,8 @@ pub fn reopen(inbox: Folders, sender: Sender, series: Series) -> Outcome {
 // What an order names has been taken back, even if that isn't finished yet.
 fn Files.describe(self, memory: Memory, sender: Sender) -> Text {
   order = @order else return memory.describe(@held, sender)
-  held = @held.difference(Set.of(memory.rejected_by(@held, order)))
+  var held = copy @held
+  for position in memory.rejected_by(@held, order) { held.swap_remove(position) }
   memory.after_take_back(order).describe(held, sender)
 }
 

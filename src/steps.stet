@@ -2,30 +2,33 @@
 // has its caller prove that the step is allowed, and notes what the turn knows afterwards.
 import io
 import ./folders { Folders, Spooled }
-import ./memory { Memory }
-import ./names { Message, Position, Sender, TakeBack }
+import ./memory { Held, Memory }
+import ./names { FileType, Message, Position, Sender, TakeBack }
 import ./protocol { Knowledge, Step }
 
 // It's unique because a copy wouldn't know of the steps that the original went on to take.
 pub unique type Steps { pub readonly sender: Sender, pub readonly known: ProofOnly<Knowledge> }
 
-pub fn Steps.begin(
-  sender: Sender,
-  memory: Memory,
-  held: Set<Position>,
-  pending: TakeBack?,
-) -> Steps {
+pub fn Steps.begin(sender: Sender, memory: Memory, held: Held, pending: TakeBack?) -> Steps {
   claim every n: Position { result.known.held.has(n) == held.has(n) }
 
   Steps { sender, known: proof_only(Knowledge.at_start(memory, SpecSet.of(held.keys()), pending)) }
 }
 
-fn Steps.message(self, position: Position) -> Message { Message { sender: @sender, position } }
+fn Steps.message(self, position: Position, file_type: FileType = :untyped) -> Message {
+  Message { sender: @sender, position, file_type }
+}
 
-pub fn Steps.store(edit self, inbox: Folders, spooled: Spooled, position: Position) {
+pub fn Steps.store(
+  edit self,
+  inbox: Folders,
+  spooled: Spooled,
+  position: Position,
+  file_type: FileType,
+) {
   spec step = Step.store(position)
   proved require @known.allows(step)
-  claim succeeds == Folders.store(message: (old self).message(position)) returned _
+  claim succeeds == Folders.store(message: (old self).message(position, file_type)) returned _
 
   // The copy of a file that changed is given up before it gets its name.
   claim if Folders.store failed io.Error { reason: :changed, .. } {
@@ -34,7 +37,7 @@ pub fn Steps.store(edit self, inbox: Folders, spooled: Spooled, position: Positi
     identical(@known, (old @known).after(step, succeeds))
   }
 
-  inbox.store(spooled, @message(position)) catch e {
+  inbox.store(spooled, @message(position, file_type)) catch e {
     if e.reason is not :changed { @known = proof_only(@known.after(step, false)) }
     fail e
   }
@@ -50,13 +53,13 @@ pub fn Steps.write_receipt(self, inbox: Folders, position: Position) {
   inbox.write_receipt(@message(position))
 }
 
-pub fn Steps.stage(edit self, inbox: Folders, positions: [Position]) {
+pub fn Steps.stage(edit self, inbox: Folders, held: Held, positions: [Position]) {
   spec step = Step.stage(SpecSet.of(positions))
   proved require @known.allows(step)
   claim succeeds == Folders.stage returned _
   claim identical(@known, (old @known).after(step, succeeds))
 
-  inbox.stage(positions.map(position => @message(position))) catch e {
+  inbox.stage(positions.map(position => @message(position, held[position]))) catch e {
     @known = proof_only(@known.after(step, false))
     fail e
   }
@@ -84,23 +87,23 @@ pub fn Steps.save_memory(edit self, inbox: Folders, memory: Memory) {
   @known = proof_only(@known.after(step, true))
 }
 
-pub fn Steps.publish(edit self, inbox: Folders, position: Position) {
+pub fn Steps.publish(edit self, inbox: Folders, position: Position, file_type: FileType) {
   spec step = Step.publish(position)
   proved require @known.allows(step)
-  claim succeeds == Folders.publish(message: (old self).message(position)) returned _
+  claim succeeds == Folders.publish(message: (old self).message(position, file_type)) returned _
   claim identical(@known, (old @known).after(step, succeeds))
 
-  inbox.publish(@message(position))
+  inbox.publish(@message(position, file_type))
   @known = proof_only(@known.after(step, true))
 }
 
-pub fn Steps.remove_held(edit self, inbox: Folders, position: Position) {
+pub fn Steps.remove_held(edit self, inbox: Folders, position: Position, file_type: FileType) {
   spec step = Step.remove_held(position)
   proved require @known.allows(step)
-  claim succeeds == Folders.remove_held(message: (old self).message(position)) returned _
+  claim succeeds == Folders.remove_held(message: (old self).message(position, file_type)) returned _
   claim identical(@known, (old @known).after(step, succeeds))
 
-  inbox.remove_held(@message(position))
+  inbox.remove_held(@message(position, file_type))
   @known = proof_only(@known.after(step, true))
 }
 
@@ -122,13 +125,14 @@ pub fn Steps.revoke_receipt(edit self, inbox: Folders, position: Position) {
   @known = proof_only(@known.after(step, true))
 }
 
-pub fn Steps.set_aside_held(edit self, inbox: Folders, position: Position) {
+pub fn Steps.set_aside_held(edit self, inbox: Folders, position: Position, file_type: FileType) {
   spec step = Step.set_aside_held(position)
   proved require @known.allows(step)
-  claim succeeds == Folders.set_aside_held(message: (old self).message(position)) returned _
+  claim succeeds
+    == Folders.set_aside_held(message: (old self).message(position, file_type)) returned _
   claim identical(@known, (old @known).after(step, succeeds))
 
-  inbox.set_aside_held(@message(position)) catch e {
+  inbox.set_aside_held(@message(position, file_type)) catch e {
     @known = proof_only(@known.after(step, false))
     fail e
   }

@@ -3,7 +3,7 @@
 // The order stays in held/ until all of it is done, and each turn finishes it before anything else.
 // So any step here may be repeated, and none can be meant for something that has arrived since.
 import ./folders { Folders }
-import ./memory { Memory }
+import ./memory { Held, Memory }
 import ./names { Message, Position, TakeBack }
 import ./steps { Steps }
 
@@ -11,7 +11,7 @@ pub fn finish(
   inbox: Folders,
   edit steps: Steps,
   edit memory: Memory,
-  edit held: Set<Position>,
+  edit held: Held,
   order: TakeBack,
 ) {
   spec sender = old steps.sender
@@ -48,7 +48,7 @@ pub fn finish(
   }
 
   claim before Folders.set_aside_held(_, message) {
-    Folders.revoke_receipt(message: message) returned _
+    Folders.revoke_receipt(message: Message { ..message, file_type: :untyped }) returned _
   }
 
   // The order stays until the sender has been told of all of it, and every text is kept.
@@ -59,14 +59,16 @@ pub fn finish(
   }
 
   claim before Folders.remove_order(_, _, _) {
-    every position in old held {
+    every position, file_type in old held {
       if is_in_time and order.rejects(position) {
-        Folders.set_aside_held(message: Message { sender, position }) returned _
+        Folders.set_aside_held(message: Message { sender, position, file_type }) returned _
       }
     }
   }
 
-  is_any_staged = held.any(position => inbox.is_staged(Message { sender: steps.sender, position }))
+  is_any_staged = held.any((position, file_type) => {
+    inbox.is_staged(Message { sender: steps.sender, position, file_type })
+  })
 
   // Even a rejection is saved. A sender that has records gets a turn in every pass, so its request
   // is withdrawn even if nothing else is left of it.
@@ -90,12 +92,16 @@ pub fn finish(
     }
 
     invariant every n in rejected[..at] {
-      Folders.set_aside_held(message: Message { sender, position: n }) returned _
+      Folders.set_aside_held(message: Message {
+        sender,
+        position: n,
+        file_type: (old held)[n],
+      }) returned _
     }
 
     steps.revoke_receipt(inbox, position)
     Log.line("rejected {Message { sender: steps.sender, position }.name()}")
-    steps.set_aside_held(inbox, position)
+    steps.set_aside_held(inbox, position, held[position])
     held.swap_remove(position)
   }
 

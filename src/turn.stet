@@ -4,8 +4,8 @@
 // to do in the folders.
 import io
 import ./folders { Folders, Loaded, Spooled }
-import ./memory { Fingerprint, Memory }
-import ./names { Message, Position, Sender, Series, TakeBack }
+import ./memory { Fingerprint, Held, Memory }
+import ./names { FileType, Message, Position, Sender, Series, TakeBack }
 import ./ranges { Ranges, Span }
 import ./steps { Steps }
 import ./take_backs
@@ -46,12 +46,7 @@ pub CannotTakeBack is Shown {
   }
 }
 
-pub unique type Turn {
-  sender: Sender,
-  pub readonly memory: Memory,
-  held: Set<Position>,
-  steps: Steps,
-}
+pub unique type Turn { sender: Sender, pub readonly memory: Memory, held: Held, steps: Steps }
   // What it goes by is what its steps have shown it.
   claim @steps.sender == @sender and identical(@steps.known.memory, @memory)
   claim every n: Position { @steps.known.held.has(n) == @held.has(n) }
@@ -63,12 +58,7 @@ pub spec fn Turn.knows_what_is_held(self) -> Bool { not @steps.known.may_hold_mo
 pub spec fn Turn.is_finished(self) -> Bool { @steps.known.is_finished() }
 
 // Repairs the sender's records, if they need it, and finishes the order that's `pending`.
-pub fn Turn.begin(
-  inbox: Folders,
-  sender: Sender,
-  take held: Set<Position>,
-  pending: TakeBack?,
-) -> Turn {
+pub fn Turn.begin(inbox: Folders, sender: Sender, take held: Held, pending: TakeBack?) -> Turn {
   claim if succeeds { result.knows_what_is_held() }
   claim if succeeds {
     result.sender == sender
@@ -103,7 +93,9 @@ pub fn Turn.begin(
   Turn { sender, memory, held, steps }
 }
 
-fn Turn.message(self, position: Position) -> Message { Message { sender: @sender, position } }
+fn Turn.held_message(self, position: Position) -> Message {
+  Message { sender: @sender, position, file_type: @held[position] }
+}
 
 pub fn Turn.awaits(self, position: Position) -> Bool {
   claim result == not @memory.accounts_for(@held, position)
@@ -144,12 +136,21 @@ fn Turn.is_reuse(self, spooled: Spooled, position: Position) -> Bool {
 
 // Deals with a file in the spool. It's removed last, since it's the only record that a receipt is
 // owed. A file that has taken its place meanwhile is left for the next pass.
-pub fn Turn.receive(edit self, inbox: Folders, spooled: Spooled, position: Position) {
+pub fn Turn.receive(
+  edit self,
+  inbox: Folders,
+  spooled: Spooled,
+  position: Position,
+  file_type: FileType,
+) {
   spec was_stored = (old @held).has(position) or (old @memory).released.covers(position)
   spec arrived = Message { sender: old @sender, position }
   spec series = names.series_of(position)
   spec was_reused = (old @memory).reused.covers(series)
-  claim before Folders.store(_, _, stored) { stored == arrived and not was_stored }
+  claim before Folders.store(_, _, stored) {
+    stored == Message { ..arrived, file_type } and not was_stored
+  }
+
   claim before Folders.write_receipt(_, answered) {
     answered == arrived and (was_stored or Folders.store returned _)
   }
@@ -214,20 +215,20 @@ pub fn Turn.receive(edit self, inbox: Folders, spooled: Spooled, position: Posit
 
   // A later repeat gets its receipt on the strength of these two.
   claim @memory.differs_only_in_reuse(old @memory)
-  claim every each in @held {
+  claim every each, _ in @held {
     (old @held).has(each) or each == position and Folders.store returned _
   }
 
-  message = @message(position)
+  message = Message { sender: @sender, position }
   match @memory.judge(@held, position) {
     :new => {
-      @steps.store(inbox, spooled, position)
-      @held.add(position)
+      @steps.store(inbox, spooled, position, file_type)
+      @held[position] = file_type
       Log.line("stored {message.name()}")
     }
     :waived => return refuse(inbox, spooled, message, :waived)
     :unused => return refuse(inbox, spooled, message, :unused)
-    :already_held if not inbox.matches_held(spooled, message) => {
+    :already_held if not inbox.matches_held(spooled, @held_message(position)) => {
       return refuse(inbox, spooled, message, :differs)
     }
     :already_released if @is_reuse(spooled, position) => {
@@ -331,7 +332,7 @@ pub fn Turn.waive(edit self, inbox: Folders, span: Span) {
 // This ends the turn. The next one carries out the order.
 pub fn Turn.reject(take self, inbox: Folders, span: Span) {
   // It's ordered just if something in the range is held, and nothing there is released.
-  spec is_possible = (any n in old @held { span.has(n) })
+  spec is_possible = (any n, _ in old @held { span.has(n) })
     and every n in span.start..span.end { not (old @memory).released.covers(n) }
   claim Folders.place_order called == is_possible
   claim succeeds == Folders.place_order(_, old @sender, :reject(span)) returned _
@@ -341,7 +342,10 @@ pub fn Turn.reject(take self, inbox: Folders, span: Span) {
 
   order = TakeBack.reject(span)
   if @memory.is_too_late_for(order) { fail CannotTakeBack.released(@sender, span) }
-  if not @held.any(position => span.has(position)) { fail CannotTakeBack.not_held(@sender, span) }
+  if not @held.any((position, _) => span.has(position)) {
+    fail CannotTakeBack.not_held(@sender, span)
+  }
+
   (take @steps).place_order(inbox, order)
 }
 
@@ -383,7 +387,7 @@ fn Turn.take_fingerprints(
 
   var taken = Map<Position, Fingerprint>()
   for position in @memory.needing_fingerprints(positions) {
-    taken[position] = inbox.fingerprint_held(@message(position))
+    taken[position] = inbox.fingerprint_held(@held_message(position))
   }
 
   taken
@@ -423,23 +427,21 @@ pub fn Turn.release(edit self, inbox: Folders) {
   claim before Folders.save_memory(_, _, saved) {
     every n: Position {
       if saved.released.covers(n) and not (old @memory).released.covers(n) {
-        any Folders.stage(_, messages) returned _ {
-          messages.has(Message { sender: old @sender, position: n })
-        }
+        any Folders.stage(_, messages) returned _ { messages.has((old self).held_message(n)) }
       }
     }
   }
 
   // Every message that's due is released.
   claim if succeeds { @is_finished() }
-  claim every position in old @held {
+  claim every position, _ in old @held {
     if succeeds and (old @memory).has_no_gap_before(old @held, position) {
-      was_published(Message { sender: old @sender, position })
+      was_published((old self).held_message(position))
     }
   }
 
-  claim every position in old @held {
-    @held.has(position) or was_published(Message { sender: old @sender, position })
+  claim every position, _ in old @held {
+    @held.has(position) or was_published((old self).held_message(position))
   }
 
   claim before Folders.remove_held(_, message) { last Folders.publish(message: message) returned _ }
@@ -456,7 +458,7 @@ pub fn Turn.release(edit self, inbox: Folders) {
 
   uncommitted = due.filter(position => not @memory.released.has(position))
   fingerprints = @take_fingerprints(inbox, uncommitted)
-  @steps.stage(inbox, uncommitted)
+  @steps.stage(inbox, @held, uncommitted)
   @memory.record_release(due)
   @memory.record_fingerprints(fingerprints)
   prove every n in due { @memory.is_settled_before(n) }
@@ -471,12 +473,13 @@ pub fn Turn.release(edit self, inbox: Folders) {
       @held.has(n) == ((old @held).has(n) and not due[..at].has(n))
     }
 
-    invariant every n in due[..at] { was_published(Message { sender: old @sender, position: n }) }
+    invariant every n in due[..at] { was_published((old self).held_message(n)) }
 
-    @steps.publish(inbox, position)
-    @steps.remove_held(inbox, position)
+    message = @held_message(position)
+    @steps.publish(inbox, position, message.file_type)
+    @steps.remove_held(inbox, position, message.file_type)
     @held.swap_remove(position)
-    Log.line("released {@message(position).name()}")
+    Log.line("released {message.name()}")
   }
 
   inbox.sync(:held)
