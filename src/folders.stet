@@ -310,7 +310,17 @@ fn Folders.move_to_refused(self, path: Str, name: Str) {
   @top.rename_new(path, target)
 }
 
-pub fn Folders.set_aside(self, name: Str) { @move_to_refused("spool/{name}", name) }
+pub fn Folders.set_aside(self, name: Str) { @move_to_refused("spool/{name}", name_to_keep(name)) }
+
+// Cutting a long name short would lose its type, so that one loses its leading zeros.
+fn name_to_keep(name: Str) -> Text {
+  message = names.parse_message(name) else return name
+  if name.size > max_stem_bytes and message.file_type is not :untyped {
+    message.file_name()
+  } else {
+    name
+  }
+}
 
 // A run that was killed before it could commit the release may have left a hidden name.
 pub fn Folders.set_aside_held(self, message: Message) {

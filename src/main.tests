@@ -2043,3 +2043,14 @@ test "what comes under a rejected number has its own type, even if it was waitin
     expect take_named("refused") == ["a.1.2{first}=text"]
   })
 }
+
+test "a refused message keeps its type, however many zeros its name has" with scenarios {
+  with_inbox(() => {
+    _ = exchange("a.1.2")
+    size = each(12, 230, 231, 255)
+    name = "a.1.{2.zero_pad(size - "a.1..asice".size)}.asice"
+    for _ in 0..2 { _ = exchange(name) }
+    kept = if size <= 230 { copy name } else { "a.1.2.asice" }
+    expect names_in("refused") == [kept, "{kept}~2"]
+  })
+}

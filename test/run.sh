@@ -76,3 +76,14 @@ send "$long.999999.999999999998"
 "$PROGRAM" run box
 "$PROGRAM" reject box "$long" 999999.999999999997-999999.999999999998
 test -e "box/refused/$long.999999.999999999998"
+
+# And the longest name that has a type.
+for _ in 1 2; do
+  send "$long.999999.999999999998.asice"
+  "$PROGRAM" run box
+  "$PROGRAM" reject box "$long" 999999.999999999998
+done
+
+mv "box/refused/$long.999999.999999999998.asice~2" "box/spool/$long.999999.999999999998.asice"
+"$PROGRAM" waive box "$long" 1.2-999999.999999999997
+test -e "box/collection/$long.999999.999999999998.asice"
