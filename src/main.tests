@@ -2054,3 +2054,84 @@ test "a refused message keeps its type, however many zeros its name has" with sc
     expect names_in("refused") == [kept, "{kept}~2"]
   })
 }
+
+test "whatever fails, each message is released once with the type that it came with"
+    with scenarios {
+  with_inbox(() => {
+    _ = exchange("a.1.2.pdf")
+    send("a.1.1.xml a.1.3")
+    _ = simulate(() => run_command("run box"))
+    early = take_named("collection")
+    if each(false, true) { power_loss() }
+
+    // These are repeats, and the last one may find its first still in the spool.
+    write_file("box/spool/a.1.2", "a.1.2.pdf")
+    write_file("box/spool/a.1.3.json", "a.1.3")
+    run()
+    power_loss()
+    run()
+    expect early + take_named("collection") == [
+      "a.000001.000000000001.xml=a.1.1.xml",
+      "a.000001.000000000002.pdf=a.1.2.pdf",
+      "a.000001.000000000003=a.1.3",
+    ]
+
+    for folder in ["spool", "held", "collection", "refused"] {
+      expect all_names_in(folder).is_empty()
+    }
+  })
+}
+
+test "whatever fails, a rejected message keeps its type, and leaves no hidden name behind"
+    with scenarios {
+  with_inbox(() => {
+    _ = exchange("a.1.1")
+    ahead = lose_half_saved_release("a.1.2.pdf", "a.000001.000000000002.pdf")
+    code = simulate(() => run_command("reject box a 1.2").exit_code)
+    write_file("box/memory/a", ahead)
+    is_too_late = status().contains("released a 1.1-1.2")
+    expect code != 0 or not is_too_late
+    write_file("box/spool/a.1.2.xml", "a.1.2.pdf")
+    run()
+    expect all_names_in("collection")
+      == ["a.000001.000000000002.{if is_too_late { "pdf" } else { "xml" }}"]
+    expect names_in("refused").first() == if is_too_late { none } else { "a.1.2.pdf" }
+  })
+}
+
+type EndingId = Int where 0 <= it < 5  // an index in `endings`
+data Delivery { sent: [(Number, EndingId); 2], rejected: Number?, mishap: Mishap }
+
+// A number comes under several types, and each file's text is the name that it came with.
+test "after one mishap upon another, every file still has the type that it came with" (
+  deliveries: [Delivery; 8],
+) with scenarios {
+  with_inbox(() => {
+    var collected = List<Text>()
+    _ = exchange("a.1.2.pdf a.1.3.asice")
+    for delivery in deliveries {
+      for (number, ending) in delivery.sent { send("a.1.{number}{endings[ending]}") }
+      command = if delivery.rejected is some(number) {
+        "reject box a 1.{number}"
+      } else {
+        "run box"
+      }
+
+      _ = interrupt(command, delivery.mishap)
+      collected.append(take_named("collection"))
+    }
+
+    send(three_messages)
+    run()
+    collected.append(take_named("collection"))
+    expect collected.size == 3
+    for at, file in collected {
+      expect endings.any(
+        ending => file == "a.000001.00000000000{at + 1}{ending}=a.1.{at + 1}{ending}"
+      )
+    }
+
+    for name in names_in("refused") { expect read_file("box/refused/{name}") == name.cut('~').0 }
+    for folder in ["spool", "held", "collection"] { expect all_names_in(folder).is_empty() }
+  })
+}

@@ -9,10 +9,12 @@ import time
 PROGRAM = os.environ["PROGRAM"]
 SENDERS = ["courts", "police", "tax"]
 PER_SERIES = 60
+ENDINGS = ["", ".xml", ".json", ".pdf", ".asice"]
 rng = random.Random(1)
 
 order = {s: [f"{s}.{series}.{n}" for series in (1, 2) for n in range(1, PER_SERIES + 1)] for s in SENDERS}
 everything = [name for s in SENDERS for name in order[s] + [f"{s}.1.{PER_SERIES + 1}.end"]]
+endings = {name: rng.choice(ENDINGS) for s in ("police", "tax") for name in order[s]}  # courts uses none.
 unanswered = set(everything)
 collected = {s: [] for s in SENDERS}
 spoiled = set()  # These senders have a record that hasn't been repaired yet.
@@ -21,7 +23,7 @@ spoiled = set()  # These senders have a record that hasn't been repaired yet.
 def send(name):
     with open("box/spool/.new", "w") as file:
         file.write("" if name.endswith(".end") else name)
-    os.rename("box/spool/.new", f"box/spool/{name}")
+    os.rename("box/spool/.new", f"box/spool/{name}" + endings.get(name, ""))
 
 
 def visible(folder):
@@ -42,7 +44,9 @@ def collect():
         sender = name.split(".")[0]
         if any(other >= name and other.startswith(f"{sender}.") for other in seen):
             with open(f"box/collection/{name}") as file:
-                collected[sender].append(file.read())
+                text = file.read()
+            assert name[len(f"{sender}.000001.000000000001"):] == endings.get(text, ""), (name, text)
+            collected[sender].append(text)
             os.remove(f"box/collection/{name}")
 
 
