@@ -2135,3 +2135,16 @@ test "after one mishap upon another, every file still has the type that it came 
     for folder in ["spool", "held", "collection"] { expect all_names_in(folder).is_empty() }
   })
 }
+
+test "a file that a killed run left in the spool is a new arrival after a take-back"
+    with scenarios {
+  with_inbox(() => {
+    (name, command) = each(("a.1.2.xml", "reject box a 1.2"), ("a.1.2.end", "reopen box a 1"))
+    send(name)
+    _ = simulate(() => run_command("run box"))
+    (state, is_left) = (status(), names_in("spool") == [name])
+    if state == "" { return }  // It wasn't stored, so there's nothing to take back.
+    _ = log_of(command)
+    expect status() == if is_left { state } else { "" }
+  })
+}
