@@ -125,6 +125,7 @@ fn held_path(message: Message) -> Text { "held/{message.sortable_name()}" }
 fn order_path(sender: Sender, order: TakeBack) -> Text { "held/{order.name(sender)}" }
 fn receipt_path(message: Message) -> Text { "outbox/{message.name()}.receipt" }
 fn staged_path(message: Message) -> Text { "collection/.{message.sortable_name()}" }
+fn released_path(message: Message) -> Text { "collection/{message.sortable_name()}" }
 
 // Any other failure to read it may pass, and a repair would then overwrite the better record.
 fn Folders.read_record(self, place: Place, sender: Sender) -> Record {
@@ -249,7 +250,9 @@ pub fn Folders.matches_held(self, spooled: Spooled, message: Message) -> Bool {
 // This copies the file, where a rename would be quicker, because only bytes that this process has
 // written and synced are known to be on the disk.
 pub fn Folders.store(self, spooled: Spooled, message: Message) {
-  claim if succeeds { io.Folder.save_with(durable: true) returned _ }
+  claim if succeeds {
+    io.Folder.save_with(path: held_path(message), durable: true) returned _
+  }
 
   @top.save_with(held_path(message), add => spooled.read_with(chunk => add(chunk)))
 }
@@ -404,10 +407,12 @@ pub fn Folders.publish(self, message: Message) {
     io.Folder.rename_new(durable: true) returned _ or io.Folder.exists returned false
   }
 
-  staged = staged_path(message)
-  if @top.exists(staged) {
-    @top.rename_new(staged, "collection/{message.sortable_name()}")
+  claim before io.Folder.rename_new(_, from, to) {
+    from == staged_path(message) and to == released_path(message)
   }
+
+  staged = staged_path(message)
+  if @top.exists(staged) { @top.rename_new(staged, released_path(message)) }
 }
 
 // This is durable after `sync`. A file that comes back is in the memory, and is just removed again.

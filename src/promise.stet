@@ -3,7 +3,7 @@
 //
 // `Event` and `History.after` are all that it assumes of the disk, and only tests check those.
 import ./memory { Memory, is_unused_in }
-import ./names { Position, TakeBack }
+import ./names { FileType, Position, TakeBack }
 import ./protocol { Knowledge, Step, is_in_time }
 
 // Holds after any events, and so at every moment.
@@ -68,7 +68,9 @@ pub proof fn messages_are_taken_back_exactly(events: [Event], event: Event) {
   }
 
   claim every n: Position {
-    if next.disk.has_taken_in(n) { now.disk.has_taken_in(n) or event.step() == :store(n) }
+    if next.disk.has_taken_in(n) {
+      now.disk.has_taken_in(n) or event.step() is some(:store(stored, _)) and stored == n
+    }
   }
 
   always_consistent(events)
@@ -92,6 +94,28 @@ pub proof fn ends_are_taken_back_exactly(events: [Event], event: Event) {
     if now.is_surely_open(n) {
       (now.disk.reopens(n) or not now.disk.is_unused(n))
         and (next.is_surely_open(n) or now.is_ended_by(event, n))
+    }
+  }
+
+  always_consistent(events)
+}
+
+// After any events, a message's files all have the type that it was stored with.
+pub proof fn types_are_kept(events: [Event]) {
+  spec now = History.of(events)
+
+  // That's the type that a turn stages, shows, removes or sets it aside with.
+  claim every n: Position, file_type: FileType {
+    if not now.turn.is_over and now.turn.holds_as(n, file_type) {
+      now.disk.types.get(n) == file_type
+    }
+  }
+
+  // It can't be stored again, with any type, once it's been shown or while it has a file left.
+  claim every n: Position, file_type: FileType {
+    if now.turn.allows(:store(n, file_type)) {
+      not (now.disk.held.has(n) or now.disk.hidden.has(n) or now.disk.removed.has(n))
+        and not now.disk.shown.has(n)
     }
   }
 
@@ -138,6 +162,7 @@ pub spec data Disk {
   removed: SpecSet<Position>,   // These were removed from held/, which isn't synced at once.
   receipts: SpecSet<Position>,  // These have had a receipt, and no refusal has revoked it.
   order: TakeBack?,
+  types: SpecMap<Position, FileType>,  // Each message was last stored with this.
   // Each name that appeared in the collection, whether or not it's still there.
   shown: List<Position>,
 }
@@ -174,7 +199,11 @@ spec fn Disk.has_gap_before(self, n: Position) -> Bool {
 
 spec fn Disk.after(self, step: Step) -> Disk {
   match step {
-    :store(n) => Disk { ..self, held: @held.with_key(n) }
+    :store(n, file_type) => Disk {
+      ..self,
+      held: @held.with_key(n),
+      types: @types.with_entry(n, file_type),
+    }
     :write_receipt(n) => Disk { ..self, receipts: @receipts.with_key(n) }
     :stage(all) => Disk { ..self, hidden: @hidden.union(all) }
     :save_memory(memory) => Disk { ..self, memory, mirror: memory, spoiled: none }
@@ -233,7 +262,7 @@ spec fn History.after(self, event: Event) -> History {
       spoiled = if @disk.memory == @disk.mirror { none } else { @disk.spoiled }
       History {
         disk: Disk { ..@disk, held, spoiled },
-        turn: Knowledge.at_start(loaded, held, @disk.order),
+        turn: Knowledge.at_start(loaded, held, @disk.types, @disk.order),
       }
     }
     :step_succeeds(step) if @turn.allows(step) => {
@@ -272,6 +301,7 @@ spec fn History.of(events: [Event]) -> History {
   if events.last() is some(last) { return History.of(events[..events.size - 1]).after(last) }
 
   nothing = SpecSet<Position>()
+  types = SpecMap<Position, FileType>()
   memory = Memory.new()
   History {
     disk: Disk {
@@ -283,9 +313,10 @@ spec fn History.of(events: [Event]) -> History {
       removed: nothing,
       receipts: nothing,
       order: none,
+      types,
       shown: [],
     },
-    turn: Knowledge.at_start(memory, nothing, none),
+    turn: Knowledge.at_start(memory, nothing, types, none),
   }
 }
 
@@ -298,6 +329,7 @@ spec fn History.is_consistent(self) -> Bool {
     and @are_records_in_step()
     and @is_order_in_time()
     and @does_every_memory_fit()
+    and @are_types_in_step()
     and (@turn.is_over or every n: Position { @is_knowledge_true(n) })
 }
 
@@ -344,6 +376,14 @@ spec fn History.does_every_memory_fit(self) -> Bool {
     @disk.fits(@turn.memory, n)
       and (@disk.spoiled == Side.memory or @disk.fits(@disk.memory, n))
       and (@disk.spoiled == Side.mirror or @disk.fits(@disk.mirror, n))
+  }
+}
+
+// A hidden name takes its type from the held file, and never outlasts it.
+spec fn History.are_types_in_step(self) -> Bool {
+  every n: Position {
+    (if @disk.hidden.has(n) { @disk.held.has(n) })
+      and (if @turn.held.has(n) { @turn.types.get(n) == @disk.types.get(n) })
   }
 }
 
@@ -401,6 +441,7 @@ proof fn stays_consistent(before: History, event: Event) {
   prove next.are_records_in_step()
   prove next.is_order_in_time()
   prove next.does_every_memory_fit()
+  prove next.are_types_in_step()
   prove next.turn.is_over or every n: Position { next.is_knowledge_true(n) }
 }
 

@@ -1,11 +1,11 @@
 // The steps that a turn takes on the disk, and when each is safe, judged by what the turn knows.
 //
 // src/promise.stet proves that such steps keep the promise. None of this is compiled.
-import ./memory { Memory }
-import ./names { Position, TakeBack }
+import ./memory { Held, Memory }
+import ./names { FileType, Position, TakeBack }
 
 pub spec type Step =
-  | store(Position)
+  | store(Position, FileType)
   | write_receipt(Position)
   | stage(SpecSet<Position>)
   | save_memory(Memory)
@@ -18,9 +18,10 @@ pub spec type Step =
 
 // What a turn knows of its sender's files. A step that failed may still have happened.
 pub spec data Knowledge {
-  memory: Memory,           // It loaded this, or last tried to save it.
-  is_saved: Bool,           // It has saved that in both records.
+  memory: Memory,  // It loaded this, or last tried to save it.
+  is_saved: Bool,  // It has saved that in both records.
   held: SpecSet<Position>,  // It found these or stored them, and hasn't yet removed them.
+  types: SpecMap<Position, FileType>,  // It found or stored each with this.
   may_hold_more: Bool,
   staged: SpecSet<Position>,
   published: SpecSet<Position>,
@@ -33,12 +34,14 @@ pub spec data Knowledge {
 pub spec fn Knowledge.at_start(
   memory: Memory,
   held: SpecSet<Position>,
+  types: SpecMap<Position, FileType>,
   pending: TakeBack?,
 ) -> Knowledge {
   Knowledge {
     memory,
     is_saved: false,
     held,
+    types,
     may_hold_more: false,
     staged: SpecSet<Position>(),
     published: SpecSet<Position>(),
@@ -56,7 +59,8 @@ pub spec fn Knowledge.allows(self, step: Step) -> Bool {
   if @pending is some(order) { return @allows_for(order, step) }
 
   match step {
-    :store(n) => not @has_received(n) and not @memory.skips(n)
+    // After a failed store, another could leave a message with two files, of different types.
+    :store(n, _) => not @has_received(n) and not @memory.skips(n) and not @may_hold_more
     :write_receipt(n) => @has_received(n)
     :stage(all) => every n: Position {
       if all.has(n) { @held.has(n) and not @memory.released.covers(n) }
@@ -80,8 +84,12 @@ spec fn Knowledge.allows_for(self, order: TakeBack, step: Step) -> Bool {
     :remove_order => @is_applied and every n: Position {
       if @held.has(n) and order.rejects(n) { @memory.is_too_late_for(order) }
     }
-    :store(_) | :write_receipt(_) | :stage(_) | :publish(_) | :remove_held(_) | :place_order(_) =>
-      false
+    :store(_, _)
+      | :write_receipt(_)
+      | :stage(_)
+      | :publish(_)
+      | :remove_held(_)
+      | :place_order(_) => false
   }
 }
 
@@ -96,6 +104,17 @@ pub spec fn is_in_time(order: TakeBack, memory: Memory, n: Int) -> Bool {
 
 pub spec fn Knowledge.has_received(self, n: Position) -> Bool {
   @held.has(n) or @memory.released.covers(n)
+}
+
+// A step finds a held message's files by this type, and gives it to any name that it makes.
+pub spec fn Knowledge.holds_as(self, n: Position, file_type: FileType) -> Bool {
+  @held.has(n) and @types.get(n) == file_type
+}
+
+// These are just the messages that it holds, each with its type.
+pub spec fn Knowledge.holds_just(self, held: Held) -> Bool {
+  (every n: Position { @held.has(n) == held.has(n) })
+    and every n, file_type in held { @types.get(n) == file_type }
 }
 
 // A message is only added once it's staged, and nothing before it is awaited.
@@ -120,7 +139,11 @@ pub spec fn Knowledge.after(self, step: Step, has_succeeded: Bool) -> Knowledge 
 
 spec fn Knowledge.after_success(self, step: Step) -> Knowledge {
   match step {
-    :store(n) => Knowledge { ..self, held: @held.with_key(n) }
+    :store(n, file_type) => Knowledge {
+      ..self,
+      held: @held.with_key(n),
+      types: @types.with_entry(n, file_type),
+    }
     :stage(all) => Knowledge { ..self, staged: all }
     :save_memory(next) => Knowledge {
       ..self,
@@ -140,7 +163,7 @@ spec fn Knowledge.after_success(self, step: Step) -> Knowledge {
 
 spec fn Knowledge.after_failure(self, step: Step) -> Knowledge {
   match step {
-    :store(_) => Knowledge { ..self, may_hold_more: true }
+    :store(_, _) => Knowledge { ..self, may_hold_more: true }
     :stage(_) => Knowledge { ..self, staged: SpecSet<Position>() }
     :save_memory(next) => Knowledge { ..self, memory: next, is_saved: false, is_applied: false }
     :write_receipt(_) | :publish(_) | :remove_held(_) | :revoke_receipt(_) => self

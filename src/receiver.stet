@@ -51,6 +51,20 @@ spec fn Survey.matches(self, held_names: [Text]) -> Bool {
   }
 }
 
+// Each held message is taken to have the type that its name in held/ has.
+spec fn Survey.has_types_in(self, held_names: [Text]) -> Bool {
+  every sender: Sender, position: Position {
+    if @senders.get(sender) is some(files) and files.held.get(position) is some(file_type) {
+      any name in held_names {
+        names.parse_message(name) is some(message)
+          and message.sender == sender
+          and message.position == position
+          and message.file_type == file_type
+      }
+    }
+  }
+}
+
 // A sender is taken to have an order just if one of these names is such an order.
 spec fn Survey.has_orders_in(self, held_names: [Text]) -> Bool {
   every sender: Sender {
@@ -72,7 +86,10 @@ fn survey(inbox: Folders) -> Survey {
   claim before Folders.list(_, _) { Folders.settle returned _ }
   claim if succeeds {
     any Folders.list(_, place) returned listed {
-      place is :held and result.matches(listed) and result.has_orders_in(listed)
+      place is :held
+        and result.matches(listed)
+        and result.has_types_in(listed)
+        and result.has_orders_in(listed)
     }
   }
 
@@ -82,6 +99,7 @@ fn survey(inbox: Folders) -> Survey {
   // A sender that has nothing held may still have a record to repair, or a request to update.
   for name in (inbox.list(:memory) + inbox.list(:mirror)).sorted() {
     invariant found.matches([]) and found.has_orders_in([])
+    invariant found.has_types_in([])
 
     found.senders[Sender.of(name) else continue] = Files {}
   }
@@ -89,6 +107,7 @@ fn survey(inbox: Folders) -> Survey {
   held_names = inbox.list(:held)
   for at, name in held_names {
     invariant found.matches(held_names[..at]) and found.has_orders_in(held_names[..at])
+    invariant found.has_types_in(held_names[..at])
 
     if names.parse_message(name) is some(message) {
       edit files = found.senders.get_or_insert(message.sender, Files {})
@@ -100,6 +119,7 @@ fn survey(inbox: Folders) -> Survey {
 
   for name in inbox.list(:spool) {
     invariant found.matches(held_names) and found.has_orders_in(held_names)
+    invariant found.has_types_in(held_names)
 
     if names.parse_message(name) is some(Message { sender, position, is_end_notice, file_type }) {
       arrival = Arrival { name, position, is_end_notice, file_type }

@@ -10,9 +10,10 @@ import ./protocol { Knowledge, Step }
 pub unique type Steps { pub readonly sender: Sender, pub readonly known: ProofOnly<Knowledge> }
 
 pub fn Steps.begin(sender: Sender, memory: Memory, held: Held, pending: TakeBack?) -> Steps {
-  claim every n: Position { result.known.held.has(n) == held.has(n) }
+  claim result.known.holds_just(held)
 
-  Steps { sender, known: proof_only(Knowledge.at_start(memory, SpecSet.of(held.keys()), pending)) }
+  spec known = Knowledge.at_start(memory, SpecSet.of(held.keys()), SpecMap.of(held), pending)
+  Steps { sender, known: proof_only(known) }
 }
 
 fn Steps.message(self, position: Position, file_type: FileType = :untyped) -> Message {
@@ -26,7 +27,7 @@ pub fn Steps.store(
   position: Position,
   file_type: FileType,
 ) {
-  spec step = Step.store(position)
+  spec step = Step.store(position, file_type)
   proved require @known.allows(step)
   claim succeeds == Folders.store(message: (old self).message(position, file_type)) returned _
 
@@ -55,8 +56,12 @@ pub fn Steps.write_receipt(self, inbox: Folders, position: Position) {
 
 pub fn Steps.stage(edit self, inbox: Folders, held: Held, positions: [Position]) {
   spec step = Step.stage(SpecSet.of(positions))
-  proved require @known.allows(step)
+  proved require @known.allows(step) and @known.holds_just(held)
   claim succeeds == Folders.stage returned _
+  claim before Folders.stage(_, messages) {
+    every message in messages { (old @known).holds_as(message.position, message.file_type) }
+  }
+
   claim identical(@known, (old @known).after(step, succeeds))
 
   inbox.stage(positions.map(position => @message(position, held[position]))) catch e {
@@ -89,8 +94,12 @@ pub fn Steps.save_memory(edit self, inbox: Folders, memory: Memory) {
 
 pub fn Steps.publish(edit self, inbox: Folders, position: Position, file_type: FileType) {
   spec step = Step.publish(position)
-  proved require @known.allows(step)
+  proved require @known.allows(step) and @known.holds_as(position, file_type)
   claim succeeds == Folders.publish(message: (old self).message(position, file_type)) returned _
+  claim if succeeds {
+    last Folders.publish(_, shown) returned _ and shown == @message(position, file_type)
+  }
+
   claim identical(@known, (old @known).after(step, succeeds))
 
   inbox.publish(@message(position, file_type))
@@ -99,7 +108,7 @@ pub fn Steps.publish(edit self, inbox: Folders, position: Position, file_type: F
 
 pub fn Steps.remove_held(edit self, inbox: Folders, position: Position, file_type: FileType) {
   spec step = Step.remove_held(position)
-  proved require @known.allows(step)
+  proved require @known.allows(step) and @known.holds_as(position, file_type)
   claim succeeds == Folders.remove_held(message: (old self).message(position, file_type)) returned _
   claim identical(@known, (old @known).after(step, succeeds))
 
@@ -127,7 +136,7 @@ pub fn Steps.revoke_receipt(edit self, inbox: Folders, position: Position) {
 
 pub fn Steps.set_aside_held(edit self, inbox: Folders, position: Position, file_type: FileType) {
   spec step = Step.set_aside_held(position)
-  proved require @known.allows(step)
+  proved require @known.allows(step) and @known.holds_as(position, file_type)
   claim succeeds
     == Folders.set_aside_held(message: (old self).message(position, file_type)) returned _
   claim identical(@known, (old @known).after(step, succeeds))

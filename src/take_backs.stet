@@ -18,16 +18,16 @@ pub fn finish(
   spec is_in_time = not (old memory).is_too_late_for(order)
   proved require steps.known.pending == order and not steps.known.is_over
   proved require not steps.known.may_hold_more and identical(steps.known.memory, memory)
-  proved require every n: Position { steps.known.held.has(n) == held.has(n) }
+  proved require steps.known.holds_just(held)
   claim steps.sender == sender
   claim if succeeds {
     steps.known.is_ordinary()
       and not steps.known.may_hold_more
       and identical(steps.known.memory, memory)
       and memory.is_after(old memory, order)
+      and steps.known.holds_just(held)
       and every n: Position {
-        steps.known.held.has(n) == held.has(n)
-          and held.has(n) == ((old held).has(n) and not (is_in_time and order.rejects(n)))
+        held.has(n) == ((old held).has(n) and not (is_in_time and order.rejects(n)))
       }
   }
 
@@ -86,9 +86,9 @@ pub fn finish(
   for at, position in rejected {
     invariant steps.known.pending == order and steps.known.is_applied and not steps.known.is_over
     invariant not steps.known.may_hold_more and identical(steps.known.memory, memory)
+    invariant steps.known.holds_just(held)
     invariant every n: Position {
-      steps.known.held.has(n) == held.has(n)
-        and held.has(n) == ((old held).has(n) and not rejected[..at].has(n))
+      held.has(n) == ((old held).has(n) and not rejected[..at].has(n))
     }
 
     invariant every n in rejected[..at] {

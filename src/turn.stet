@@ -49,7 +49,7 @@ pub CannotTakeBack is Shown {
 pub unique type Turn { sender: Sender, pub readonly memory: Memory, held: Held, steps: Steps }
   // What it goes by is what its steps have shown it.
   claim @steps.sender == @sender and identical(@steps.known.memory, @memory)
-  claim every n: Position { @steps.known.held.has(n) == @held.has(n) }
+  claim @steps.known.holds_just(@held)
   claim @steps.known.is_ordinary()
 
 // No failed store has left it in doubt which messages are on the disk.
@@ -143,6 +143,7 @@ pub fn Turn.receive(
   position: Position,
   file_type: FileType,
 ) {
+  proved require @knows_what_is_held()
   spec was_stored = (old @held).has(position) or (old @memory).released.covers(position)
   spec arrived = Message { sender: old @sender, position }
   spec series = names.series_of(position)
@@ -195,10 +196,7 @@ pub fn Turn.receive(
   }
 
   // So the turn can go on to the next arrival.
-  claim if (old self).knows_what_is_held()
-      and (succeeds or fails io.Error { reason: :changed, .. }) {
-    @knows_what_is_held()
-  }
+  claim if succeeds or fails io.Error { reason: :changed, .. } { @knows_what_is_held() }
 
   // Only a text that doesn't match makes a series reused, and only its own.
   claim before Folders.save_memory(_, sender, saved) {
@@ -434,14 +432,14 @@ pub fn Turn.release(edit self, inbox: Folders) {
 
   // Every message that's due is released.
   claim if succeeds { @is_finished() }
-  claim every position, _ in old @held {
+  claim every position, file_type in old @held {
     if succeeds and (old @memory).has_no_gap_before(old @held, position) {
-      was_published((old self).held_message(position))
+      was_published(Message { sender: old @sender, position, file_type })
     }
   }
 
-  claim every position, _ in old @held {
-    @held.has(position) or was_published((old self).held_message(position))
+  claim every position, file_type in old @held {
+    @held.has(position) or was_published(Message { sender: old @sender, position, file_type })
   }
 
   claim before Folders.remove_held(_, message) { last Folders.publish(message: message) returned _ }
@@ -473,9 +471,16 @@ pub fn Turn.release(edit self, inbox: Folders) {
       @held.has(n) == ((old @held).has(n) and not due[..at].has(n))
     }
 
-    invariant every n in due[..at] { was_published((old self).held_message(n)) }
+    invariant every n, file_type in old @held {
+      @held.get(n) == file_type
+        or was_published(Message { sender: old @sender, position: n, file_type })
+    }
 
     message = @held_message(position)
+    prove every n: Position {
+      if n < position { not @held.has(n) }
+    }
+
     @steps.publish(inbox, position, message.file_type)
     @steps.remove_held(inbox, position, message.file_type)
     @held.swap_remove(position)
