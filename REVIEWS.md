@@ -80,3 +80,67 @@ README.md or NOTES.md allows each of these. Each was seen, and could hurt a user
 
 One oddity needs a name that no real sender would use. A refused, untyped name that's padded with
 zeros to 231 bytes is cut short, so tax.1.00…012 is kept as tax.1.00…01, which is another number.
+
+## 2027-01-09, of 712d14a
+**No new bug was found.** The code hasn't changed, so the two above still stand. This review tried,
+on the built program, what that one left out:
+- Power cuts, by replaying the program's system calls on a model disk that loses unsynced changes.
+  About 4,200 histories had 25,000 cuts, with kills, waivers, take-backs, spoiled records and
+  numbers past ten. In 1,200 of them, one of four older builds began the inbox. No text was lost, or
+  released twice, out of order or with the wrong type. The model takes a reply as sent once it can
+  be seen. It also assumes that a move between folders never loses both names, as on ext4. Without
+  that, a cut can lose a rejected text.
+- About 3,800 histories with differing texts and numbers up to 16. The build from before types and
+  this one, with and without types, agreed on all but the endings. This one is no slower.
+- Files that other users own, by `chown` and a receiver without root's overrides. No command really
+  ran as another user.
+- `watch` through a real overflow of events, a storm of writes, leases, a stop and a swapped inbox.
+  It also took about 290,000 messages that were written straight to their names.
+- Linked folders and replies, long names that aren't UTF-8, limits on file size and open files, ten
+  years of daily series, and a `reject` of 100,000. On a RAM disk those last two took under 10 s.
+
+**For whoever fixes bug 1:** the same text is lost with no failure, if `new` is still open for
+writing during the pass that fills the gap. Both runs exit with 0, and there's no refusal.
+README.md's limit allows that, since the text wasn't complete until 1.12 had been released.
+
+### For the owner to decide
+These add to the list above. Each was seen, and could hurt a user. Worst first:
+
+13. **Should another user's file be taken while it may still be open?** NOTES.md says that Linux
+    won't tell. So when such a sender writes straight to tax.1.11, half of it is released with a
+    receipt, and the whole resend gets a receipt and is thrown away. Among the first ten, the resend
+    is refused and makes the series reused. README.md's examples all write that way.
+14. **Must every command be run by the same user?** Nothing says so, and a `sudo inbox waive` is
+    natural. Its pass stores early arrivals as root's, with mode 644. The usual receiver can't link
+    those where `fs.protected_hardlinks` is 1, so that sender is stuck even once its gap is filled.
+    Every pass fails with `access is denied` for a hidden name that isn't there, until the file in
+    held/ gets a `chown`. To see it as root:
+
+        inbox init box; echo 2 > box/spool/tax.1.2; inbox run box
+        chown 1234:1234 box/held/*; echo 1 > box/spool/tax.1.1
+        setpriv --bounding-set=-dac_override,-fowner inbox run box
+
+15. **Should NOTES.md say to remove a record that can't be read?** A wrong owner hits both records,
+    as for a new sender after that `sudo` with `umask 077`. The error names only memory/tax, and
+    once that's removed, mirror/tax. Remove that too, as advised, and a resend is released twice.
+16. **Should senders be kept from each other?** README.md's `umask 007` lets the whole group read
+    and write every folder. So a sender can read another's messages, send under its name, or change
+    its receipts and records.
+17. **Should `init` warn when it remakes held/?** With 1.3 held and that folder lost, `run` fails
+    and `init` silently cures it. 1.3 has its receipt, but `status` shows no gap and nothing asks
+    for it.
+18. **Should an older build be locked out?** README.md only warns. With tax.1.2.xml held, a build
+    from before types asks for 1.2. If another text comes, it's released, and this build then
+    deletes the .xml and logs it as released. If 1.2 is waived, this build releases it after 1.3.
+19. **Should a refusal withdraw an unsent receipt?** A new text as tax.1.1 is refused while the old
+    one's receipt is in the outbox. Its sender gets both, and may take the receipt for the new text.
+20. **Should one file be able to hold up every sender?** A sparse file of 4 GB took 15 s and 4 GB of
+    the disk, and there's no limit on size. A file whose lease isn't given up, as by a hung file
+    server, took 45 s. A stalled reader of the log holds the lock too, so even `status` hangs.
+21. **Should a wrong name get a reply?** Its sender resends until there is one, so refused/ gets
+    another copy each time, until the disk is full. Twenty names with 43,000 copies each, which is a
+    month at one a minute, also added 1.6 s to a pass.
+
+Two oddities last only until the next pass. After a kill, `status` can show one number as both
+released and held. And if a link named tax.1.5 is in the spool, `run` sets it aside but leaves
+tax.1.2.end there unanswered, and exits with 0.
