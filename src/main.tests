@@ -2148,3 +2148,66 @@ test "a file that a killed run left in the spool is a new arrival after a take-b
     expect status() == if is_left { state } else { "" }
   })
 }
+
+// Releases all the messages of sender a that get a fingerprint in any case.
+fn release_first_ten() {
+  first_ten = List.filled_by(10, n => "a.1.{n + 1}").join(" ")
+  expect exchange(first_ten) == first_ten
+  _ = replies()
+}
+
+// Each of these makes a pass leave a file in the spool.
+type Hitch = no_reply | not_set_aside | unreadable | being_written
+
+// Plays the scene while the spool's file of this name has the hitch.
+fn with_hitch(hitch: Hitch, name: Str, scene: concurrent fn()) {
+  id = name.split('.').list().first_items(3).join(".")
+  match hitch {
+    :no_reply => while_denied(["box/outbox/{id}.receipt", "box/outbox/{id}.refusal"], scene)
+    :not_set_aside => while_denied(["box/refused/{name}"], scene)
+    :unreadable => while_denied(["box/spool/{name}"], scene)
+    :being_written => while_open_for_writing(name, scene)
+  }
+}
+
+fn while_denied(paths: [Text], scene: fn()) {
+  main_host().edit_disk(disk => disk.denied = copy paths)
+  scene()
+  remove_obstacles()
+}
+
+fn while_open_for_writing(name: Str, scene: concurrent fn()) {
+  tasks.cancel_when(
+    () => main_host().run_function(() => {
+      _writer = io.Folder.open_to_edit("box").open_to_write("spool/{name}")
+      _ = tasks.sleep(10m)
+    }),
+    () => {
+      wait(1s)
+      scene()
+    },
+  )
+}
+
+test "a different text that's left in the spool as its number is released is refused, and kept"
+    with scenarios {
+  with_inbox(() => {
+    release_first_ten()
+    write_file("box/spool/a.1.12", "old")
+    run()
+    _ = replies()
+
+    send("a.1.11")
+    write_file("box/spool/a.1.12", "new")
+    hitch = each(Hitch.all)
+    with_hitch(hitch, "a.1.12", () => {
+      expect run_command("run box").exit_code == if hitch is :being_written { 0 } else { 1 }
+    })
+
+    expect collect() == "a.1.11 old" and names_in("spool") == ["a.1.12"]
+    run()
+    expect take_all("refused") == ["new"]
+    expect replies() == ["received a.1.11", "refused a.1.12: {reuse_reason}"]
+    expect status() == "released a 1.1-1.12\nreused a 1\n"
+  })
+}
