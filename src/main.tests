@@ -2211,3 +2211,19 @@ test "a different text that's left in the spool as its number is released is ref
     expect status() == "released a 1.1-1.12\nreused a 1\n"
   })
 }
+
+test "a message that's released before its receipt gets that later, even in a reused series"
+    with scenarios {
+  with_inbox(() => {
+    release_first_ten()
+    write_file("box/spool/a.1.1", "new")
+    run()
+    _ = (replies(), take_all("refused"))
+
+    send("a.1.11")
+    with_hitch(:no_reply, "a.1.11", () => { expect run_command("run box").exit_code == 1 })
+    expect collect() == "a.1.11"
+    run()
+    expect replies() == ["received a.1.11"] and names_in("refused").is_empty()
+  })
+}
