@@ -2227,3 +2227,89 @@ test "a message that's released before its receipt gets that later, even in a re
     expect replies() == ["received a.1.11"] and names_in("refused").is_empty()
   })
 }
+
+// Each of these numbers is past the tenth, and can come with either of two texts.
+data LateFile { past_tenth: Number, is_second_text: Bool, ending: EndingId }
+type Trouble = nothing | hitch(Hitch) | mishap(Mishap)
+data TroubledPass { sent: [LateFile; 2], trouble: Trouble, loses_power: Bool }
+
+fn LateFile.id(self) -> Text { "a.1.{10 + @past_tenth}" }
+fn LateFile.name(self) -> Text { "{@id()}{endings[@ending]}" }
+fn LateFile.text(self) -> Text { "{@id()}{if @is_second_text { "!" } else { "" }}" }
+
+// This leaves out a file that would replace another, or that comes once its number has left held/.
+fn LateFile.is_in_time(self, collected: [Text]) -> Bool {
+  not names_in("spool").has(@name())
+    and (not collected.any(text => text.starts_with(@id()))
+      or names_in("held").any(name => name.starts_with("a.000001.0000000000{10 + @past_tenth}")))
+}
+
+test "a text that comes while its number is awaited or held is delivered or kept, and never both" (
+  is_reused: Bool,
+  passes: [TroubledPass; 5],
+) with scenarios {
+  with_inbox(() => {
+    release_first_ten()
+    if is_reused { write_file("box/spool/a.1.1", "new") }
+    run()
+    _ = take_all("refused")
+
+    var sent = Set<Text>(), collected = List<Text>()
+    for pass in passes {
+      for file in pass.sent {
+        if not file.is_in_time(collected) { continue }
+        send_by_rename(file.name(), file.text())
+        sent.add(file.text())
+      }
+
+      name = pass.sent[0].name()
+      match pass.trouble {
+        :hitch(hitch) if names_in("spool").has(name) => {
+          with_hitch(hitch, name, () => { _ = run_command("run box") })
+        }
+        :mishap(mishap) => _ = interrupt("run box", mishap)
+        :nothing | :hitch(_) => run()
+      }
+
+      if pass.loses_power { power_loss() }
+      collected.append(take_all("collection"))
+    }
+
+    // What's still held is let through, by a waiver of each number that never came.
+    send("a.1.14.end")
+    run()
+    for id in ["1.11", "1.12", "1.13"] {
+      if not sent.any(text => text.starts_with("a.{id}")) { expect waive("a {id}") == 0 }
+    }
+
+    delivered = Set.of(collected + take_all("collection"))
+    expect Set.of(take_all("refused")) == sent.difference(delivered)
+    for folder in ["spool", "held"] { expect all_names_in(folder).is_empty() }
+  })
+}
+
+// A run that's cut short can leave a number both released and held, so the texts may come after it.
+test "whatever fails, a file that's found while its number is held is judged by its text"
+    with scenarios {
+  with_inbox(() => {
+    release_first_ten()
+    (is_reused, comes_late) = (each(false, true), each(false, true))
+    if is_reused { write_file("box/spool/a.1.1", "new") }
+    _ = exchange("a.1.12")
+    _ = (replies(), take_all("refused"))
+
+    send("a.1.11")
+    if not comes_late { write_file("box/spool/a.1.12", "other") }
+    _ = simulate(() => run_command("run box"))
+    power_loss()
+    if comes_late {
+      if not names_in("held").has("a.000001.000000000012") { return }
+      write_file("box/spool/a.1.12", "other")
+    }
+
+    run()
+    expect collect() == "a.1.11 a.1.12"
+    expect names_in("outbox") == ["a.1.11.receipt", "a.1.12.refusal"]
+    expect take_all("refused") is ["other"] | ["other", "other"]
+  })
+}
