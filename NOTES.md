@@ -30,6 +30,8 @@
 11. A message reaches the collector with the type that it came with, or with none if it had none,
     through any kill or power cut.
 12. Types change nothing for a sender that uses none.
+13. A file that's found while its number is held only gets a receipt if its text matches, whatever
+    fails or is killed.
 
 ## Other rules
 - A sender's name is 1 to 200 of `a-z`, `0-9`, `-` and `_`, and doesn't begin with `-`. A series
@@ -64,6 +66,11 @@
 - A repeat gets another receipt, unless its series is reused and it has no fingerprint.
 - The first ten releases of a series are counted with those that have no fingerprint, and without
   waived numbers. A different text under a number that's only held doesn't make its series reused.
+- A fingerprint that's taken for a file left in the spool is kept for good, and also judges whatever
+  comes under that number later. If the spool can't be synced, every file found there counts as
+  left.
+- A message whose release was cut short is still held. Until it leaves held/, an arrival is judged
+  by that text, as if by a fingerprint.
 - Refusing an arrival doesn't withdraw an unsent receipt for an earlier text of that number.
 - A pass takes a sender's arrivals in the order of their numbers, so one with no fingerprint gets a
   receipt if only a higher number shows the reuse.

@@ -2313,3 +2313,51 @@ test "whatever fails, a file that's found while its number is held is judged by 
     expect take_all("refused") is ["other"] | ["other", "other"]
   })
 }
+
+test "a file that's left in the spool costs the record just one fingerprint" with scenarios {
+  with_inbox(() => {
+    send(List.filled_by(40, n => "a.1.{n + 1}").join(" "))
+    with_hitch(:no_reply, "a.1.40", () => { expect run_command("run box").exit_code == 1 })
+    expect take_all("collection").size == 40 and record_in("memory").size < 300
+  })
+}
+
+test "the ticket's cases: a folder blocks a refusal and a receipt" with scenarios {
+  with_inbox(() => {
+    for n in 1..=10 {
+      write_file("box/spool/tax.1.{n}", "return {n}\n")
+      write_file("box/spool/land.1.{n}", "plot {n}\n")
+    }
+
+    write_file("box/spool/tax.1.12", "old\n")
+    expect_run_logs("released")
+    _ = replies()
+
+    write_file("box/spool/tax.1.11", "return 11\n")
+    write_file("box/spool/tax.1.12", "new\n")
+    write_file("box/spool/land.1.1", "another plot\n")
+    write_file("box/spool/land.1.11", "plot 11\n")
+    blocked = ["outbox/tax.1.12.refusal", "outbox/land.1.11.receipt"]
+    for reply in blocked { write_file("box/{reply}/block", "") }
+    expect_run_fails("released")
+    state = "released land 1.1-1.11\nreused land 1\nreleased tax 1.1-1.12\n"
+    expect status() == state
+
+    expect_run_fails("refusal")
+    for record in ["memory/land", "mirror/tax"] { write_file("box/{record}", "junk\n") }
+    expect_run_fails("receipt")
+    expect status() == state + "reused tax 1\n"
+    expect names_in("spool") == ["land.1.11", "tax.1.12"]
+
+    for reply in blocked { remove(reply) }
+    run()
+    expect names_in("outbox")
+      == ["land.1.1.refusal", "land.1.11.receipt", "tax.1.11.receipt", "tax.1.12.refusal"]
+    expect take_all("refused") == ["another plot\n", "new\n"]
+  })
+}
+
+fn expect_run_fails(word: Str) {
+  result = run_command("run box")
+  expect result.exit_code == 1 and result.stdout == "" and result.stderr.contains(word)
+}

@@ -185,7 +185,14 @@ fn find_unstored(current: Turn, arrivals: [Arrival], span: Span) -> Position? {
   })?.position
 }
 
-fn receive_all(inbox: Folders, edit current: Turn, arrivals: [Arrival], edit outcome: Outcome) {
+// Adds to `cleared` the name of each message that it takes out of the spool.
+fn receive_all(
+  inbox: Folders,
+  edit current: Turn,
+  arrivals: [Arrival],
+  edit cleared: Set<Text>,
+  edit outcome: Outcome,
+) {
   proved require current.knows_what_is_held()
   claim current.memory.forgets_nothing_of((old current).memory)
   claim before Turn.receive_end_notice(_, _, spooled, position) {
@@ -213,20 +220,43 @@ fn receive_all(inbox: Folders, edit current: Turn, arrivals: [Arrival], edit out
       // Only an operator can take a notice back, so it waits for a message that would contradict
       // it.
       if find_unstored(current, arrivals, names.rest_of_series(arrival.position)) is none {
-        current.receive_end_notice(inbox, spooled, arrival.position)
+        _ = current.receive_end_notice(inbox, spooled, arrival.position)
       }
 
       continue
     }
 
-    current.receive(
+    is_cleared = current.receive(
       inbox, spooled, arrival.position, arrival.file_type,
     ) catch io.Error { reason: :changed, .. } {
       outcome.has_unfinished_file = true
+      false
     }
+
+    if is_cleared { cleared.add(arrival.name) }
+  }
+}
+
+// Syncs the spool. Returns the numbers of the messages that are still there, or that a power cut
+// could bring back.
+fn settle_spool(
+  inbox: Folders,
+  arrivals: [Arrival],
+  take cleared: Set<Text>,
+  edit outcome: Outcome,
+) -> Set<Position> {
+  if arrivals.is_empty() { return Set() }
+  inbox.sync(:spool) catch e {
+    outcome.report("{e}")
+    cleared.clear()
   }
 
-  if not arrivals.is_empty() { inbox.sync(:spool) }
+  var left = Set<Position>()
+  for arrival in arrivals {
+    if not arrival.is_end_notice and not cleared.has(arrival.name) { left.add(arrival.position) }
+  }
+
+  left
 }
 
 fn take_turn(
@@ -269,8 +299,12 @@ fn take_turn(
   var current = Turn.begin(inbox, sender, files.held, files.order)
 
   // What's stored is released even if the rest can't be. Collecting it may be what makes room.
-  receive_all(inbox, edit current, files.arrivals, edit outcome) catch e { outcome.report("{e}") }
-  current.release(inbox)
+  var cleared = Set<Text>()
+  receive_all(inbox, edit current, files.arrivals, edit cleared, edit outcome) catch e {
+    outcome.report("{e}")
+  }
+
+  current.release(inbox, settle_spool(inbox, files.arrivals, cleared, edit outcome))
   asked.update(inbox, sender, current.gaps(), current.memory.take_backs)
 }
 

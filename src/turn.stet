@@ -118,31 +118,41 @@ spec fn is_found_unchanged(name: Str) -> Bool {
   last Folders.still_has(_, checked) returned true and checked.name == name
 }
 
-// Judges a text that has come under a released number.
-fn Turn.is_reuse(self, spooled: Spooled, position: Position) -> Bool {
+// Judges a text that has come under a released number. That's still held if its release was cut
+// short.
+fn Turn.is_reuse(self, inbox: Folders, spooled: Spooled, position: Position) -> Bool {
   claim if succeeds {
     if @memory.fingerprints.get(position) is some(kept) {
       last Spooled.fingerprint(hashed) returned found
         and hashed.name == spooled.name
         and result == (found != kept)
+    } else if @held.has(position) {
+      last Folders.matches_held(_, compared, message) returned is_same
+        and compared.name == spooled.name
+        and message == @held_message(position)
+        and result == not is_same
     } else {
       result == @memory.reused.covers(names.series_of(position))
     }
   }
 
-  kept = @memory.fingerprints.get(position) else return @memory.is_series_reused(position)
-  spooled.fingerprint() != kept
+  if @memory.fingerprints.get(position) is some(kept) { return spooled.fingerprint() != kept }
+  if @held.has(position) {
+    return not inbox.matches_held(spooled, @held_message(position))
+  }
+
+  @memory.is_series_reused(position)
 }
 
 // Deals with a file in the spool. It's removed last, since it's the only record that a receipt is
-// owed. A file that has taken its place meanwhile is left for the next pass.
+// owed. Returns false if another file has taken its place, which is left for the next pass.
 pub fn Turn.receive(
   edit self,
   inbox: Folders,
   spooled: Spooled,
   position: Position,
   file_type: FileType,
-) {
+) -> Bool {
   proved require @knows_what_is_held()
   spec was_stored = (old @held).has(position) or (old @memory).released.covers(position)
   spec arrived = Message { sender: old @sender, position }
@@ -168,12 +178,17 @@ pub fn Turn.receive(
 
   claim if succeeds { has_replied_to(arrived) }
 
-  // A text that doesn't match its number's fingerprint gets no receipt, so it's never removed.
+  // A text that doesn't match its number's fingerprint, or else the held one, gets no receipt, so
+  // it's never removed.
   claim before Folders.write_receipt(_, _) {
     if (old @memory).fingerprints.get(position) is some(kept) {
       last Spooled.fingerprint(hashed) returned found
         and hashed.name == spooled.name
         and found == kept
+    } else if (old @held).has(position) {
+      last Folders.matches_held(_, compared, message) returned true
+        and compared.name == spooled.name
+        and message == (old self).held_message(position)
     } else {
       not ((old @memory).released.covers(position) and was_reused)
     }
@@ -202,7 +217,8 @@ pub fn Turn.receive(
   claim before Folders.save_memory(_, sender, saved) {
     sender == old @sender
       and saved.differs_only_in_reuse(old @memory)
-      and (old @memory).fingerprints.has(position)
+      and (old @memory).released.covers(position)
+      and ((old @memory).fingerprints.has(position) or (old @held).has(position))
       and Turn.is_reuse(position: position) returned true
       and every n: Int {
         saved.reused.covers(n) == ((old @memory).reused.covers(n) or n == series)
@@ -229,7 +245,7 @@ pub fn Turn.receive(
     :already_held if not inbox.matches_held(spooled, @held_message(position)) => {
       return refuse(inbox, spooled, message, :differs)
     }
-    :already_released if @is_reuse(spooled, position) => {
+    :already_released if @is_reuse(inbox, spooled, position) => {
       // The file is the only evidence of the reuse, until that's saved.
       if not @memory.is_series_reused(position) {
         @memory.record_reuse(position)
@@ -242,11 +258,16 @@ pub fn Turn.receive(
   }
 
   @steps.write_receipt(inbox, position)
-  if inbox.still_has(spooled) { inbox.remove_from_spool(spooled.name) }
+  remove_if_unchanged(inbox, spooled)
 }
 
 // Like `receive`, for an end notice. That's stored in the memory, and is never released.
-pub fn Turn.receive_end_notice(edit self, inbox: Folders, spooled: Spooled, position: Position) {
+pub fn Turn.receive_end_notice(
+  edit self,
+  inbox: Folders,
+  spooled: Spooled,
+  position: Position,
+) -> Bool {
   proved require @knows_what_is_held()
   spec arrived = Message { sender: old @sender, position, is_end_notice: true }
   claim before Folders.write_receipt(_, answered) {
@@ -292,14 +313,22 @@ pub fn Turn.receive_end_notice(edit self, inbox: Folders, spooled: Spooled, posi
   Log.line("stored {notice.name()}")
 
   inbox.write_receipt(notice)
-  if inbox.still_has(spooled) { inbox.remove_from_spool(spooled.name) }
+  remove_if_unchanged(inbox, spooled)
+}
+
+fn remove_if_unchanged(inbox: Folders, spooled: Spooled) -> Bool {
+  is_unchanged = inbox.still_has(spooled)
+  if is_unchanged { inbox.remove_from_spool(spooled.name) }
+  is_unchanged
 }
 
 // The file is moved last, since it's the only record that a refusal is owed.
-fn refuse(inbox: Folders, spooled: Spooled, message: Message, refusal: Refusal) {
+fn refuse(inbox: Folders, spooled: Spooled, message: Message, refusal: Refusal) -> Bool {
   inbox.write_refusal(message, refusal.reason)
-  if inbox.still_has(spooled) { inbox.set_aside(spooled.name) }
+  is_unchanged = inbox.still_has(spooled)
+  if is_unchanged { inbox.set_aside(spooled.name) }
   Log.line("refused {message.name()}: {refusal.reason}")
+  is_unchanged
 }
 
 pub fn Turn.waive(edit self, inbox: Folders, span: Span) {
@@ -373,7 +402,7 @@ pub fn Turn.reopen(take self, inbox: Folders, series: Series) {
   (take @steps).place_order(inbox, order)
 }
 
-// Reads those of these held messages that need a fingerprint.
+// Reads these held messages.
 fn Turn.take_fingerprints(
   self,
   inbox: Folders,
@@ -384,7 +413,7 @@ fn Turn.take_fingerprints(
   }
 
   var taken = Map<Position, Fingerprint>()
-  for position in @memory.needing_fingerprints(positions) {
+  for position in positions {
     taken[position] = inbox.fingerprint_held(@held_message(position))
   }
 
@@ -395,7 +424,9 @@ spec fn was_published(message: Message) -> Bool { Folders.publish(message: messa
 
 // Saving the memory is what commits a release. The collector can't see the message until both
 // records list it, and it's never staged again while either does.
-pub fn Turn.release(edit self, inbox: Folders) {
+//
+// The numbers that are `left` have a file in the spool, for a later pass to judge by a fingerprint.
+pub fn Turn.release(edit self, inbox: Folders, left: Set<Position>) {
   claim before Folders.stage(_, messages) {
     every message in messages { not (old @memory).released.covers(message.position) }
   }
@@ -455,7 +486,8 @@ pub fn Turn.release(edit self, inbox: Folders) {
   if due.is_empty() { return }
 
   uncommitted = due.filter(position => not @memory.released.has(position))
-  fingerprints = @take_fingerprints(inbox, uncommitted)
+  needed = @memory.needing_fingerprints(uncommitted) + due.filter(position => left.has(position))
+  fingerprints = @take_fingerprints(inbox, needed)
   @steps.stage(inbox, @held, uncommitted)
   @memory.record_release(due)
   @memory.record_fingerprints(fingerprints)
