@@ -2361,3 +2361,18 @@ fn expect_run_fails(word: Str) {
   result = run_command("run box")
   expect result.exit_code == 1 and result.stdout == "" and result.stderr.contains(word)
 }
+
+test "restoring another sender's record loses no message" with scenarios {
+  with_inbox(() => {
+    for n in 1..=14 { send("land.1.{n}") }
+    for n in 1..=11 { send("a.1.{n}") }
+    _ = exchange("a.1.13")
+    state = status()
+
+    folder = each(record_folders)
+    write_file("box/{folder}/a", read_file_bytes("box/{folder}/land") else panic("land has one"))
+    expect status() == state
+    expect log_of("run box") == "repaired the record of a in {folder}/\n"
+    expect exchange("a.1.12") == "a.1.12 a.1.13"
+  })
+}
