@@ -97,9 +97,9 @@ test "a sender that has no good record waits, and no other does" with scenarios 
     expect exchange("a.1.1") == "a.1.1"
     damaged = each(record_folders)
     write_file("box/{damaged}/a", "")
-    other_loss = each(Loss.removed, :folder_removed, :garbled)
+    other_loss = each(Loss.removed, :folder_removed, :garbled, :mixed_up)
     spoil(other_than(damaged), other_loss, [])
-    named = if other_loss is :garbled { "memory" } else { damaged }
+    named = if other_loss is :garbled | :mixed_up { "memory" } else { damaged }
     send("a.1.1 b.1.1")
     for expected in ["b.1.1", ""] {
       result = run_command("run box")
@@ -945,7 +945,18 @@ fn other_than(folder: Str) -> Text {
   if folder == "memory" { "mirror" } else { "memory" }
 }
 
-type Loss = removed | folder_removed | folder_remade | emptied | garbled | rolled_back
+type Loss = removed | folder_removed | folder_remade | emptied | garbled | rolled_back | mixed_up
+
+// Returns a good record of another sender, which has released all of `whole_order`.
+fn other_senders_record() -> List<u8> {
+  if read_file_bytes("other/memory/aa") is none {
+    expect run_command("init other").exit_code == 0
+    for id in whole_order { write_file("other/spool/aa.{id}", "") }
+    expect run_command("run other").exit_code == 0
+  }
+
+  read_file_bytes("other/memory/aa") else panic("that run saved it")
+}
 
 // Spoils sender a's record in this folder. `older` is what it once held.
 fn spoil(folder: Str, loss: Loss, older: [u8]) {
@@ -960,6 +971,7 @@ fn spoil(folder: Str, loss: Loss, older: [u8]) {
     :emptied => write_file(path, "")
     :garbled => write_file(path, "junk\n")
     :rolled_back => write_file(path, older)
+    :mixed_up => write_file(path, other_senders_record())
   }
 }
 
