@@ -32,6 +32,8 @@
 12. Types change nothing for a sender that uses none.
 13. A file that's found while its number is held only gets a receipt if its text matches, whatever
     fails or is killed.
+14. One record that's replaced by another sender's neither loses a message nor releases one twice,
+    so long as it names its sender. README.md gives the limit for one that doesn't.
 
 ## Other rules
 - A sender's name is 1 to 200 of `a-z`, `0-9`, `-` and `_`, and doesn't begin with `-`. A series
@@ -95,7 +97,8 @@
 - Restoring a copy that lists a release which a kill had cut short makes a take-back too late after
   all, if that was killed before it had saved the records. It's dropped, and nobody is told.
 - A repair is also logged after a kill between saving the two records, and for each sender on the
-  first pass over an inbox that has no mirror/ yet.
+  first pass over an inbox that has no mirror/ yet. None is logged for adding a sender's name to
+  its records. If that can't be saved, the sender waits.
 - A held message has no checksum, so one that's damaged on the disk is released as it is.
 - A pass remakes a lost memory/ or mirror/ without `init`, if the other is there. Otherwise only
   `init` makes folders. Without one of them the other commands fail, and a `watch` that's running

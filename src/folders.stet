@@ -4,7 +4,7 @@ import file_changes
 import file_details
 import io
 import sha256 { Sha256 }
-import ./memory { Fingerprint, Memory }
+import ./memory { Decoded, Fingerprint, Memory }
 import ./names { Message, Sender, TakeBack }
 import ./ranges { Ranges }
 import ./records { Record }
@@ -32,7 +32,11 @@ pub type Spooled { pub readonly name: Text, file: io.File, stat: io.Stat }
 pub type Finding = complete(Spooled) | being_written | not_a_file | gone
 
 // A sender's memory, and the places where its record is missing, damaged or older.
-pub data Loaded { memory: Memory, to_repair: List<Place> }
+pub data Loaded {
+  memory: Memory,
+  to_repair: List<Place>,
+  has_unnamed_record: Bool,  // An earlier build saved it, so any sender would believe it.
+}
 
 pub data DamagedMemory { path: Text }
 
@@ -132,9 +136,11 @@ fn Folders.read_record(self, place: Place, sender: Sender) -> Record {
   claim if succeeds {
     match result {
       :missing => io.Folder.read failed io.Error { reason: :missing, .. }
-      :damaged => any io.Folder.read(_, _) returned contents { Memory.decode(contents) is none }
-      :intact(found) => any io.Folder.read(_, _) returned contents {
-        Memory.decode(contents) == found
+      :damaged => any io.Folder.read(_, _) returned contents {
+        Memory.decode(contents, sender) is none
+      }
+      :intact(memory, is_named) => any io.Folder.read(_, _) returned contents {
+        Memory.decode(contents, sender) == Decoded { memory, is_named }
       }
     }
   }
@@ -145,7 +151,8 @@ fn Folders.read_record(self, place: Place, sender: Sender) -> Record {
     return :missing
   }
 
-  if Memory.decode(contents) is some(found) { :intact(found) } else { :damaged }
+  Decoded { memory, is_named } = Memory.decode(contents, sender) else return :damaged
+  :intact(memory, is_named)
 }
 
 pub fn Folders.load_memory(self, sender: Sender) -> Loaded {
@@ -155,6 +162,7 @@ pub fn Folders.load_memory(self, sender: Sender) -> Loaded {
       and records.recover(first, second) == result.memory
       and result.to_repair.is_empty()
         == (first.is_up_to_date(result.memory) and second.is_up_to_date(result.memory))
+      and result.has_unnamed_record == (first is :intact(_, false) or second is :intact(_, false))
   }
 
   first = @read_record(:memory, sender)
@@ -167,7 +175,8 @@ pub fn Folders.load_memory(self, sender: Sender) -> Loaded {
   var to_repair = List<Place>()
   if not first.is_up_to_date(memory) { to_repair.push(:memory) }
   if not second.is_up_to_date(memory) { to_repair.push(:mirror) }
-  Loaded { memory, to_repair }
+  has_unnamed_record = first is :intact(_, false) or second is :intact(_, false)
+  Loaded { memory, to_repair, has_unnamed_record }
 }
 
 pub fn Folders.save_memory(self, sender: Sender, remembered: Memory) {
@@ -179,10 +188,10 @@ pub fn Folders.save_memory(self, sender: Sender, remembered: Memory) {
 
   claim before io.Folder.save(_, path, contents) {
     record_places.any(place => path == record_path(place, sender))
-      and contents == remembered.encode()
+      and contents == remembered.encode(sender)
   }
 
-  contents = remembered.encode()
+  contents = remembered.encode(sender)
   for place in record_places { @top.save(record_path(place, sender), contents) }
 }
 

@@ -2388,3 +2388,49 @@ test "restoring another sender's record loses no message" with scenarios {
     expect exchange("a.1.12") == "a.1.12 a.1.13"
   })
 }
+
+// These say that 1.1-1.8 were released, and not whose they were.
+fn write_unnamed_records(sender: Str) {
+  unnamed = codec.from_hex("9dac1a1e837fa8d4adfab26060a102241ff4610800") else panic("that's hex")
+  for folder in record_folders { write_file("box/{folder}/{sender}", unnamed) }
+}
+
+test "records that name no sender get their names in the first pass, with no repair logged"
+    with scenarios {
+  with_inbox(() => {
+    for sender in ["a", "b"] { write_unnamed_records(sender) }
+    before = all_files()
+    expect status() == "released a 1.1-1.8\nreleased b 1.1-1.8\n" and all_files() == before
+    expect log_of("run box") == ""
+
+    // Sender b has had nothing new to save, but a copy of its record is now told from c's.
+    expect exchange("c.1.1") == "c.1.1"
+    copied = read_file_bytes("box/{each(record_folders)}/b") else panic("b has records")
+    write_file("box/{each(record_folders)}/c", copied)
+    expect exchange("c.1.1 c.1.2") == "c.1.2"
+  })
+}
+
+test "whatever fails as records get their names, the next pass finishes that" with scenarios {
+  with_inbox(() => {
+    write_unnamed_records("a")
+    unnamed = record_in("memory")
+    _ = simulate(() => run_command("run box"))
+    run()
+    power_loss()
+    expect record_in("memory") == record_in("mirror") and record_in("memory") != unnamed
+    expect exchange("a.1.8 a.1.9") == "a.1.9"
+  })
+}
+
+test "a sender whose only record is another's waits, and loses nothing" with scenarios {
+  with_inbox(() => {
+    _ = exchange("a.1.2")
+    folder = each(record_folders)
+    spoil(folder, :mixed_up, [])
+    send("a.1.1")
+    expect_to_fail("run box", "is damaged")
+    remove("{folder}/a")
+    expect exchange("") == "a.1.1 a.1.2"
+  })
+}

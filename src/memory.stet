@@ -389,13 +389,20 @@ data Saved {
   reused: List<Span> = [],
   take_backs: Size = 0,
   oldest_trusted: Size = 0,
+  sender: Text? = none,  // Earlier builds didn't save this.
 }
 
 Saved is Bytes { is_saved = true }
 
+// A record that doesn't name its sender has to be taken on trust.
+pub data Decoded { memory: Memory, is_named: Bool }
+
 // A flipped bit could make the receiver forget a release, so the bytes begin with their checksum.
-pub fn Memory.encode(self) -> List<u8> {
-  claim Memory.decode(result) == self
+pub fn Memory.encode(self, sender: Sender) -> List<u8> {
+  claim Memory.decode(result, sender) == Decoded { memory: self, is_named: true }
+
+  // It's never taken for another sender's.
+  claim every other: Sender { other == sender or Memory.decode(result, other) is none }
 
   body = bytes.encode(Saved {
     released: @released.spans,
@@ -405,20 +412,22 @@ pub fn Memory.encode(self) -> List<u8> {
     reused: @reused.spans,
     take_backs: @take_backs,
     oldest_trusted: @oldest_trusted,
+    sender,
   })
 
   concat([crc.crc32c(0, body).be_bytes(), body])
 }
 
-// Returns none if the bytes are damaged.
-pub fn Memory.decode(contents: [u8]) -> Memory? {
+// Returns none if the bytes are damaged, or are another sender's record.
+pub fn Memory.decode(contents: [u8], sender: Sender) -> Decoded? {
   checksum = try contents.be32(0)
   body = contents[4..]
   if crc.crc32c(0, body) != checksum { return none }
   saved = try bytes.try_decode<Saved>(body)
+  if saved.sender is some(named) and named != sender { return none }
   released = Ranges.of(saved.released)
   if not saved.fingerprints.all((position, _) => released.has(position)) { return none }
-  Memory {
+  memory = Memory {
     released,
     waived: Ranges.of(saved.waived),
     unused: Ranges.of(saved.unused),
@@ -427,4 +436,6 @@ pub fn Memory.decode(contents: [u8]) -> Memory? {
     take_backs: saved.take_backs,
     oldest_trusted: saved.oldest_trusted,
   }
+
+  Decoded { memory, is_named: saved.sender is not none }
 }

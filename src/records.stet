@@ -2,17 +2,19 @@
 import ./memory { Memory }
 import ./names { Position }
 
-pub type Record = intact(Memory) | missing | damaged
+pub type Record = intact(Memory, is_named: Bool) | missing | damaged
 
 spec fn Record.contents(self) -> Memory {
-  if self is :intact(memory) { memory } else { Memory.new() }
+  if self is :intact(memory, _) { memory } else { Memory.new() }
 }
 
 // Returns all that either record remembers, or none if there's no telling what was saved.
 pub fn recover(first: Record, second: Record) -> Memory? {
   // Damage is never taken for a new sender, and one good record is enough.
   claim (result is not none)
-    == (first is :intact(_) or second is :intact(_) or first is :missing and second is :missing)
+    == (first is :intact(_, _)
+      or second is :intact(_, _)
+      or first is :missing and second is :missing)
 
   spec in_first = first.contents()
   spec in_second = second.contents()
@@ -27,10 +29,10 @@ pub fn recover(first: Record, second: Record) -> Memory? {
   }
 
   match (first, second) {
-    (:intact(one), :intact(other)) if one.overrules(other) => copy one
-    (:intact(one), :intact(other)) if other.overrules(one) => copy other
-    (:intact(one), :intact(other)) => one.merged(other)
-    (:intact(only), _) | (_, :intact(only)) => copy only
+    (:intact(one, _), :intact(other, _)) if one.overrules(other) => copy one
+    (:intact(one, _), :intact(other, _)) if other.overrules(one) => copy other
+    (:intact(one, _), :intact(other, _)) => one.merged(other)
+    (:intact(only, _), _) | (_, :intact(only, _)) => copy only
     (:missing, :missing) => Memory.new()
     else => none
   }
@@ -41,7 +43,7 @@ pub fn Record.is_up_to_date(self, memory: Memory) -> Bool {
   claim result == (self is not :damaged and @contents() == memory)
 
   match self {
-    :intact(saved) => saved == memory
+    :intact(saved, _) => saved == memory
     :missing => memory == Memory.new()
     :damaged => false
   }
