@@ -1,5 +1,6 @@
 // These tests run the real main on a simulated machine.
 import codec
+import file_details
 import io
 import sim
 import tasks
@@ -2432,5 +2433,21 @@ test "a sender whose only record is another's waits, and loses nothing" with sce
     expect_to_fail("run box", "is damaged")
     remove("{folder}/a")
     expect exchange("") == "a.1.1 a.1.2"
+  })
+}
+
+// The commands run as root, which is user 0.
+fn give_to(user: Int, path: Str) {
+  main_host().run_function(() => {
+    file_details.set_metadata(io.Folder.open_to_edit("box"), path, user: user)
+  })
+}
+
+test "a pass by root stores nothing in another user's inbox" with scenarios {
+  with_inbox(() => {
+    for place in folders.Place.all { give_to(1234, place.name) }
+    send("a.1.2")
+    result = run_command("run box")
+    expect names_in("held").is_empty() and result.exit_code == 1
   })
 }
