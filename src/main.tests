@@ -2451,3 +2451,68 @@ test "a pass by root stores nothing in another user's inbox" with scenarios {
     expect names_in("held").is_empty() and result.exit_code == 1
   })
 }
+
+const changing_commands: List<Text> = [
+  "init box",
+  "run box",
+  "watch box",
+  "waive box a 1.1",
+  "reject box a 1.2",
+  "reopen box a 1",
+]
+
+fn wrong_user(owner: Int) -> Text { "belongs to user {owner}, so run this as that user" }
+
+// Leaves work for each command, and whatever a run that's cut short leaves to be tidied.
+fn leave_work_undone() {
+  _ = exchange("a.1.2 a.1.3.end")
+  send("b.1.1 b.1.3 notes.txt")
+  _ = simulate(() => run_command("run box"))
+  remove("mirror")
+}
+
+test "whatever is left to do, a command by anyone but the owner of held/ changes nothing"
+    with scenarios {
+  with_inbox(() => {
+    leave_work_undone()
+    state = status()
+    give_to(1234, "held")
+    before = all_files()
+    for command in changing_commands {
+      process = start_command(command)
+      expect process.wait_for_exit(1m) == 1 and process.stderr().contains(wrong_user(1234))
+      expect all_files() == before and not has_folder("mirror")
+    }
+
+    expect status() == state
+  })
+}
+
+test "watch stops once its inbox is handed to another user" with scenarios {
+  with_inbox(() => {
+    watching = start_command("watch box")
+    wait(1s)
+    give_to(1234, "held")
+    send("a.1.1")
+    before = all_files()
+    expect watching.wait_for_exit(1m) == 1 and watching.stderr().contains(wrong_user(1234))
+    expect all_files() == before
+  })
+}
+
+test "only held/ says whose an inbox is" with scenarios {
+  with_inbox(() => {
+    give_to(1234, each("", "spool", "memory", "mirror", "collection", "outbox", "refused"))
+    expect run_command("init box").exit_code == 0 and exchange("a.1.1") == "a.1.1"
+  })
+}
+
+test "anyone may make a new inbox, and it's then theirs alone" with scenarios {
+  with_inbox(() => {
+    main_host().edit_disk(disk => disk.user = 1234)
+    for command in ["init own", "init own", "run own"] { expect log_of(command) == "" }
+    expect_to_fail("run box", wrong_user(0))
+    main_host().edit_disk(disk => disk.user = 0)
+    expect_to_fail("run own", wrong_user(1234))
+  })
+}
