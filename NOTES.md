@@ -34,6 +34,7 @@
     fails or is killed.
 14. One record that's replaced by another sender's neither loses a message nor releases one twice,
     so long as it names its sender. README.md gives the limit for one that doesn't.
+15. A command run by the wrong user changes nothing.
 
 ## Other rules
 - A sender's name is 1 to 200 of `a-z`, `0-9`, `-` and `_`, and doesn't begin with `-`. A series
@@ -90,7 +91,8 @@
 - A file that can't be read or stored stays in the spool, and `watch` tries it again within 10
   seconds. If it can't be stored, its sender's later files wait too.
 - A record that can't be read, as for its permissions or a disk error, isn't taken for a damaged
-  one, since it may be the better of the two. Its sender waits. Remove it, and it's repaired.
+  one, since it may be the better of the two. Its sender waits. If its owner or permissions are
+  wrong, mend those. Otherwise remove it, and it's repaired, but never remove both.
 - If each record has something that the other lacks, both are kept. So restoring a copy can bring
   back a waiver or an end notice that a kill had cut short. But a record from before a take-back
   has no say about ends, and none at all if that take-back found a release in progress.
@@ -103,6 +105,9 @@
 - A pass remakes a lost memory/ or mirror/ without `init`, if the other is there. Otherwise only
   `init` makes folders. Without one of them the other commands fail, and a `watch` that's running
   keeps trying, unless it has lost the spool.
+- An inbox with no held/ has no owner, so whoever remakes that folder by `init` becomes the owner.
+- A user who can't read the inbox's top folder is only told that access is denied, and not whose it
+  is. A wrong command line exits with 2, whoever runs it.
 - Senders take turns one at a time, so a long backlog from one delays the others while it's stored.
 - What's stored, released, refused, waived, rejected, reopened or repaired is logged on standard
   error. After a kill, a release or a take-back may be logged twice.

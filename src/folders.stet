@@ -4,6 +4,7 @@ import file_changes
 import file_details
 import io
 import sha256 { Sha256 }
+import unix { Process }
 import ./memory { Decoded, Fingerprint, Memory }
 import ./names { Message, Sender, TakeBack }
 import ./ranges { Ranges }
@@ -46,14 +47,39 @@ pub DamagedMemory is Shown {
   }
 }
 
+pub data WrongUser { inbox: Text, owner: Int }
+
+pub WrongUser is Shown {
+  fn text(self) -> LogLine {
+    "{@inbox} belongs to user {@owner}, so run this as that user"
+  }
+}
+
+// Even root is turned away, since the owner may be unable to link or read another user's files.
+fn check_owner(top: io.Folder) {
+  held = file_details.metadata_in(top, "held") else fail top.error("held", :missing)
+  if held.user != Process.user() { fail WrongUser { inbox: top.name, owner: held.user } }
+}
+
 // Only `init` calls this. If a run made the folders that it didn't find, an inbox that had lost
 // both folders of records would look like a new one, and old messages would be released again.
 pub fn create(path: Path) {
   top = io.Folder.open_or_create(path)
+
+  // This comes first, so that if two users make the same inbox at once, one makes all of it.
+  if not top.exists("held") { top.make_folders("held") }
+  check_owner(top)
   for place in Place.all { top.make_folders(place.name) }
 }
 
+// The owner is checked under the lock, since the inbox may change hands while this waits for it.
 pub fn Folders.open(path: Path) -> Folders {
+  inbox = Folders.open_as_any_user(path)
+  check_owner(inbox.top)
+  inbox
+}
+
+pub fn Folders.open_as_any_user(path: Path) -> Folders {
   top = io.Folder.open_to_edit(path)
   lock = top.lock()
   Folders { top, lock }

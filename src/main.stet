@@ -59,11 +59,14 @@ claim never uses take_backs.finish except [Turn.begin]
 // The claims on `Turn.receive` say when a series counts as reused.
 claim never uses Memory.record_reuse except [Turn.receive]
 
+// Only `status`, which changes nothing, can open another user's inbox.
+claim never uses Folders.open_as_any_user except [Folders.open, receiver.status]
+
 // There's no other way to change a file.
 claim never uses files except [
   files.read,
   folders.create,
-  Folders.open,
+  Folders.open_as_any_user,
   folders.open_and_tidy,
   Folders.remake_record_folder,
   Folders.settle,
@@ -174,7 +177,7 @@ fn perform(command: Command) -> u8 {
     }
     :status(folder) => {
       // The lock is dropped before printing, so that a slow reader can't hold up the receiver.
-      (report, outcome) = receiver.status(Folders.open(folder.path()))
+      (report, outcome) = receiver.status(folder.path())
       io.write_stdout(report)
       exit_code(outcome)
     }

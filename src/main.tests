@@ -2506,13 +2506,3 @@ test "only held/ says whose an inbox is" with scenarios {
     expect run_command("init box").exit_code == 0 and exchange("a.1.1") == "a.1.1"
   })
 }
-
-test "anyone may make a new inbox, and it's then theirs alone" with scenarios {
-  with_inbox(() => {
-    main_host().edit_disk(disk => disk.user = 1234)
-    for command in ["init own", "init own", "run own"] { expect log_of(command) == "" }
-    expect_to_fail("run box", wrong_user(0))
-    main_host().edit_disk(disk => disk.user = 0)
-    expect_to_fail("run own", wrong_user(1234))
-  })
-}

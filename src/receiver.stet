@@ -409,9 +409,10 @@ fn Files.describe(self, memory: Memory, sender: Sender) -> Text {
 }
 
 // Describes every sender whose memory can be read, and changes nothing.
-pub fn status(inbox: Folders) -> (Text, Outcome) {
-  claim never uses files except [files.read, Folders.settle]
+pub fn status(path: Path) -> (Text, Outcome) {
+  claim never uses files except [files.read, Folders.open_as_any_user, Folders.settle]
 
+  inbox = Folders.open_as_any_user(path)
   var report = "", outcome = Outcome {}
   for sender, files in survey(inbox).senders {
     loaded = inbox.load_memory(sender) catch e {

@@ -2,6 +2,7 @@
 //
 // No signal is handled, since it's safe to kill the receiver at any moment.
 import file_watch { TreeWatch }
+import io
 import system
 import tasks
 import unix
@@ -19,7 +20,7 @@ const idle_with_unfinished_file = 1s
 // The lock has no queue, so this is when other commands get it, however busy the spool is.
 const rest_between_passes = 100ms
 
-// Runs until it's killed, or fails if it can't start or the spool is removed.
+// Runs until it's killed. Fails if it can't start, the spool is removed or the inbox changes hands.
 pub fn watch(path: Path, remind_after: Duration) {
   folders.open_and_tidy(path).settle()
 
@@ -27,7 +28,7 @@ pub fn watch(path: Path, remind_after: Duration) {
   var spool = file_watch.watch_tree_filtered("{path}/spool", [], is_unwatched)
   var asked = Requests.new(remind_after)
   loop {
-    outcome = receiver.pass(Folders.open(path), edit asked) catch e {
+    outcome = receiver.pass(Folders.open(path), edit asked) catch io.Error(e) {
       Log.line("inbox: {e}")
       Outcome { has_failed: true }
     }

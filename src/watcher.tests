@@ -2,9 +2,10 @@
 import file_details
 import io
 import system { Disks, FakeDisk, FakeLog }
-import unix { FakeWatch }
+import unix { FakeProcess, FakeWatch, Process }
 
 with Fs, Disk, Disks, FileInfo, FileControl = FakeDisk.new(),
+  Process = FakeProcess.new(),
   Watch = FakeWatch.new(),
   Log = FakeLog.new()
 
