@@ -2506,3 +2506,29 @@ test "only held/ says whose an inbox is" with scenarios {
     expect run_command("init box").exit_code == 0 and exchange("a.1.1") == "a.1.1"
   })
 }
+
+// Plays a scene while `watch` can't make a pass.
+fn between_passes(watching: scenarios.HostProcess, scene: fn()) {
+  watching.signal(:stop)
+  scene()
+  watching.signal(:cont)
+  wait(11s)
+}
+
+test "watch corrects a request that a run wrote, though its own was for the same gaps"
+    with scenarios {
+  with_inbox(() => {
+    send("a.1.1 a.1.3")
+    watching = start_command("watch box")
+    wait(1s)
+    between_passes(watching, () => {
+      _ = exchange("a.1.5")
+      expect read_file("box/outbox/a.request") == "missing a 1.2\nmissing a 1.4\n"
+      send("a.1.4")
+    })
+
+    expect names_in("spool").is_empty()
+    expect read_file("box/outbox/a.request") == "missing a 1.2\n"
+    watching.signal(:kill)
+  })
+}
