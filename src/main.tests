@@ -2532,3 +2532,59 @@ test "watch corrects a request that a run wrote, though its own was for the same
     watching.signal(:kill)
   })
 }
+
+type Errand = run | waive | reject
+type Timing = before_errand | after_errand | not_at_all
+
+// Each round has the next two numbers. A waiver names the first, and a reject the second.
+data Meanwhile { arrivals: [Timing; 2], errand: Errand, is_mailed: Bool }
+
+fn Meanwhile.send_all(self, first: Int, timing: Timing) {
+  for at, arrival in @arrivals {
+    if arrival == timing { send("a.1.{first + at}") }
+  }
+}
+
+test "whatever other commands do between watch's passes, an unsent request lists just the gaps" (
+  rounds: [Meanwhile; 6],
+) with scenarios {
+  with_inbox(() => {
+    send("a.1.2")
+    watching = start_command("watch box --remind 1h")
+    wait(1s)
+    for at, round in rounds {
+      first = 3 + 2 * at
+      between_passes(watching, () => {
+        round.send_all(first, :before_errand)
+        match round.errand {
+          :run => run()
+          :waive => _ = waive("a 1.{first}")
+          :reject => _ = run_command("reject box a 1.{first + 1}")
+        }
+
+        if round.is_mailed { _ = replies() }
+        round.send_all(first, :after_errand)
+      })
+
+      gaps = status().lines().filter(line => line.starts_with("missing"))
+      if read_file("box/outbox/a.request") is some(request) { expect request.lines() == gaps }
+    }
+
+    // Once it's sent, it isn't repeated.
+    _ = replies()
+    wait(1m)
+    expect replies().is_empty()
+    watching.signal(:kill)
+  })
+}
+
+test "whatever fails, a request doesn't outlast all else that's known of its sender"
+    with scenarios {
+  with_inbox(() => {
+    send("a.1.3.end")
+    _ = simulate(() => run_command("run box"))
+    _ = take_all("spool")
+    run()
+    expect names_in("outbox").has("a.request") == status().contains("missing")
+  })
+}
