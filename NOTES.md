@@ -86,8 +86,11 @@
 - An awaited message that's stuck in the spool isn't given up. A waiver that covers it fails, and an
   end notice that it would contradict waits. To waive it, move it out of the spool first.
 - `run`, `waive`, `reject` and `reopen` write a request for every sender that has a gap. `watch`
-  does so when it starts, when the gaps change, after a take-back, and for a reminder, which may be
-  10 seconds late. An unsent request is removed once the gaps are closed.
+  does so when it starts, when the gaps aren't those that it last asked for, after a take-back, when
+  an unsent request lists other gaps, and for a reminder, which may be 10 seconds late. It can't
+  tell that another command's request was sent, so it may repeat that once.
+- After a pass that succeeds, an unsent request lists exactly its sender's gaps. It's removed if
+  there are none.
 - A file that can't be read or stored stays in the spool, and `watch` tries it again within 10
   seconds. If it can't be stored, its sender's later files wait too.
 - A record that can't be read, as for its permissions or a disk error, isn't taken for a damaged

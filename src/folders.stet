@@ -317,13 +317,27 @@ pub fn Folders.revoke_receipt(self, message: Message) {
 
 fn request_path(sender: Sender) -> Text { "outbox/{sender}.request" }
 
+fn request_text(sender: Sender, gaps: Ranges) -> Text {
+  gaps.spans.map(span => "missing {sender} {names.span_text(span)}\n").join("")
+}
+
 pub fn Folders.write_request(self, sender: Sender, gaps: Ranges) {
   claim if succeeds {
     io.Folder.save(path: request_path(sender), durable: true) returned _
   }
 
-  lines = gaps.spans.map(span => "missing {sender} {names.span_text(span)}\n")
-  @top.save(request_path(sender), lines.join(""))
+  @top.save(request_path(sender), request_text(sender, gaps))
+}
+
+// Returns true if there's an unsent request that doesn't list just these gaps.
+pub fn Folders.has_stale_request(self, sender: Sender, gaps: Ranges) -> Bool {
+  unsent = @top.read(request_path(sender)) catch io.Error { reason: :missing, .. } { return false }
+  unsent != request_text(sender, gaps).bytes
+}
+
+// Returns the senders that have an unsent request.
+pub fn Folders.list_requested(self) -> List<Sender> {
+  @top.list_names("outbox").filter_map(name => Sender.of(try name.strip_suffix(".request")))
 }
 
 // Takes back a request that hasn't been sent yet.

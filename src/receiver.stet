@@ -3,7 +3,7 @@ import io
 import ./folders { Folders, Spooled }
 import ./memory { Held, Memory }
 import ./names { FileType, Message, Position, Sender, Series, TakeBack }
-import ./ranges { Span }
+import ./ranges { Ranges, Span }
 import ./requests { Requests }
 import ./turn { Turn }
 
@@ -308,6 +308,13 @@ fn take_turn(
   asked.update(inbox, sender, current.gaps(), current.memory.take_backs)
 }
 
+// A sender that gets no turn has no gaps, but a pass that failed may have asked it for some.
+fn withdraw_other_requests(inbox: Folders, found: Survey, edit asked: Requests) {
+  for sender in inbox.list_requested() {
+    if not found.senders.has(sender) { asked.update(inbox, sender, Ranges.new(), 0) }
+  }
+}
+
 // A failure ends only the turn of the sender that it's about.
 pub fn pass(inbox: Folders, edit asked: Requests) -> Outcome {
   claim survey failed _
@@ -331,6 +338,7 @@ pub fn pass(inbox: Folders, edit asked: Requests) -> Outcome {
     }
   }
 
+  withdraw_other_requests(inbox, found, edit asked) catch e { outcome.report("{e}") }
   for name in found.strays {
     if pick_up(inbox, name, edit outcome) is none { continue }
     set_aside(inbox, name, "its name isn't SENDER.SERIES.NUMBER", edit outcome)

@@ -14,12 +14,13 @@ pub fn Requests.new(remind_after: Duration) -> Requests { Requests { remind_afte
 
 pub fn Requests.update(edit self, inbox: Folders, sender: Sender, gaps: Ranges, take_backs: Size) {
   // Gaps are asked for, unless this process has already asked for just those since the last
-  // take-back.
+  // take-back, and no other request is waiting to be sent.
   claim if succeeds and not gaps.spans.is_empty() {
     Folders.write_request(_, sender, gaps) returned _
       or (old @latest).get(sender) is some(last)
         and last.gaps == gaps
         and last.take_backs == take_backs
+        and Folders.has_stale_request(_, sender, gaps) returned false
   }
 
   claim if succeeds and gaps.spans.is_empty() { Folders.withdraw_request(_, sender) returned _ }
@@ -40,7 +41,8 @@ pub fn Requests.update(edit self, inbox: Folders, sender: Sender, gaps: Ranges, 
   if @latest.get(sender) is some(last)
       and last.gaps == gaps
       and last.take_backs == take_backs
-      and now - last.written < @remind_after {
+      and now - last.written < @remind_after
+      and not inbox.has_stale_request(sender, gaps) {
     return
   }
 
