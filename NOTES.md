@@ -1,9 +1,7 @@
 # Notes
 
 ## Open questions
-- **Is the same text under another type a repeat?** Here it is, since the type is only carried
-  along. So once tax.1.3.xml is stored, the same text as tax.1.3.pdf or tax.1.3 gets a receipt and
-  is dropped, and the collector gets the .xml. To change a held message's type, reject it first.
+None.
 
 ## Rules that must always hold
 1. No message is released twice, even if the collector has already removed it, or one of its
@@ -42,6 +40,9 @@
 - A message's name may end with one type: `.xml`, `.json`, `.pdf` or `.asice`. An end notice has
   none. The type stays on the file, in collection/ or refused/, and is left out of replies,
   requests, ranges, `status` and the log. Nothing checks it against the text.
+- The same text under another type is a repeat, and the type that was stored first stands. So once
+  tax.1.3.xml is stored, the same text as tax.1.3.pdf or tax.1.3 gets a receipt and is dropped. To
+  change a held message's type, reject it first.
 - If one pass finds several files for a number, it takes them in the order of their names.
 - A sender declares a restart by a new series, which waits for the old one's end. That's a gap until
   the sender says where it ended, or an operator waives it.
