@@ -55,8 +55,16 @@ pub WrongUser is Shown {
   }
 }
 
+spec fn is_run_by_owner() -> Bool {
+  any file_details.metadata_in(_, path) returned found {
+    path == "held" and found is some(held) and Process.user returned held.user
+  }
+}
+
 // Even root is turned away, since the owner may be unable to link or read another user's files.
 fn check_owner(top: io.Folder) {
+  claim if succeeds { is_run_by_owner() }
+
   held = file_details.metadata_in(top, "held") else fail top.error("held", :missing)
   if held.user != Process.user() { fail WrongUser { inbox: top.name, owner: held.user } }
 }
@@ -64,6 +72,10 @@ fn check_owner(top: io.Folder) {
 // Only `init` calls this. If a run made the folders that it didn't find, an inbox that had lost
 // both folders of records would look like a new one, and old messages would be released again.
 pub fn create(path: Path) {
+  claim before io.Folder.make_folders(_, name) {
+    is_run_by_owner() or name == "held" and io.Folder.exists(path: "held") returned false
+  }
+
   top = io.Folder.open_or_create(path)
 
   // This comes first, so that if two users make the same inbox at once, one makes all of it.
@@ -74,6 +86,8 @@ pub fn create(path: Path) {
 
 // The owner is checked under the lock, since the inbox may change hands while this waits for it.
 pub fn Folders.open(path: Path) -> Folders {
+  claim if succeeds { is_run_by_owner() }
+
   inbox = Folders.open_as_any_user(path)
   check_owner(inbox.top)
   inbox
@@ -87,6 +101,8 @@ pub fn Folders.open_as_any_user(path: Path) -> Folders {
 
 // Also removes the half-written files that a killed run left.
 pub fn open_and_tidy(path: Path) -> Folders {
+  claim before file_changes.remove_temps(_) { Folders.open returned _ }
+
   inbox = Folders.open(path)
   for place in [Place.held, :memory, :mirror, :outbox] {
     if not inbox.needs_remaking(place) { _ = file_changes.remove_temps("{path}/{place.name}") }
@@ -326,11 +342,19 @@ pub fn Folders.write_request(self, sender: Sender, gaps: Ranges) {
     io.Folder.save(path: request_path(sender), durable: true) returned _
   }
 
+  claim before io.Folder.save(_, _, contents) { contents == request_text(sender, gaps).bytes }
+
   @top.save(request_path(sender), request_text(sender, gaps))
 }
 
 // Returns true if there's an unsent request that doesn't list just these gaps.
 pub fn Folders.has_stale_request(self, sender: Sender, gaps: Ranges) -> Bool {
+  claim before io.Folder.read(_, path) { path == request_path(sender) }
+  claim if succeeds and not result {
+    io.Folder.read failed io.Error { reason: :missing, .. }
+      or any io.Folder.read(_, _) returned unsent { unsent == request_text(sender, gaps).bytes }
+  }
+
   unsent = @top.read(request_path(sender)) catch io.Error { reason: :missing, .. } { return false }
   unsent != request_text(sender, gaps).bytes
 }

@@ -5,7 +5,7 @@ import ./memory { Held, Memory }
 import ./names { FileType, Message, Position, Sender, Series, TakeBack }
 import ./ranges { Ranges, Span }
 import ./requests { Requests }
-import ./turn { Turn }
+import ./turn { Turn, has_left_spool }
 
 // What a pass had to leave for a later one.
 pub data Outcome { has_failed: Bool = false, has_unfinished_file: Bool = false }
@@ -195,6 +195,7 @@ fn receive_all(
 ) {
   proved require current.knows_what_is_held()
   claim current.memory.forgets_nothing_of((old current).memory)
+  claim every name in cleared { (old cleared).has(name) or has_left_spool(name) }
   claim before Turn.receive_end_notice(_, _, spooled, position) {
     any arrival in arrivals {
       arrival.name == spooled.name and arrival.position == position and arrival.is_end_notice
@@ -214,6 +215,8 @@ fn receive_all(
       other.is_end_notice
         or current.memory.skips(other.position) == (old current).memory.skips(other.position)
     }
+
+    invariant every name in cleared { (old cleared).has(name) or has_left_spool(name) }
 
     spooled = pick_up(inbox, arrival.name, edit outcome) else continue
     if arrival.is_end_notice {
@@ -245,6 +248,12 @@ fn settle_spool(
   take cleared: Set<Text>,
   edit outcome: Outcome,
 ) -> Set<Position> {
+  claim every arrival in arrivals {
+    arrival.is_end_notice
+      or result.has(arrival.position)
+      or (old cleared).has(arrival.name) and Folders.sync(place: :spool) returned _
+  }
+
   if arrivals.is_empty() { return Set() }
   inbox.sync(:spool) catch e {
     outcome.report("{e}")
@@ -280,6 +289,16 @@ fn take_turn(
   claim before Folders.save_memory(_, saved_for, saved) {
     saved_for == sender and last Folders.load_memory(_, _) returned loaded and every n: Position {
       if files.has_in_spool(n) { saved.skips_as(loaded.memory, files.order, n) }
+    }
+  }
+
+  // Its number stays held until it has left the spool, or there's a fingerprint to judge it by.
+  claim before Folders.remove_held(_, message) {
+    last Folders.save_memory(_, _, saved) returned _ and every arrival in files.arrivals {
+      if arrival.position == message.position and not arrival.is_end_notice {
+        saved.fingerprints.has(message.position)
+          or has_left_spool(arrival.name) and Folders.sync(place: :spool) returned _
+      }
     }
   }
 
@@ -333,6 +352,10 @@ pub fn pass(inbox: Folders, edit asked: Requests) -> Outcome {
   inbox.remake_record_folder()
   var outcome = Outcome {}
   for sender, files in found.senders {
+    invariant every other: Sender {
+      if _rest.has(other) { take_turn(sender: other) never called }
+    }
+
     take_turn(inbox, sender, files, edit asked, edit outcome) catch e {
       outcome.report("{sender} has to wait: {e}")
     }

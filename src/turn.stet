@@ -115,6 +115,10 @@ spec fn has_replied_to(message: Message) -> Bool {
     or Folders.write_refusal(message: message) returned _
 }
 
+pub spec fn has_left_spool(name: Str) -> Bool {
+  Folders.remove_from_spool(name: name) returned _ or Folders.set_aside(name: name) returned _
+}
+
 spec fn is_found_unchanged(name: Str) -> Bool {
   last Folders.still_has(_, checked) returned true and checked.name == name
 }
@@ -178,6 +182,7 @@ pub fn Turn.receive(
   }
 
   claim if succeeds { has_replied_to(arrived) }
+  claim if succeeds and result { has_left_spool(spooled.name) }
 
   // A text that doesn't match its number's fingerprint, or else the held one, gets no receipt, so
   // it's never removed.
@@ -410,7 +415,7 @@ fn Turn.take_fingerprints(
   positions: [Position],
 ) -> Map<Position, Fingerprint> {
   claim if succeeds {
-    every position, _ in result { positions.has(position) }
+    every n: Position { result.has(n) == positions.has(n) }
   }
 
   var taken = Map<Position, Fingerprint>()
@@ -475,6 +480,13 @@ pub fn Turn.release(edit self, inbox: Folders, left: Set<Position>) {
   }
 
   claim before Folders.remove_held(_, message) { last Folders.publish(message: message) returned _ }
+
+  // A file that's left can always be judged, by the held text or else by its fingerprint.
+  claim before Folders.remove_held(_, message) {
+    last Folders.save_memory(_, _, saved) returned _
+      and (saved.fingerprints.has(message.position) or not left.has(message.position))
+  }
+
   claim every n: Int {
     if @memory.released.covers(n) { (old @memory).released.covers(n) or (old @held).has(n) }
   }
@@ -492,6 +504,7 @@ pub fn Turn.release(edit self, inbox: Folders, left: Set<Position>) {
   @steps.stage(inbox, @held, uncommitted)
   @memory.record_release(due)
   @memory.record_fingerprints(fingerprints)
+  prove every n in due { @memory.fingerprints.has(n) or not left.has(n) }
   prove every n in due { @memory.is_settled_before(n) }
   prove @steps.known.allows_releases(@memory)
   prove @steps.known.allows_skips(@memory)
@@ -500,6 +513,7 @@ pub fn Turn.release(edit self, inbox: Folders, left: Set<Position>) {
 
   for at, position in due {
     invariant @steps.known.is_saved and identical(@memory, committed)
+    invariant @steps.known.holds_just(@held)
     invariant every n: Position {
       @held.has(n) == ((old @held).has(n) and not due[..at].has(n))
     }
