@@ -1,7 +1,10 @@
 # Notes
 
 ## Open questions
-None.
+- **Should a refusal withdraw an unsent receipt for an earlier text of that number?** Here it
+  doesn't, since that text is stored. So after the ticket's cases, outbox/ still has the
+  tax.1.12.receipt that `old` got in the first run. The ticket's "no receipt" is taken to mean that
+  `new` gets none.
 
 ## Rules that must always hold
 1. No message is released twice, even if the collector has already removed it, or one of its

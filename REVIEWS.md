@@ -1,4 +1,6 @@
 # Reviews
+Since these reviews, bugs 1 and 2 and gaps 3, 7 and 14 have been fixed, gap 12 has been made a rule,
+and the advice in gap 15 has been changed.
 
 ## 2027-01-09, of 18cbebe
 Tried on the built program:

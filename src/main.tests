@@ -2344,7 +2344,7 @@ test "the ticket's cases: a folder blocks a refusal and a receipt" with scenario
 
     write_file("box/spool/tax.1.12", "old\n")
     expect_run_logs("released")
-    _ = replies()
+    _ = replies()  // So any receipt for tax.1.12 below would be for the new text.
 
     write_file("box/spool/tax.1.11", "return 11\n")
     write_file("box/spool/tax.1.12", "new\n")
