@@ -1,102 +1,93 @@
 # Notes
 
-## Open questions
-- **Should a refusal withdraw an unsent receipt for an earlier text of that number?** Here it
-  doesn't, since that text is stored. So after the ticket's cases, outbox/ still has the
-  tax.1.12.receipt that `old` got in the first run. The ticket's "no receipt" is taken to mean that
-  `new` gets none.
-
 ## Rules that must always hold
-1. No message is released twice, even if the collector has already removed it, or one of its
-   sender's two records is lost, damaged or rolled back.
-2. A receipt is written only for a message that's durably stored, so a message with a receipt is
+1. Each sender's messages are released in its order, whatever is taken back, and none is released
+   twice, even if the collector has already removed it.
+2. No message passes a gap, until that gap is filled or explicitly waived, which only the `waive`
+   command does. A gap holds back only its own sender, and nothing is held that has no gap before
+   it.
+3. A receipt is written only for a message that's durably stored, so a message with a receipt is
    held or has been released, unless `reject` took it back.
-3. Each sender's messages are released in its order, whatever is taken back. None passes a gap,
-   until that gap is filled or explicitly waived, which only the `waive` command does.
-4. A gap holds back only its own sender, and nothing is held that has no gap before it.
-5. Whenever the receiver is killed, its next run finishes the releases, receipts, refusals,
+4. A text that doesn't match its number's fingerprint, or the text that's held under that number
+   when it's found, never gets a receipt, is never released and is never thrown away, whatever fails
+   or is killed. The one accepted limit is a text that replaces a true repeat in the spool, in the
+   instant between checking that repeat and removing it.
+5. A message reaches the collector with the type that it came with, or with none if it had none,
+   through any kill or power cut.
+6. Whenever the receiver is killed, its next run finishes the releases, receipts, refusals,
    requests and take-backs that it owed.
-6. No message is shown to the collector until both records list it, whatever is killed or loses
+7. No message is shown to the collector until both records list it, whatever is killed or loses
    power, even during a repair.
-7. A text that doesn't match its number's fingerprint never gets a receipt, is never released and is
-   never thrown away. The one accepted limit is a text that replaces a true repeat in the spool, in
-   the instant between checking that repeat and removing it.
-8. Only `reject` and `reopen` take anything back, and only what they name. Its text is kept, its
-   sender is told, and it only returns if it arrives again, through any kill, power cut or one
-   spoiled record. While it still stands, no refusal says that it was taken back.
-9. Releases, waivers, fingerprints and reused series are never taken back. A release counts from
-   when it's committed, even if the collector hasn't seen it.
-10. One spoiled record neither brings back an end that was taken back, nor loses one that was
-    accepted since.
-11. A message reaches the collector with the type that it came with, or with none if it had none,
-    through any kill or power cut.
-12. Types change nothing for a sender that uses none.
-13. A file that's found while its number is held only gets a receipt if its text matches, whatever
-    fails or is killed.
-14. One record that's replaced by another sender's neither loses a message nor releases one twice,
-    so long as it names its sender. README.md gives the limit for one that doesn't.
-15. A command run by the wrong user changes nothing.
+8. One spoiled record does no harm, whether it's lost, damaged, rolled back or replaced by one that
+   names another sender. No message is lost or released twice, no end that was taken back returns,
+   and none that was accepted since is lost.
+9. Only `reject` and `reopen` take anything back, and only what they name, which is never a release,
+   a waiver, a fingerprint or a reused series. Its text is kept, its sender is told, and it only
+   returns if it arrives again, through any kill, power cut or one spoiled record. While it still
+   stands, no refusal says that it was taken back.
+10. A command run by the wrong user changes nothing.
 
 ## Other rules
+### Names
 - A sender's name is 1 to 200 of `a-z`, `0-9`, `-` and `_`, and doesn't begin with `-`. A series
   goes up to 999,999 and a number to 999,999,999,999. Leading zeros make no difference.
-- A message's name may end with one type: `.xml`, `.json`, `.pdf` or `.asice`. An end notice has
-  none. The type stays on the file, in collection/ or refused/, and is left out of replies,
-  requests, ranges, `status` and the log. Nothing checks it against the text.
-- The same text under another type is a repeat, and the type that was stored first stands. So once
-  tax.1.3.xml is stored, the same text as tax.1.3.pdf or tax.1.3 gets a receipt and is dropped. To
-  change a held message's type, reject it first.
-- If one pass finds several files for a number, it takes them in the order of their names.
-- A sender declares a restart by a new series, which waits for the old one's end. That's a gap until
-  the sender says where it ended, or an operator waives it.
-- Every sender starts at 1.1. For one that joins later, or skips a series, waive the gap.
-- A file with any other name, or anything that isn't a regular file, is moved to refused/ with no
-  reply. A name that's taken there gets `~2`, `~3` and so on. Nothing empties that folder.
+- Anything in the spool that isn't a regular file is treated like a file with a wrong name.
+- The log leaves out a message's type. To change a held message's type, reject it first.
+
+### Arrivals
+- A pass takes a sender's arrivals in the order of their numbers, and several files for one number
+  in the order of their names. So one with no fingerprint gets a receipt if only a higher number
+  shows the reuse.
+- A file that's still open for writing is left for later, and so is one that replaces a file that's
+  being dealt with.
+- A file that can't be read or stored stays in the spool, and `watch` tries it again within 10
+  seconds. If it can't be stored, its sender's later files wait too.
+- A message is refused if it comes after its waiver, is past its series' end, or differs from the
+  held one of that number. An end notice is refused if it isn't empty, or if it contradicts a
+  message or an earlier notice.
 - After a power cut, a refused file may be kept twice.
-- A message that comes after its waiver is refused and kept, since releasing it would break the
-  order.
-- So is one that's past its series' end, or that differs from the held one of that number. An end
-  notice is refused if it isn't empty, or if it contradicts a message or an earlier notice.
-- `reject` takes back all that's held in its range or none of it, even if it's killed. It leaves an
-  end notice in that range alone. `reopen` keeps nothing in refused/, since a notice has no text.
-- A file that a killed run left in the spool counts as a new arrival, even after a take-back.
-- Numbers that were waived stay waived when their series is reopened, so nothing waits for them.
-- If a take-back can't be finished, as on a full disk, it still counts. Its sender waits, and passes
-  fail, until it can be.
-- A `reject` or `reopen` that fails may still repair its sender's records, and finish a take-back
-  that was cut short.
-- A new receipt doesn't withdraw the unsent refusal of a take-back, so both may be in the outbox. A
-  later refusal under the same name replaces it.
-- The collector must leave hidden names alone. If it removes one after a kill, that message is
-  logged as released and never shown, though it has a receipt.
-- Copies get the receiver's umask, whatever the permissions were in the spool.
-- A repeat gets another receipt, unless its series is reused and it has no fingerprint.
+
+### Fingerprints
 - The first ten releases of a series are counted with those that have no fingerprint, and without
-  waived numbers. A different text under a number that's only held doesn't make its series reused.
+  waived numbers.
 - A fingerprint that's taken for a file left in the spool is kept for good, and also judges whatever
   comes under that number later. If the spool can't be synced, every file found there counts as
   left.
+- A different text under a number that's only held doesn't make its series reused.
 - A message whose release was cut short is still held. Until it leaves held/, an arrival is judged
   by that text, as if by a fingerprint.
+
+### Replies
+- A repeat gets another receipt, unless its series is reused and it has no fingerprint.
 - Refusing an arrival doesn't withdraw an unsent receipt for an earlier text of that number.
-- A pass takes a sender's arrivals in the order of their numbers, so one with no fingerprint gets a
-  receipt if only a higher number shows the reuse.
-- A file that's still open for writing is left for later. Linux only tells that to the file's owner
-  or to root.
-- A file that replaces one that's being dealt with is left for the next pass. That can be missed
-  once the first one's reply is there, since Linux can't check a name and remove it in one step.
-- Only what's missing can be waived, so not a number beyond the sender's latest. A waiver first
-  takes in the spool. It can be repeated, but not taken back.
-- An awaited message that's stuck in the spool isn't given up. A waiver that covers it fails, and an
-  end notice that it would contradict waits. To waive it, move it out of the spool first.
+- A new receipt doesn't withdraw the unsent refusal of a take-back, so both may be in the outbox. A
+  later refusal under the same name replaces it.
 - `run`, `waive`, `reject` and `reopen` write a request for every sender that has a gap. `watch`
   does so when it starts, when the gaps aren't those that it last asked for, after a take-back, when
   an unsent request lists other gaps, and for a reminder, which may be 10 seconds late. It can't
   tell that another command's request was sent, so it may repeat that once.
 - After a pass that succeeds, an unsent request lists exactly its sender's gaps. It's removed if
   there are none.
-- A file that can't be read or stored stays in the spool, and `watch` tries it again within 10
-  seconds. If it can't be stored, its sender's later files wait too.
+
+### Gaps and waivers
+- Every sender starts at 1.1. For one that joins later, or skips a series, waive the gap.
+- Only what's missing can be waived, so not a number beyond the sender's latest. A waiver first
+  takes in the spool, and can be repeated.
+- An awaited message that's stuck in the spool isn't given up. A waiver that covers it fails, and an
+  end notice that it would contradict waits. To waive it, move it out of the spool first.
+
+### Take-backs
+- A release makes a take-back too late from when it's committed, even if the collector hasn't seen
+  it.
+- `reject` takes back all that's held in its range or none of it, even if it's killed. It leaves an
+  end notice in that range alone. `reopen` keeps nothing in refused/, since a notice has no text.
+- Numbers that were waived stay waived when their series is reopened, so nothing waits for them.
+- If a take-back can't be finished, as on a full disk, it still counts. Its sender waits, and passes
+  fail, until it can be.
+- A `reject` or `reopen` that fails may still repair its sender's records, and finish a take-back
+  that was cut short.
+
+### Records
 - A record that can't be read, as for its permissions or a disk error, isn't taken for a damaged
   one, since it may be the better of the two. Its sender waits. If its owner or permissions are
   wrong, mend those. Otherwise remove it, and it's repaired, but never remove both.
@@ -108,13 +99,23 @@
 - A repair is also logged after a kill between saving the two records, and for each sender on the
   first pass over an inbox that has no mirror/ yet. None is logged for adding a sender's name to
   its records. If that can't be saved, the sender waits.
-- A held message has no checksum, so one that's damaged on the disk is released as it is.
+
+### Folders and owners
 - A pass remakes a lost memory/ or mirror/ without `init`, if the other is there. Otherwise only
   `init` makes folders. Without one of them the other commands fail, and a `watch` that's running
   keeps trying, unless it has lost the spool.
 - An inbox with no held/ has no owner, so whoever remakes that folder by `init` becomes the owner.
 - A user who can't read the inbox's top folder is only told that access is denied, and not whose it
   is. A wrong command line exits with 2, whoever runs it.
-- Senders take turns one at a time, so a long backlog from one delays the others while it's stored.
+
+### The log
 - What's stored, released, refused, waived, rejected, reopened or repaired is logged on standard
   error. After a kill, a release or a take-back may be logged twice.
+
+### Limits
+- Linux only tells a file's owner or root that it's open for writing.
+- A file with a wrong name is moved to refused/ with no reply. Nothing empties that folder.
+- If the collector removes a hidden name after a kill, that message is logged as released and never
+  shown, though it has a receipt.
+- A held message has no checksum, so one that's damaged on the disk is released as it is.
+- Senders take turns one at a time, so a long backlog from one delays the others while it's stored.
