@@ -23,7 +23,20 @@ fn send(messages: Str) {
   }
 }
 
-fn run() { expect run_command("run box").exit_code == 0 }
+// Runs a command that should print nothing and exit with this code, and returns its log.
+fn log_of(command: Str, exit_code: Int = 0) -> Text {
+  result = run_command(command)
+  expect result.exit_code == exit_code and result.stdout == ""
+  result.stderr
+}
+
+fn run(exit_code: Int = 0) { _ = log_of("run box", exit_code) }
+
+fn expect_to_fail_and_change_nothing(command: Str, reason: Str) {
+  before = all_files()
+  expect log_of(command, exit_code: 1).contains(reason)
+  expect all_files() == before
+}
 
 fn waive(what: Str) -> Int { run_command("waive box {what}").exit_code }
 
@@ -103,8 +116,7 @@ test "a sender that has no good record waits, and no other does" with scenarios 
     named = if other_loss is :garbled | :mixed_up { "memory" } else { damaged }
     send("a.1.1 b.1.1")
     for expected in ["b.1.1", ""] {
-      result = run_command("run box")
-      expect result.exit_code == 1 and result.stderr.contains("\"box/{named}/a\" is damaged")
+      expect log_of("run box", exit_code: 1).contains("\"box/{named}/a\" is damaged")
       expect collect() == expected and names_in("spool") == ["a.1.1"]
     }
   })
@@ -116,7 +128,8 @@ test "an inbox that has lost both folders of records doesn't start afresh" with 
     for folder in record_folders { remove(folder) }
     send("a.1.1")
     for _ in 0..2 {
-      expect run_command("run box").exit_code == 1 and collect() == ""
+      run(exit_code: 1)
+      expect collect() == ""
     }
   })
 }
@@ -143,7 +156,7 @@ test "a message that can't be stored gets no receipt" with scenarios {
   with_inbox(() => {
     send("a.1.1")
     set_disk_fault(each(:full, :error))
-    expect run_command("run box").exit_code == 1
+    run(exit_code: 1)
     expect replies().is_empty() and names_in("spool") == ["a.1.1"]
   })
 }
@@ -276,7 +289,7 @@ test "a file that can't be set aside stays in the spool, and fails the run" with
   with_inbox(() => {
     send("notes.txt a.1.1")
     main_host().edit_disk(disk => disk.denied = ["box/refused/notes.txt"])
-    expect run_command("run box").exit_code == 1
+    run(exit_code: 1)
     expect collect() == "a.1.1" and names_in("spool") == ["notes.txt"]
   })
 }
@@ -297,7 +310,7 @@ test "a file that can't be read doesn't stop its sender's others" with scenarios
   with_inbox(() => {
     send("a.1.1 a.1.2 a.1.3")
     main_host().edit_disk(disk => disk.denied = ["box/spool/a.1.2"])
-    expect run_command("run box").exit_code == 1
+    run(exit_code: 1)
     expect collect() == "a.1.1"
     expect replies() == ["received a.1.1", "received a.1.3", "missing a 1.2"]
   })
@@ -360,8 +373,7 @@ test "only what's missing can be waived" with scenarios {
   with_inbox(() => {
     expect exchange("a.1.1 a.1.4") == "a.1.1"
     what = each("a 1.1-1.3", "a 1.2-1.4", "a 1.5", "b 1.1")
-    result = run_command("waive box {what}")
-    expect result.exit_code == 1 and result.stderr.contains("isn't missing all of")
+    expect log_of("waive box {what}", exit_code: 1).contains("isn't missing all of")
     expect exchange("a.1.2 a.1.3 a.1.5 b.1.1") == "a.1.2 a.1.3 a.1.4 a.1.5 b.1.1"
   })
 }
@@ -676,7 +688,7 @@ test "a message that doesn't fit on the disk doesn't hold back those before it" 
     send("a.1.1 a.1.2.end a.2.1")
     write_file("box/spool/a.2.2", "x".repeat(200_000))
     main_host().edit_disk(disk => disk.free_bytes = 100_000)
-    expect run_command("run box").exit_code == 1
+    run(exit_code: 1)
     expect collect() == "a.1.1 a.2.1" and names_in("spool") == ["a.2.2"]
     expect replies() == ["received a.1.1", "received a.1.2.end", "received a.2.1"]
   })
@@ -776,12 +788,11 @@ test "a message that's stuck in the spool isn't waived" with scenarios {
   with_inbox(() => {
     _ = exchange("a.1.4")
     send_two_obstructed(each(Obstacle.all))
-    result = run_command("waive box a 1.3")
+    expect log_of("waive box a 1.3", exit_code: 1).contains(`"a.1.3" is still in the spool`)
     remove_obstacles()
     send("a.1.1")
     run()
     expect names_in("refused").is_empty() and take_all("collection").size == 4
-    expect result.exit_code == 1 and result.stderr.contains(`"a.1.3" is still in the spool`)
   })
 }
 
@@ -789,7 +800,7 @@ test "a message that's stuck in the spool isn't cut off by an end notice" with s
   with_inbox(() => {
     send("a.1.1 a.1.3.end a.2.1")
     send_two_obstructed(each(Obstacle.all))
-    expect run_command("run box").exit_code == 1
+    run(exit_code: 1)
     remove_obstacles()
     run()
     expect names_in("refused") == ["a.1.3.end"] and take_all("collection").size == 3
@@ -990,9 +1001,8 @@ test "a record that's lost, damaged or older is repaired, and nothing is release
     _ = replies()
     spoil(folder, each(Loss.all), older)
     send("a.1.1 a.1.2")
-    result = run_command("run box")
+    expect log_of("run box").contains("repaired the record of a in {folder}/")
     expect collect() == "" and replies() == ["received a.1.1", "received a.1.2"]
-    expect result.exit_code == 0 and result.stderr.contains("repaired the record of a in {folder}/")
     expect status() == "released a 1.1-1.2\n"
   })
 }
@@ -1043,8 +1053,8 @@ test "status shows the true state until the repair, which forgets nothing" with 
     expect status() == true_state and (all_files(), has_folder(folder)) == before
 
     // Nothing has arrived, and the repaired record is then all that's left.
-    expect run_command("run box").stderr.contains("repaired the record of a")
-    expect run_command("run box").stderr == ""
+    expect log_of("run box").contains("repaired the record of a")
+    expect log_of("run box") == ""
     remove(other_than(folder))
     expect status() == true_state
   })
@@ -1072,7 +1082,8 @@ test "a record that can't be read isn't overwritten from an older one" with scen
     spoil(other_than(folder), :rolled_back, older)
     send("a.1.2 b.1.1")
     main_host().edit_disk(disk => disk.denied = ["box/{folder}/a"])
-    expect run_command("run box").exit_code == 1 and collect() == "b.1.1"
+    run(exit_code: 1)
+    expect collect() == "b.1.1"
     remove_obstacles()
     expect exchange("") == "" and status() == "released a 1.1-1.2\nreleased b 1.1\n"
   })
@@ -1138,7 +1149,7 @@ test "whatever fails, a restored copy that's ahead of the other record loses no 
     // This leaves what a kill between the two saves would. Then the first record is lost.
     send("a.1.2")
     main_host().edit_disk(disk => disk.denied = ["box/collection/a.000001.000000000002"])
-    expect run_command("run box").exit_code == 1
+    run(exit_code: 1)
     remove_obstacles()
     spoil("mirror", :rolled_back, older)
     ahead = record_in("memory")
@@ -1231,7 +1242,7 @@ test "the ticket's cases: a damaged record, a reused number, and then a new seri
 
     write_file("box/memory/tax", "junk\n")
     for n in [1, 12, 13] { write_file("box/spool/tax.1.{n}", "return {n}\n") }
-    expect_run_logs("repaired")
+    expect log_of("run box").contains("repaired")
     expect collect() == "return 13\n"
 
     write_file("box/memory/tax", "")
@@ -1240,17 +1251,17 @@ test "the ticket's cases: a damaged record, a reused number, and then a new seri
     write_file("box/spool/tax.1.10", "a new text\n")
     write_file("box/spool/tax.1.14", "return 14\n")
     write_file("box/spool/land.1.1", "plot 1\n")
-    expect_run_logs("refused")
+    expect log_of("run box").contains("refused")
     expect collect() == "return 14\n" and take_all("refused") == ["a new text\n"]
 
     write_file("box/memory/tax", "junk\n")
     write_file("box/spool/tax.1.12", "another new text\n")
-    expect_run_logs("refused")
+    expect log_of("run box").contains("refused")
     expect take_all("refused") == ["another new text\n"]
 
     send("tax.1.15.end")
     write_file("box/spool/tax.2.1", "a new text\n")
-    expect_run_logs("released")
+    expect log_of("run box").contains("released")
     expect status().lines() == [
       "released land 1.1",
       "released tax 1.1-1.14",
@@ -1259,11 +1270,6 @@ test "the ticket's cases: a damaged record, a reused number, and then a new seri
       "reused tax 1",
     ]
   })
-}
-
-fn expect_run_logs(word: Str) {
-  result = run_command("run box")
-  expect result.exit_code == 0 and result.stdout == "" and result.stderr.contains(word)
 }
 
 test "in a reused series, held numbers, waivers and end notices are treated as in any other"
@@ -1353,21 +1359,6 @@ fn taken_back(name: Str) -> Text {
   "refused {name}: an operator took it back, so its receipt no longer stands"
 }
 
-// Runs a command that should succeed, and returns its log.
-fn log_of(command: Str) -> Text {
-  result = run_command(command)
-  expect result.exit_code == 0 and result.stdout == ""
-  result.stderr
-}
-
-// Runs a command that should fail, and change no file.
-fn expect_to_fail(command: Str, reason: Str) {
-  before = all_files()
-  result = run_command(command)
-  expect result.exit_code == 1 and result.stdout == "" and result.stderr.contains(reason)
-  expect all_files() == before
-}
-
 test "reject takes back what's held in its range, and nothing else" with scenarios {
   with_inbox(() => {
     _ = exchange("a.1.2 a.1.4 a.1.6 a.1.7.end a.2.1 b.1.4")
@@ -1417,9 +1408,9 @@ test "a reject that's too late or finds nothing held changes nothing" with scena
   with_inbox(() => {
     _ = exchange("a.1.1 a.1.3")
     send("a.1.2 a.1.4 b.1.2 notes.txt")
-    expect_to_fail("reject box a {each("1.1", "1.1-1.3")}", "too late")
+    expect_to_fail_and_change_nothing("reject box a {each("1.1", "1.1-1.3")}", "too late")
     for what in ["a 1.2", "a 1.4-2.end", "b 1.2"] {
-      expect_to_fail("reject box {what}", "has no held message")
+      expect_to_fail_and_change_nothing("reject box {what}", "has no held message")
     }
   })
 }
@@ -1528,8 +1519,13 @@ test "a reopen that's too late or finds no end changes nothing" with scenarios {
     _ = exchange("a.1.2.end a.1.1 a.2.1.end a.3.1 b.2.1")
     expect waive("b 1.1-1.end") == 0
     send("a.3.2.end c.1.1.end")
-    for series in [1, 2] { expect_to_fail("reopen box a {series}", "too late") }
-    for what in ["a 3", "b 1", "c 1"] { expect_to_fail("reopen box {what}", "has no end notice") }
+    for series in [1, 2] {
+      expect_to_fail_and_change_nothing("reopen box a {series}", "too late")
+    }
+
+    for what in ["a 3", "b 1", "c 1"] {
+      expect_to_fail_and_change_nothing("reopen box {what}", "has no end notice")
+    }
   })
 }
 
@@ -1601,18 +1597,17 @@ test "the ticket's cases: two stray messages, a wrong end notice, and two that a
     with scenarios {
   with_inbox(() => {
     send("tax.1.1 tax.1.2 tax.1.4000000 tax.1.3.end tax.2.1 land.1.1 land.1.2.end txa.1.7")
-    expect_run_logs("refused")
+    expect log_of("run box").contains("refused")
     expect log_of("reject box txa 1.7").contains("rejected")
     send("tax.1.3.end")
     expect log_of("reject box tax 1.100-1.end").contains("released")
-    expect_to_fail("reopen box tax 1", "too late")
+    expect_to_fail_and_change_nothing("reopen box tax 1", "too late")
     send("land.1.2 land.2.1")
     expect log_of("reopen box land 1").contains("reopened")
 
     send("land.1.3")
     write_file("box/memory/land", "junk\n")
-    result = run_command("reject box land 1.2-2.1")
-    expect result.exit_code == 1 and result.stdout == "" and result.stderr.contains("too late")
+    expect log_of("reject box land 1.2-2.1", exit_code: 1).contains("too late")
     expect status().lines() == [
       "released land 1.1-1.2",
       "missing land 1.3-1.end",
@@ -1646,7 +1641,7 @@ fn lose_half_saved_release(messages: Str, first_due: Str) -> List<u8> {
   older = record_in("mirror")
   send(messages)
   main_host().edit_disk(disk => disk.denied = ["box/collection/{first_due}"])
-  expect run_command("run box").exit_code == 1
+  run(exit_code: 1)
   remove_obstacles()
   spoil("mirror", :rolled_back, older)
   ahead = record_in("memory")
@@ -1777,7 +1772,7 @@ fn Desk.release(edit self) -> Text {
 fn try_take_back(command: Str, reason_to_fail: Str?, mishap: Mishap?) -> Bool {
   before = status()
   if reason_to_fail is some(reason) {
-    expect_to_fail(command, reason)
+    expect_to_fail_and_change_nothing(command, reason)
     return false
   }
 
@@ -1960,19 +1955,19 @@ fn take_named(folder: Str) -> List<Text> {
 test "the ticket's cases: mixed types, four wrong names and a rejected PDF" with scenarios {
   with_inbox(() => {
     send("tax.1.1.xml tax.1.2 tax.1.4.pdf land.1.1.asice land.1.2.json")
-    expect_run_logs("released")
+    expect log_of("run box").contains("released")
     waiting = "released land 1.1-1.2\nreleased tax 1.1-1.2\nmissing tax 1.3\nheld tax 1.4\n"
     expect status() == waiting
 
     send("tax.1.3.tmp tax.1.3.XML tax.1.3.xml.pdf")
     write_file("box/spool/tax.1.3.end.xml", "")
-    expect_run_logs("refused")
+    expect log_of("run box").contains("refused")
     expect status() == waiting
 
     send("tax.1.3.xml")
     expect log_of("reject box tax 1.4").contains("rejected")
     send("tax.1.4.end tax.2.1.pdf")
-    expect_run_logs("released")
+    expect log_of("run box").contains("released")
     expect status().lines() == [
       "released land 1.1-1.2",
       "released tax 1.1-1.3",
@@ -2214,7 +2209,7 @@ test "a different text that's left in the spool as its number is released is ref
     write_file("box/spool/a.1.12", "new")
     hitch = each(Hitch.all)
     with_hitch(hitch, "a.1.12", () => {
-      expect run_command("run box").exit_code == if hitch is :being_written { 0 } else { 1 }
+      run(exit_code: if hitch is :being_written { 0 } else { 1 })
     })
 
     expect collect() == "a.1.11 old" and names_in("spool") == ["a.1.12"]
@@ -2234,7 +2229,7 @@ test "a message that's released before its receipt gets that later, even in a re
     _ = (replies(), take_all("refused"))
 
     send("a.1.11")
-    with_hitch(:no_reply, "a.1.11", () => { expect run_command("run box").exit_code == 1 })
+    with_hitch(:no_reply, "a.1.11", () => run(exit_code: 1))
     expect collect() == "a.1.11"
     run()
     expect replies() == ["received a.1.11"] and names_in("refused").is_empty()
@@ -2330,7 +2325,7 @@ test "whatever fails, a file that's found while its number is held is judged by 
 test "a file that's left in the spool costs the record just one fingerprint" with scenarios {
   with_inbox(() => {
     send(List.filled_by(40, n => "a.1.{n + 1}").join(" "))
-    with_hitch(:no_reply, "a.1.40", () => { expect run_command("run box").exit_code == 1 })
+    with_hitch(:no_reply, "a.1.40", () => run(exit_code: 1))
     expect take_all("collection").size == 40 and record_in("memory").size < 300
   })
 }
@@ -2343,7 +2338,7 @@ test "the ticket's cases: a folder blocks a refusal and a receipt" with scenario
     }
 
     write_file("box/spool/tax.1.12", "old\n")
-    expect_run_logs("released")
+    expect log_of("run box").contains("released")
     _ = replies()  // So any receipt for tax.1.12 below would be for the new text.
 
     write_file("box/spool/tax.1.11", "return 11\n")
@@ -2352,13 +2347,13 @@ test "the ticket's cases: a folder blocks a refusal and a receipt" with scenario
     write_file("box/spool/land.1.11", "plot 11\n")
     blocked = ["outbox/tax.1.12.refusal", "outbox/land.1.11.receipt"]
     for reply in blocked { write_file("box/{reply}/block", "") }
-    expect_run_fails("released")
+    expect log_of("run box", exit_code: 1).contains("released")
     state = "released land 1.1-1.11\nreused land 1\nreleased tax 1.1-1.12\n"
     expect status() == state
 
-    expect_run_fails("refusal")
+    expect log_of("run box", exit_code: 1).contains("refusal")
     for record in ["memory/land", "mirror/tax"] { write_file("box/{record}", "junk\n") }
-    expect_run_fails("receipt")
+    expect log_of("run box", exit_code: 1).contains("receipt")
     expect status() == state + "reused tax 1\n"
     expect names_in("spool") == ["land.1.11", "tax.1.12"]
 
@@ -2368,11 +2363,6 @@ test "the ticket's cases: a folder blocks a refusal and a receipt" with scenario
       == ["land.1.1.refusal", "land.1.11.receipt", "tax.1.11.receipt", "tax.1.12.refusal"]
     expect take_all("refused") == ["another plot\n", "new\n"]
   })
-}
-
-fn expect_run_fails(word: Str) {
-  result = run_command("run box")
-  expect result.exit_code == 1 and result.stdout == "" and result.stderr.contains(word)
 }
 
 test "restoring another sender's record loses no message" with scenarios {
@@ -2430,7 +2420,7 @@ test "a sender whose only record is another's waits, and loses nothing" with sce
     folder = each(record_folders)
     spoil(folder, :mixed_up, [])
     send("a.1.1")
-    expect_to_fail("run box", "is damaged")
+    expect_to_fail_and_change_nothing("run box", "is damaged")
     remove("{folder}/a")
     expect exchange("") == "a.1.1 a.1.2"
   })
@@ -2447,8 +2437,8 @@ test "a pass by root stores nothing in another user's inbox" with scenarios {
   with_inbox(() => {
     for place in folders.Place.all { give_to(1234, place.name) }
     send("a.1.2")
-    result = run_command("run box")
-    expect names_in("held").is_empty() and result.exit_code == 1
+    run(exit_code: 1)
+    expect names_in("held").is_empty()
   })
 }
 
