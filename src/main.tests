@@ -220,21 +220,31 @@ test "whatever fails, the next run writes the receipts that are owed" with scena
   })
 }
 
+// Repeats the test for each file operation of `work`, which must have fewer than `limit`. The work
+// is paused there for `meanwhile`, whose result is none if the work had ended by then.
+fn at_each_file_operation<A, B>(
+  limit: Int,
+  work: concurrent fn() -> A,
+  meanwhile: concurrent fn() -> B,
+) -> (A, B?) {
+  operation = each(1..=limit)
+  results = sim.pause_at_file_operation(operation, 1m, work, _ => meanwhile())
+  if operation == limit { expect results.1 is none }  // So no operation was left out.
+  results
+}
+
 test "a collector and a sender can act at any point in a run" with scenarios {
   with_inbox(() => {
     send_three()
-    operation = each(1..=250)
-    (result, early) = sim.pause_at_file_operation(
-      operation,
-      1m,
+    (result, early) = at_each_file_operation(
+      250,
       () => run_command("run box"),
-      _ => {
+      () => {
         send(three_messages)
         take_all("collection")
       },
     )
 
-    if operation == 250 { expect early is none }  // So no operation was left out.
     expect result.exit_code == 0
     run()
     expect ((early else []) + take_all("collection")).join(" ") == three_messages
@@ -321,15 +331,12 @@ test "a file that's rewritten at any point in a run is stored whole" with scenar
     before = "x".repeat(20_000)
     after = "y".repeat(30_000)
     write_file("box/spool/a.1.1", before)
-    operation = each(1..=150)
-    (_, rewrite) = sim.pause_at_file_operation(
-      operation,
-      1m,
+    _ = at_each_file_operation(
+      150,
       () => run_command("run box"),
-      _ => write_file("box/spool/a.1.1", after),
+      () => { write_file("box/spool/a.1.1", after) },
     )
 
-    if operation == 150 { expect rewrite is none }  // So no operation was left out.
     run()
     released = collect()
     expect released == before or released == after
@@ -823,19 +830,16 @@ fn rewrite_in_place(name: Str, text: Str) {
 test "a text that replaces a message before its receipt isn't removed unread" with scenarios {
   with_inbox(() => {
     write_file("box/spool/a.1.2", "first")
-    operation = each(1..=120)
-    (_, is_replaced) = sim.pause_at_file_operation(
-      operation,
-      1m,
+    (_, is_replaced) = at_each_file_operation(
+      120,
       () => run_command("run box"),
-      _ => {
+      () => {
         if not names_in("outbox").is_empty() { return false }
         send_by_rename("a.1.2", "second")
         true
       },
     )
 
-    if operation == 120 { expect is_replaced is none }  // So no operation was left out.
     if is_replaced != true { return }
     run()
     kept = (exchange("a.1.1"), take_all("refused").join(" "))
@@ -862,12 +866,10 @@ test "a file that replaces one with no reply yet is judged by its own text" with
     case = each(Replacement.all)
     is_in_place = each(false, true)
     write_file("box/spool/{case.file}", case.first)
-    operation = each(1..=200)
-    (_, is_replaced) = sim.pause_at_file_operation(
-      operation,
-      1m,
+    (_, is_replaced) = at_each_file_operation(
+      200,
       () => run_command("run box"),
-      _ => {
+      () => {
         if names_in("outbox").any(name => name.starts_with(case.file)) { return false }
         if is_in_place {
           rewrite_in_place(case.file, case.second)
@@ -879,7 +881,6 @@ test "a file that replaces one with no reply yet is judged by its own text" with
       },
     )
 
-    if operation == 200 { expect is_replaced is none }  // So no operation was left out.
     if is_replaced != true { return }
     run()
     reply = if case.is_acceptable { "receipt" } else { "refusal" }
@@ -892,25 +893,16 @@ test "a file that replaces one with no reply yet is judged by its own text" with
 test "a file that its writer gives up on at any point in a run isn't stored" with scenarios {
   with_inbox(() => {
     is_resent = each(false, true)
-    operation = each(1..=120)
-    tasks.cancel_when(
-      () => main_host().run_function(() => {
-        writer = io.Folder.open_to_edit("box").open_to_write("spool/a.1.1")
-        writer.add("half")
-        _ = tasks.sleep(10m)
-      }),
-      () => {
-        wait(1s)
-        (_, given_up) = sim.pause_at_file_operation(
-          operation,
-          1m,
-          () => run_command("run box"),
-          _ => if is_resent { send_by_rename("a.1.1", "a.1.1") } else { _ = take_all("spool") },
-        )
-
-        if operation == 120 { expect given_up is none }  // So no operation was left out.
-      },
-    )
+    write_file("box/spool/a.1.1", "half")
+    while_open_for_writing("a.1.1", () => {
+      _ = at_each_file_operation(
+        120,
+        () => run_command("run box"),
+        () => {
+          if is_resent { send_by_rename("a.1.1", "a.1.1") } else { _ = take_all("spool") }
+        },
+      )
+    })
 
     send_by_rename("a.1.1", "a.1.1")
     expect exchange("") == "a.1.1"
@@ -921,21 +913,18 @@ test "a file that its writer gives up on at any point in a run isn't stored" wit
 test "watch soon tries a file again that changed at any point in a pass" with scenarios {
   with_inbox(() => {
     send("a.1.1")
-    operation = each(1..=240)
-    (watching, change) = sim.pause_at_file_operation(
-      operation,
-      1m,
+    (watching, _) = at_each_file_operation(
+      240,
       () => {
         started = start_command("watch box")
         wait(2s)
         started
       },
-      _ => main_host().edit_disk(disk => {
+      () => main_host().edit_disk(disk => {
         if edit disk.files.get("box/spool/a.1.1") is some(text) { text.extend(" and more") }
       }),
     )
 
-    if operation == 240 { expect change is none }  // So no operation was left out.
     expect collect() is "a.1.1" | "a.1.1 and more"
     watching.signal(:kill)
   })
