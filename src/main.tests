@@ -298,8 +298,7 @@ test "the longest wrong name can be set aside twice" with scenarios {
 test "a file that can't be set aside stays in the spool, and fails the run" with scenarios {
   with_inbox(() => {
     send("notes.txt a.1.1")
-    main_host().edit_disk(disk => disk.denied = ["box/refused/notes.txt"])
-    run(exit_code: 1)
+    while_denied(["box/refused/notes.txt"], () => run(exit_code: 1))
     expect collect() == "a.1.1" and names_in("spool") == ["notes.txt"]
   })
 }
@@ -319,8 +318,7 @@ test "a run removes the half-written files that a kill left" with scenarios {
 test "a file that can't be read doesn't stop its sender's others" with scenarios {
   with_inbox(() => {
     send("a.1.1 a.1.2 a.1.3")
-    main_host().edit_disk(disk => disk.denied = ["box/spool/a.1.2"])
-    run(exit_code: 1)
+    while_denied(["box/spool/a.1.2"], () => run(exit_code: 1))
     expect collect() == "a.1.1"
     expect replies() == ["received a.1.1", "received a.1.3", "missing a 1.2"]
   })
@@ -407,9 +405,8 @@ test "a message that comes after its waiver is refused, and kept" with scenarios
 test "a waiver whose release fails says so, and the next run finishes it" with scenarios {
   with_inbox(() => {
     _ = exchange("a.1.2")
-    main_host().edit_disk(disk => disk.denied = ["box/collection/a.000001.000000000002"])
-    expect waive("a 1.1") == 1 and collect() == ""
-    main_host().edit_disk(disk => disk.denied = [])
+    while_denied(["box/collection/a.000001.000000000002"], () => { expect waive("a 1.1") == 1 })
+    expect collect() == ""
     expect exchange("") == "a.1.2"
   })
 }
@@ -705,15 +702,17 @@ type Id = Int where 0 <= it < 7  // an index in `whole_order`
 type Mishap = kill | power_cut | disk_error
 data Round { sent: (Id, Id), waived: Id?, mishap: Mishap, is_collected: Bool }
 
+fn run_with_disk_error(command: Str, operation: Int) -> scenarios.CommandResult {
+  main_host().edit_disk(disk => disk.failing_calls = [operation])
+  result = run_command(command)
+  main_host().edit_disk(disk => disk.failing_calls = [])
+  result
+}
+
 // Runs a command, and returns its exit code. The mishap comes at any of its file operations.
 fn interrupt(command: Str, mishap: Mishap) -> Int {
   operation = 1 + Sim.below(320)
-  if mishap is :disk_error {
-    main_host().edit_disk(disk => disk.failing_calls = [operation])
-    code = run_command(command).exit_code
-    main_host().edit_disk(disk => disk.failing_calls = [])
-    return code
-  }
+  if mishap is :disk_error { return run_with_disk_error(command, operation).exit_code }
 
   (result, _) = sim.pause_at_file_operation(
     operation,
@@ -772,31 +771,28 @@ test "after one mishap upon another, each message is released once and in order"
 
 type Obstacle = unreadable | too_big | behind_one_too_big
 
-// Puts a.1.2 and a.1.3 in the spool, so that a.1.3 has to stay there until `remove_obstacles`.
-fn send_two_obstructed(obstacle: Obstacle) {
+// Puts a.1.2 and a.1.3 in the spool, and plays a scene in which a.1.3 has to stay there.
+fn while_two_are_stuck(obstacle: Obstacle, scene: fn()) {
   send("a.1.2 a.1.3")
+  var unreadable = List<Text>()
   match obstacle {
-    :unreadable => main_host().edit_disk(disk => disk.denied = ["box/spool/a.1.3"])
+    :unreadable => unreadable.push("box/spool/a.1.3")
     :too_big => write_file("box/spool/a.1.3", "x".repeat(200_000))
     :behind_one_too_big => write_file("box/spool/a.1.2", "x".repeat(200_000))
   }
 
   main_host().edit_disk(disk => disk.free_bytes = 100_000)
-}
-
-fn remove_obstacles() {
-  main_host().edit_disk(disk => {
-    disk.denied = []
-    disk.free_bytes = 1_000_000
-  })
+  while_denied(unreadable, scene)
+  main_host().edit_disk(disk => disk.free_bytes = 1_000_000)
 }
 
 test "a message that's stuck in the spool isn't waived" with scenarios {
   with_inbox(() => {
     _ = exchange("a.1.4")
-    send_two_obstructed(each(Obstacle.all))
-    expect log_of("waive box a 1.3", exit_code: 1).contains(`"a.1.3" is still in the spool`)
-    remove_obstacles()
+    while_two_are_stuck(each(Obstacle.all), () => {
+      expect log_of("waive box a 1.3", exit_code: 1).contains(`"a.1.3" is still in the spool`)
+    })
+
     send("a.1.1")
     run()
     expect names_in("refused").is_empty() and take_all("collection").size == 4
@@ -806,9 +802,7 @@ test "a message that's stuck in the spool isn't waived" with scenarios {
 test "a message that's stuck in the spool isn't cut off by an end notice" with scenarios {
   with_inbox(() => {
     send("a.1.1 a.1.3.end a.2.1")
-    send_two_obstructed(each(Obstacle.all))
-    run(exit_code: 1)
-    remove_obstacles()
+    while_two_are_stuck(each(Obstacle.all), () => run(exit_code: 1))
     run()
     expect names_in("refused") == ["a.1.3.end"] and take_all("collection").size == 3
   })
@@ -1010,14 +1004,10 @@ test "whatever happens to one record at a time, each message is released once an
     run()
     var copies = Map.of(record_folders, folder => (folder, List.filled(1, record_in(folder))))
     check_promise(rounds, at => {
-      accident = accidents[at]
-      folder = accident.place()
-      edit versions = copies.get(folder) else panic("each folder has a copy")
-      if read_file_bytes("box/{folder}/a") is some(contents) { versions.push(contents) }
-      spoil(folder, accident.loss, versions[Int(accident.version) % versions.size])
+      accidents[at].happen(edit copies)
 
       // The next round interrupts the repair, unless the other record is the next to go.
-      if accidents.get(at + 1)?.place() != folder { run() }
+      if accidents.get(at + 1)?.place() != accidents[at].place() { run() }
     })
   })
 }
@@ -1070,10 +1060,8 @@ test "a record that can't be read isn't overwritten from an older one" with scen
     _ = exchange("a.1.2")
     spoil(other_than(folder), :rolled_back, older)
     send("a.1.2 b.1.1")
-    main_host().edit_disk(disk => disk.denied = ["box/{folder}/a"])
-    run(exit_code: 1)
+    while_denied(["box/{folder}/a"], () => run(exit_code: 1))
     expect collect() == "b.1.1"
-    remove_obstacles()
     expect exchange("") == "" and status() == "released a 1.1-1.2\nreleased b 1.1\n"
   })
 }
@@ -1133,17 +1121,7 @@ test "whatever fails, a restored copy that's ahead of the other record loses no 
     with scenarios {
   with_inbox(() => {
     expect exchange("a.1.1") == "a.1.1"
-    older = record_in("mirror")
-
-    // This leaves what a kill between the two saves would. Then the first record is lost.
-    send("a.1.2")
-    main_host().edit_disk(disk => disk.denied = ["box/collection/a.000001.000000000002"])
-    run(exit_code: 1)
-    remove_obstacles()
-    spoil("mirror", :rolled_back, older)
-    ahead = record_in("memory")
-    remove("memory/a")
-
+    ahead = lose_half_saved_release("a.1.2", "a.000001.000000000002")
     _ = simulate(() => run_command("run box"))
     early = take_all("collection")
     write_file("box/memory/a", ahead)
@@ -1629,9 +1607,7 @@ test "watch asks again if what was taken back returns before its next pass" with
 fn lose_half_saved_release(messages: Str, first_due: Str) -> List<u8> {
   older = record_in("mirror")
   send(messages)
-  main_host().edit_disk(disk => disk.denied = ["box/collection/{first_due}"])
-  run(exit_code: 1)
-  remove_obstacles()
+  while_denied(["box/collection/{first_due}"], () => run(exit_code: 1))
   spoil("mirror", :rolled_back, older)
   ahead = record_in("memory")
   remove("memory/a")
@@ -1913,10 +1889,11 @@ test "a take-back that can't be finished holds back only its own sender" with sc
   with_inbox(() => {
     _ = exchange("a.1.2")
     send("a.1.1 b.1.1")
-    main_host().edit_disk(disk => disk.denied = ["box/refused/a.1.2"])
-    expect run_command("reject box a 1.2").exit_code == 1
-    expect collect() == "b.1.1" and status() == "released b 1.1\n"
-    remove_obstacles()
+    while_denied(["box/refused/a.1.2"], () => {
+      _ = log_of("reject box a 1.2", exit_code: 1)
+      expect collect() == "b.1.1" and status() == "released b 1.1\n"
+    })
+
     expect exchange("") == "a.1.1" and take_all("refused") == ["a.1.2"]
   })
 }
@@ -1924,10 +1901,7 @@ test "a take-back that can't be finished holds back only its own sender" with sc
 test "a reject that fails to save its order takes nothing back" with scenarios {
   with_inbox(() => {
     _ = exchange("a.1.2")
-    operation = each(1..=150)
-    main_host().edit_disk(disk => disk.failing_calls = [operation])
-    result = run_command("reject box a 1.2")
-    main_host().edit_disk(disk => disk.failing_calls = [])
+    result = run_with_disk_error("reject box a 1.2", operation: each(1..=150))
     if result.stderr.contains("a.reject.1.2") and not result.stderr.contains("has to wait") {
       expect result.exit_code == 1 and status().contains("held a 1.2")
     }
@@ -2170,7 +2144,7 @@ fn with_hitch(hitch: Hitch, name: Str, scene: concurrent fn()) {
 fn while_denied(paths: [Text], scene: fn()) {
   main_host().edit_disk(disk => disk.denied = copy paths)
   scene()
-  remove_obstacles()
+  main_host().edit_disk(disk => disk.denied = [])
 }
 
 fn while_open_for_writing(name: Str, scene: concurrent fn()) {
