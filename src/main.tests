@@ -111,7 +111,7 @@ test "a sender that has no good record waits, and no other does" with scenarios 
     expect exchange("a.1.1") == "a.1.1"
     damaged = each(record_folders)
     write_file("box/{damaged}/a", "")
-    other_loss = each(Loss.removed, :folder_removed, :garbled, :mixed_up)
+    other_loss = each(RecordLoss.removed, :folder_removed, :garbled, :mixed_up)
     spoil(other_than(damaged), other_loss, [])
     named = if other_loss is :garbled | :mixed_up { "memory" } else { damaged }
     send("a.1.1 b.1.1")
@@ -628,25 +628,26 @@ type Number = Int where 1 <= it <= 3
 type Action = send(Series, Number) | end_first_series | waive(Series, Number)
 type Actions = List<Action> where it.size <= 14
 
-// One sender as the README describes it, with no ranges. It sends three messages in each series.
-data Model { stored: List<Text> = [], waived: List<Text> = [], released: List<Text> = [] }
+// One sender's arrivals and waivers as README.md describes them, with no ranges. It sends three
+// messages in each series.
+data WaiverModel { stored: List<Text> = [], waived: List<Text> = [], released: List<Text> = [] }
 
 const whole_order: List<Text> = ["1.1", "1.2", "1.3", "1.4.end", "2.1", "2.2", "2.3"]
 
-fn Model.deliver(edit self, id: Str) -> Bool {
+fn WaiverModel.deliver(edit self, id: Str) -> Bool {
   if @waived.has(id) { return false }
   @stored.push(id)
   true
 }
 
-fn Model.waive(edit self, id: Str) -> Bool {
+fn WaiverModel.waive(edit self, id: Str) -> Bool {
   at = whole_order.find(id) else panic("every action names a message in the order")
   if @stored.has(id) or not whole_order[at..].any(later => @stored.has(later)) { return false }
   @waived.push(id)
   true
 }
 
-fn Model.release(edit self) -> Text {
+fn WaiverModel.release(edit self) -> Text {
   var due = List<Text>()
   for id in whole_order {
     if not @stored.has(id) and not @waived.has(id) { break }
@@ -659,9 +660,10 @@ fn Model.release(edit self) -> Text {
   due.join(" ")
 }
 
-test "matches a simple model, while another sender is stuck" (actions: Actions) with scenarios {
+test "waiving matches a simple model, while another sender is stuck" (actions: Actions)
+    with scenarios {
   with_inbox(() => {
-    var model = Model {}
+    var model = WaiverModel {}
     send("stuck.1.2")
     for action in actions {
       match action {
@@ -699,8 +701,10 @@ test "a message that doesn't fit on the disk doesn't hold back those before it" 
 }
 
 type Id = Int where 0 <= it < 7  // an index in `whole_order`
-type Mishap = kill | power_cut | disk_error
-data Round { sent: (Id, Id), waived: Id?, mishap: Mishap, is_collected: Bool }
+
+// What cuts a command short.
+type Interruption = kill | power_cut | disk_error
+data Round { sent: (Id, Id), waived: Id?, interruption: Interruption, is_collected: Bool }
 
 fn run_with_disk_error(command: Str, operation: Int) -> scenarios.CommandResult {
   main_host().edit_disk(disk => disk.failing_calls = [operation])
@@ -709,10 +713,10 @@ fn run_with_disk_error(command: Str, operation: Int) -> scenarios.CommandResult 
   result
 }
 
-// Runs a command, and returns its exit code. The mishap comes at any of its file operations.
-fn interrupt(command: Str, mishap: Mishap) -> Int {
+// Runs a command, and returns its exit code. The interruption comes at any of its file operations.
+fn interrupt(command: Str, interruption: Interruption) -> Int {
   operation = 1 + Sim.below(320)
-  if mishap is :disk_error { return run_with_disk_error(command, operation).exit_code }
+  if interruption is :disk_error { return run_with_disk_error(command, operation).exit_code }
 
   (result, _) = sim.pause_at_file_operation(
     operation,
@@ -720,7 +724,7 @@ fn interrupt(command: Str, mishap: Mishap) -> Int {
     () => run_command(command),
     caller => sim.kill(caller),
   )
-  if mishap is :power_cut { power_loss() }
+  if interruption is :power_cut { power_loss() }
   result.exit_code
 }
 
@@ -733,10 +737,10 @@ fn check_promise(rounds: [Round], after_round: fn(Int)) {
     send("{all[round.sent.0]} {all[round.sent.1]}")
     if round.waived is some(id) and not all[id].ends_with(".end") {
       may_be_waived.add(all[id])
-      code = interrupt("waive box a {whole_order[id]}", round.mishap)
+      code = interrupt("waive box a {whole_order[id]}", round.interruption)
       if code == 0 { surely_waived.add(all[id]) }
     } else {
-      _ = interrupt("run box", round.mishap)
+      _ = interrupt("run box", round.interruption)
     }
 
     if round.is_collected { collected.append(take_all("collection")) }
@@ -763,19 +767,20 @@ fn check_promise(rounds: [Round], after_round: fn(Int)) {
 }
 
 // The other tests interrupt one run. This tries what src/promise.stet assumes, over many.
-test "after one mishap upon another, each message is released once and in order" (
+test "after one interruption upon another, each message is released once and in order" (
   rounds: [Round; 8],
 ) with scenarios {
   with_inbox(() => check_promise(rounds, _ => {}))
 }
 
-type Obstacle = unreadable | too_big | behind_one_too_big
+// Each of these keeps a message from being stored.
+type WhyNotStored = unreadable | too_big | behind_one_too_big
 
 // Puts a.1.2 and a.1.3 in the spool, and plays a scene in which a.1.3 has to stay there.
-fn while_two_are_stuck(obstacle: Obstacle, scene: fn()) {
+fn while_two_are_stuck(why: WhyNotStored, scene: fn()) {
   send("a.1.2 a.1.3")
   var unreadable = List<Text>()
-  match obstacle {
+  match why {
     :unreadable => unreadable.push("box/spool/a.1.3")
     :too_big => write_file("box/spool/a.1.3", "x".repeat(200_000))
     :behind_one_too_big => write_file("box/spool/a.1.2", "x".repeat(200_000))
@@ -789,7 +794,7 @@ fn while_two_are_stuck(obstacle: Obstacle, scene: fn()) {
 test "a message that's stuck in the spool isn't waived" with scenarios {
   with_inbox(() => {
     _ = exchange("a.1.4")
-    while_two_are_stuck(each(Obstacle.all), () => {
+    while_two_are_stuck(each(WhyNotStored.all), () => {
       expect log_of("waive box a 1.3", exit_code: 1).contains(`"a.1.3" is still in the spool`)
     })
 
@@ -802,7 +807,7 @@ test "a message that's stuck in the spool isn't waived" with scenarios {
 test "a message that's stuck in the spool isn't cut off by an end notice" with scenarios {
   with_inbox(() => {
     send("a.1.1 a.1.3.end a.2.1")
-    while_two_are_stuck(each(Obstacle.all), () => run(exit_code: 1))
+    while_two_are_stuck(each(WhyNotStored.all), () => run(exit_code: 1))
     run()
     expect names_in("refused") == ["a.1.3.end"] and take_all("collection").size == 3
   })
@@ -940,7 +945,14 @@ fn other_than(folder: Str) -> Text {
   if folder == "memory" { "mirror" } else { "memory" }
 }
 
-type Loss = removed | folder_removed | folder_remade | emptied | garbled | rolled_back | mixed_up
+type RecordLoss =
+  | removed
+  | folder_removed
+  | folder_remade
+  | emptied
+  | garbled
+  | rolled_back
+  | mixed_up
 
 // Returns a good record of another sender, which has released all of `whole_order`.
 fn other_senders_record() -> List<u8> {
@@ -954,7 +966,7 @@ fn other_senders_record() -> List<u8> {
 }
 
 // Spoils sender a's record in this folder. `older` is what it once held.
-fn spoil(folder: Str, loss: Loss, older: [u8]) {
+fn spoil(folder: Str, loss: RecordLoss, older: [u8]) {
   path = "box/{folder}/a"
   match loss {
     :removed => remove("{folder}/a")
@@ -982,7 +994,7 @@ test "a record that's lost, damaged or older is repaired, and nothing is release
     older = record_in(folder)
     expect exchange("a.1.2") == "a.1.2"
     _ = replies()
-    spoil(folder, each(Loss.all), older)
+    spoil(folder, each(RecordLoss.all), older)
     send("a.1.1 a.1.2")
     expect log_of("run box").contains("repaired the record of a in {folder}/")
     expect collect() == "" and replies() == ["received a.1.1", "received a.1.2"]
@@ -990,24 +1002,25 @@ test "a record that's lost, damaged or older is repaired, and nothing is release
   })
 }
 
-// `folder` and `version` choose among the record's folders, and among all that it has ever held.
-data Accident { folder: u8, loss: Loss, version: u8 }
+// One of sender a's records is spoiled. `folder` and `version` choose among the record's folders,
+// and among all that it has ever held.
+data RecordSpoiling { folder: u8, loss: RecordLoss, version: u8 }
 
-fn Accident.place(self) -> Text { record_folders[Int(@folder) % record_folders.size] }
+fn RecordSpoiling.place(self) -> Text { record_folders[Int(@folder) % record_folders.size] }
 
 test "whatever happens to one record at a time, each message is released once and in order" (
   rounds: [Round; 6],
-  accidents: [Accident; 6],
+  spoilings: [RecordSpoiling; 6],
 ) with scenarios {
   with_inbox(() => {
     send("a.1.1")
     run()
     var copies = Map.of(record_folders, folder => (folder, List.filled(1, record_in(folder))))
     check_promise(rounds, at => {
-      accidents[at].happen(edit copies)
+      spoilings[at].apply(edit copies)
 
       // The next round interrupts the repair, unless the other record is the next to go.
-      if accidents.get(at + 1)?.place() != accidents[at].place() { run() }
+      if spoilings.get(at + 1)?.place() != spoilings[at].place() { run() }
     })
   })
 }
@@ -1026,7 +1039,7 @@ test "status shows the true state until the repair, which forgets nothing" with 
     _ = exchange("a.1.3 a.1.4.end a.2.2")
     expect waive("a 1.2") == 0
     true_state = status()
-    spoil(folder, each(Loss.all), older)
+    spoil(folder, each(RecordLoss.all), older)
 
     before = (all_files(), has_folder(folder))
     expect status() == true_state and (all_files(), has_folder(folder)) == before
@@ -1200,7 +1213,8 @@ test "a text under a released number is kept, unless it's a repeat or can't be t
   })
 }
 
-test "the ticket's cases: a damaged record, a reused number, and then a new series" with scenarios {
+test "an inbox goes on through a damaged record and a reused number, and then a new series"
+    with scenarios {
   with_inbox(() => {
     for n in 1..=12 { write_file("box/spool/tax.1.{n}", "return {n}\n") }
     write_file("box/spool/land.1.1", "plot 1\n")
@@ -1560,7 +1574,7 @@ test "wherever a run was cut short, a series is only reopened ahead of no releas
   })
 }
 
-test "the ticket's cases: two stray messages, a wrong end notice, and two that are too late"
+test "two strays and a wrong end notice are taken back, and two more take-backs are too late"
     with scenarios {
   with_inbox(() => {
     send("tax.1.1 tax.1.2 tax.1.4000000 tax.1.3.end tax.2.1 land.1.1 land.1.2.end txa.1.7")
@@ -1665,12 +1679,13 @@ test "an older record that has a release which the newer lacks is otherwise beli
 // message has it.
 type Slot = Int where 0 <= it < 8
 type Move = send(Series, Number) | end(Slot) | reject(Slot, Slot) | reopen(Series)
-data Play { move: Move, mishap: Mishap?, accident: Accident }
+data Play { move: Move, interruption: Interruption?, spoiling: RecordSpoiling }
 
 fn slot_id(slot: Int) -> Text { "{slot / 4 + 1}.{slot % 4 + 1}" }
 
-// One sender as README.md describes it, with all that it should have been told.
-data Desk {
+// One sender's arrivals and take-backs as README.md describes them, with all that it should have
+// been told.
+data TakeBackModel {
   held: Set<Int> = Set(),
   released: Set<Int> = Set(),
   ends: Map<Int, Int> = Map(),  // The first unused slot, by series.
@@ -1678,20 +1693,22 @@ data Desk {
   kept: List<Text> = [],
 }
 
-fn Desk.is_unused(self, slot: Int) -> Bool { @ends.get(slot / 4 + 1) is some(end) and end <= slot }
+fn TakeBackModel.is_unused(self, slot: Int) -> Bool {
+  @ends.get(slot / 4 + 1) is some(end) and end <= slot
+}
 
-fn Desk.answer(edit self, name: Str, text: Str, is_accepted: Bool) {
+fn TakeBackModel.answer(edit self, name: Str, text: Str, is_accepted: Bool) {
   @told.push(if is_accepted { "{name}.receipt" } else { "{name}.refusal" })
   if not is_accepted { @kept.push(text) }
 }
 
-fn Desk.send(edit self, slot: Int) {
+fn TakeBackModel.send(edit self, slot: Int) {
   name = "a.{slot_id(slot)}"
   @answer(name, name, not @is_unused(slot))
   if not @is_unused(slot) and not @released.has(slot) { @held.add(slot) }
 }
 
-fn Desk.end(edit self, slot: Int) {
+fn TakeBackModel.end(edit self, slot: Int) {
   series = slot / 4 + 1
   is_accepted = (@ends.get(series) else slot) == slot
     and not @held.union(@released).any(other => slot <= other < series * 4)
@@ -1700,7 +1717,7 @@ fn Desk.end(edit self, slot: Int) {
 }
 
 // These two return what the command should say if it fails.
-fn Desk.reject(edit self, first: Int, last: Int) -> Str? {
+fn TakeBackModel.reject(edit self, first: Int, last: Int) -> Str? {
   if @released.any(slot => first <= slot <= last) { return "too late" }
   named = @held.keys().filter(slot => first <= slot <= last).sorted()
   if named.is_empty() { return "has no held message" }
@@ -1712,7 +1729,7 @@ fn Desk.reject(edit self, first: Int, last: Int) -> Str? {
   none
 }
 
-fn Desk.reopen(edit self, series: Int) -> Str? {
+fn TakeBackModel.reopen(edit self, series: Int) -> Str? {
   end = @ends.get(series) else return "has no end notice"
   if @released.any(slot => slot >= series * 4) { return "too late" }
   @told.push("a.{slot_id(end)}.end.refusal")
@@ -1720,7 +1737,7 @@ fn Desk.reopen(edit self, series: Int) -> Str? {
   none
 }
 
-fn Desk.release(edit self) -> Text {
+fn TakeBackModel.release(edit self) -> Text {
   var due = List<Text>()
   for slot in 0..8 {
     if @released.has(slot) or @is_unused(slot) { continue }
@@ -1734,26 +1751,26 @@ fn Desk.release(edit self) -> Text {
 }
 
 // Returns whether the command took anything back.
-fn try_take_back(command: Str, reason_to_fail: Str?, mishap: Mishap?) -> Bool {
+fn try_take_back(command: Str, reason_to_fail: Str?, interruption: Interruption?) -> Bool {
   before = status()
   if reason_to_fail is some(reason) {
     expect_to_fail_and_change_nothing(command, reason)
     return false
   }
 
-  code = if mishap is some(kind) {
+  code = if interruption is some(kind) {
     interrupt(command, kind)
   } else {
     run_command(command).exit_code
   }
 
   is_taken_back = status() != before
-  expect if mishap is none { code == 0 and is_taken_back } else { code != 0 or is_taken_back }
+  expect if interruption is none { code == 0 and is_taken_back } else { code != 0 or is_taken_back }
   is_taken_back
 }
 
 // Spoils one of sender a's records, which may go back to anything that's in `copies`.
-fn Accident.happen(self, edit copies: Map<Text, List<List<u8>>>) {
+fn RecordSpoiling.apply(self, edit copies: Map<Text, List<List<u8>>>) {
   for folder in record_folders {
     if read_file_bytes("box/{folder}/a") is some(contents) {
       copies.get_or_insert(folder, []).push(contents)
@@ -1766,59 +1783,66 @@ fn Accident.happen(self, edit copies: Map<Text, List<List<u8>>>) {
   }
 }
 
-test "taking back matches a simple model, through mishaps and spoiled records" (plays: [Play; 10])
-    with scenarios {
+test "taking back matches a simple model, through interruptions and spoiled records" (
+  plays: [Play; 10],
+) with scenarios {
   with_inbox(() => {
-    var desk = Desk {}, copies = Map<Text, List<List<u8>>>()
+    var model = TakeBackModel {}, copies = Map<Text, List<List<u8>>>()
 
     // There's something to take back from the start.
     send("a.1.2 a.1.3.end a.2.1")
-    for slot in [1, 4] { desk.send(slot) }
-    desk.end(2)
+    for slot in [1, 4] { model.send(slot) }
+    model.end(2)
     run()
 
     for play in plays {
       _ = (replies(), take_all("refused"))
-      desk = Desk { ..desk, told: [], kept: [] }
-      var next = copy desk
+      model = TakeBackModel { ..model, told: [], kept: [] }
+      var next = copy model
       match play.move {
         :send(series, number) => {
           send("a.{series}.{number}")
-          desk.send((series - 1) * 4 + number - 1)
+          model.send((series - 1) * 4 + number - 1)
         }
         :end(slot) => {
           send("a.{slot_id(slot)}.end")
-          desk.end(slot)
+          model.end(slot)
         }
         :reject(one, other) => {
           (first, last) = (min(one, other), max(one, other))
           command = "reject box a {slot_id(first)}-{slot_id(last)}"
-          if try_take_back(command, next.reject(first, last), play.mishap) { desk = next }
+          if try_take_back(command, next.reject(first, last), play.interruption) { model = next }
         }
         :reopen(series) => {
-          if try_take_back("reopen box a {series}", next.reopen(series), play.mishap) {
-            desk = next
+          if try_take_back("reopen box a {series}", next.reopen(series), play.interruption) {
+            model = next
           }
         }
       }
 
       state = status()
-      play.accident.happen(edit copies)
+      play.spoiling.apply(edit copies)
       expect status() == state
       run()
-      expect collect() == desk.release()
-      expect names_in("outbox").filter(name => name != "a.request") == desk.told
-      expect Set.of(take_all("refused")) == Set.of(desk.kept)
-      expect all_names_in("held").size == desk.held.size
+      expect collect() == model.release()
+      expect names_in("outbox").filter(name => name != "a.request") == model.told
+      expect Set.of(take_all("refused")) == Set.of(model.kept)
+      expect all_names_in("held").size == model.held.size
     }
   })
 }
 
 type Undoing = nothing | reject(Id, Id) | reopen
-data Attempt { sent: (Id, Id), undoing: Undoing, mishap: Mishap, accident: Accident }
+
+data Attempt {
+  sent: (Id, Id),
+  undoing: Undoing,
+  interruption: Interruption,
+  spoiling: RecordSpoiling,
+}
 
 // No run gets to tidy up here, unless the other record is the next to be spoiled.
-test "after one mishap upon another, only what was named is taken back, and its sender is told" (
+test "after one interruption upon another, only what was named is taken back, and its sender is told" (
   attempts: [Attempt; 8],
 ) with scenarios {
   with_inbox(() => {
@@ -1842,9 +1866,9 @@ test "after one mishap upon another, only what was named is taken back, and its 
         }
       }
 
-      _ = interrupt(command, attempt.mishap)
-      attempt.accident.happen(edit copies)
-      if attempts.get(at + 1)?.accident.place() != attempt.accident.place() { run() }
+      _ = interrupt(command, attempt.interruption)
+      attempt.spoiling.apply(edit copies)
+      if attempts.get(at + 1)?.spoiling.place() != attempt.spoiling.place() { run() }
       collected.append(take_all("collection"))
 
       // A receipt is read before its refusal, so a number that has both is sent again.
@@ -1915,7 +1939,7 @@ fn take_named(folder: Str) -> List<Text> {
   List.filled_by(listed.size, at => "{listed[at]}={texts[at]}")
 }
 
-test "the ticket's cases: mixed types, four wrong names and a rejected PDF" with scenarios {
+test "mixed types are released in order, past four wrong names and a rejected PDF" with scenarios {
   with_inbox(() => {
     send("tax.1.1.xml tax.1.2 tax.1.4.pdf land.1.1.asice land.1.2.json")
     expect log_of("run box").contains("released")
@@ -2071,10 +2095,10 @@ test "whatever fails, a rejected message keeps its type, and leaves no hidden na
 }
 
 type EndingId = Int where 0 <= it < 5  // an index in `endings`
-data Delivery { sent: [(Number, EndingId); 2], rejected: Number?, mishap: Mishap }
+data Delivery { sent: [(Number, EndingId); 2], rejected: Number?, interruption: Interruption }
 
 // A number comes under several types, and each file's text is the name that it came with.
-test "after one mishap upon another, every file still has the type that it came with" (
+test "after one interruption upon another, every file still has the type that it came with" (
   deliveries: [Delivery; 8],
 ) with scenarios {
   with_inbox(() => {
@@ -2088,7 +2112,7 @@ test "after one mishap upon another, every file still has the type that it came 
         "run box"
       }
 
-      _ = interrupt(command, delivery.mishap)
+      _ = interrupt(command, delivery.interruption)
       collected.append(take_named("collection"))
     }
 
@@ -2128,12 +2152,12 @@ fn release_first_ten() {
 }
 
 // Each of these makes a pass leave a file in the spool.
-type Hitch = no_reply | not_set_aside | unreadable | being_written
+type WhyLeftInSpool = no_reply | not_set_aside | unreadable | being_written
 
-// Plays the scene while the spool's file of this name has the hitch.
-fn with_hitch(hitch: Hitch, name: Str, scene: concurrent fn()) {
+// Plays a scene in which a pass has to leave the spool's file of this name there.
+fn while_left_in_spool(why: WhyLeftInSpool, name: Str, scene: concurrent fn()) {
   id = name.split('.').list().first_items(3).join(".")
-  match hitch {
+  match why {
     :no_reply => while_denied(["box/outbox/{id}.receipt", "box/outbox/{id}.refusal"], scene)
     :not_set_aside => while_denied(["box/refused/{name}"], scene)
     :unreadable => while_denied(["box/spool/{name}"], scene)
@@ -2170,9 +2194,9 @@ test "a different text that's left in the spool as its number is released is ref
 
     send("a.1.11")
     write_file("box/spool/a.1.12", "new")
-    hitch = each(Hitch.all)
-    with_hitch(hitch, "a.1.12", () => {
-      run(exit_code: if hitch is :being_written { 0 } else { 1 })
+    why = each(WhyLeftInSpool.all)
+    while_left_in_spool(why, "a.1.12", () => {
+      run(exit_code: if why is :being_written { 0 } else { 1 })
     })
 
     expect collect() == "a.1.11 old" and names_in("spool") == ["a.1.12"]
@@ -2192,7 +2216,7 @@ test "a message that's released before its receipt gets that later, even in a re
     _ = (replies(), take_all("refused"))
 
     send("a.1.11")
-    with_hitch(:no_reply, "a.1.11", () => run(exit_code: 1))
+    while_left_in_spool(:no_reply, "a.1.11", () => run(exit_code: 1))
     expect collect() == "a.1.11"
     run()
     expect replies() == ["received a.1.11"] and names_in("refused").is_empty()
@@ -2201,8 +2225,8 @@ test "a message that's released before its receipt gets that later, even in a re
 
 // Each of these numbers is past the tenth, and can come with either of two texts.
 data LateFile { past_tenth: Number, is_second_text: Bool, ending: EndingId }
-type Trouble = nothing | hitch(Hitch) | mishap(Mishap)
-data TroubledPass { sent: [LateFile; 2], trouble: Trouble, loses_power: Bool }
+type PassEnding = normal | file_left(WhyLeftInSpool) | interrupted(Interruption)
+data LatePass { sent: [LateFile; 2], ending: PassEnding, loses_power: Bool }
 
 fn LateFile.id(self) -> Text { "a.1.{10 + @past_tenth}" }
 fn LateFile.name(self) -> Text { "{@id()}{endings[@ending]}" }
@@ -2217,7 +2241,7 @@ fn LateFile.is_in_time(self, collected: [Text]) -> Bool {
 
 test "a text that comes while its number is awaited or held is delivered or kept, and never both" (
   is_reused: Bool,
-  passes: [TroubledPass; 5],
+  passes: [LatePass; 5],
 ) with scenarios {
   with_inbox(() => {
     release_first_ten()
@@ -2234,12 +2258,12 @@ test "a text that comes while its number is awaited or held is delivered or kept
       }
 
       name = pass.sent[0].name()
-      match pass.trouble {
-        :hitch(hitch) if names_in("spool").has(name) => {
-          with_hitch(hitch, name, () => { _ = run_command("run box") })
+      match pass.ending {
+        :file_left(why) if names_in("spool").has(name) => {
+          while_left_in_spool(why, name, () => { _ = run_command("run box") })
         }
-        :mishap(mishap) => _ = interrupt("run box", mishap)
-        :nothing | :hitch(_) => run()
+        :interrupted(interruption) => _ = interrupt("run box", interruption)
+        :normal | :file_left(_) => run()
       }
 
       if pass.loses_power { power_loss() }
@@ -2288,12 +2312,12 @@ test "whatever fails, a file that's found while its number is held is judged by 
 test "a file that's left in the spool costs the record just one fingerprint" with scenarios {
   with_inbox(() => {
     send(List.filled_by(40, n => "a.1.{n + 1}").join(" "))
-    with_hitch(:no_reply, "a.1.40", () => run(exit_code: 1))
+    while_left_in_spool(:no_reply, "a.1.40", () => run(exit_code: 1))
     expect take_all("collection").size == 40 and record_in("memory").size < 300
   })
 }
 
-test "the ticket's cases: a folder blocks a refusal and a receipt" with scenarios {
+test "a refusal and a receipt that a folder blocks are written once it's gone" with scenarios {
   with_inbox(() => {
     for n in 1..=10 {
       write_file("box/spool/tax.1.{n}", "return {n}\n")
