@@ -1,4 +1,4 @@
-// These tests run the real main on a simulated machine.
+// These tests, and those in src/tests/, run the real main on a simulated machine.
 import codec
 import file_details
 import io
@@ -8,67 +8,27 @@ import server/scenarios {
   main_host, power_loss, read_file, read_file_bytes, run_command, set_disk_fault, start_command,
   wait, write_file,
 }
+import ./tests/helpers/box {
+  all_files, all_names_in, collect, exchange, expect_to_fail_and_change_nothing, has_folder, log_of,
+  names_in, remove, replies, reuse_reason, run, send, send_by_rename, status, take_all, take_named,
+  taken_back, waive,
+}
+import ./tests/helpers/faults {
+  Interruption, WhyLeftInSpool, WhyNotStored, at_each_file_operation, interrupt,
+  run_with_disk_error, while_denied, while_left_in_spool, while_open_for_writing,
+  while_two_are_stuck,
+}
+import ./tests/helpers/inputs { EndingId, Id, Number, Series, endings, three_messages, whole_order }
+import ./tests/helpers/spoiling {
+  RecordLoss, RecordSpoiling, lose_half_saved_release, other_than, record_folders, record_in, spoil,
+  write_memory,
+}
 
 fn with_inbox(scene: fn()) {
   scenarios.run(main, autostart: false, () => {
     expect run_command("init box").exit_code == 0
     scene()
   })
-}
-
-// Puts messages in the spool. Each one's text is its name, except that an end notice is empty.
-fn send(messages: Str) {
-  for name in messages.words() {
-    write_file("box/spool/{name}", if name.ends_with(".end") { "" } else { name })
-  }
-}
-
-// Runs a command that should print nothing and exit with this code, and returns its log.
-fn log_of(command: Str, exit_code: Int = 0) -> Text {
-  result = run_command(command)
-  expect result.exit_code == exit_code and result.stdout == ""
-  result.stderr
-}
-
-fn run(exit_code: Int = 0) { _ = log_of("run box", exit_code) }
-
-fn expect_to_fail_and_change_nothing(command: Str, reason: Str) {
-  before = all_files()
-  expect log_of(command, exit_code: 1).contains(reason)
-  expect all_files() == before
-}
-
-fn waive(what: Str) -> Int { run_command("waive box {what}").exit_code }
-
-fn all_names_in(folder: Str) -> List<Text> {
-  prefix = "box/{folder}/"
-  paths = main_host().edit_disk(disk => disk.files.keys())
-  paths.filter_map(path => copy path.strip_prefix(prefix)).sorted()
-}
-
-fn names_in(folder: Str) -> List<Text> {
-  all_names_in(folder).filter(name => not name.starts_with("."))
-}
-
-// Removes a folder's files in the order of their names, and returns each one's text.
-fn take_all(folder: Str) -> List<Text> {
-  names_in(folder).map(name => {
-    path = "box/{folder}/{name}"
-    text = read_file(path) else panic("{path} was just listed")
-    main_host().run_function(() => io.Folder.open_to_edit("box").remove("{folder}/{name}"))
-    text
-  })
-}
-
-fn collect() -> Text { take_all("collection").join(" ") }
-
-fn replies() -> List<Text> { take_all("outbox").map(text => copy text.trim()) }
-
-// Sends messages, runs the receiver, and returns what it released.
-fn exchange(messages: Str) -> Text {
-  send(messages)
-  run()
-  collect()
 }
 
 test "messages are released under names that sort in order" with scenarios {
@@ -161,8 +121,6 @@ test "a message that can't be stored gets no receipt" with scenarios {
   })
 }
 
-const three_messages = "a.1.1 a.1.2 a.1.3"
-
 // Leaves one message held, and the other two in the spool.
 fn send_three() {
   expect exchange("a.1.2") == ""
@@ -218,19 +176,6 @@ test "whatever fails, the next run writes the receipts that are owed" with scena
     expect all_names_in("outbox") == ["a.1.1.receipt", "a.1.3.receipt"]
     expect collect() == three_messages
   })
-}
-
-// Repeats the test for each file operation of `work`, which must have fewer than `limit`. The work
-// is paused there for `meanwhile`, whose result is none if the work had ended by then.
-fn at_each_file_operation<A, B>(
-  limit: Int,
-  work: concurrent fn() -> A,
-  meanwhile: concurrent fn() -> B,
-) -> (A, B?) {
-  operation = each(1..=limit)
-  results = sim.pause_at_file_operation(operation, 1m, work, _ => meanwhile())
-  if operation == limit { expect results.1 is none }  // So no operation was left out.
-  results
 }
 
 test "a collector and a sender can act at any point in a run" with scenarios {
@@ -622,17 +567,12 @@ test "watch doesn't start on a folder that isn't an inbox" with scenarios {
   })
 }
 
-// These are few, so that actions often name the same message.
-type Series = Int where 1 <= it <= 2
-type Number = Int where 1 <= it <= 3
 type Action = send(Series, Number) | end_first_series | waive(Series, Number)
 type Actions = List<Action> where it.size <= 14
 
 // One sender's arrivals and waivers as README.md describes them, with no ranges. It sends three
 // messages in each series.
 data WaiverModel { stored: List<Text> = [], waived: List<Text> = [], released: List<Text> = [] }
-
-const whole_order: List<Text> = ["1.1", "1.2", "1.3", "1.4.end", "2.1", "2.2", "2.3"]
 
 fn WaiverModel.deliver(edit self, id: Str) -> Bool {
   if @waived.has(id) { return false }
@@ -700,33 +640,7 @@ test "a message that doesn't fit on the disk doesn't hold back those before it" 
   })
 }
 
-type Id = Int where 0 <= it < 7  // an index in `whole_order`
-
-// What cuts a command short.
-type Interruption = kill | power_cut | disk_error
 data Round { sent: (Id, Id), waived: Id?, interruption: Interruption, is_collected: Bool }
-
-fn run_with_disk_error(command: Str, operation: Int) -> scenarios.CommandResult {
-  main_host().edit_disk(disk => disk.failing_calls = [operation])
-  result = run_command(command)
-  main_host().edit_disk(disk => disk.failing_calls = [])
-  result
-}
-
-// Runs a command, and returns its exit code. The interruption comes at any of its file operations.
-fn interrupt(command: Str, interruption: Interruption) -> Int {
-  operation = 1 + Sim.below(320)
-  if interruption is :disk_error { return run_with_disk_error(command, operation).exit_code }
-
-  (result, _) = sim.pause_at_file_operation(
-    operation,
-    1m,
-    () => run_command(command),
-    caller => sim.kill(caller),
-  )
-  if interruption is :power_cut { power_loss() }
-  result.exit_code
-}
 
 // Plays the rounds, lets the sender finish, and checks all that the collector got.
 fn check_promise(rounds: [Round], after_round: fn(Int)) {
@@ -766,29 +680,11 @@ fn check_promise(rounds: [Round], after_round: fn(Int)) {
   for folder in ["spool", "held", "collection"] { expect all_names_in(folder).is_empty() }
 }
 
-// The other tests interrupt one run. This tries what src/promise.stet assumes, over many.
+// The tests above interrupt one run. This tries what src/promise.stet assumes, over many.
 test "after one interruption upon another, each message is released once and in order" (
   rounds: [Round; 8],
 ) with scenarios {
   with_inbox(() => check_promise(rounds, _ => {}))
-}
-
-// Each of these keeps a message from being stored.
-type WhyNotStored = unreadable | too_big | behind_one_too_big
-
-// Puts a.1.2 and a.1.3 in the spool, and plays a scene in which a.1.3 has to stay there.
-fn while_two_are_stuck(why: WhyNotStored, scene: fn()) {
-  send("a.1.2 a.1.3")
-  var unreadable = List<Text>()
-  match why {
-    :unreadable => unreadable.push("box/spool/a.1.3")
-    :too_big => write_file("box/spool/a.1.3", "x".repeat(200_000))
-    :behind_one_too_big => write_file("box/spool/a.1.2", "x".repeat(200_000))
-  }
-
-  main_host().edit_disk(disk => disk.free_bytes = 100_000)
-  while_denied(unreadable, scene)
-  main_host().edit_disk(disk => disk.free_bytes = 1_000_000)
 }
 
 test "a message that's stuck in the spool isn't waived" with scenarios {
@@ -811,11 +707,6 @@ test "a message that's stuck in the spool isn't cut off by an end notice" with s
     run()
     expect names_in("refused") == ["a.1.3.end"] and take_all("collection").size == 3
   })
-}
-
-// Sends a file as README.md says to, so that it takes the place of any other with that name.
-fn send_by_rename(name: Str, text: Str) {
-  main_host().run_function(() => io.Folder.open_to_edit("box").save("spool/{name}", text))
 }
 
 fn rewrite_in_place(name: Str, text: Str) {
@@ -929,63 +820,6 @@ test "watch soon tries a file again that changed at any point in a pass" with sc
   })
 }
 
-fn remove(path: Str) {
-  main_host().run_function(() => io.Folder.open_to_edit("box").remove_tree(path))
-}
-
-fn status() -> Text {
-  result = run_command("status box")
-  expect result.exit_code == 0
-  result.stdout
-}
-
-const record_folders: List<Text> = ["memory", "mirror"]
-
-fn other_than(folder: Str) -> Text {
-  if folder == "memory" { "mirror" } else { "memory" }
-}
-
-type RecordLoss =
-  | removed
-  | folder_removed
-  | folder_remade
-  | emptied
-  | garbled
-  | rolled_back
-  | mixed_up
-
-// Returns a good record of another sender, which has released all of `whole_order`.
-fn other_senders_record() -> List<u8> {
-  if read_file_bytes("other/memory/aa") is none {
-    expect run_command("init other").exit_code == 0
-    for id in whole_order { write_file("other/spool/aa.{id}", "") }
-    expect run_command("run other").exit_code == 0
-  }
-
-  read_file_bytes("other/memory/aa") else panic("that run saved it")
-}
-
-// Spoils sender a's record in this folder. `older` is what it once held.
-fn spoil(folder: Str, loss: RecordLoss, older: [u8]) {
-  path = "box/{folder}/a"
-  match loss {
-    :removed => remove("{folder}/a")
-    :folder_removed => remove(folder)
-    :folder_remade => {
-      remove(folder)
-      expect run_command("init box").exit_code == 0
-    }
-    :emptied => write_file(path, "")
-    :garbled => write_file(path, "junk\n")
-    :rolled_back => write_file(path, older)
-    :mixed_up => write_file(path, other_senders_record())
-  }
-}
-
-fn record_in(folder: Str) -> List<u8> {
-  read_file_bytes("box/{folder}/a") else panic("a has no record in {folder}")
-}
-
 test "a record that's lost, damaged or older is repaired, and nothing is released again"
     with scenarios {
   with_inbox(() => {
@@ -1002,12 +836,6 @@ test "a record that's lost, damaged or older is repaired, and nothing is release
   })
 }
 
-// One of sender a's records is spoiled. `folder` and `version` choose among the record's folders,
-// and among all that it has ever held.
-data RecordSpoiling { folder: u8, loss: RecordLoss, version: u8 }
-
-fn RecordSpoiling.place(self) -> Text { record_folders[Int(@folder) % record_folders.size] }
-
 test "whatever happens to one record at a time, each message is released once and in order" (
   rounds: [Round; 6],
   spoilings: [RecordSpoiling; 6],
@@ -1023,12 +851,6 @@ test "whatever happens to one record at a time, each message is released once an
       if spoilings.get(at + 1)?.place() != spoilings[at].place() { run() }
     })
   })
-}
-
-fn all_files() -> Map<Text, List<u8>> { main_host().edit_disk(disk => copy disk.files) }
-
-fn has_folder(folder: Str) -> Bool {
-  main_host().edit_disk(disk => disk.is_folder("box/{folder}"))
 }
 
 test "status shows the true state until the repair, which forgets nothing" with scenarios {
@@ -1097,10 +919,6 @@ test "whatever fails, even in a repair, a shown message is in both records" with
   })
 }
 
-fn write_memory(hex: Str) {
-  write_file("box/memory/a", codec.from_hex(hex) else panic("that's hex"))
-}
-
 test "an inbox that an earlier build wrote is protected after its first pass" with scenarios {
   with_inbox(() => {
     remove("mirror")
@@ -1142,8 +960,6 @@ test "whatever fails, a restored copy that's ahead of the other record loses no 
     expect early + take_all("collection") == ["a.1.2"]
   })
 }
-
-const reuse_reason = "its number was already used, so begin a new series"
 
 test "a new text under a released number is refused, and kept" with scenarios {
   with_inbox(() => {
@@ -1334,10 +1150,6 @@ test "a fingerprint that an earlier build saved still matches its text" with sce
     expect exchange("a.1.1") == "" and replies() == ["received a.1.1"]
     expect status() == "released a 1.1\nreused a 1\n"
   })
-}
-
-fn taken_back(name: Str) -> Text {
-  "refused {name}: an operator took it back, so its receipt no longer stands"
 }
 
 test "reject takes back what's held in its range, and nothing else" with scenarios {
@@ -1616,18 +1428,6 @@ test "watch asks again if what was taken back returns before its next pass" with
   })
 }
 
-// Leaves what a kill between the two saves of a release would, and then loses the first record.
-// Returns what that record held.
-fn lose_half_saved_release(messages: Str, first_due: Str) -> List<u8> {
-  older = record_in("mirror")
-  send(messages)
-  while_denied(["box/collection/{first_due}"], () => run(exit_code: 1))
-  spoil("mirror", :rolled_back, older)
-  ahead = record_in("memory")
-  remove("memory/a")
-  ahead
-}
-
 test "whatever fails, a restored copy doesn't pass a rejected message off as released"
     with scenarios {
   with_inbox(() => {
@@ -1767,20 +1567,6 @@ fn try_take_back(command: Str, reason_to_fail: Str?, interruption: Interruption?
   is_taken_back = status() != before
   expect if interruption is none { code == 0 and is_taken_back } else { code != 0 or is_taken_back }
   is_taken_back
-}
-
-// Spoils one of sender a's records, which may go back to anything that's in `copies`.
-fn RecordSpoiling.apply(self, edit copies: Map<Text, List<List<u8>>>) {
-  for folder in record_folders {
-    if read_file_bytes("box/{folder}/a") is some(contents) {
-      copies.get_or_insert(folder, []).push(contents)
-    }
-  }
-
-  versions = copies.get(@place()) else return
-  if copies.has(other_than(@place())) {
-    spoil(@place(), @loss, versions[Int(@version) % versions.size])
-  }
 }
 
 test "taking back matches a simple model, through interruptions and spoiled records" (
@@ -1932,13 +1718,6 @@ test "a reject that fails to save its order takes nothing back" with scenarios {
   })
 }
 
-// Empties a folder, and returns NAME=TEXT for each file.
-fn take_named(folder: Str) -> List<Text> {
-  listed = names_in(folder)
-  texts = take_all(folder)
-  List.filled_by(listed.size, at => "{listed[at]}={texts[at]}")
-}
-
 test "mixed types are released in order, past four wrong names and a rejected PDF" with scenarios {
   with_inbox(() => {
     send("tax.1.1.xml tax.1.2 tax.1.4.pdf land.1.1.asice land.1.2.json")
@@ -1991,8 +1770,6 @@ test "replies leave out the type, and a file that's refused or rejected keeps it
     expect take_named("refused") == ["a.1.2.pdf=other", "a.1.2.pdf~2=a.1.2.pdf"]
   })
 }
-
-const endings: List<Text> = ["", ".xml", ".json", ".pdf", ".asice"]
 
 test "only its text tells a repeat, and the type that was stored first stands" with scenarios {
   with_inbox(() => {
@@ -2094,7 +1871,6 @@ test "whatever fails, a rejected message keeps its type, and leaves no hidden na
   })
 }
 
-type EndingId = Int where 0 <= it < 5  // an index in `endings`
 data Delivery { sent: [(Number, EndingId); 2], rejected: Number?, interruption: Interruption }
 
 // A number comes under several types, and each file's text is the name that it came with.
@@ -2149,39 +1925,6 @@ fn release_first_ten() {
   first_ten = List.filled_by(10, n => "a.1.{n + 1}").join(" ")
   expect exchange(first_ten) == first_ten
   _ = replies()
-}
-
-// Each of these makes a pass leave a file in the spool.
-type WhyLeftInSpool = no_reply | not_set_aside | unreadable | being_written
-
-// Plays a scene in which a pass has to leave the spool's file of this name there.
-fn while_left_in_spool(why: WhyLeftInSpool, name: Str, scene: concurrent fn()) {
-  id = name.split('.').list().first_items(3).join(".")
-  match why {
-    :no_reply => while_denied(["box/outbox/{id}.receipt", "box/outbox/{id}.refusal"], scene)
-    :not_set_aside => while_denied(["box/refused/{name}"], scene)
-    :unreadable => while_denied(["box/spool/{name}"], scene)
-    :being_written => while_open_for_writing(name, scene)
-  }
-}
-
-fn while_denied(paths: [Text], scene: fn()) {
-  main_host().edit_disk(disk => disk.denied = copy paths)
-  scene()
-  main_host().edit_disk(disk => disk.denied = [])
-}
-
-fn while_open_for_writing(name: Str, scene: concurrent fn()) {
-  tasks.cancel_when(
-    () => main_host().run_function(() => {
-      _writer = io.Folder.open_to_edit("box").open_to_write("spool/{name}")
-      _ = tasks.sleep(10m)
-    }),
-    () => {
-      wait(1s)
-      scene()
-    },
-  )
 }
 
 test "a different text that's left in the spool as its number is released is refused, and kept"
