@@ -15,8 +15,7 @@ import ./tests/helpers/box {
 }
 import ./tests/helpers/faults {
   Interruption, WhyLeftInSpool, WhyNotStored, at_each_file_operation, interrupt,
-  run_with_disk_error, while_denied, while_left_in_spool, while_open_for_writing,
-  while_two_are_stuck,
+  run_with_disk_error, while_denied, while_left_in_spool, while_two_are_stuck,
 }
 import ./tests/helpers/inputs { EndingId, Id, Number, Series, endings, three_messages, whole_order }
 import ./tests/helpers/spoiling {
@@ -24,45 +23,10 @@ import ./tests/helpers/spoiling {
   write_memory,
 }
 
-fn with_inbox(scene: fn()) {
+pub fn with_inbox(scene: fn()) {
   scenarios.run(main, autostart: false, () => {
     expect run_command("init box").exit_code == 0
     scene()
-  })
-}
-
-test "messages are released under names that sort in order" with scenarios {
-  with_inbox(() => {
-    in_order = "a.1.1 a.1.2 a.1.3 a.1.4 a.1.5 a.1.6 a.1.7 a.1.8 a.1.9 a.1.10"
-    send(in_order)
-    run()
-    expect names_in("collection").last() == "a.000001.000000000010"
-    expect collect() == in_order
-    expect all_names_in(each("spool", "held", "collection")).is_empty()
-  })
-}
-
-test "a gap holds back only its own sender, until it's filled" with scenarios {
-  with_inbox(() => {
-    expect exchange("a.1.1 a.1.3 a.1.4 b.1.1") == "a.1.1 b.1.1"
-    expect exchange("b.1.2") == "b.1.2"
-    expect exchange("a.1.2") == "a.1.2 a.1.3 a.1.4"
-  })
-}
-
-test "a repeat isn't released, though the first was collected" with scenarios {
-  with_inbox(() => {
-    expect exchange("a.1.1 a.1.3") == "a.1.1"
-    expect exchange("a.1.1 a.01.001 a.1.3") == ""
-    expect exchange("a.1.2") == "a.1.2 a.1.3"
-    expect names_in("spool").is_empty()
-  })
-}
-
-test "a file with a hidden name is left alone" with scenarios {
-  with_inbox(() => {
-    expect exchange(".a.1.1") == ""
-    expect all_names_in("spool") == [".a.1.1"]
   })
 }
 
@@ -99,190 +63,6 @@ test "a wrong command line exits with 2" with scenarios {
     expect run_command(
       each("", "run", "fly box", "waive box A 1.1", "waive box a 1.2-1.1")
     ).exit_code == 2
-  })
-}
-
-test "every arrival gets a receipt, even one that's early or a repeat" with scenarios {
-  with_inbox(() => {
-    for _ in 0..2 {
-      _ = exchange("a.1.1 a.1.3")
-      expect names_in("outbox") == ["a.1.1.receipt", "a.1.3.receipt", "a.request"]
-      expect replies() == ["received a.1.1", "received a.1.3", "missing a 1.2"]
-    }
-  })
-}
-
-test "a message that can't be stored gets no receipt" with scenarios {
-  with_inbox(() => {
-    send("a.1.1")
-    set_disk_fault(each(:full, :error))
-    run(exit_code: 1)
-    expect replies().is_empty() and names_in("spool") == ["a.1.1"]
-  })
-}
-
-// Leaves one message held, and the other two in the spool.
-fn send_three() {
-  expect exchange("a.1.2") == ""
-  _ = replies()
-  send("a.1.1 a.1.3")
-}
-
-// A second interruption comes after the collector has been, to undo whatever wasn't synced.
-test "whatever fails, each message is released once and in order" with scenarios {
-  with_inbox(() => {
-    send_three()
-    _ = simulate(() => run_command("run box"))
-    var collected = take_all("collection")
-    if each(false, true) { power_loss() }
-
-    for _ in 0..2 {
-      send(three_messages)
-      run()
-      collected.append(take_all("collection"))
-      power_loss()
-    }
-
-    run()
-    expect collected.join(" ") == three_messages
-    for folder in ["spool", "held", "collection"] { expect all_names_in(folder).is_empty() }
-  })
-}
-
-test "whatever fails, a message that has a receipt isn't lost" with scenarios {
-  with_inbox(() => {
-    send_three()
-    _ = simulate(() => tasks.map_index(2, _ => run_command("run box")))
-    received = replies()
-    power_loss()
-
-    // The spool is lost too, and the sender only resends what has no receipt.
-    _ = take_all("spool")
-    for name in ["a.1.1", "a.1.3"] {
-      if not received.has("received {name}") { send(name) }
-    }
-
-    run()
-    expect collect() == three_messages
-  })
-}
-
-test "whatever fails, the next run writes the receipts that are owed" with scenarios {
-  with_inbox(() => {
-    send_three()
-    _ = simulate(() => run_command("run box"))
-    run()
-    power_loss()
-    expect all_names_in("outbox") == ["a.1.1.receipt", "a.1.3.receipt"]
-    expect collect() == three_messages
-  })
-}
-
-test "a collector and a sender can act at any point in a run" with scenarios {
-  with_inbox(() => {
-    send_three()
-    (result, early) = at_each_file_operation(
-      250,
-      () => run_command("run box"),
-      () => {
-        send(three_messages)
-        take_all("collection")
-      },
-    )
-
-    expect result.exit_code == 0
-    run()
-    expect ((early else []) + take_all("collection")).join(" ") == three_messages
-  })
-}
-
-test "a different text under a held message's number is refused, and kept" with scenarios {
-  with_inbox(() => {
-    _ = exchange("a.1.2")
-    _ = replies()
-    other = each("", "a.1.", "a.1.7", "a.1.2 and more")
-    write_file("box/spool/a.1.2", other)
-    expect exchange("a.1.1") == "a.1.1 a.1.2"
-    expect replies()
-      == ["received a.1.1", "refused a.1.2: a different message with this number is already stored"]
-    expect take_all("refused") == [other]
-  })
-}
-
-// A power cut during the move can leave the file in both folders, and then it's kept twice.
-test "whatever fails, a refused message gets its reply, and is kept" with scenarios {
-  with_inbox(() => {
-    _ = exchange("a.1.2")
-    _ = replies()
-    name = each("a.1.2", "a.1.3.end")
-    write_file("box/spool/{name}", "other")
-    _ = simulate(() => run_command("run box"))
-    run()
-    power_loss()
-    expect all_names_in("outbox") == ["{name}.refusal", "a.request"]
-    expect take_all("refused") is ["other"] | ["other", "other"]
-    expect all_names_in("spool").is_empty()
-  })
-}
-
-test "a file with a wrong name is set aside, and replaces no other" with scenarios {
-  with_inbox(() => {
-    for _ in 0..2 { expect exchange("notes.txt a.1.0") == "" }
-    expect names_in("refused") == ["a.1.0", "a.1.0~2", "notes.txt", "notes.txt~2"]
-    expect names_in("spool").is_empty() and replies().is_empty()
-  })
-}
-
-test "the longest wrong name can be set aside twice" with scenarios {
-  with_inbox(() => {
-    for _ in 0..2 { expect exchange("x".repeat(255)) == "" }
-    expect take_all("refused").size == 2 and names_in("spool").is_empty()
-  })
-}
-
-test "a file that can't be set aside stays in the spool, and fails the run" with scenarios {
-  with_inbox(() => {
-    send("notes.txt a.1.1")
-    while_denied(["box/refused/notes.txt"], () => run(exit_code: 1))
-    expect collect() == "a.1.1" and names_in("spool") == ["notes.txt"]
-  })
-}
-
-test "a run removes the half-written files that a kill left" with scenarios {
-  with_inbox(() => {
-    send("a.1.2 b.1.1.end")
-    _ = simulate(() => run_command("run box"))
-    _ = take_all("spool")  // Saving the same file again would also remove it.
-    run()
-    for folder in ["held", "memory", "mirror", "outbox"] {
-      expect all_names_in(folder) == names_in(folder)
-    }
-  })
-}
-
-test "a file that can't be read doesn't stop its sender's others" with scenarios {
-  with_inbox(() => {
-    send("a.1.1 a.1.2 a.1.3")
-    while_denied(["box/spool/a.1.2"], () => run(exit_code: 1))
-    expect collect() == "a.1.1"
-    expect replies() == ["received a.1.1", "received a.1.3", "missing a 1.2"]
-  })
-}
-
-test "a file that's rewritten at any point in a run is stored whole" with scenarios {
-  with_inbox(() => {
-    before = "x".repeat(20_000)
-    after = "y".repeat(30_000)
-    write_file("box/spool/a.1.1", before)
-    _ = at_each_file_operation(
-      150,
-      () => run_command("run box"),
-      () => { write_file("box/spool/a.1.1", after) },
-    )
-
-    run()
-    released = collect()
-    expect released == before or released == after
   })
 }
 
@@ -629,64 +409,6 @@ test "waiving matches a simple model, while another sender is stuck" (actions: A
   })
 }
 
-test "a message that doesn't fit on the disk doesn't hold back those before it" with scenarios {
-  with_inbox(() => {
-    send("a.1.1 a.1.2.end a.2.1")
-    write_file("box/spool/a.2.2", "x".repeat(200_000))
-    main_host().edit_disk(disk => disk.free_bytes = 100_000)
-    run(exit_code: 1)
-    expect collect() == "a.1.1 a.2.1" and names_in("spool") == ["a.2.2"]
-    expect replies() == ["received a.1.1", "received a.1.2.end", "received a.2.1"]
-  })
-}
-
-data Round { sent: (Id, Id), waived: Id?, interruption: Interruption, is_collected: Bool }
-
-// Plays the rounds, lets the sender finish, and checks all that the collector got.
-fn check_promise(rounds: [Round], after_round: fn(Int)) {
-  all = whole_order.map(id => "a.{id}")
-  var collected = List<Text>(), answers = List<Text>()
-  var may_be_waived = Set<Text>(), surely_waived = Set<Text>()
-  for at, round in rounds {
-    send("{all[round.sent.0]} {all[round.sent.1]}")
-    if round.waived is some(id) and not all[id].ends_with(".end") {
-      may_be_waived.add(all[id])
-      code = interrupt("waive box a {whole_order[id]}", round.interruption)
-      if code == 0 { surely_waived.add(all[id]) }
-    } else {
-      _ = interrupt("run box", round.interruption)
-    }
-
-    if round.is_collected { collected.append(take_all("collection")) }
-    answers.append(replies())
-    after_round(at)
-  }
-
-  // The spool is lost, and the sender only resends what has no receipt.
-  _ = take_all("spool")
-  send(all.filter(name => not answers.has("received {name}")).join(" "))
-  run()
-  collected.append(take_all("collection"))
-  answers.append(replies())
-
-  refused = all.filter(name => not answers.has("received {name}"))
-  for name in refused {
-    expect may_be_waived.has(name)
-    expect answers.has("refused {name}: it came after its number had been waived")
-  }
-
-  expect surely_waived.all(name => refused.has(name))
-  expect collected == all.filter(name => not refused.has(name) and not name.ends_with(".end"))
-  for folder in ["spool", "held", "collection"] { expect all_names_in(folder).is_empty() }
-}
-
-// The tests above interrupt one run. This tries what src/promise.stet assumes, over many.
-test "after one interruption upon another, each message is released once and in order" (
-  rounds: [Round; 8],
-) with scenarios {
-  with_inbox(() => check_promise(rounds, _ => {}))
-}
-
 test "a message that's stuck in the spool isn't waived" with scenarios {
   with_inbox(() => {
     _ = exchange("a.1.4")
@@ -706,96 +428,6 @@ test "a message that's stuck in the spool isn't cut off by an end notice" with s
     while_two_are_stuck(each(WhyNotStored.all), () => run(exit_code: 1))
     run()
     expect names_in("refused") == ["a.1.3.end"] and take_all("collection").size == 3
-  })
-}
-
-fn rewrite_in_place(name: Str, text: Str) {
-  main_host().run_function(() => {
-    file = io.Folder.open_to_edit("box").open_to_write("spool/{name}")
-    file.resize(0)
-    file.add(text)
-  })
-}
-
-test "a text that replaces a message before its receipt isn't removed unread" with scenarios {
-  with_inbox(() => {
-    write_file("box/spool/a.1.2", "first")
-    (_, is_replaced) = at_each_file_operation(
-      120,
-      () => run_command("run box"),
-      () => {
-        if not names_in("outbox").is_empty() { return false }
-        send_by_rename("a.1.2", "second")
-        true
-      },
-    )
-
-    if is_replaced != true { return }
-    run()
-    kept = (exchange("a.1.1"), take_all("refused").join(" "))
-    expect kept is ("a.1.1 second", "") | ("a.1.1 first", "second")
-  })
-}
-
-// There's a row for each way that a file can leave the spool. a.1.2 is held and b.1.1 was released,
-// each with its name as text.
-table Replacement | file: Str   | first: Str | second: Str | is_acceptable: Bool {
-  same_again      | "a.1.3"     | "one"      | "one"       | true
-  repeat_by_other | "a.1.2"     | "a.1.2"    | "other"     | false
-  other_by_repeat | "a.1.2"     | "other"    | "a.1.2"     | true
-  repeat_by_reuse | "b.1.1"     | "b.1.1"    | "other"     | false
-  reuse_by_repeat | "b.1.1"     | "other"    | "b.1.1"     | true
-  notice_by_text  | "a.1.4.end" | ""         | "text"      | false
-  text_by_notice  | "a.1.4.end" | "text"     | ""          | true
-}
-
-test "a file that replaces one with no reply yet is judged by its own text" with scenarios {
-  with_inbox(() => {
-    _ = exchange("a.1.2 b.1.1")
-    _ = replies()
-    case = each(Replacement.all)
-    is_in_place = each(false, true)
-    write_file("box/spool/{case.file}", case.first)
-    (_, is_replaced) = at_each_file_operation(
-      200,
-      () => run_command("run box"),
-      () => {
-        if names_in("outbox").any(name => name.starts_with(case.file)) { return false }
-        if is_in_place {
-          rewrite_in_place(case.file, case.second)
-        } else {
-          send_by_rename(case.file, case.second)
-        }
-
-        true
-      },
-    )
-
-    if is_replaced != true { return }
-    run()
-    reply = if case.is_acceptable { "receipt" } else { "refusal" }
-    expect names_in("outbox").has("{case.file}.{reply}")
-    expect take_all("refused").has(case.second) == not case.is_acceptable
-    expect names_in("spool").is_empty()
-  })
-}
-
-test "a file that its writer gives up on at any point in a run isn't stored" with scenarios {
-  with_inbox(() => {
-    is_resent = each(false, true)
-    write_file("box/spool/a.1.1", "half")
-    while_open_for_writing("a.1.1", () => {
-      _ = at_each_file_operation(
-        120,
-        () => run_command("run box"),
-        () => {
-          if is_resent { send_by_rename("a.1.1", "a.1.1") } else { _ = take_all("spool") }
-        },
-      )
-    })
-
-    send_by_rename("a.1.1", "a.1.1")
-    expect exchange("") == "a.1.1"
   })
 }
 
@@ -833,23 +465,6 @@ test "a record that's lost, damaged or older is repaired, and nothing is release
     expect log_of("run box").contains("repaired the record of a in {folder}/")
     expect collect() == "" and replies() == ["received a.1.1", "received a.1.2"]
     expect status() == "released a 1.1-1.2\n"
-  })
-}
-
-test "whatever happens to one record at a time, each message is released once and in order" (
-  rounds: [Round; 6],
-  spoilings: [RecordSpoiling; 6],
-) with scenarios {
-  with_inbox(() => {
-    send("a.1.1")
-    run()
-    var copies = Map.of(record_folders, folder => (folder, List.filled(1, record_in(folder))))
-    check_promise(rounds, at => {
-      spoilings[at].apply(edit copies)
-
-      // The next round interrupts the repair, unless the other record is the next to go.
-      if spoilings.get(at + 1)?.place() != spoilings[at].place() { run() }
-    })
   })
 }
 
