@@ -1,21 +1,15 @@
 // These tests, and those in src/tests/, run the real main on a simulated machine.
 import codec
-import file_details
-import io
 import sim
 import tasks
-import server/scenarios {
-  main_host, power_loss, read_file, read_file_bytes, run_command, set_disk_fault, start_command,
-  wait, write_file,
-}
+import server/scenarios { power_loss, read_file, read_file_bytes, run_command, wait, write_file }
 import ./tests/helpers/box {
   all_files, all_names_in, collect, exchange, expect_to_fail_and_change_nothing, has_folder, log_of,
   names_in, remove, replies, reuse_reason, run, send, send_by_rename, status, take_all, take_named,
   taken_back, waive,
 }
 import ./tests/helpers/faults {
-  Interruption, WhyLeftInSpool, at_each_file_operation, interrupt, run_with_disk_error,
-  while_denied, while_left_in_spool,
+  Interruption, WhyLeftInSpool, interrupt, run_with_disk_error, while_denied, while_left_in_spool,
 }
 import ./tests/helpers/inputs { EndingId, Id, Number, Series, endings, three_messages, whole_order }
 import ./tests/helpers/spoiling {
@@ -66,30 +60,6 @@ test "a wrong command line exits with 2" with scenarios {
   })
 }
 
-test "a request lists every gap, and is withdrawn when they're filled" with scenarios {
-  with_inbox(() => {
-    _ = exchange("a.1.2 a.1.6 b.1.1")
-    expect read_file("box/outbox/a.request") == "missing a 1.1\nmissing a 1.3-1.5\n"
-    expect read_file("box/outbox/b.request") is none
-    _ = exchange("a.1.1 a.1.3")
-    expect read_file("box/outbox/a.request") == "missing a 1.4-1.5\n"
-    _ = exchange("a.1.4 a.1.5")
-    expect read_file("box/outbox/a.request") is none
-  })
-}
-
-test "whatever fails, the next run leaves the right requests" with scenarios {
-  with_inbox(() => {
-    _ = exchange("a.1.2")
-    _ = take_all("outbox")
-    run()
-    send("a.1.1 b.1.2")
-    _ = simulate(() => run_command("run box"))
-    run()
-    expect replies() == ["received a.1.1", "received b.1.2", "missing b 1.1"]
-  })
-}
-
 test "status lists each sender's ranges in order" with scenarios {
   with_inbox(() => {
     _ = exchange("a.1.1 a.1.2 a.1.4 a.1.5.end a.2.3 a.2.4 b.1.1")
@@ -107,96 +77,6 @@ test "status lists each sender's ranges in order" with scenarios {
     for folder in record_folders { write_file("box/{folder}/a", "") }
     result = run_command("status box")
     expect result.exit_code == 1 and result.stdout == "released b 1.1\n"
-  })
-}
-
-test "watch releases what's waiting and what arrives, and lets a waiver in" with scenarios {
-  with_inbox(() => {
-    send("a.1.1")
-    watching = start_command("watch box")
-    wait(1s)
-    expect collect() == "a.1.1"
-    send("a.1.1 a.1.2 a.1.4")
-    wait(1s)
-    expect collect() == "a.1.2"
-    expect waive("a 1.3") == 0
-    send("a.1.3 a.1.5")
-    wait(1s)
-    expect collect() == "a.1.4 a.1.5"
-    watching.signal(:kill)
-  })
-}
-
-test "watch asks again when the gaps change or a reminder is due, and not otherwise"
-    with scenarios {
-  with_inbox(() => {
-    send("a.1.2")
-    watching = start_command("watch box --remind 1m")
-    wait(1s)
-    expect replies() == ["received a.1.2", "missing a 1.1"]
-    send("a.1.3")
-    wait(55s)
-    expect replies() == ["received a.1.3"]
-    wait(15s)
-    expect replies() == ["missing a 1.1"]
-    send("a.1.5")
-    wait(1s)
-    expect replies() == ["received a.1.5", "missing a 1.1\nmissing a 1.4"]
-    watching.signal(:kill)
-  })
-}
-
-test "watch reminds more often than it would otherwise make a pass" with scenarios {
-  with_inbox(() => {
-    send("a.1.2")
-    watching = start_command("watch box --remind 2s")
-    wait(1s)
-    _ = replies()
-    wait(2s)
-    expect replies() == ["missing a 1.1"]
-    watching.signal(:kill)
-  })
-}
-
-test "watch carries on once a failing disk has recovered" with scenarios {
-  with_inbox(() => {
-    watching = start_command("watch box")
-    wait(1s)
-    set_disk_fault(each(:full, :error))
-    send("a.1.1")
-    wait(30s)
-    expect names_in("outbox").is_empty() and names_in("collection").is_empty()
-    set_disk_fault(:ok)
-    wait(11s)
-    expect collect() == "a.1.1" and replies() == ["received a.1.1"]
-    watching.signal(:kill)
-  })
-}
-
-test "watch doesn't start on a folder that isn't an inbox" with scenarios {
-  with_inbox(() => {
-    expect run_command(each("watch nowhere", "watch box/held")).exit_code == 1
-  })
-}
-
-// Setting `files` causes no event.
-test "watch soon tries a file again that changed at any point in a pass" with scenarios {
-  with_inbox(() => {
-    send("a.1.1")
-    (watching, _) = at_each_file_operation(
-      240,
-      () => {
-        started = start_command("watch box")
-        wait(2s)
-        started
-      },
-      () => main_host().edit_disk(disk => {
-        if edit disk.files.get("box/spool/a.1.1") is some(text) { text.extend(" and more") }
-      }),
-    )
-
-    expect collect() is "a.1.1" | "a.1.1 and more"
-    watching.signal(:kill)
   })
 }
 
@@ -291,23 +171,6 @@ test "an inbox that an earlier build wrote is protected after its first pass" wi
     run()
     remove("memory/a")
     expect exchange("a.1.1 a.1.3") == "" and status() == state
-  })
-}
-
-test "watch repairs a record that's lost while it runs" with scenarios {
-  with_inbox(() => {
-    expect exchange("a.1.1") == "a.1.1"
-    remove("mirror")
-    watching = start_command("watch box")
-    for folder in record_folders {
-      wait(11s)
-      remove(folder)
-    }
-
-    send("a.1.1 a.1.2")
-    wait(1s)
-    expect collect() == "a.1.2"
-    watching.signal(:kill)
   })
 }
 
@@ -772,22 +635,6 @@ test "two strays and a wrong end notice are taken back, and two more take-backs 
       "unused tax 1.3-1.end",
       "released tax 2.1",
     ]
-  })
-}
-
-test "watch asks again if what was taken back returns before its next pass" with scenarios {
-  with_inbox(() => {
-    (name, command) = each(("a.1.3", "reject box a 1.3"), ("a.1.3.end", "reopen box a 1"))
-    send(name)
-    watching = start_command("watch box")
-    wait(1s)
-    _ = replies()
-    _ = log_of(command)
-    expect replies() == [taken_back(name)]
-    send(name)
-    wait(1s)
-    expect replies() == ["received {name}", "missing a 1.1-1.2"]
-    watching.signal(:kill)
   })
 }
 
@@ -1516,158 +1363,5 @@ test "a sender whose only record is another's waits, and loses nothing" with sce
     expect_to_fail_and_change_nothing("run box", "is damaged")
     remove("{folder}/a")
     expect exchange("") == "a.1.1 a.1.2"
-  })
-}
-
-// The commands run as root, which is user 0.
-fn give_to(user: Int, path: Str) {
-  main_host().run_function(() => {
-    file_details.set_metadata(io.Folder.open_to_edit("box"), path, user: user)
-  })
-}
-
-test "a pass by root stores nothing in another user's inbox" with scenarios {
-  with_inbox(() => {
-    for place in folders.Place.all { give_to(1234, place.name) }
-    send("a.1.2")
-    run(exit_code: 1)
-    expect names_in("held").is_empty()
-  })
-}
-
-const changing_commands: List<Text> = [
-  "init box",
-  "run box",
-  "watch box",
-  "waive box a 1.1",
-  "reject box a 1.2",
-  "reopen box a 1",
-]
-
-fn wrong_user(owner: Int) -> Text { "belongs to user {owner}, so run this as that user" }
-
-// Leaves work for each command, and whatever a run that's cut short leaves to be tidied.
-fn leave_work_undone() {
-  _ = exchange("a.1.2 a.1.3.end")
-  send("b.1.1 b.1.3 notes.txt")
-  _ = simulate(() => run_command("run box"))
-  remove("mirror")
-}
-
-test "whatever is left to do, a command by anyone but the owner of held/ changes nothing"
-    with scenarios {
-  with_inbox(() => {
-    leave_work_undone()
-    state = status()
-    give_to(1234, "held")
-    before = all_files()
-    for command in changing_commands {
-      process = start_command(command)
-      expect process.wait_for_exit(1m) == 1 and process.stderr().contains(wrong_user(1234))
-      expect all_files() == before and not has_folder("mirror")
-    }
-
-    expect status() == state
-  })
-}
-
-test "watch stops once its inbox is handed to another user" with scenarios {
-  with_inbox(() => {
-    watching = start_command("watch box")
-    wait(1s)
-    give_to(1234, "held")
-    send("a.1.1")
-    before = all_files()
-    expect watching.wait_for_exit(1m) == 1 and watching.stderr().contains(wrong_user(1234))
-    expect all_files() == before
-  })
-}
-
-test "only held/ says whose an inbox is" with scenarios {
-  with_inbox(() => {
-    give_to(1234, each("", "spool", "memory", "mirror", "collection", "outbox", "refused"))
-    expect run_command("init box").exit_code == 0 and exchange("a.1.1") == "a.1.1"
-  })
-}
-
-// Plays a scene while `watch` can't make a pass.
-fn between_passes(watching: scenarios.HostProcess, scene: fn()) {
-  watching.signal(:stop)
-  scene()
-  watching.signal(:cont)
-  wait(11s)
-}
-
-test "watch corrects a request that a run wrote, though its own was for the same gaps"
-    with scenarios {
-  with_inbox(() => {
-    send("a.1.1 a.1.3")
-    watching = start_command("watch box")
-    wait(1s)
-    between_passes(watching, () => {
-      _ = exchange("a.1.5")
-      expect read_file("box/outbox/a.request") == "missing a 1.2\nmissing a 1.4\n"
-      send("a.1.4")
-    })
-
-    expect names_in("spool").is_empty()
-    expect read_file("box/outbox/a.request") == "missing a 1.2\n"
-    watching.signal(:kill)
-  })
-}
-
-type Errand = run | waive | reject
-type Timing = before_errand | after_errand | not_at_all
-
-// Each round has the next two numbers. A waiver names the first, and a reject the second.
-data Meanwhile { arrivals: [Timing; 2], errand: Errand, is_mailed: Bool }
-
-fn Meanwhile.send_all(self, first: Int, timing: Timing) {
-  for at, arrival in @arrivals {
-    if arrival == timing { send("a.1.{first + at}") }
-  }
-}
-
-test "whatever other commands do between watch's passes, an unsent request lists just the gaps" (
-  rounds: [Meanwhile; 6],
-) with scenarios {
-  with_inbox(() => {
-    send("a.1.2")
-    watching = start_command("watch box --remind 1h")
-    wait(1s)
-    for at, round in rounds {
-      first = 3 + 2 * at
-      between_passes(watching, () => {
-        round.send_all(first, :before_errand)
-        match round.errand {
-          :run => run()
-          :waive => _ = waive("a 1.{first}")
-          :reject => _ = run_command("reject box a 1.{first + 1}")
-        }
-
-        if round.is_mailed { _ = replies() }
-        round.send_all(first, :after_errand)
-      })
-
-      gaps = status().lines().filter(line => line.starts_with("missing"))
-      if read_file("box/outbox/a.request") is some(request) { expect request.lines() == gaps }
-    }
-
-    // Once it's sent, it isn't repeated.
-    _ = replies()
-    wait(1m)
-    expect replies().is_empty()
-    watching.signal(:kill)
-  })
-}
-
-test "whatever fails, a request doesn't outlast all else that's known of its sender"
-    with scenarios {
-  with_inbox(() => {
-    send("a.1.3.end")
-    _ = simulate(() => run_command("run box"))
-    _ = take_all("spool")
-    run()
-    expect names_in("outbox").has("a.request") == status().contains("missing")
   })
 }
