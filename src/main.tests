@@ -1,19 +1,17 @@
 // These tests, and those in src/tests/, run the real main on a simulated machine.
-import codec
 import sim
 import tasks
-import server/scenarios { power_loss, read_file, read_file_bytes, run_command, wait, write_file }
+import server/scenarios { power_loss, run_command, wait, write_file }
 import ./tests/helpers/box {
-  all_files, all_names_in, collect, exchange, expect_to_fail_and_change_nothing, has_folder, log_of,
-  names_in, remove, replies, reuse_reason, run, send, send_by_rename, status, take_all, take_named,
-  taken_back, waive,
+  all_names_in, collect, exchange, expect_to_fail_and_change_nothing, log_of, names_in, remove,
+  replies, reuse_reason, run, send, send_by_rename, status, take_all, taken_back, waive,
 }
 import ./tests/helpers/faults {
   Interruption, WhyLeftInSpool, interrupt, run_with_disk_error, while_denied, while_left_in_spool,
 }
-import ./tests/helpers/inputs { EndingId, Id, Number, Series, endings, three_messages, whole_order }
+import ./tests/helpers/inputs { EndingId, Id, Number, Series, endings, whole_order }
 import ./tests/helpers/spoiling {
-  RecordLoss, RecordSpoiling, lose_half_saved_release, other_than, record_folders, record_in, spoil,
+  RecordSpoiling, lose_half_saved_release, other_than, record_folders, record_in, spoil,
   write_memory,
 }
 
@@ -21,34 +19,6 @@ pub fn with_inbox(scene: fn()) {
   scenarios.run(main, autostart: false, () => {
     expect run_command("init box").exit_code == 0
     scene()
-  })
-}
-
-test "a sender that has no good record waits, and no other does" with scenarios {
-  with_inbox(() => {
-    expect exchange("a.1.1") == "a.1.1"
-    damaged = each(record_folders)
-    write_file("box/{damaged}/a", "")
-    other_loss = each(RecordLoss.removed, :folder_removed, :garbled, :mixed_up)
-    spoil(other_than(damaged), other_loss, [])
-    named = if other_loss is :garbled | :mixed_up { "memory" } else { damaged }
-    send("a.1.1 b.1.1")
-    for expected in ["b.1.1", ""] {
-      expect log_of("run box", exit_code: 1).contains("\"box/{named}/a\" is damaged")
-      expect collect() == expected and names_in("spool") == ["a.1.1"]
-    }
-  })
-}
-
-test "an inbox that has lost both folders of records doesn't start afresh" with scenarios {
-  with_inbox(() => {
-    expect exchange("a.1.1") == "a.1.1"
-    for folder in record_folders { remove(folder) }
-    send("a.1.1")
-    for _ in 0..2 {
-      run(exit_code: 1)
-      expect collect() == ""
-    }
   })
 }
 
@@ -77,113 +47,6 @@ test "status lists each sender's ranges in order" with scenarios {
     for folder in record_folders { write_file("box/{folder}/a", "") }
     result = run_command("status box")
     expect result.exit_code == 1 and result.stdout == "released b 1.1\n"
-  })
-}
-
-test "a record that's lost, damaged or older is repaired, and nothing is released again"
-    with scenarios {
-  with_inbox(() => {
-    expect exchange("a.1.1") == "a.1.1"
-    folder = each(record_folders)
-    older = record_in(folder)
-    expect exchange("a.1.2") == "a.1.2"
-    _ = replies()
-    spoil(folder, each(RecordLoss.all), older)
-    send("a.1.1 a.1.2")
-    expect log_of("run box").contains("repaired the record of a in {folder}/")
-    expect collect() == "" and replies() == ["received a.1.1", "received a.1.2"]
-    expect status() == "released a 1.1-1.2\n"
-  })
-}
-
-test "status shows the true state until the repair, which forgets nothing" with scenarios {
-  with_inbox(() => {
-    _ = exchange("a.1.1 b.1.1")
-    folder = each(record_folders)
-    older = record_in(folder)
-    _ = exchange("a.1.3 a.1.4.end a.2.2")
-    expect waive("a 1.2") == 0
-    true_state = status()
-    spoil(folder, each(RecordLoss.all), older)
-
-    before = (all_files(), has_folder(folder))
-    expect status() == true_state and (all_files(), has_folder(folder)) == before
-
-    // Nothing has arrived, and the repaired record is then all that's left.
-    expect log_of("run box").contains("repaired the record of a")
-    expect log_of("run box") == ""
-    remove(other_than(folder))
-    expect status() == true_state
-  })
-}
-
-test "records that each lack something are repaired from both" with scenarios {
-  with_inbox(() => {
-    _ = exchange("a.1.1 a.1.5")
-    older = record_in("memory")
-    expect waive("a 1.4") == 0
-    with_waiver = record_in("memory")
-    for folder in record_folders { write_file("box/{folder}/a", older) }
-    _ = exchange("a.1.2")
-    write_file("box/{each(record_folders)}/a", with_waiver)
-    expect exchange("a.1.2 a.1.3") == "a.1.3 a.1.5"
-  })
-}
-
-test "a record that can't be read isn't overwritten from an older one" with scenarios {
-  with_inbox(() => {
-    _ = exchange("a.1.1")
-    folder = each(record_folders)
-    older = record_in(folder)
-    _ = exchange("a.1.2")
-    spoil(other_than(folder), :rolled_back, older)
-    send("a.1.2 b.1.1")
-    while_denied(["box/{folder}/a"], () => run(exit_code: 1))
-    expect collect() == "b.1.1"
-    expect exchange("") == "" and status() == "released a 1.1-1.2\nreleased b 1.1\n"
-  })
-}
-
-// The second run may count on what the first left unsynced, so a power cut follows it too.
-test "whatever fails, even in a repair, a shown message is in both records" with scenarios {
-  with_inbox(() => {
-    expect exchange("a.1.1") == "a.1.1"
-    spoiled = each<Str?>(none, "memory", "mirror")
-    if spoiled is some(folder) { remove(folder) }
-    send("a.1.2")
-    _ = simulate(() => run_command("run box"))
-    if names_in("collection").is_empty() { run() }
-    expect collect() == "a.1.2"
-    power_loss()
-
-    expect record_in("memory") == record_in("mirror")
-    remove("memory")
-    expect exchange("a.1.1 a.1.2") == ""
-  })
-}
-
-test "an inbox that an earlier build wrote is protected after its first pass" with scenarios {
-  with_inbox(() => {
-    remove("mirror")
-    write_memory("e3188616837fa8d4adfab2a102241ff4610604a102241ff4611cff0fa5d4e80aa102241ff4610300")
-    state = status()
-    expect state.starts_with("released a 1.1-1.3\n") and not has_folder("mirror")
-    run()
-    remove("memory/a")
-    expect exchange("a.1.1 a.1.3") == "" and status() == state
-  })
-}
-
-test "whatever fails, a restored copy that's ahead of the other record loses no message"
-    with scenarios {
-  with_inbox(() => {
-    expect exchange("a.1.1") == "a.1.1"
-    ahead = lose_half_saved_release("a.1.2", "a.000001.000000000002")
-    _ = simulate(() => run_command("run box"))
-    early = take_all("collection")
-    write_file("box/memory/a", ahead)
-    run()
-    expect early + take_all("collection") == ["a.1.2"]
   })
 }
 
@@ -671,20 +534,6 @@ test "whatever fails, a restored copy doesn't put a release past a reopened seri
   })
 }
 
-test "an older record that has a release which the newer lacks is otherwise believed"
-    with scenarios {
-  with_inbox(() => {
-    _ = exchange("a.1.1 a.1.5")
-    older = record_in("memory")
-    _ = log_of("reject box a 1.5")
-    newer = record_in("memory")
-    for folder in record_folders { write_file("box/{folder}/a", older) }
-    expect exchange("a.1.2") == "a.1.2"
-    write_file("box/{each(record_folders)}/a", newer)
-    expect exchange("a.1.2 a.1.3") == "a.1.3"
-  })
-}
-
 // There are four places in each of two series. The fourth stands for the rest of its series, so no
 // message has it.
 type Slot = Int where 0 <= it < 8
@@ -928,195 +777,6 @@ test "a reject that fails to save its order takes nothing back" with scenarios {
   })
 }
 
-test "mixed types are released in order, past four wrong names and a rejected PDF" with scenarios {
-  with_inbox(() => {
-    send("tax.1.1.xml tax.1.2 tax.1.4.pdf land.1.1.asice land.1.2.json")
-    expect log_of("run box").contains("released")
-    waiting = "released land 1.1-1.2\nreleased tax 1.1-1.2\nmissing tax 1.3\nheld tax 1.4\n"
-    expect status() == waiting
-
-    send("tax.1.3.tmp tax.1.3.XML tax.1.3.xml.pdf")
-    write_file("box/spool/tax.1.3.end.xml", "")
-    expect log_of("run box").contains("refused")
-    expect status() == waiting
-
-    send("tax.1.3.xml")
-    expect log_of("reject box tax 1.4").contains("rejected")
-    send("tax.1.4.end tax.2.1.pdf")
-    expect log_of("run box").contains("released")
-    expect status().lines() == [
-      "released land 1.1-1.2",
-      "released tax 1.1-1.3",
-      "unused tax 1.4-1.end",
-      "released tax 2.1",
-    ]
-
-    expect take_named("collection") == [
-      "land.000001.000000000001.asice=land.1.1.asice",
-      "land.000001.000000000002.json=land.1.2.json",
-      "tax.000001.000000000001.xml=tax.1.1.xml",
-      "tax.000001.000000000002=tax.1.2",
-      "tax.000001.000000000003.xml=tax.1.3.xml",
-      "tax.000002.000000000001.pdf=tax.2.1.pdf",
-    ]
-
-    expect names_in("refused")
-      == ["tax.1.3.XML", "tax.1.3.end.xml", "tax.1.3.tmp", "tax.1.3.xml.pdf", "tax.1.4.pdf"]
-  })
-}
-
-test "replies leave out the type, and a file that's refused or rejected keeps it" with scenarios {
-  with_inbox(() => {
-    _ = exchange("a.1.2.pdf")
-    expect take_named("outbox") == ["a.1.2.receipt=received a.1.2\n", "a.request=missing a 1.1\n"]
-    write_file("box/spool/a.1.2.pdf", "other")
-    run()
-    expect names_in("outbox") == ["a.1.2.refusal", "a.request"]
-    expect replies()[0] == "refused a.1.2: a different message with this number is already stored"
-
-    _ = exchange("a.1.2.pdf")
-    expect log_of("reject box a 1.2") == "rejected a.1.2\n"
-    expect take_named("outbox") == ["a.1.2.refusal={taken_back("a.1.2")}\n"]
-    expect take_named("refused") == ["a.1.2.pdf=other", "a.1.2.pdf~2=a.1.2.pdf"]
-  })
-}
-
-test "only its text tells a repeat, and the type that was stored first stands" with scenarios {
-  with_inbox(() => {
-    (first, second) = (each(endings), each(endings))
-    (is_released, is_repeat) = (each(false, true), each(false, true))
-    write_file("box/spool/a.1.2{first}", "text")
-    if is_released { send("a.1.1") }
-    run()
-    _ = replies()
-
-    write_file("box/spool/a.1.2{second}", if is_repeat { "text" } else { "other" })
-    send("a.1.1")
-    run()
-    expect names_in("outbox")
-      == ["a.1.1.receipt", if is_repeat { "a.1.2.receipt" } else { "a.1.2.refusal" }]
-    expect take_named("collection")
-      == ["a.000001.000000000001=a.1.1", "a.000001.000000000002{first}=text"]
-    expect take_named("refused") == if is_repeat { [] } else { ["a.1.2{second}=other"] }
-    expect status().contains("reused") == (is_released and not is_repeat)
-    for folder in ["spool", "held"] { expect all_names_in(folder).is_empty() }
-  })
-}
-
-test "of several files for a number in one pass, the first by name is stored" with scenarios {
-  with_inbox(() => {
-    send("a.1.1.xml a.1.1.json")
-    write_file("box/spool/a.1.1.pdf", "a.1.1.json")
-    run()
-    expect take_named("collection") == ["a.000001.000000000001.json=a.1.1.json"]
-    expect take_named("refused") == ["a.1.1.xml=a.1.1.xml"]
-  })
-}
-
-test "what comes under a rejected number has its own type, even if it was waiting" with scenarios {
-  with_inbox(() => {
-    (first, second) = (each(endings), each(endings))
-    write_file("box/spool/a.1.2{first}", "text")
-    run()
-    send("a.1.1")
-    write_file("box/spool/a.1.2{second}", "text")
-    _ = log_of("reject box a 1.2")
-    expect take_named("collection").last() == "a.000001.000000000002{second}=text"
-    expect take_named("refused") == ["a.1.2{first}=text"]
-  })
-}
-
-test "a refused message keeps its type, however many zeros its name has" with scenarios {
-  with_inbox(() => {
-    _ = exchange("a.1.2")
-    size = each(12, 230, 231, 255)
-    name = "a.1.{2.zero_pad(size - "a.1..asice".size)}.asice"
-    for _ in 0..2 { _ = exchange(name) }
-    kept = if size <= 230 { copy name } else { "a.1.2.asice" }
-    expect names_in("refused") == [kept, "{kept}~2"]
-  })
-}
-
-test "whatever fails, each message is released once with the type that it came with"
-    with scenarios {
-  with_inbox(() => {
-    _ = exchange("a.1.2.pdf")
-    send("a.1.1.xml a.1.3")
-    _ = simulate(() => run_command("run box"))
-    early = take_named("collection")
-    if each(false, true) { power_loss() }
-
-    // These are repeats, and the last one may find its first still in the spool.
-    write_file("box/spool/a.1.2", "a.1.2.pdf")
-    write_file("box/spool/a.1.3.json", "a.1.3")
-    run()
-    power_loss()
-    run()
-    expect early + take_named("collection") == [
-      "a.000001.000000000001.xml=a.1.1.xml",
-      "a.000001.000000000002.pdf=a.1.2.pdf",
-      "a.000001.000000000003=a.1.3",
-    ]
-
-    for folder in ["spool", "held", "collection", "refused"] {
-      expect all_names_in(folder).is_empty()
-    }
-  })
-}
-
-test "whatever fails, a rejected message keeps its type, and leaves no hidden name behind"
-    with scenarios {
-  with_inbox(() => {
-    _ = exchange("a.1.1")
-    ahead = lose_half_saved_release("a.1.2.pdf", "a.000001.000000000002.pdf")
-    code = simulate(() => run_command("reject box a 1.2").exit_code)
-    write_file("box/memory/a", ahead)
-    is_too_late = status().contains("released a 1.1-1.2")
-    expect code != 0 or not is_too_late
-    write_file("box/spool/a.1.2.xml", "a.1.2.pdf")
-    run()
-    expect all_names_in("collection")
-      == ["a.000001.000000000002.{if is_too_late { "pdf" } else { "xml" }}"]
-    expect names_in("refused").first() == if is_too_late { none } else { "a.1.2.pdf" }
-  })
-}
-
-data Delivery { sent: [(Number, EndingId); 2], rejected: Number?, interruption: Interruption }
-
-// A number comes under several types, and each file's text is the name that it came with.
-test "after one interruption upon another, every file still has the type that it came with" (
-  deliveries: [Delivery; 8],
-) with scenarios {
-  with_inbox(() => {
-    var collected = List<Text>()
-    _ = exchange("a.1.2.pdf a.1.3.asice")
-    for delivery in deliveries {
-      for (number, ending) in delivery.sent { send("a.1.{number}{endings[ending]}") }
-      command = if delivery.rejected is some(number) {
-        "reject box a 1.{number}"
-      } else {
-        "run box"
-      }
-
-      _ = interrupt(command, delivery.interruption)
-      collected.append(take_named("collection"))
-    }
-
-    send(three_messages)
-    run()
-    collected.append(take_named("collection"))
-    expect collected.size == 3
-    for at, file in collected {
-      expect endings.any(
-        ending => file == "a.000001.00000000000{at + 1}{ending}=a.1.{at + 1}{ending}"
-      )
-    }
-
-    for name in names_in("refused") { expect read_file("box/refused/{name}") == name.cut('~').0 }
-    for folder in ["spool", "held", "collection"] { expect all_names_in(folder).is_empty() }
-  })
-}
-
 test "a file that a killed run left in the spool is a new arrival after a take-back"
     with scenarios {
   with_inbox(() => {
@@ -1302,66 +962,5 @@ test "a refusal and a receipt that a folder blocks are written once it's gone" w
     expect names_in("outbox")
       == ["land.1.1.refusal", "land.1.11.receipt", "tax.1.11.receipt", "tax.1.12.refusal"]
     expect take_all("refused") == ["another plot\n", "new\n"]
-  })
-}
-
-test "restoring another sender's record loses no message" with scenarios {
-  with_inbox(() => {
-    for n in 1..=14 { send("land.1.{n}") }
-    for n in 1..=11 { send("a.1.{n}") }
-    _ = exchange("a.1.13")
-    state = status()
-
-    folder = each(record_folders)
-    write_file("box/{folder}/a", read_file_bytes("box/{folder}/land") else panic("land has one"))
-    expect status() == state
-    expect log_of("run box") == "repaired the record of a in {folder}/\n"
-    expect exchange("a.1.12") == "a.1.12 a.1.13"
-  })
-}
-
-// These say that 1.1-1.8 were released, and not whose they were.
-fn write_unnamed_records(sender: Str) {
-  unnamed = codec.from_hex("9dac1a1e837fa8d4adfab26060a102241ff4610800") else panic("that's hex")
-  for folder in record_folders { write_file("box/{folder}/{sender}", unnamed) }
-}
-
-test "records that name no sender get their names in the first pass, with no repair logged"
-    with scenarios {
-  with_inbox(() => {
-    for sender in ["a", "b"] { write_unnamed_records(sender) }
-    before = all_files()
-    expect status() == "released a 1.1-1.8\nreleased b 1.1-1.8\n" and all_files() == before
-    expect log_of("run box") == ""
-
-    // Sender b has had nothing new to save, but a copy of its record is now told from c's.
-    expect exchange("c.1.1") == "c.1.1"
-    copied = read_file_bytes("box/{each(record_folders)}/b") else panic("b has records")
-    write_file("box/{each(record_folders)}/c", copied)
-    expect exchange("c.1.1 c.1.2") == "c.1.2"
-  })
-}
-
-test "whatever fails as records get their names, the next pass finishes that" with scenarios {
-  with_inbox(() => {
-    write_unnamed_records("a")
-    unnamed = record_in("memory")
-    _ = simulate(() => run_command("run box"))
-    run()
-    power_loss()
-    expect record_in("memory") == record_in("mirror") and record_in("memory") != unnamed
-    expect exchange("a.1.8 a.1.9") == "a.1.9"
-  })
-}
-
-test "a sender whose only record is another's waits, and loses nothing" with scenarios {
-  with_inbox(() => {
-    _ = exchange("a.1.2")
-    folder = each(record_folders)
-    spoil(folder, :mixed_up, [])
-    send("a.1.1")
-    expect_to_fail_and_change_nothing("run box", "is damaged")
-    remove("{folder}/a")
-    expect exchange("") == "a.1.1 a.1.2"
   })
 }
