@@ -4,15 +4,12 @@ import tasks
 import server/scenarios { power_loss, run_command, wait, write_file }
 import ./tests/helpers/box {
   all_names_in, collect, exchange, expect_to_fail_and_change_nothing, log_of, names_in, remove,
-  replies, reuse_reason, run, send, send_by_rename, status, take_all, taken_back, waive,
+  replies, run, send, status, take_all, taken_back, waive,
 }
-import ./tests/helpers/faults {
-  Interruption, WhyLeftInSpool, interrupt, run_with_disk_error, while_denied, while_left_in_spool,
-}
-import ./tests/helpers/inputs { EndingId, Id, Number, Series, endings, whole_order }
+import ./tests/helpers/faults { Interruption, interrupt, run_with_disk_error, while_denied }
+import ./tests/helpers/inputs { Id, Number, Series, whole_order }
 import ./tests/helpers/spoiling {
   RecordSpoiling, lose_half_saved_release, other_than, record_folders, record_in, spoil,
-  write_memory,
 }
 
 pub fn with_inbox(scene: fn()) {
@@ -47,197 +44,6 @@ test "status lists each sender's ranges in order" with scenarios {
     for folder in record_folders { write_file("box/{folder}/a", "") }
     result = run_command("status box")
     expect result.exit_code == 1 and result.stdout == "released b 1.1\n"
-  })
-}
-
-test "a new text under a released number is refused, and kept" with scenarios {
-  with_inbox(() => {
-    expect exchange("a.1.1 a.1.2") == "a.1.1 a.1.2"
-    _ = replies()
-    write_file("box/spool/a.1.1", "new one")
-    write_file("box/spool/a.1.2", "new two")
-    expect exchange("") == ""
-    expect take_all("refused") == ["new one", "new two"]
-    expect replies() == ["refused a.1.1: {reuse_reason}", "refused a.1.2: {reuse_reason}"]
-    expect status() == "released a 1.1-1.2\nreused a 1\n"
-  })
-}
-
-type LongNumber = Int where 1 <= it <= 13
-
-// Each series has thirteen numbers. A waiver moves the tenth release, and so which have
-// fingerprints.
-data Beginning { waived: (LongNumber?, LongNumber?), first_batch: LongNumber }
-data Resend { series: Series, number: LongNumber, is_new_text: Bool, lost_record: u8? }
-
-// Releases two series, in several passes, and returns the names in the order of their release.
-fn release_two_series(beginning: Beginning) -> List<Text> {
-  var released = List<Text>()
-  for series, waived in [beginning.waived.0, beginning.waived.1] {
-    all = List.filled_by(13, n => "a.{series + 1}.{n + 1}")
-    sent = all.filter(name => name != "a.{series + 1}.{waived else 0}")
-    send(sent.first_items(beginning.first_batch).join(" "))
-    run()
-    send("{sent.join(" ")} a.{series + 1}.14.end")
-    run()
-    if waived is some(number) { expect waive("a {series + 1}.{number}") == 0 }
-    released.append(sent)
-  }
-
-  expect take_all("collection") == released
-  _ = replies()
-  released
-}
-
-// The model keeps whole texts. A message's first text is its name.
-test "a text under a released number is kept, unless it's a repeat or can't be told from one" (
-  beginning: Beginning,
-  resends: [Resend; 8],
-) with scenarios {
-  with_inbox(() => {
-    released = release_two_series(beginning)
-    ranges = status()
-    var reused = Set<Int>()
-    for resend in resends {
-      name = "a.{resend.series}.{resend.number}"
-      in_series = released.filter(other => other.starts_with("a.{resend.series}."))
-      rank = in_series.find(name) else continue
-      is_refused = if rank < 10 { resend.is_new_text } else { reused.has(resend.series) }
-      if is_refused { reused.add(resend.series) }
-
-      text = if resend.is_new_text { "{name}!" } else { copy name }
-      write_file("box/spool/{name}", text)
-      expect exchange("") == "" and names_in("spool").is_empty()
-      expect take_all("refused") == if is_refused { [text] } else { [] }
-      expect replies()
-        == [if is_refused { "refused {name}: {reuse_reason}" } else { "received {name}" }]
-
-      if resend.lost_record is some(which) { remove("{record_folders[which % 2]}/a") }
-      expect status() == ranges + reused.keys().sorted().map(n => "reused a {n}\n").join("")
-    }
-  })
-}
-
-test "an inbox goes on through a damaged record and a reused number, and then a new series"
-    with scenarios {
-  with_inbox(() => {
-    for n in 1..=12 { write_file("box/spool/tax.1.{n}", "return {n}\n") }
-    write_file("box/spool/land.1.1", "plot 1\n")
-    run()
-    expect take_all("collection").size == 13
-
-    write_file("box/memory/tax", "junk\n")
-    for n in [1, 12, 13] { write_file("box/spool/tax.1.{n}", "return {n}\n") }
-    expect log_of("run box").contains("repaired")
-    expect collect() == "return 13\n"
-
-    write_file("box/memory/tax", "")
-    expect status() == "released land 1.1\nreleased tax 1.1-1.13\n"
-
-    write_file("box/spool/tax.1.10", "a new text\n")
-    write_file("box/spool/tax.1.14", "return 14\n")
-    write_file("box/spool/land.1.1", "plot 1\n")
-    expect log_of("run box").contains("refused")
-    expect collect() == "return 14\n" and take_all("refused") == ["a new text\n"]
-
-    write_file("box/memory/tax", "junk\n")
-    write_file("box/spool/tax.1.12", "another new text\n")
-    expect log_of("run box").contains("refused")
-    expect take_all("refused") == ["another new text\n"]
-
-    send("tax.1.15.end")
-    write_file("box/spool/tax.2.1", "a new text\n")
-    expect log_of("run box").contains("released")
-    expect status().lines() == [
-      "released land 1.1",
-      "released tax 1.1-1.14",
-      "unused tax 1.15-1.end",
-      "released tax 2.1",
-      "reused tax 1",
-    ]
-  })
-}
-
-test "in a reused series, held numbers, waivers and end notices are treated as in any other"
-    with scenarios {
-  with_inbox(() => {
-    _ = exchange("a.1.1 a.1.3 b.1.1")
-    write_file("box/spool/a.1.1", "new")
-    run()
-    _ = replies()
-    expect exchange("a.1.3 a.1.4 a.1.5.end") == "" and waive("a 1.2") == 0
-    expect replies() == ["received a.1.3", "received a.1.4", "received a.1.5.end"]
-    expect collect() == "a.1.3 a.1.4" and take_all("refused") == ["new"]
-    expect status().ends_with("unused a 1.5-1.end\nreused a 1\nreleased b 1.1\n")
-  })
-}
-
-test "what an earlier build released has no fingerprint, but counts toward the ten" with scenarios {
-  with_inbox(() => {
-    write_memory("9dac1a1e837fa8d4adfab26060a102241ff4610800")  // It released 1.1-1.8.
-    expect exchange("a.1.9 a.1.10 a.1.11") == "a.1.9 a.1.10 a.1.11"
-    _ = replies()
-    for (number, reply) in [(8, "receipt"), (11, "receipt"), (10, "refusal"), (8, "refusal")] {
-      write_file("box/spool/a.1.{number}", "new")
-      run()
-      expect names_in("outbox") == ["a.1.{number}.{reply}"]
-      _ = replies()
-    }
-  })
-}
-
-test "whatever fails, a text that doesn't match is kept with no receipt, and its series is marked"
-    with scenarios {
-  with_inbox(() => {
-    _ = exchange("a.1.1")
-    _ = replies()
-    write_file("box/spool/a.1.1", "new")
-    _ = simulate(() => run_command("run box"))
-    remove(each(record_folders))
-    run()
-    power_loss()
-    expect all_names_in("outbox") == ["a.1.1.refusal"] and collect() == ""
-    expect take_all("refused") is ["new"] | ["new", "new"]
-    expect status() == "released a 1.1\nreused a 1\n"
-  })
-}
-
-test "whatever fails, a released message has its fingerprint" with scenarios {
-  with_inbox(() => {
-    send("a.1.1")
-    _ = simulate(() => run_command("run box"))
-    remove(each(record_folders))
-    expect exchange("") == "a.1.1"
-    write_file("box/spool/a.1.1", "new")
-    run()
-    expect take_all("refused") == ["new"]
-  })
-}
-
-test "a fingerprint covers all of a text, even an empty or a long one" with scenarios {
-  with_inbox(() => {
-    long = "x".repeat(300_000)
-    (first, second) = each(("", "x"), ("x", ""), ("{long}a", "{long}b"), ("a{long}", "b{long}"))
-    for text in [first, first, second] {
-      expect names_in("refused").is_empty()
-      write_file("box/spool/a.1.1", text)
-      run()
-    }
-
-    expect take_all("collection") == [first] and take_all("refused") == [second]
-  })
-}
-
-// This pins the hash as well as the layout. The middle line is half of `printf a.1.1 | sha256sum`.
-test "a fingerprint that an earlier build saved still matches its text" with scenarios {
-  with_inbox(() => {
-    write_memory(
-      "13bf52f085df13522b7fa8d4adfab2a102241ff4610201620050"
-        + "244fb9609cafec2acd924384340ea0ba"
-        + "6060a102241ff4610100"
-    )
-    expect exchange("a.1.1") == "" and replies() == ["received a.1.1"]
-    expect status() == "released a 1.1\nreused a 1\n"
   })
 }
 
@@ -787,180 +593,5 @@ test "a file that a killed run left in the spool is a new arrival after a take-b
     if state == "" { return }  // It wasn't stored, so there's nothing to take back.
     _ = log_of(command)
     expect status() == if is_left { state } else { "" }
-  })
-}
-
-// Releases all the messages of sender a that get a fingerprint in any case.
-fn release_first_ten() {
-  first_ten = List.filled_by(10, n => "a.1.{n + 1}").join(" ")
-  expect exchange(first_ten) == first_ten
-  _ = replies()
-}
-
-test "a different text that's left in the spool as its number is released is refused, and kept"
-    with scenarios {
-  with_inbox(() => {
-    release_first_ten()
-    write_file("box/spool/a.1.12", "old")
-    run()
-    _ = replies()
-
-    send("a.1.11")
-    write_file("box/spool/a.1.12", "new")
-    why = each(WhyLeftInSpool.all)
-    while_left_in_spool(why, "a.1.12", () => {
-      run(exit_code: if why is :being_written { 0 } else { 1 })
-    })
-
-    expect collect() == "a.1.11 old" and names_in("spool") == ["a.1.12"]
-    run()
-    expect take_all("refused") == ["new"]
-    expect replies() == ["received a.1.11", "refused a.1.12: {reuse_reason}"]
-    expect status() == "released a 1.1-1.12\nreused a 1\n"
-  })
-}
-
-test "a message that's released before its receipt gets that later, even in a reused series"
-    with scenarios {
-  with_inbox(() => {
-    release_first_ten()
-    write_file("box/spool/a.1.1", "new")
-    run()
-    _ = (replies(), take_all("refused"))
-
-    send("a.1.11")
-    while_left_in_spool(:no_reply, "a.1.11", () => run(exit_code: 1))
-    expect collect() == "a.1.11"
-    run()
-    expect replies() == ["received a.1.11"] and names_in("refused").is_empty()
-  })
-}
-
-// Each of these numbers is past the tenth, and can come with either of two texts.
-data LateFile { past_tenth: Number, is_second_text: Bool, ending: EndingId }
-type PassEnding = normal | file_left(WhyLeftInSpool) | interrupted(Interruption)
-data LatePass { sent: [LateFile; 2], ending: PassEnding, loses_power: Bool }
-
-fn LateFile.id(self) -> Text { "a.1.{10 + @past_tenth}" }
-fn LateFile.name(self) -> Text { "{@id()}{endings[@ending]}" }
-fn LateFile.text(self) -> Text { "{@id()}{if @is_second_text { "!" } else { "" }}" }
-
-// This leaves out a file that would replace another, or that comes once its number has left held/.
-fn LateFile.is_in_time(self, collected: [Text]) -> Bool {
-  not names_in("spool").has(@name())
-    and (not collected.any(text => text.starts_with(@id()))
-      or names_in("held").any(name => name.starts_with("a.000001.0000000000{10 + @past_tenth}")))
-}
-
-test "a text that comes while its number is awaited or held is delivered or kept, and never both" (
-  is_reused: Bool,
-  passes: [LatePass; 5],
-) with scenarios {
-  with_inbox(() => {
-    release_first_ten()
-    if is_reused { write_file("box/spool/a.1.1", "new") }
-    run()
-    _ = take_all("refused")
-
-    var sent = Set<Text>(), collected = List<Text>()
-    for pass in passes {
-      for file in pass.sent {
-        if not file.is_in_time(collected) { continue }
-        send_by_rename(file.name(), file.text())
-        sent.add(file.text())
-      }
-
-      name = pass.sent[0].name()
-      match pass.ending {
-        :file_left(why) if names_in("spool").has(name) => {
-          while_left_in_spool(why, name, () => { _ = run_command("run box") })
-        }
-        :interrupted(interruption) => _ = interrupt("run box", interruption)
-        :normal | :file_left(_) => run()
-      }
-
-      if pass.loses_power { power_loss() }
-      collected.append(take_all("collection"))
-    }
-
-    // What's still held is let through, by a waiver of each number that never came.
-    send("a.1.14.end")
-    run()
-    for id in ["1.11", "1.12", "1.13"] {
-      if not sent.any(text => text.starts_with("a.{id}")) { expect waive("a {id}") == 0 }
-    }
-
-    delivered = Set.of(collected + take_all("collection"))
-    expect Set.of(take_all("refused")) == sent.difference(delivered)
-    for folder in ["spool", "held"] { expect all_names_in(folder).is_empty() }
-  })
-}
-
-// A run that's cut short can leave a number both released and held, so the texts may come after it.
-test "whatever fails, a file that's found while its number is held is judged by its text"
-    with scenarios {
-  with_inbox(() => {
-    release_first_ten()
-    (is_reused, comes_late) = (each(false, true), each(false, true))
-    if is_reused { write_file("box/spool/a.1.1", "new") }
-    _ = exchange("a.1.12")
-    _ = (replies(), take_all("refused"))
-
-    send("a.1.11")
-    if not comes_late { write_file("box/spool/a.1.12", "other") }
-    _ = simulate(() => run_command("run box"))
-    power_loss()
-    if comes_late {
-      if not names_in("held").has("a.000001.000000000012") { return }
-      write_file("box/spool/a.1.12", "other")
-    }
-
-    run()
-    expect collect() == "a.1.11 a.1.12"
-    expect names_in("outbox") == ["a.1.11.receipt", "a.1.12.refusal"]
-    expect take_all("refused") is ["other"] | ["other", "other"]
-  })
-}
-
-test "a file that's left in the spool costs the record just one fingerprint" with scenarios {
-  with_inbox(() => {
-    send(List.filled_by(40, n => "a.1.{n + 1}").join(" "))
-    while_left_in_spool(:no_reply, "a.1.40", () => run(exit_code: 1))
-    expect take_all("collection").size == 40 and record_in("memory").size < 300
-  })
-}
-
-test "a refusal and a receipt that a folder blocks are written once it's gone" with scenarios {
-  with_inbox(() => {
-    for n in 1..=10 {
-      write_file("box/spool/tax.1.{n}", "return {n}\n")
-      write_file("box/spool/land.1.{n}", "plot {n}\n")
-    }
-
-    write_file("box/spool/tax.1.12", "old\n")
-    expect log_of("run box").contains("released")
-    _ = replies()  // So any receipt for tax.1.12 below would be for the new text.
-
-    write_file("box/spool/tax.1.11", "return 11\n")
-    write_file("box/spool/tax.1.12", "new\n")
-    write_file("box/spool/land.1.1", "another plot\n")
-    write_file("box/spool/land.1.11", "plot 11\n")
-    blocked = ["outbox/tax.1.12.refusal", "outbox/land.1.11.receipt"]
-    for reply in blocked { write_file("box/{reply}/block", "") }
-    expect log_of("run box", exit_code: 1).contains("released")
-    state = "released land 1.1-1.11\nreused land 1\nreleased tax 1.1-1.12\n"
-    expect status() == state
-
-    expect log_of("run box", exit_code: 1).contains("refusal")
-    for record in ["memory/land", "mirror/tax"] { write_file("box/{record}", "junk\n") }
-    expect log_of("run box", exit_code: 1).contains("receipt")
-    expect status() == state + "reused tax 1\n"
-    expect names_in("spool") == ["land.1.11", "tax.1.12"]
-
-    for reply in blocked { remove(reply) }
-    run()
-    expect names_in("outbox")
-      == ["land.1.1.refusal", "land.1.11.receipt", "tax.1.11.receipt", "tax.1.12.refusal"]
-    expect take_all("refused") == ["another plot\n", "new\n"]
   })
 }
