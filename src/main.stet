@@ -2,8 +2,10 @@
 import cli
 import io
 import ./folders { Folders }
+import ./listing
 import ./memory { Memory }
 import ./names { Position, Sender, TakeBack }
+import ./operator
 import ./receiver { Outcome }
 import ./steps { Steps }
 import ./take_backs
@@ -43,7 +45,7 @@ claim never uses Folders.remove_order except [Steps.remove_order]
 claim never uses Steps.begin except [Turn.begin]
 
 // It also counts on each turn starting from a fresh listing, as these functions claim.
-claim never uses Turn.begin except [receiver.take_turn, receiver.waive, receiver.begin_alone]
+claim never uses Turn.begin except [receiver.take_turn, operator.waive, operator.begin_alone]
 claim never uses receiver.take_turn except [receiver.pass]
 
 // Besides a waiver, only an end notice can close a gap without its message.
@@ -60,7 +62,7 @@ claim never uses take_backs.finish except [Turn.begin]
 claim never uses Memory.record_reuse except [Turn.receive]
 
 // Only `status`, which changes nothing, can open another user's inbox.
-claim never uses Folders.open_as_any_user except [Folders.open, receiver.status]
+claim never uses Folders.open_as_any_user except [Folders.open, operator.status]
 
 // There's no other way to change a file.
 claim never uses files except [
@@ -149,14 +151,14 @@ fn perform(command: Command) -> u8 {
 
   // No save forgets anything that was loaded, except an end that there's an order to take back.
   claim before Folders.save_memory(_, sender, saved) {
-    last receiver.survey returned found
+    last listing.survey returned found
       and last Folders.load_memory(_, _) returned loaded
       and saved.follows(loaded.memory, found.order_for(sender))
   }
 
   // A message that was found in the spool is never given up, whether or not it could be stored.
   claim before Folders.save_memory(_, sender, saved) {
-    last receiver.survey returned found
+    last listing.survey returned found
       and last Folders.load_memory(_, _) returned loaded
       and every n: Position {
         if found.has_in_spool(sender, n) {
@@ -177,23 +179,23 @@ fn perform(command: Command) -> u8 {
     }
     :status(folder) => {
       // The lock is dropped before printing, so that a slow reader can't hold up the receiver.
-      (report, outcome) = receiver.status(folder.path())
+      (report, outcome) = operator.status(folder.path())
       io.write_stdout(report)
       exit_code(outcome)
     }
     :waive(folder, sender, range) => {
       span = names.parse_span(range) else return report_wrong_range()
-      exit_code(receiver.waive(folders.open_and_tidy(folder.path()), sender, span))
+      exit_code(operator.waive(folders.open_and_tidy(folder.path()), sender, span))
     }
     :reject(folder, sender, range) => {
       span = names.parse_span(range) else return report_wrong_range()
-      exit_code(receiver.reject(folders.open_and_tidy(folder.path()), sender, span))
+      exit_code(operator.reject(folders.open_and_tidy(folder.path()), sender, span))
     }
     :reopen(folder, sender, number) => {
       series = names.parse_series(number)
         else return cli.report(cli.invalid("inbox", "SERIES must be a number from 1 to 999999"))
 
-      exit_code(receiver.reopen(folders.open_and_tidy(folder.path()), sender, series))
+      exit_code(operator.reopen(folders.open_and_tidy(folder.path()), sender, series))
     }
   }
 }

@@ -1,8 +1,8 @@
 // A pass over the whole inbox, in which each sender gets a turn.
 import io
 import ./folders { Folders, Spooled }
-import ./memory { Held, Memory }
-import ./names { FileType, Message, Position, Sender, Series, TakeBack }
+import ./listing { Arrival, Files, Survey, survey }
+import ./names { Position, Sender }
 import ./ranges { Ranges, Span }
 import ./requests { Requests }
 import ./turn { Turn, has_left_spool }
@@ -10,129 +10,7 @@ import ./turn { Turn, has_left_spool }
 // What a pass had to leave for a later one.
 pub data Outcome { has_failed: Bool = false, has_unfinished_file: Bool = false }
 
-pub data StillInSpool { message: Message }
-
-pub StillInSpool is Shown {
-  fn text(self) -> LogLine {
-    "{@message.name()} is still in the spool, so nothing was waived"
-  }
-}
-
-data Arrival { name: Text, position: Position, is_end_notice: Bool, file_type: FileType }
-
-// The files of one sender. It has one order at most, since that's finished before another is
-// placed.
-data Files { held: Held = Map(), order: TakeBack? = none, arrivals: List<Arrival> = [] }
-
-spec fn Files.has_in_spool(self, position: Position) -> Bool {
-  any arrival in @arrivals { arrival.position == position and not arrival.is_end_notice }
-}
-
-// `strays` are the names in the spool that aren't messages' names.
-data Survey { senders: Map<Sender, Files> = Map(), strays: List<Text> = [] }
-
-fn Survey.files_of(self, sender: Sender) -> Files { @senders.get(sender) else Files {} }
-
-pub spec fn Survey.order_for(self, sender: Sender) -> TakeBack? { @senders.get(sender)?.order }
-
-pub spec fn Survey.has_in_spool(self, sender: Sender, position: Position) -> Bool {
-  @senders.get(sender) is some(files) and files.has_in_spool(position)
-}
-
-// Each sender is taken to hold exactly the messages that these names in held/ stand for.
-spec fn Survey.matches(self, held_names: [Text]) -> Bool {
-  every sender: Sender, position: Position {
-    spec is_held = @senders.get(sender) is some(files) and files.held.has(position)
-    is_held == any name in held_names {
-      names.parse_message(name) is some(message)
-        and message.sender == sender
-        and message.position == position
-    }
-  }
-}
-
-// Each held message is taken to have the type that its name in held/ has.
-spec fn Survey.has_types_in(self, held_names: [Text]) -> Bool {
-  every sender: Sender, position: Position {
-    if @senders.get(sender) is some(files) and files.held.get(position) is some(file_type) {
-      any name in held_names {
-        names.parse_message(name) is some(message)
-          and message.sender == sender
-          and message.position == position
-          and message.file_type == file_type
-      }
-    }
-  }
-}
-
-// A sender is taken to have an order just if one of these names is such an order.
-spec fn Survey.has_orders_in(self, held_names: [Text]) -> Bool {
-  every sender: Sender {
-    if @order_for(sender) is some(order) {
-      any name in held_names { order_named(name, sender) == order }
-    } else {
-      every name in held_names { order_named(name, sender) is none }
-    }
-  }
-}
-
-spec fn order_named(name: Str, sender: Sender) -> TakeBack? {
-  if names.parse_message(name) is not none { return none }
-  (owner, order) = try names.parse_take_back(name)
-  if owner == sender { order } else { none }
-}
-
-fn survey(inbox: Folders) -> Survey {
-  claim before Folders.list(_, _) { Folders.settle returned _ }
-  claim if succeeds {
-    any Folders.list(_, place) returned listed {
-      place is :held
-        and result.matches(listed)
-        and result.has_types_in(listed)
-        and result.has_orders_in(listed)
-    }
-  }
-
-  inbox.settle()
-  var found = Survey {}
-
-  // A sender that has nothing held may still have a record to repair, or a request to update.
-  for name in (inbox.list(:memory) + inbox.list(:mirror)).sorted() {
-    invariant found.matches([]) and found.has_orders_in([])
-    invariant found.has_types_in([])
-
-    found.senders[Sender.of(name) else continue] = Files {}
-  }
-
-  held_names = inbox.list(:held)
-  for at, name in held_names {
-    invariant found.matches(held_names[..at]) and found.has_orders_in(held_names[..at])
-    invariant found.has_types_in(held_names[..at])
-
-    if names.parse_message(name) is some(message) {
-      edit files = found.senders.get_or_insert(message.sender, Files {})
-      files.held[message.position] = message.file_type
-    } else if names.parse_take_back(name) is some((sender, order)) {
-      found.senders.get_or_insert(sender, Files {}).order = order
-    }
-  }
-
-  for name in inbox.list(:spool) {
-    invariant found.matches(held_names) and found.has_orders_in(held_names)
-    invariant found.has_types_in(held_names)
-
-    if names.parse_message(name) is some(Message { sender, position, is_end_notice, file_type }) {
-      arrival = Arrival { name, position, is_end_notice, file_type }
-      found.senders.get_or_insert(sender, Files {}).arrivals.push(arrival)
-    } else {
-      found.strays.push(name)
-    }
-  }
-
-  found
-}
-
-fn Outcome.report(edit self, problem: LogLine) {
+pub fn Outcome.report(edit self, problem: LogLine) {
   Log.line("inbox: {problem}")
   @has_failed = true
 }
@@ -163,15 +41,9 @@ fn set_aside(inbox: Folders, name: Str, reason: LogLine, edit outcome: Outcome) 
   Log.line("refused {name}: {reason}")
 }
 
-// An end notice comes after its series' messages, so that if it contradicts one, it's the notice
-// that's refused.
-fn Arrival.rank(self) -> (Int, Bool, Int) {
-  (names.series_of(@position), @is_end_notice, @position)
-}
-
 // Finds a message in this range that has arrived but isn't stored yet, so that it only seems
 // missing.
-fn find_unstored(current: Turn, arrivals: [Arrival], span: Span) -> Position? {
+pub fn find_unstored(current: Turn, arrivals: [Arrival], span: Span) -> Position? {
   claim if result is none {
     every arrival in arrivals {
       arrival.is_end_notice
@@ -374,85 +246,4 @@ pub fn pass(inbox: Folders, edit asked: Requests) -> Outcome {
 pub fn run_once(inbox: Folders) -> Outcome {
   var asked = Requests.new(0s)
   pass(inbox, edit asked)
-}
-
-pub fn waive(inbox: Folders, sender: Sender, span: Span) -> Outcome {
-  claim if succeeds { Turn.waive(span: span) returned _ }
-  claim before Turn.waive(_, _, _) {
-    last survey returned found
-      and last Turn.begin(_, owner, held, pending) returned _
-      and owner == sender
-      and held == found.files_of(sender).held
-      and pending == found.order_for(sender)
-  }
-
-  claim after Turn.waive(_, _, _) returned _ { run_once called }
-
-  // The missing messages may be in the spool by now. Whatever fails here is tried again below.
-  _ = run_once(inbox)
-
-  files = survey(inbox).files_of(sender)
-  var current = Turn.begin(inbox, sender, files.held, files.order)
-  if find_unstored(current, files.arrivals, span) is some(position) {
-    fail StillInSpool { message: Message { sender, position } }
-  }
-
-  current.waive(inbox, span)
-  run_once(inbox)
-}
-
-// The spool isn't taken in first, since an arrival could make it too late to take something back.
-fn begin_alone(inbox: Folders, sender: Sender) -> Turn {
-  claim before Turn.begin(_, owner, held, pending) {
-    last survey returned found
-      and owner == sender
-      and held == found.files_of(sender).held
-      and pending == found.order_for(sender)
-  }
-
-  files = survey(inbox).files_of(sender)
-  inbox.remake_record_folder()
-  Turn.begin(inbox, sender, files.held, files.order)
-}
-
-pub fn reject(inbox: Folders, sender: Sender, span: Span) -> Outcome {
-  claim before run_once(_) { Folders.place_order returned _ }
-  claim after Folders.place_order(_, _, _) returned _ { run_once called }
-
-  begin_alone(inbox, sender).reject(inbox, span)
-  run_once(inbox)
-}
-
-pub fn reopen(inbox: Folders, sender: Sender, series: Series) -> Outcome {
-  claim before run_once(_) { Folders.place_order returned _ }
-  claim after Folders.place_order(_, _, _) returned _ { run_once called }
-
-  begin_alone(inbox, sender).reopen(inbox, series)
-  run_once(inbox)
-}
-
-// What an order names has been taken back, even if that isn't finished yet.
-fn Files.describe(self, memory: Memory, sender: Sender) -> Text {
-  order = @order else return memory.describe(@held, sender)
-  var held = copy @held
-  for position in memory.rejected_by(@held, order) { held.swap_remove(position) }
-  memory.after_take_back(order).describe(held, sender)
-}
-
-// Describes every sender whose memory can be read, and changes nothing.
-pub fn status(path: Path) -> (Text, Outcome) {
-  claim never uses files except [files.read, Folders.open_as_any_user, Folders.settle]
-
-  inbox = Folders.open_as_any_user(path)
-  var report = "", outcome = Outcome {}
-  for sender, files in survey(inbox).senders {
-    loaded = inbox.load_memory(sender) catch e {
-      outcome.report("{e}")
-      continue
-    }
-
-    report.add(files.describe(loaded.memory, sender))
-  }
-
-  (report, outcome)
 }

@@ -1,0 +1,97 @@
+// The operator's commands: `waive`, `reject`, `reopen` and `status`.
+import ./folders { Folders }
+import ./listing { Files, survey }
+import ./memory { Memory }
+import ./names { Message, Sender, Series }
+import ./ranges { Span }
+import ./receiver { Outcome, find_unstored, run_once }
+import ./turn { Turn }
+
+pub data StillInSpool { message: Message }
+
+pub StillInSpool is Shown {
+  fn text(self) -> LogLine {
+    "{@message.name()} is still in the spool, so nothing was waived"
+  }
+}
+
+pub fn waive(inbox: Folders, sender: Sender, span: Span) -> Outcome {
+  claim if succeeds { Turn.waive(span: span) returned _ }
+  claim before Turn.waive(_, _, _) {
+    last survey returned found
+      and last Turn.begin(_, owner, held, pending) returned _
+      and owner == sender
+      and held == found.files_of(sender).held
+      and pending == found.order_for(sender)
+  }
+
+  claim after Turn.waive(_, _, _) returned _ { run_once called }
+
+  // The missing messages may be in the spool by now. Whatever fails here is tried again below.
+  _ = run_once(inbox)
+
+  files = survey(inbox).files_of(sender)
+  var current = Turn.begin(inbox, sender, files.held, files.order)
+  if find_unstored(current, files.arrivals, span) is some(position) {
+    fail StillInSpool { message: Message { sender, position } }
+  }
+
+  current.waive(inbox, span)
+  run_once(inbox)
+}
+
+// The spool isn't taken in first, since an arrival could make it too late to take something back.
+fn begin_alone(inbox: Folders, sender: Sender) -> Turn {
+  claim before Turn.begin(_, owner, held, pending) {
+    last survey returned found
+      and owner == sender
+      and held == found.files_of(sender).held
+      and pending == found.order_for(sender)
+  }
+
+  files = survey(inbox).files_of(sender)
+  inbox.remake_record_folder()
+  Turn.begin(inbox, sender, files.held, files.order)
+}
+
+pub fn reject(inbox: Folders, sender: Sender, span: Span) -> Outcome {
+  claim before run_once(_) { Folders.place_order returned _ }
+  claim after Folders.place_order(_, _, _) returned _ { run_once called }
+
+  begin_alone(inbox, sender).reject(inbox, span)
+  run_once(inbox)
+}
+
+pub fn reopen(inbox: Folders, sender: Sender, series: Series) -> Outcome {
+  claim before run_once(_) { Folders.place_order returned _ }
+  claim after Folders.place_order(_, _, _) returned _ { run_once called }
+
+  begin_alone(inbox, sender).reopen(inbox, series)
+  run_once(inbox)
+}
+
+// What an order names has been taken back, even if that isn't finished yet.
+fn describe(sender: Sender, files: Files, memory: Memory) -> Text {
+  order = files.order else return memory.describe(files.held, sender)
+  var held = copy files.held
+  for position in memory.rejected_by(files.held, order) { held.swap_remove(position) }
+  memory.after_take_back(order).describe(held, sender)
+}
+
+// Describes every sender whose memory can be read, and changes nothing.
+pub fn status(path: Path) -> (Text, Outcome) {
+  claim never uses files except [files.read, Folders.open_as_any_user, Folders.settle]
+
+  inbox = Folders.open_as_any_user(path)
+  var report = "", outcome = Outcome {}
+  for sender, files in survey(inbox).senders {
+    loaded = inbox.load_memory(sender) catch e {
+      outcome.report("{e}")
+      continue
+    }
+
+    report.add(describe(sender, files, loaded.memory))
+  }
+
+  (report, outcome)
+}
