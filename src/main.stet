@@ -45,7 +45,7 @@ claim never uses Folders.remove_order except [Steps.remove_order]
 claim never uses Steps.begin except [Turn.begin]
 
 // It also counts on each turn starting from a fresh listing, as these functions claim.
-claim never uses Turn.begin except [receiver.take_turn, operator.waive, operator.begin_alone]
+claim never uses Turn.begin except [receiver.take_turn, operator.begin_alone]
 claim never uses receiver.take_turn except [receiver.pass]
 
 // Besides a waiver, only an end notice can close a gap without its message.

@@ -1,8 +1,8 @@
 // The operator's commands: `waive`, `reject`, `reopen` and `status`.
 import ./folders { Folders }
-import ./listing { Files, survey }
-import ./memory { Memory }
-import ./names { Message, Sender, Series }
+import ./listing { Arrival, Files, survey }
+import ./memory { Held, Memory }
+import ./names { Message, Sender, Series, TakeBack }
 import ./ranges { Span }
 import ./receiver { Outcome, find_unstored, run_once }
 import ./turn { Turn }
@@ -15,24 +15,39 @@ pub StillInSpool is Shown {
   }
 }
 
-pub fn waive(inbox: Folders, sender: Sender, span: Span) -> Outcome {
-  claim if succeeds { Turn.waive(span: span) returned _ }
-  claim before Turn.waive(_, _, _) {
-    last survey returned found
-      and last Turn.begin(_, owner, held, pending) returned _
-      and owner == sender
-      and held == found.files_of(sender).held
-      and pending == found.order_for(sender)
+spec fn is_as_last_listed(sender: Sender, held: Held, pending: TakeBack?) -> Bool {
+  last survey returned found
+    and held == found.files_of(sender).held
+    and pending == found.order_for(sender)
+}
+
+// Begins one sender's turn outside a pass. Also returns its arrivals, which stay in the spool.
+fn begin_alone(inbox: Folders, sender: Sender) -> (Turn, List<Arrival>) {
+  claim before Turn.begin(_, owner, held, pending) {
+    owner == sender and is_as_last_listed(sender, held, pending)
   }
 
+  files = survey(inbox).files_of(sender)
+  inbox.remake_record_folder()
+  (Turn.begin(inbox, sender, files.held, files.order), files.arrivals)
+}
+
+pub fn waive(inbox: Folders, sender: Sender, span: Span) -> Outcome {
+  claim if succeeds { Turn.waive(span: span) returned _ }
   claim after Turn.waive(_, _, _) returned _ { run_once called }
+
+  // No pass comes between the turn's beginning and the waiver.
+  claim before Turn.waive(_, _, _) {
+    last Turn.begin(_, owner, held, pending) returned _
+      and owner == sender
+      and is_as_last_listed(sender, held, pending)
+  }
 
   // The missing messages may be in the spool by now. Whatever fails here is tried again below.
   _ = run_once(inbox)
 
-  files = survey(inbox).files_of(sender)
-  var current = Turn.begin(inbox, sender, files.held, files.order)
-  if find_unstored(current, files.arrivals, span) is some(position) {
+  var (current, arrivals) = begin_alone(inbox, sender)
+  if find_unstored(current, arrivals, span) is some(position) {
     fail StillInSpool { message: Message { sender, position } }
   }
 
@@ -41,32 +56,22 @@ pub fn waive(inbox: Folders, sender: Sender, span: Span) -> Outcome {
 }
 
 // The spool isn't taken in first, since an arrival could make it too late to take something back.
-fn begin_alone(inbox: Folders, sender: Sender) -> Turn {
-  claim before Turn.begin(_, owner, held, pending) {
-    last survey returned found
-      and owner == sender
-      and held == found.files_of(sender).held
-      and pending == found.order_for(sender)
-  }
-
-  files = survey(inbox).files_of(sender)
-  inbox.remake_record_folder()
-  Turn.begin(inbox, sender, files.held, files.order)
-}
-
 pub fn reject(inbox: Folders, sender: Sender, span: Span) -> Outcome {
   claim before run_once(_) { Folders.place_order returned _ }
   claim after Folders.place_order(_, _, _) returned _ { run_once called }
 
-  begin_alone(inbox, sender).reject(inbox, span)
+  (current, _) = begin_alone(inbox, sender)
+  current.reject(inbox, span)
   run_once(inbox)
 }
 
+// Like `reject`, for a series' end notice.
 pub fn reopen(inbox: Folders, sender: Sender, series: Series) -> Outcome {
   claim before run_once(_) { Folders.place_order returned _ }
   claim after Folders.place_order(_, _, _) returned _ { run_once called }
 
-  begin_alone(inbox, sender).reopen(inbox, series)
+  (current, _) = begin_alone(inbox, sender)
+  current.reopen(inbox, series)
   run_once(inbox)
 }
 
