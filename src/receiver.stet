@@ -3,7 +3,7 @@ import io
 import ./folders { Folders, Spooled }
 import ./listing { Arrival, Files, Survey, survey }
 import ./names { Position, Sender }
-import ./ranges { Ranges, Span }
+import ./ranges { Span }
 import ./requests { Requests }
 import ./turn { Turn, has_left_spool }
 
@@ -202,7 +202,7 @@ fn take_turn(
 // A sender that gets no turn has no gaps, but a pass that failed may have asked it for some.
 fn withdraw_other_requests(inbox: Folders, found: Survey, edit asked: Requests) {
   for sender in inbox.list_requested() {
-    if not found.senders.has(sender) { asked.update(inbox, sender, Ranges.new(), 0) }
+    if not found.senders.has(sender) { asked.withdraw(inbox, sender) }
   }
 }
 

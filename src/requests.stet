@@ -12,6 +12,12 @@ pub type Requests { remind_after: Duration, latest: Map<Sender, Request> = Map()
 
 pub fn Requests.new(remind_after: Duration) -> Requests { Requests { remind_after } }
 
+// Removes the sender's unsent request, and forgets what it was asked for.
+pub fn Requests.withdraw(edit self, inbox: Folders, sender: Sender) {
+  @latest.swap_remove(sender)
+  inbox.withdraw_request(sender)
+}
+
 pub fn Requests.update(edit self, inbox: Folders, sender: Sender, gaps: Ranges, take_backs: Size) {
   // Gaps are asked for, unless this process has already asked for just those since the last
   // take-back, and no other request is waiting to be sent.
@@ -32,10 +38,7 @@ pub fn Requests.update(edit self, inbox: Folders, sender: Sender, gaps: Ranges, 
 
   claim if gaps.spans.is_empty() { not @latest.has(sender) }
 
-  if gaps.spans.is_empty() {
-    @latest.swap_remove(sender)
-    return inbox.withdraw_request(sender)
-  }
+  if gaps.spans.is_empty() { return @withdraw(inbox, sender) }
 
   now = Clock.monotonic()
   if @latest.get(sender) is some(last)
