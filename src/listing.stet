@@ -1,23 +1,12 @@
 // Lists the inbox's folders, and sorts what's there by sender.
+import ./arrivals { Arrivals }
 import ./folders { Folders }
 import ./memory { Held }
-import ./names { FileType, Message, Position, Sender, TakeBack }
-
-pub data Arrival { name: Text, position: Position, is_end_notice: Bool, file_type: FileType }
-
-// An end notice comes after its series' messages, so that if it contradicts one, it's the notice
-// that's refused.
-pub fn Arrival.rank(self) -> (Int, Bool, Int) {
-  (names.series_of(@position), @is_end_notice, @position)
-}
+import ./names { Position, Sender, TakeBack }
 
 // The files of one sender. It has one order at most, since that's finished before another is
 // placed.
-pub data Files { held: Held = Map(), order: TakeBack? = none, arrivals: List<Arrival> = [] }
-
-pub spec fn Files.has_in_spool(self, position: Position) -> Bool {
-  any arrival in @arrivals { arrival.position == position and not arrival.is_end_notice }
-}
+pub data Files { held: Held = Map(), order: TakeBack? = none, arrivals: Arrivals = Arrivals {} }
 
 // `strays` are the names in the spool that aren't messages' names.
 pub data Survey { senders: Map<Sender, Files> = Map(), strays: List<Text> = [] }
@@ -27,7 +16,7 @@ pub fn Survey.files_of(self, sender: Sender) -> Files { @senders.get(sender) els
 pub spec fn Survey.order_for(self, sender: Sender) -> TakeBack? { @senders.get(sender)?.order }
 
 pub spec fn Survey.has_in_spool(self, sender: Sender, position: Position) -> Bool {
-  @senders.get(sender) is some(files) and files.has_in_spool(position)
+  @senders.get(sender) is some(files) and files.arrivals.has_message(position)
 }
 
 // Each sender is taken to hold exactly the messages that these names in held/ stand for.
@@ -112,9 +101,8 @@ pub fn survey(inbox: Folders) -> Survey {
     invariant found.matches(held_names) and found.has_orders_in(held_names)
     invariant found.has_types_in(held_names)
 
-    if names.parse_message(name) is some(Message { sender, position, is_end_notice, file_type }) {
-      arrival = Arrival { name, position, is_end_notice, file_type }
-      found.senders.get_or_insert(sender, Files {}).arrivals.push(arrival)
+    if names.parse_message(name) is some(message) {
+      found.senders.get_or_insert(message.sender, Files {}).arrivals.by_name[name] = message
     } else {
       found.strays.push(name)
     }

@@ -1,6 +1,7 @@
 // The operator's commands: `waive`, `reject`, `reopen` and `status`.
+import ./arrivals { Arrivals }
 import ./folders { Folders }
-import ./listing { Arrival, Files, survey }
+import ./listing { Files, survey }
 import ./memory { Held, Memory }
 import ./names { Message, Sender, Series, TakeBack }
 import ./ranges { Span }
@@ -22,7 +23,7 @@ spec fn is_as_last_listed(sender: Sender, held: Held, pending: TakeBack?) -> Boo
 }
 
 // Begins one sender's turn outside a pass. Also returns its arrivals, which stay in the spool.
-fn begin_alone(inbox: Folders, sender: Sender) -> (Turn, List<Arrival>) {
+fn begin_alone(inbox: Folders, sender: Sender) -> (Turn, Arrivals) {
   claim before Turn.begin(_, owner, held, pending) {
     owner == sender and is_as_last_listed(sender, held, pending)
   }

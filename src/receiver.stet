@@ -1,11 +1,12 @@
 // A pass over the whole inbox, in which each sender gets a turn.
 import io
+import ./arrivals { Arrivals }
 import ./folders { Folders, Spooled }
-import ./listing { Arrival, Files, Survey, survey }
+import ./listing { Files, Survey, survey }
 import ./names { Position, Sender }
 import ./ranges { Span }
 import ./requests { Requests }
-import ./turn { Turn, has_left_spool }
+import ./turn { Turn, has_left_spool, keeps_what_stays }
 
 // What a pass had to leave for a later one.
 pub data Outcome { has_failed: Bool = false, has_unfinished_file: Bool = false }
@@ -43,101 +44,93 @@ fn set_aside(inbox: Folders, name: Str, reason: LogLine, edit outcome: Outcome) 
 
 // Finds a message in this range that has arrived but isn't stored yet, so that it only seems
 // missing.
-pub fn find_unstored(current: Turn, arrivals: [Arrival], span: Span) -> Position? {
+pub fn find_unstored(current: Turn, arrivals: Arrivals, span: Span) -> Position? {
   claim if result is none {
-    every arrival in arrivals {
-      arrival.is_end_notice
-        or not span.has(arrival.position)
-        or not current.awaits(arrival.position)
+    every n: Position {
+      if arrivals.has_message(n) and span.has(n) { not current.awaits(n) }
     }
   }
 
-  arrivals.first_where(arrival => {
-    not arrival.is_end_notice and span.has(arrival.position) and current.awaits(arrival.position)
-  })?.position
+  for _, message in arrivals.by_name {
+    position = message.position
+    if not message.is_end_notice and span.has(position) and current.awaits(position) {
+      return position
+    }
+  }
+
+  none
 }
 
-// Adds to `cleared` the name of each message that it takes out of the spool.
 fn receive_all(
   inbox: Folders,
   edit current: Turn,
-  arrivals: [Arrival],
-  edit cleared: Set<Text>,
+  arrivals: Arrivals,
+  edit left: Arrivals,
   edit outcome: Outcome,
 ) {
   proved require current.knows_what_is_held()
   claim current.memory.forgets_nothing_of((old current).memory)
-  claim every name in cleared { (old cleared).has(name) or has_left_spool(name) }
+  claim keeps_what_stays(left, old left)
   claim before Turn.receive_end_notice(_, _, spooled, position) {
-    any arrival in arrivals {
-      arrival.name == spooled.name and arrival.position == position and arrival.is_end_notice
-    }
+    arrivals.by_name.get(spooled.name) is some(notice)
+      and notice.is_end_notice
+      and notice.position == position
   }
 
   claim before Turn.receive(_, _, spooled, position, file_type) {
-    arrivals.has(Arrival { name: spooled.name, position, is_end_notice: false, file_type })
+    arrivals.by_name.get(spooled.name) is some(message)
+      and not message.is_end_notice
+      and message.position == position
+      and message.file_type == file_type
   }
 
-  for arrival in arrivals.sorted_by(each => each.rank()) {
+  for (name, message) in arrivals.in_order() {
     // After a failed store, an end notice could cover a message that's on the disk after all.
     invariant current.knows_what_is_held()
 
     // No end notice has cut off a message that's in the spool.
-    invariant every other in arrivals {
-      other.is_end_notice
-        or current.memory.skips(other.position) == (old current).memory.skips(other.position)
+    invariant every n: Position {
+      if arrivals.has_message(n) { current.memory.skips(n) == (old current).memory.skips(n) }
     }
 
-    invariant every name in cleared { (old cleared).has(name) or has_left_spool(name) }
+    invariant keeps_what_stays(left, old left)
 
-    spooled = pick_up(inbox, arrival.name, edit outcome) else continue
-    if arrival.is_end_notice {
+    spooled = pick_up(inbox, name, edit outcome) else continue
+    if message.is_end_notice {
       // Only an operator can take a notice back, so it waits for a message that would contradict
       // it.
-      if find_unstored(current, arrivals, names.rest_of_series(arrival.position)) is none {
-        _ = current.receive_end_notice(inbox, spooled, arrival.position)
+      if find_unstored(current, arrivals, names.rest_of_series(message.position)) is none {
+        current.receive_end_notice(inbox, spooled, message.position, edit left)
       }
 
       continue
     }
 
-    is_cleared = current.receive(
-      inbox, spooled, arrival.position, arrival.file_type,
+    current.receive(
+      inbox,
+      spooled,
+      message.position,
+      message.file_type,
+      edit left,
     ) catch io.Error { reason: :changed, .. } {
       outcome.has_unfinished_file = true
-      false
     }
-
-    if is_cleared { cleared.add(arrival.name) }
   }
 }
 
-// Syncs the spool. Returns the numbers of the messages that are still there, or that a power cut
-// could bring back.
-fn settle_spool(
-  inbox: Folders,
-  arrivals: [Arrival],
-  take cleared: Set<Text>,
-  edit outcome: Outcome,
-) -> Set<Position> {
-  claim every arrival in arrivals {
-    arrival.is_end_notice
-      or result.has(arrival.position)
-      or (old cleared).has(arrival.name) and Folders.sync(place: :spool) returned _
+// If the spool can't be synced, all the arrivals count as left, since a power cut could bring them
+// back.
+fn settle_spool(inbox: Folders, arrivals: Arrivals, edit left: Arrivals, edit outcome: Outcome) {
+  claim every name, message in arrivals.by_name {
+    left.by_name.get(name) == message
+      or identical(left, old left) and Folders.sync(place: :spool) returned _
   }
 
-  if arrivals.is_empty() { return Set() }
+  if arrivals.by_name.is_empty() { return }
   inbox.sync(:spool) catch e {
     outcome.report("{e}")
-    cleared.clear()
+    left = arrivals
   }
-
-  var left = Set<Position>()
-  for arrival in arrivals {
-    if not arrival.is_end_notice and not cleared.has(arrival.name) { left.add(arrival.position) }
-  }
-
-  left
 }
 
 fn take_turn(
@@ -160,18 +153,19 @@ fn take_turn(
   // A message that has reached the spool is never given up, whether or not it could be stored.
   claim before Folders.save_memory(_, saved_for, saved) {
     saved_for == sender and last Folders.load_memory(_, _) returned loaded and every n: Position {
-      if files.has_in_spool(n) { saved.skips_as(loaded.memory, files.order, n) }
+      if files.arrivals.has_message(n) { saved.skips_as(loaded.memory, files.order, n) }
     }
   }
 
   // Its number stays held until it has left the spool, or there's a fingerprint to judge it by.
   claim before Folders.remove_held(_, message) {
-    last Folders.save_memory(_, _, saved) returned _ and every arrival in files.arrivals {
-      if arrival.position == message.position and not arrival.is_end_notice {
-        saved.fingerprints.has(message.position)
-          or has_left_spool(arrival.name) and Folders.sync(place: :spool) returned _
+    last Folders.save_memory(_, _, saved) returned _
+      and every name, arrival in files.arrivals.by_name {
+        if arrival.position == message.position and not arrival.is_end_notice {
+          saved.fingerprints.has(message.position)
+            or has_left_spool(name) and Folders.sync(place: :spool) returned _
+        }
       }
-    }
   }
 
   claim never uses Folders.set_aside except [pick_up, Turn.receive, Turn.receive_end_notice]
@@ -190,12 +184,13 @@ fn take_turn(
   var current = Turn.begin(inbox, sender, files.held, files.order)
 
   // What's stored is released even if the rest can't be. Collecting it may be what makes room.
-  var cleared = Set<Text>()
-  receive_all(inbox, edit current, files.arrivals, edit cleared, edit outcome) catch e {
+  var left = copy files.arrivals
+  receive_all(inbox, edit current, files.arrivals, edit left, edit outcome) catch e {
     outcome.report("{e}")
   }
 
-  current.release(inbox, settle_spool(inbox, files.arrivals, cleared, edit outcome))
+  settle_spool(inbox, files.arrivals, edit left, edit outcome)
+  current.release(inbox, left)
   asked.update(inbox, sender, current.gaps(), current.memory.take_backs)
 }
 

@@ -3,6 +3,7 @@
 // There's no separate recovery. A turn may stop after any step, and the next one finds what's left
 // to do in the folders.
 import io
+import ./arrivals { Arrivals }
 import ./folders { Folders, Loaded, Spooled }
 import ./memory { Fingerprint, Held, Memory }
 import ./names { FileType, Message, Position, Sender, Series, TakeBack }
@@ -119,6 +120,13 @@ pub spec fn has_left_spool(name: Str) -> Bool {
   Folders.remove_from_spool(name: name) returned _ or Folders.set_aside(name: name) returned _
 }
 
+// A file only stops counting as left once it has been taken out of the spool.
+pub spec fn keeps_what_stays(left: Arrivals, earlier: Arrivals) -> Bool {
+  every name, message in earlier.by_name {
+    left.by_name.get(name) == message or has_left_spool(name)
+  }
+}
+
 spec fn is_found_unchanged(name: Str) -> Bool {
   last Folders.still_has(_, checked) returned true and checked.name == name
 }
@@ -150,14 +158,15 @@ fn Turn.is_reuse(self, inbox: Folders, spooled: Spooled, position: Position) -> 
 }
 
 // Deals with a file in the spool. It's removed last, since it's the only record that a receipt is
-// owed. Returns false if another file has taken its place, which is left for the next pass.
+// owed. If another file has taken its place, that's left for the next pass.
 pub fn Turn.receive(
   edit self,
   inbox: Folders,
   spooled: Spooled,
   position: Position,
   file_type: FileType,
-) -> Bool {
+  edit left: Arrivals,
+) {
   proved require @knows_what_is_held()
   spec was_stored = (old @held).has(position) or (old @memory).released.covers(position)
   spec arrived = Message { sender: old @sender, position }
@@ -182,7 +191,7 @@ pub fn Turn.receive(
   }
 
   claim if succeeds { has_replied_to(arrived) }
-  claim if succeeds and result { has_left_spool(spooled.name) }
+  claim keeps_what_stays(left, old left)
 
   // A text that doesn't match its number's fingerprint, or else the held one, gets no receipt, so
   // it's never removed.
@@ -246,10 +255,10 @@ pub fn Turn.receive(
       @held[position] = file_type
       Log.line("stored {message.name()}")
     }
-    :waived => return refuse(inbox, spooled, message, :waived)
-    :unused => return refuse(inbox, spooled, message, :unused)
+    :waived => return refuse(inbox, spooled, message, :waived, edit left)
+    :unused => return refuse(inbox, spooled, message, :unused, edit left)
     :already_held if not inbox.matches_held(spooled, @held_message(position)) => {
-      return refuse(inbox, spooled, message, :differs)
+      return refuse(inbox, spooled, message, :differs, edit left)
     }
     :already_released if @is_reuse(inbox, spooled, position) => {
       // The file is the only evidence of the reuse, until that's saved.
@@ -258,13 +267,13 @@ pub fn Turn.receive(
         @steps.save_memory(inbox, @memory)
       }
 
-      return refuse(inbox, spooled, message, :reused)
+      return refuse(inbox, spooled, message, :reused, edit left)
     }
     :already_held | :already_released => Log.line("dropped a repeat of {message.name()}")
   }
 
   @steps.write_receipt(inbox, position)
-  remove_if_unchanged(inbox, spooled)
+  take_out_of_spool(inbox, spooled, :remove, edit left)
 }
 
 // Like `receive`, for an end notice. That's stored in the memory, and is never released.
@@ -273,7 +282,8 @@ pub fn Turn.receive_end_notice(
   inbox: Folders,
   spooled: Spooled,
   position: Position,
-) -> Bool {
+  edit left: Arrivals,
+) {
   proved require @knows_what_is_held()
   spec arrived = Message { sender: old @sender, position, is_end_notice: true }
   claim before Folders.write_receipt(_, answered) {
@@ -294,6 +304,7 @@ pub fn Turn.receive_end_notice(
   }
 
   claim if succeeds { has_replied_to(arrived) }
+  claim keeps_what_stays(left, old left)
   claim @knows_what_is_held()
   claim @memory.forgets_nothing_of(old @memory)
   claim before Folders.save_memory(_, _, saved) { saved.forgets_nothing_of(old @memory) }
@@ -313,28 +324,45 @@ pub fn Turn.receive_end_notice(
   notice = Message { sender: @sender, position, is_end_notice: true }
 
   // A sender may have taken the name for that of a last message, whose text mustn't be dropped.
-  if not spooled.is_empty() { return refuse(inbox, spooled, notice, :notice_has_text) }
-  if not @memory.end_series(@held, position) { return refuse(inbox, spooled, notice, :wrong_end) }
+  if not spooled.is_empty() {
+    return refuse(inbox, spooled, notice, :notice_has_text, edit left)
+  }
+
+  if not @memory.end_series(@held, position) {
+    return refuse(inbox, spooled, notice, :wrong_end, edit left)
+  }
+
   @steps.save_memory(inbox, @memory)
   Log.line("stored {notice.name()}")
 
   inbox.write_receipt(notice)
-  remove_if_unchanged(inbox, spooled)
+  take_out_of_spool(inbox, spooled, :remove, edit left)
 }
 
-fn remove_if_unchanged(inbox: Folders, spooled: Spooled) -> Bool {
-  is_unchanged = inbox.still_has(spooled)
-  if is_unchanged { inbox.remove_from_spool(spooled.name) }
-  is_unchanged
+type Disposal = remove | set_aside
+
+// A file that has changed stays, since its reply was about another text.
+fn take_out_of_spool(inbox: Folders, spooled: Spooled, disposal: Disposal, edit left: Arrivals) {
+  if not inbox.still_has(spooled) { return }
+  match disposal {
+    :remove => inbox.remove_from_spool(spooled.name)
+    :set_aside => inbox.set_aside(spooled.name)
+  }
+
+  left.by_name.swap_remove(spooled.name)
 }
 
 // The file is moved last, since it's the only record that a refusal is owed.
-fn refuse(inbox: Folders, spooled: Spooled, message: Message, refusal: Refusal) -> Bool {
+fn refuse(
+  inbox: Folders,
+  spooled: Spooled,
+  message: Message,
+  refusal: Refusal,
+  edit left: Arrivals,
+) {
   inbox.write_refusal(message, refusal.reason)
-  is_unchanged = inbox.still_has(spooled)
-  if is_unchanged { inbox.set_aside(spooled.name) }
+  take_out_of_spool(inbox, spooled, :set_aside, edit left)
   Log.line("refused {message.name()}: {refusal.reason}")
-  is_unchanged
 }
 
 pub fn Turn.waive(edit self, inbox: Folders, span: Span) {
@@ -431,8 +459,8 @@ spec fn was_published(message: Message) -> Bool { Folders.publish(message: messa
 // Saving the memory is what commits a release. The collector can't see the message until both
 // records list it, and it's never staged again while either does.
 //
-// The numbers that are `left` have a file in the spool, for a later pass to judge by a fingerprint.
-pub fn Turn.release(edit self, inbox: Folders, left: Set<Position>) {
+// The files that are `left` in the spool are for a later pass to judge by a fingerprint.
+pub fn Turn.release(edit self, inbox: Folders, left: Arrivals) {
   claim before Folders.stage(_, messages) {
     every message in messages { not (old @memory).released.covers(message.position) }
   }
@@ -484,7 +512,7 @@ pub fn Turn.release(edit self, inbox: Folders, left: Set<Position>) {
   // A file that's left can always be judged, by the held text or else by its fingerprint.
   claim before Folders.remove_held(_, message) {
     last Folders.save_memory(_, _, saved) returned _
-      and (saved.fingerprints.has(message.position) or not left.has(message.position))
+      and (saved.fingerprints.has(message.position) or not left.has_message(message.position))
   }
 
   claim every n: Int {
@@ -499,12 +527,14 @@ pub fn Turn.release(edit self, inbox: Folders, left: Set<Position>) {
   if due.is_empty() { return }
 
   uncommitted = due.filter(position => not @memory.released.has(position))
-  needed = @memory.needing_fingerprints(uncommitted) + due.filter(position => left.has(position))
+  in_spool = left.message_positions()
+  needed =
+    @memory.needing_fingerprints(uncommitted) + due.filter(position => in_spool.has(position))
   fingerprints = @take_fingerprints(inbox, needed)
   @steps.stage(inbox, @held, uncommitted)
   @memory.record_release(due)
   @memory.record_fingerprints(fingerprints)
-  prove every n in due { @memory.fingerprints.has(n) or not left.has(n) }
+  prove every n in due { @memory.fingerprints.has(n) or not left.has_message(n) }
   prove every n in due { @memory.is_settled_before(n) }
   prove @steps.known.allows_releases(@memory)
   prove @steps.known.allows_skips(@memory)
