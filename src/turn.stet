@@ -131,30 +131,36 @@ spec fn is_found_unchanged(name: Str) -> Bool {
   last Folders.still_has(_, checked) returned true and checked.name == name
 }
 
-// Judges a text that has come under a released number. That's still held if its release was cut
-// short.
-fn Turn.is_reuse(self, inbox: Folders, spooled: Spooled, position: Position) -> Bool {
+// How an arrival's text compares with the first one of its number.
+type Comparison = same | different | unknown
+
+// That's known by its fingerprint, or else by its held file. A released message is still held if
+// its release was cut short.
+fn Turn.compare(self, inbox: Folders, spooled: Spooled, position: Position) -> Comparison {
   claim if succeeds {
     if @memory.fingerprints.get(position) is some(kept) {
       last Spooled.fingerprint(hashed) returned found
         and hashed.name == spooled.name
-        and result == (found != kept)
+        and result == if found == kept { :same } else { :different }
     } else if @held.has(position) {
       last Folders.matches_held(_, compared, message) returned is_same
         and compared.name == spooled.name
         and message == @held_message(position)
-        and result == not is_same
+        and result == if is_same { :same } else { :different }
     } else {
-      result == @memory.reused.covers(names.series_of(position))
+      result is :unknown
     }
   }
 
-  if @memory.fingerprints.get(position) is some(kept) { return spooled.fingerprint() != kept }
-  if @held.has(position) {
-    return not inbox.matches_held(spooled, @held_message(position))
+  is_same = if @memory.fingerprints.get(position) is some(kept) {
+    spooled.fingerprint() == kept
+  } else if @held.has(position) {
+    inbox.matches_held(spooled, @held_message(position))
+  } else {
+    return :unknown
   }
 
-  @memory.is_series_reused(position)
+  if is_same { :same } else { :different }
 }
 
 // Deals with a file in the spool. It's removed last, since it's the only record that a receipt is
@@ -212,9 +218,13 @@ pub fn Turn.receive(
   // A released number is only refused in a series that's known to be reused, and not if it matches.
   claim before Folders.write_refusal(_, _, _) {
     if (old @memory).released.covers(position) {
-      Turn.is_reuse(position: position) returned true
-        and (was_reused
-          or last Folders.save_memory(_, _, saved) returned _ and saved.reused.covers(series))
+      if was_reused {
+        Turn.compare(position: position) returned :different | :unknown
+      } else {
+        Turn.compare(position: position) returned :different
+          and last Folders.save_memory(_, _, saved) returned _
+          and saved.reused.covers(series)
+      }
     }
   }
 
@@ -234,7 +244,7 @@ pub fn Turn.receive(
       and saved.differs_only_in_reuse(old @memory)
       and (old @memory).released.covers(position)
       and ((old @memory).fingerprints.has(position) or (old @held).has(position))
-      and Turn.is_reuse(position: position) returned true
+      and Turn.compare(position: position) returned :different
       and every n: Int {
         saved.reused.covers(n) == ((old @memory).reused.covers(n) or n == series)
       }
@@ -248,32 +258,52 @@ pub fn Turn.receive(
     (old @held).has(each) or each == position and Folders.store returned _
   }
 
+  if @take_in(inbox, spooled, position, file_type) is some(refusal) {
+    return refuse(inbox, spooled, Message { sender: @sender, position }, refusal, edit left)
+  }
+
+  @steps.write_receipt(inbox, position)
+  take_out_of_spool(inbox, spooled, :remove, edit left)
+}
+
+// Stores a message that's new. Returns why it's refused, or none if it's owed a receipt.
+fn Turn.take_in(
+  edit self,
+  inbox: Folders,
+  spooled: Spooled,
+  position: Position,
+  file_type: FileType,
+) -> Refusal? {
+  proved require @knows_what_is_held()
+
   message = Message { sender: @sender, position }
   match @memory.judge(@held, position) {
     :new => {
       @steps.store(inbox, spooled, position, file_type)
       @held[position] = file_type
       Log.line("stored {message.name()}")
+      return none
     }
-    :waived => return refuse(inbox, spooled, message, :waived, edit left)
-    :unused => return refuse(inbox, spooled, message, :unused, edit left)
-    :already_held if not inbox.matches_held(spooled, @held_message(position)) => {
-      return refuse(inbox, spooled, message, :differs, edit left)
-    }
-    :already_released if @is_reuse(inbox, spooled, position) => {
-      // The file is the only evidence of the reuse, until that's saved.
-      if not @memory.is_series_reused(position) {
-        @memory.record_reuse(position)
-        @steps.save_memory(inbox, @memory)
-      }
+    :waived => return :waived
+    :unused => return :unused
+    :already_held => if @compare(inbox, spooled, position) is :different { return :differs }
+    :already_released => match @compare(inbox, spooled, position) {
+      :same => {}
+      :unknown => if @memory.is_series_reused(position) { return :reused }
+      :different => {
+        // The file is the only evidence of the reuse, until that's saved.
+        if not @memory.is_series_reused(position) {
+          @memory.record_reuse(position)
+          @steps.save_memory(inbox, @memory)
+        }
 
-      return refuse(inbox, spooled, message, :reused, edit left)
+        return :reused
+      }
     }
-    :already_held | :already_released => Log.line("dropped a repeat of {message.name()}")
   }
 
-  @steps.write_receipt(inbox, position)
-  take_out_of_spool(inbox, spooled, :remove, edit left)
+  Log.line("dropped a repeat of {message.name()}")
+  none
 }
 
 // Like `receive`, for an end notice. That's stored in the memory, and is never released.
