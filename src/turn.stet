@@ -2,6 +2,8 @@
 //
 // There's no separate recovery. A turn may stop after any step, and the next one finds what's left
 // to do in the folders.
+part arrival_rules
+
 import io
 import ./arrivals { Arrivals }
 import ./folders { Folders, Loaded, Spooled }
@@ -111,26 +113,6 @@ pub fn Turn.gaps(self) -> Ranges {
   @memory.gaps(@held)
 }
 
-spec fn has_replied_to(message: Message) -> Bool {
-  Folders.write_receipt(message: message) returned _
-    or Folders.write_refusal(message: message) returned _
-}
-
-pub spec fn has_left_spool(name: Str) -> Bool {
-  Folders.remove_from_spool(name: name) returned _ or Folders.set_aside(name: name) returned _
-}
-
-// A file only stops counting as left once it has been taken out of the spool.
-pub spec fn keeps_what_stays(left: Arrivals, earlier: Arrivals) -> Bool {
-  every name, message in earlier.by_name {
-    left.by_name.get(name) == message or has_left_spool(name)
-  }
-}
-
-spec fn is_found_unchanged(name: Str) -> Bool {
-  last Folders.still_has(_, checked) returned true and checked.name == name
-}
-
 // How an arrival's text compares with the first one of its number.
 type Comparison = same | different | unknown
 
@@ -165,6 +147,8 @@ fn Turn.compare(self, inbox: Folders, spooled: Spooled, position: Position) -> C
 
 // Deals with a file in the spool. It's removed last, since it's the only record that a receipt is
 // owed. If another file has taken its place, that's left for the next pass.
+//
+// src/arrival_rules.stet has the rules that these claims name.
 pub fn Turn.receive(
   edit self,
   inbox: Folders,
@@ -174,86 +158,36 @@ pub fn Turn.receive(
   edit left: Arrivals,
 ) {
   proved require @knows_what_is_held()
-  spec was_stored = (old @held).has(position) or (old @memory).released.covers(position)
   spec arrived = Message { sender: old @sender, position }
-  spec series = names.series_of(position)
-  spec was_reused = (old @memory).reused.covers(series)
+
+  // These say when each step may be taken.
   claim before Folders.store(_, _, stored) {
-    stored == Message { ..arrived, file_type } and not was_stored
+    stored == Message { ..arrived, file_type } and not (old self).has_stored(position)
   }
 
   claim before Folders.write_receipt(_, answered) {
-    answered == arrived and (was_stored or Folders.store returned _)
+    answered == arrived and (old self).may_give_receipt(spooled.name, position)
   }
 
-  claim before Folders.remove_from_spool(_, name) {
-    is_found_unchanged(name) and name == spooled.name and Folders.write_receipt returned _
+  claim before Folders.write_refusal(_, _, _) { (old self).may_refuse(position) }
+  claim before Folders.save_memory(_, sender, saved) {
+    sender == old @sender and (old self).may_save_reuse(position, saved)
   }
 
-  claim before Folders.set_aside(_, name) {
-    is_found_unchanged(name)
-      and name == spooled.name
-      and Folders.write_refusal(message: arrived) returned _
-  }
+  claim before Folders.remove_from_spool(_, name) { name == spooled.name and may_remove(name) }
+  claim before Folders.set_aside(_, name) { name == spooled.name and may_set_aside(name, arrived) }
 
+  // These say how it ends.
   claim if succeeds { has_replied_to(arrived) }
-  claim keeps_what_stays(left, old left)
-
-  // A text that doesn't match its number's fingerprint, or else the held one, gets no receipt, so
-  // it's never removed.
-  claim before Folders.write_receipt(_, _) {
-    if (old @memory).fingerprints.get(position) is some(kept) {
-      last Spooled.fingerprint(hashed) returned found
-        and hashed.name == spooled.name
-        and found == kept
-    } else if (old @held).has(position) {
-      last Folders.matches_held(_, compared, message) returned true
-        and compared.name == spooled.name
-        and message == (old self).held_message(position)
-    } else {
-      not ((old @memory).released.covers(position) and was_reused)
-    }
-  }
-
-  // A released number is only refused in a series that's known to be reused, and not if it matches.
-  claim before Folders.write_refusal(_, _, _) {
-    if (old @memory).released.covers(position) {
-      if was_reused {
-        Turn.compare(position: position) returned :different | :unknown
-      } else {
-        Turn.compare(position: position) returned :different
-          and last Folders.save_memory(_, _, saved) returned _
-          and saved.reused.covers(series)
-      }
-    }
-  }
-
-  // Refusing everything would keep those claims.
-  claim before Folders.write_refusal(_, _, _) { (old @memory).accounts_for(old @held, position) }
-
   claim if succeeds and not (old @memory).accounts_for(old @held, position) {
     @held.has(position) and Folders.write_receipt returned _
   }
 
-  // So the turn can go on to the next arrival.
+  claim keeps_what_stays(left, old left)
+
+  // The turn's next arrival relies on these.
   claim if succeeds or fails io.Error { reason: :changed, .. } { @knows_what_is_held() }
-
-  // Only a text that doesn't match makes a series reused, and only its own.
-  claim before Folders.save_memory(_, sender, saved) {
-    sender == old @sender
-      and saved.differs_only_in_reuse(old @memory)
-      and (old @memory).released.covers(position)
-      and ((old @memory).fingerprints.has(position) or (old @held).has(position))
-      and Turn.compare(position: position) returned :different
-      and every n: Int {
-        saved.reused.covers(n) == ((old @memory).reused.covers(n) or n == series)
-      }
-  }
-
-  claim @memory.forgets_nothing_of(old @memory)
-
-  // A later repeat gets its receipt on the strength of these two.
-  claim @memory.differs_only_in_reuse(old @memory)
+  claim @memory.forgets_nothing_of(old @memory) and @memory.differs_only_in_reuse(old @memory)
   claim every each, _ in @held {
     (old @held).has(each) or each == position and Folders.store returned _
   }
@@ -323,16 +257,8 @@ pub fn Turn.receive_end_notice(
       and saved.unused.covers(position)
   }
 
-  claim before Folders.remove_from_spool(_, name) {
-    is_found_unchanged(name) and name == spooled.name and Folders.write_receipt returned _
-  }
-
-  claim before Folders.set_aside(_, name) {
-    is_found_unchanged(name)
-      and name == spooled.name
-      and Folders.write_refusal(message: arrived) returned _
-  }
-
+  claim before Folders.remove_from_spool(_, name) { name == spooled.name and may_remove(name) }
+  claim before Folders.set_aside(_, name) { name == spooled.name and may_set_aside(name, arrived) }
   claim if succeeds { has_replied_to(arrived) }
   claim keeps_what_stays(left, old left)
   claim @knows_what_is_held()
