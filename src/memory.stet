@@ -3,6 +3,7 @@
 // The messages that are `held` aren't part of the memory. Their files are the record of them.
 import bytes { Bytes }
 import crc
+import ./arrivals { Arrivals }
 import ./names { FileType, Position, Sender, Series, TakeBack }
 import ./ranges { Ranges, Span }
 
@@ -201,13 +202,23 @@ pub fn Memory.gaps(self, held: Held) -> Ranges {
   @accounted_for(held).holes()
 }
 
-// Returns those of these messages whose release will be one of the first ten in their series.
-pub fn Memory.needing_fingerprints(self, positions: [Position]) -> List<Position> {
-  claim every position in result { positions.has(position) }
+// Returns those of the `due` messages that get a fingerprint. That's each whose release will be one
+// of the first ten in its series, and each that has a file `left` in the spool for a later pass to
+// judge.
+pub fn Memory.needing_fingerprints(self, due: [Position], left: Arrivals) -> List<Position> {
+  claim every position in result { due.has(position) }
+  claim every position in due {
+    if left.has_message(position) { result.has(position) }
+  }
 
   var all = copy @released
-  all.add_all(ranges_of(positions))
-  positions.filter(position => all.count(names.series_so_far(position)) <= fingerprints_per_series)
+  all.add_all(ranges_of(due))
+  in_spool = left.message_positions()
+  due.filter(position => {
+    is_among_first = not @released.has(position)
+      and all.count(names.series_so_far(position)) <= fingerprints_per_series
+    is_among_first or in_spool.has(position)
+  })
 }
 
 pub fn Memory.record_release(edit self, positions: [Position]) {

@@ -483,10 +483,7 @@ pub fn Turn.release(edit self, inbox: Folders, left: Arrivals) {
   if due.is_empty() { return }
 
   uncommitted = due.filter(position => not @memory.released.has(position))
-  in_spool = left.message_positions()
-  needed =
-    @memory.needing_fingerprints(uncommitted) + due.filter(position => in_spool.has(position))
-  fingerprints = @take_fingerprints(inbox, needed)
+  fingerprints = @take_fingerprints(inbox, @memory.needing_fingerprints(due, left))
   @steps.stage(inbox, @held, uncommitted)
   @memory.record_release(due)
   @memory.record_fingerprints(fingerprints)
