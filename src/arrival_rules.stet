@@ -17,7 +17,7 @@ spec fn Turn.knows_of_reuse(self, position: Position) -> Bool {
 spec fn Turn.may_give_receipt(self, name: Str, position: Position) -> Bool {
   (@has_stored(position) or Folders.store returned _)
     and if @memory.fingerprints.get(position) is some(kept) {
-      last Spooled.fingerprint(hashed) returned found and hashed.name == name and found == kept
+      last fingerprints.of_spooled(hashed) returned found and hashed.name == name and found == kept
     } else if @held.has(position) {
       last Folders.matches_held(_, compared, message) returned true
         and compared.name == name

@@ -3,12 +3,12 @@
 import file_changes
 import file_details
 import io
-import sha256 { Sha256 }
 import unix { Process }
-import ./memory { Decoded, Fingerprint, Memory }
+import ./memory { Decoded, Memory }
 import ./names { Message, Sender, TakeBack }
 import ./ranges { Ranges }
 import ./records { Record }
+import ./replies { Refusal }
 
 // This leaves room for a suffix in a file name's 255 bytes.
 const max_stem_bytes = 230
@@ -263,28 +263,14 @@ pub fn Folders.still_has(self, spooled: Spooled) -> Bool {
 
 pub fn Spooled.is_empty(self) -> Bool { @stat.size == 0 }
 
-fn Spooled.read_with(self, use: fn([u8]) fails io.Error) {
+// Fails if the file has changed by the time that it's all read.
+pub fn Spooled.read_with(self, use: fn([u8]) fails io.Error) {
   @file.read_with(chunk => use(chunk))
   if @file.stat() != @stat { fail @file.error(:changed) }
 }
 
-fn fingerprint_of(hash: Sha256) -> Fingerprint {
-  digest = hash.digest()
-  var half: Fingerprint = [0; 16]
-  for at in 0..half.size { half[at] = digest[at] }
-  half
-}
-
-pub fn Spooled.fingerprint(self) -> Fingerprint {
-  var hash = Sha256.new()
-  @read_with(chunk => hash.add(chunk))
-  fingerprint_of(hash)
-}
-
-pub fn Folders.fingerprint_held(self, message: Message) -> Fingerprint {
-  var hash = Sha256.new()
-  @top.open(held_path(message)).read_with(chunk => hash.add(chunk))
-  fingerprint_of(hash)
+pub fn Folders.read_held(self, message: Message, use: fn([u8]) fails io.Error) {
+  @top.open(held_path(message)).read_with(chunk => use(chunk))
 }
 
 pub fn Folders.matches_held(self, spooled: Spooled, message: Message) -> Bool {
@@ -311,13 +297,13 @@ pub fn Folders.store(self, spooled: Spooled, message: Message) {
 pub fn Folders.write_receipt(self, message: Message) {
   claim if succeeds { io.Folder.save(durable: true) returned _ }
 
-  @top.save(receipt_path(message), "received {message.name()}\n")
+  @top.save(receipt_path(message), replies.receipt_text(message))
 }
 
-pub fn Folders.write_refusal(self, message: Message, reason: Str) {
+pub fn Folders.write_refusal(self, message: Message, refusal: Refusal) {
   claim if succeeds { io.Folder.save(durable: true) returned _ }
 
-  @top.save("outbox/{message.name()}.refusal", "refused {message.name()}: {reason}\n")
+  @top.save("outbox/{message.name()}.refusal", replies.refusal_text(message, refusal))
 }
 
 // Tells the sender of something that was taken back.
@@ -328,23 +314,21 @@ pub fn Folders.revoke_receipt(self, message: Message) {
   }
 
   @top.remove(receipt_path(message))
-  @write_refusal(message, "an operator took it back, so its receipt no longer stands")
+  @write_refusal(message, :taken_back)
 }
 
 fn request_path(sender: Sender) -> Text { "outbox/{sender}.request" }
-
-fn request_text(sender: Sender, gaps: Ranges) -> Text {
-  gaps.spans.map(span => "missing {sender} {names.span_text(span)}\n").join("")
-}
 
 pub fn Folders.write_request(self, sender: Sender, gaps: Ranges) {
   claim if succeeds {
     io.Folder.save(path: request_path(sender), durable: true) returned _
   }
 
-  claim before io.Folder.save(_, _, contents) { contents == request_text(sender, gaps).bytes }
+  claim before io.Folder.save(_, _, contents) {
+    contents == replies.request_text(sender, gaps).bytes
+  }
 
-  @top.save(request_path(sender), request_text(sender, gaps))
+  @top.save(request_path(sender), replies.request_text(sender, gaps))
 }
 
 // Returns true if there's an unsent request that doesn't list just these gaps.
@@ -352,11 +336,13 @@ pub fn Folders.has_stale_request(self, sender: Sender, gaps: Ranges) -> Bool {
   claim before io.Folder.read(_, path) { path == request_path(sender) }
   claim if succeeds and not result {
     io.Folder.read failed io.Error { reason: :missing, .. }
-      or any io.Folder.read(_, _) returned unsent { unsent == request_text(sender, gaps).bytes }
+      or any io.Folder.read(_, _) returned unsent {
+        unsent == replies.request_text(sender, gaps).bytes
+      }
   }
 
   unsent = @top.read(request_path(sender)) catch io.Error { reason: :missing, .. } { return false }
-  unsent != request_text(sender, gaps).bytes
+  unsent != replies.request_text(sender, gaps).bytes
 }
 
 // Returns the senders that have an unsent request.

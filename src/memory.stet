@@ -4,14 +4,12 @@
 import bytes { Bytes }
 import crc
 import ./arrivals { Arrivals }
+import ./fingerprints { Fingerprint }
 import ./names { FileType, Position, Sender, Series, TakeBack }
 import ./ranges { Ranges, Span }
 
 // A sender that resets its counter is caught by its first few messages.
 const fingerprints_per_series = 10
-
-// The first half of the SHA-256 of a message's text.
-pub type Fingerprint = [u8; 16]
 
 // A sender's held messages, each with the type that's in its file's name.
 pub type Held = Map<Position, FileType>

@@ -6,21 +6,14 @@ part arrival_rules
 
 import io
 import ./arrivals { Arrivals }
+import ./fingerprints { Fingerprint }
 import ./folders { Folders, Loaded, Spooled }
-import ./memory { Fingerprint, Held, Memory }
+import ./memory { Held, Memory }
 import ./names { FileType, Message, Position, Sender, Series, TakeBack }
 import ./ranges { Ranges, Span }
+import ./replies { Refusal }
 import ./steps { Steps }
 import ./take_backs
-
-table Refusal     | reason: Str {
-  differs         | "a different message with this number is already stored"
-  reused          | "its number was already used, so begin a new series"
-  waived          | "it came after its number had been waived"
-  unused          | "its series ended before this number"
-  wrong_end       | "its series didn't end at this number"
-  notice_has_text | "an end notice has to be empty"
-}
 
 pub data NotMissing { sender: Sender, span: Span }
 
@@ -121,7 +114,7 @@ type Comparison = same | different | unknown
 fn Turn.compare(self, inbox: Folders, spooled: Spooled, position: Position) -> Comparison {
   claim if succeeds {
     if @memory.fingerprints.get(position) is some(kept) {
-      last Spooled.fingerprint(hashed) returned found
+      last fingerprints.of_spooled(hashed) returned found
         and hashed.name == spooled.name
         and result == if found == kept { :same } else { :different }
     } else if @held.has(position) {
@@ -135,7 +128,7 @@ fn Turn.compare(self, inbox: Folders, spooled: Spooled, position: Position) -> C
   }
 
   is_same = if @memory.fingerprints.get(position) is some(kept) {
-    spooled.fingerprint() == kept
+    fingerprints.of_spooled(spooled) == kept
   } else if @held.has(position) {
     inbox.matches_held(spooled, @held_message(position))
   } else {
@@ -316,7 +309,7 @@ fn refuse(
   refusal: Refusal,
   edit left: Arrivals,
 ) {
-  inbox.write_refusal(message, refusal.reason)
+  inbox.write_refusal(message, refusal)
   take_out_of_spool(inbox, spooled, :set_aside, edit left)
   Log.line("refused {message.name()}: {refusal.reason}")
 }
@@ -404,7 +397,7 @@ fn Turn.take_fingerprints(
 
   var taken = Map<Position, Fingerprint>()
   for position in positions {
-    taken[position] = inbox.fingerprint_held(@held_message(position))
+    taken[position] = fingerprints.of_held(inbox, @held_message(position))
   }
 
   taken
@@ -483,10 +476,10 @@ pub fn Turn.release(edit self, inbox: Folders, left: Arrivals) {
   if due.is_empty() { return }
 
   uncommitted = due.filter(position => not @memory.released.has(position))
-  fingerprints = @take_fingerprints(inbox, @memory.needing_fingerprints(due, left))
+  taken = @take_fingerprints(inbox, @memory.needing_fingerprints(due, left))
   @steps.stage(inbox, @held, uncommitted)
   @memory.record_release(due)
-  @memory.record_fingerprints(fingerprints)
+  @memory.record_fingerprints(taken)
   prove every n in due { @memory.fingerprints.has(n) or not left.has_message(n) }
   prove every n in due { @memory.is_settled_before(n) }
   prove @steps.known.allows_releases(@memory)
