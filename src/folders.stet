@@ -4,25 +4,15 @@ import file_changes
 import file_details
 import io
 import unix { Process }
+import ./layout {
+  Place, held_path, order_path, receipt_path, record_path, record_places, refusal_path,
+  refused_path, released_path, request_path, spool_path, staged_path,
+}
 import ./memory { Decoded, Memory }
 import ./names { Message, Sender, TakeBack }
 import ./ranges { Ranges }
 import ./records { Record }
 import ./replies { Refusal }
-
-// This leaves room for a suffix in a file name's 255 bytes.
-const max_stem_bytes = 230
-
-pub type Place =
-  | spool       // Senders' messages arrive here.
-  | held        // Stored messages wait here for their turn, and so does an order to take back.
-  | memory      // There's a record here of each sender's memory.
-  | mirror      // And here's a second.
-  | collection  // The collector takes released messages from here.
-  | outbox      // Replies wait here to be sent.
-  | refused     // What couldn't be accepted is kept here for a person.
-
-const record_places = [Place.memory, :mirror]
 
 // An inbox that nobody else is changing. The system drops the lock however this process ends.
 pub type Folders { top: io.Folder, lock: io.Lock }
@@ -65,7 +55,8 @@ spec fn is_run_by_owner() -> Bool {
 fn check_owner(top: io.Folder) {
   claim if succeeds { is_run_by_owner() }
 
-  held = file_details.metadata_in(top, "held") else fail top.error("held", :missing)
+  held =
+    file_details.metadata_in(top, Place.held.name) else fail top.error(Place.held.name, :missing)
   if held.user != Process.user() { fail WrongUser { inbox: top.name, owner: held.user } }
 }
 
@@ -79,7 +70,7 @@ pub fn create(path: Path) {
   top = io.Folder.open_or_create(path)
 
   // This comes first, so that if two users make the same inbox at once, one makes all of it.
-  if not top.exists("held") { top.make_folders("held") }
+  if not top.exists(Place.held.name) { top.make_folders(Place.held.name) }
   check_owner(top)
   for place in Place.all { top.make_folders(place.name) }
 }
@@ -105,7 +96,7 @@ pub fn open_and_tidy(path: Path) -> Folders {
 
   inbox = Folders.open(path)
   for place in [Place.held, :memory, :mirror, :outbox] {
-    if not inbox.needs_remaking(place) { _ = file_changes.remove_temps("{path}/{place.name}") }
+    if not inbox.needs_remaking(place) { _ = file_changes.remove_temps(place.path_in(path)) }
   }
 
   inbox
@@ -165,13 +156,6 @@ pub fn Folders.sync(self, place: Place) {
 
   @top.sync(place.name)
 }
-
-fn record_path(place: Place, sender: Sender) -> Text { "{place.name}/{sender}" }
-fn held_path(message: Message) -> Text { "held/{message.sortable_name()}" }
-fn order_path(sender: Sender, order: TakeBack) -> Text { "held/{order.name(sender)}" }
-fn receipt_path(message: Message) -> Text { "outbox/{message.name()}.receipt" }
-fn staged_path(message: Message) -> Text { "collection/.{message.sortable_name()}" }
-fn released_path(message: Message) -> Text { "collection/{message.sortable_name()}" }
 
 // Any other failure to read it may pass, and a repair would then overwrite the better record.
 fn Folders.read_record(self, place: Place, sender: Sender) -> Record {
@@ -239,7 +223,7 @@ pub fn Folders.save_memory(self, sender: Sender, remembered: Memory) {
 
 // Looks at a name in the spool, without following a link or waiting on a pipe.
 pub fn Folders.inspect(self, name: Str) -> Finding {
-  path = "spool/{name}"
+  path = spool_path(name)
   file = @top.open(path) catch e {
     if e.reason is :missing { return :gone }
     if e.reason is :link | :is_folder | :not_file { return :not_a_file }
@@ -258,7 +242,7 @@ pub fn Folders.inspect(self, name: Str) -> Finding {
 // Returns false if its sender has replaced, rewritten or removed the file since it was opened.
 // Linux can't remove or move a name only if it's unchanged, so ask this just before.
 pub fn Folders.still_has(self, spooled: Spooled) -> Bool {
-  @top.stat("spool/{spooled.name}") == spooled.stat
+  @top.stat(spool_path(spooled.name)) == spooled.stat
 }
 
 pub fn Spooled.is_empty(self) -> Bool { @stat.size == 0 }
@@ -303,7 +287,7 @@ pub fn Folders.write_receipt(self, message: Message) {
 pub fn Folders.write_refusal(self, message: Message, refusal: Refusal) {
   claim if succeeds { io.Folder.save(durable: true) returned _ }
 
-  @top.save("outbox/{message.name()}.refusal", replies.refusal_text(message, refusal))
+  @top.save(refusal_path(message), replies.refusal_text(message, refusal))
 }
 
 // Tells the sender of something that was taken back.
@@ -316,8 +300,6 @@ pub fn Folders.revoke_receipt(self, message: Message) {
   @top.remove(receipt_path(message))
   @write_refusal(message, :taken_back)
 }
-
-fn request_path(sender: Sender) -> Text { "outbox/{sender}.request" }
 
 pub fn Folders.write_request(self, sender: Sender, gaps: Ranges) {
   claim if succeeds {
@@ -347,7 +329,7 @@ pub fn Folders.has_stale_request(self, sender: Sender, gaps: Ranges) -> Bool {
 
 // Returns the senders that have an unsent request.
 pub fn Folders.list_requested(self) -> List<Sender> {
-  @top.list_names("outbox").filter_map(name => Sender.of(try name.strip_suffix(".request")))
+  @top.list_names(Place.outbox.name).filter_map(name => layout.sender_of_request(name))
 }
 
 // Takes back a request that hasn't been sent yet.
@@ -362,26 +344,13 @@ pub fn Folders.withdraw_request(self, sender: Sender) {
 
 // Moves anything to refused/, where it replaces nothing.
 fn Folders.move_to_refused(self, path: Str, name: Str) {
-  stem = "refused/{name.first_bytes(max_stem_bytes)}"
-  var target = copy stem, copies = 1
-  while @top.exists(target) {
-    copies += 1
-    target = "{stem}~{copies}"
-  }
-
-  @top.rename_new(path, target)
+  var copy_number = 1
+  while @top.exists(refused_path(name, copy_number)) { copy_number += 1 }
+  @top.rename_new(path, refused_path(name, copy_number))
 }
 
-pub fn Folders.set_aside(self, name: Str) { @move_to_refused("spool/{name}", name_to_keep(name)) }
-
-// Cutting a long name short would lose its type, so that one loses its leading zeros.
-fn name_to_keep(name: Str) -> Text {
-  message = names.parse_message(name) else return name
-  if name.size > max_stem_bytes and message.file_type is not :untyped {
-    message.file_name()
-  } else {
-    name
-  }
+pub fn Folders.set_aside(self, name: Str) {
+  @move_to_refused(spool_path(name), layout.name_to_keep(name))
 }
 
 // A run that was killed before it could commit the release may have left a hidden name.
@@ -416,7 +385,7 @@ pub fn Folders.remove_order(self, sender: Sender, order: TakeBack) {
 }
 
 // This is durable after `sync`. Until then the file may come back, which only makes it a repeat.
-pub fn Folders.remove_from_spool(self, name: Str) { @top.remove("spool/{name}", durable: false) }
+pub fn Folders.remove_from_spool(self, name: Str) { @top.remove(spool_path(name), durable: false) }
 
 pub fn Folders.is_staged(self, message: Message) -> Bool {
   claim if succeeds and result {

@@ -7,6 +7,7 @@ import system
 import tasks
 import unix
 import ./folders { Folders }
+import ./layout { Place }
 import ./names
 import ./receiver { Outcome }
 import ./requests { Requests }
@@ -25,7 +26,7 @@ pub fn watch(path: Path, remind_after: Duration) {
   folders.open_and_tidy(path).settle()
 
   // The watch begins before the first pass, so that nothing can arrive unseen between the two.
-  var spool = file_watch.watch_tree_filtered("{path}/spool", [], is_unwatched)
+  var spool = file_watch.watch_tree_filtered(Place.spool.path_in(path), [], is_unwatched)
   var asked = Requests.new(remind_after)
   loop {
     outcome = receiver.pass(Folders.open(path), edit asked) catch io.Error(e) {

@@ -2,7 +2,7 @@
 import file_details
 import io
 import server/scenarios { main_host, run_command, start_command, wait }
-import ../folders
+import ../layout { Place }
 import ../main { with_inbox }
 import ./helpers/box { all_files, exchange, has_folder, names_in, remove, run, send, status }
 
@@ -15,7 +15,7 @@ fn give_to(user: Int, path: Str) {
 
 test "a pass by root stores nothing in another user's inbox" with scenarios {
   with_inbox(() => {
-    for place in folders.Place.all { give_to(1234, place.name) }
+    for place in Place.all { give_to(1234, place.name) }
     send("a.1.2")
     run(exit_code: 1)
     expect names_in("held").is_empty()
