@@ -8,7 +8,7 @@ import ./layout {
   Place, held_path, order_path, receipt_path, record_path, record_places, refusal_path,
   refused_path, released_path, request_path, spool_path, staged_path,
 }
-import ./memory { Decoded, Memory }
+import ./memory { Memory }
 import ./names { Message, Sender, TakeBack }
 import ./ranges { Ranges }
 import ./records { Record }
@@ -22,11 +22,10 @@ pub type Spooled { pub readonly name: Text, file: io.File, stat: io.Stat }
 
 pub type Finding = complete(Spooled) | being_written | not_a_file | gone
 
-// A sender's memory, and the places where its record is missing, damaged or older.
 pub data Loaded {
   memory: Memory,
-  to_repair: List<Place>,
-  has_unnamed_record: Bool,  // An earlier build saved it, so any sender would believe it.
+  needs_saving: Bool,      // A record isn't as this build would save it.
+  to_repair: List<Place>,  // The records here are missing, damaged or older.
 }
 
 pub data DamagedMemory { path: Text }
@@ -165,8 +164,8 @@ fn Folders.read_record(self, place: Place, sender: Sender) -> Record {
       :damaged => any io.Folder.read(_, _) returned contents {
         Memory.decode(contents, sender) is none
       }
-      :intact(memory, is_named) => any io.Folder.read(_, _) returned contents {
-        Memory.decode(contents, sender) == Decoded { memory, is_named }
+      :intact(found) => any io.Folder.read(_, _) returned contents {
+        Memory.decode(contents, sender) == found
       }
     }
   }
@@ -177,8 +176,8 @@ fn Folders.read_record(self, place: Place, sender: Sender) -> Record {
     return :missing
   }
 
-  Decoded { memory, is_named } = Memory.decode(contents, sender) else return :damaged
-  :intact(memory, is_named)
+  found = Memory.decode(contents, sender) else return :damaged
+  :intact(found)
 }
 
 pub fn Folders.load_memory(self, sender: Sender) -> Loaded {
@@ -188,7 +187,8 @@ pub fn Folders.load_memory(self, sender: Sender) -> Loaded {
       and records.recover(first, second) == result.memory
       and result.to_repair.is_empty()
         == (first.is_up_to_date(result.memory) and second.is_up_to_date(result.memory))
-      and result.has_unnamed_record == (first is :intact(_, false) or second is :intact(_, false))
+      and result.needs_saving
+        == (not result.to_repair.is_empty() or first.needs_name() or second.needs_name())
   }
 
   first = @read_record(:memory, sender)
@@ -201,8 +201,8 @@ pub fn Folders.load_memory(self, sender: Sender) -> Loaded {
   var to_repair = List<Place>()
   if not first.is_up_to_date(memory) { to_repair.push(:memory) }
   if not second.is_up_to_date(memory) { to_repair.push(:mirror) }
-  has_unnamed_record = first is :intact(_, false) or second is :intact(_, false)
-  Loaded { memory, to_repair, has_unnamed_record }
+  needs_saving = not to_repair.is_empty() or first.needs_name() or second.needs_name()
+  Loaded { memory, needs_saving, to_repair }
 }
 
 pub fn Folders.save_memory(self, sender: Sender, remembered: Memory) {

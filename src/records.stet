@@ -1,20 +1,23 @@
 // A sender's memory is saved in two records, so that it can be recovered from either.
-import ./memory { Memory }
+import ./memory { Decoded, Memory }
 import ./names { Position }
 
-pub type Record = intact(Memory, is_named: Bool) | missing | damaged
+pub type Record = intact(Decoded) | missing | damaged
 
 spec fn Record.contents(self) -> Memory {
-  if self is :intact(memory, _) { memory } else { Memory.new() }
+  if self is :intact(found) { found.memory } else { Memory.new() }
+}
+
+fn combine(one: Memory, other: Memory) -> Memory {
+  if one.overrules(other) { return copy one }
+  if other.overrules(one) { copy other } else { one.merged(other) }
 }
 
 // Returns all that either record remembers, or none if there's no telling what was saved.
 pub fn recover(first: Record, second: Record) -> Memory? {
   // Damage is never taken for a new sender, and one good record is enough.
   claim (result is not none)
-    == (first is :intact(_, _)
-      or second is :intact(_, _)
-      or first is :missing and second is :missing)
+    == (first is :intact(_) or second is :intact(_) or first is :missing and second is :missing)
 
   spec in_first = first.contents()
   spec in_second = second.contents()
@@ -29,10 +32,8 @@ pub fn recover(first: Record, second: Record) -> Memory? {
   }
 
   match (first, second) {
-    (:intact(one, _), :intact(other, _)) if one.overrules(other) => copy one
-    (:intact(one, _), :intact(other, _)) if other.overrules(one) => copy other
-    (:intact(one, _), :intact(other, _)) => one.merged(other)
-    (:intact(only, _), _) | (_, :intact(only, _)) => copy only
+    (:intact(one), :intact(other)) => combine(one.memory, other.memory)
+    (:intact(only), _) | (_, :intact(only)) => copy only.memory
     (:missing, :missing) => Memory.new()
     else => none
   }
@@ -43,8 +44,15 @@ pub fn Record.is_up_to_date(self, memory: Memory) -> Bool {
   claim result == (self is not :damaged and @contents() == memory)
 
   match self {
-    :intact(saved, _) => saved == memory
+    :intact(found) => found.memory == memory
     :missing => memory == Memory.new()
     :damaged => false
   }
+}
+
+// Any sender would believe a record that names none, so that's saved again even if it's up to date.
+pub fn Record.needs_name(self) -> Bool {
+  claim result == (self is :intact(Decoded { is_named: false, .. }))
+
+  self is :intact(found) and not found.is_named
 }

@@ -60,8 +60,7 @@ pub fn Turn.begin(inbox: Folders, sender: Sender, take held: Held, pending: Take
     result.sender == sender
       and last Folders.load_memory(_, owner) returned loaded
       and owner == sender
-      and (loaded.to_repair.is_empty() and not loaded.has_unnamed_record
-        or Folders.save_memory(_, sender, loaded.memory) returned _)
+      and (not loaded.needs_saving or Folders.save_memory(_, sender, loaded.memory) returned _)
       and if pending is some(order) {
         result.memory.is_after(loaded.memory, order) and take_backs.finish(order: order) returned _
       } else {
@@ -78,10 +77,10 @@ pub fn Turn.begin(inbox: Folders, sender: Sender, take held: Held, pending: Take
         or pending is some(order) and saved.is_after(loaded.memory, order))
   }
 
-  Loaded { memory: recovered, to_repair, has_unnamed_record } = inbox.load_memory(sender)
+  Loaded { memory: recovered, needs_saving, to_repair } = inbox.load_memory(sender)
   var memory = recovered
   var steps = Steps.begin(sender, memory, held, pending)
-  if not to_repair.is_empty() or has_unnamed_record { steps.save_memory(inbox, memory) }
+  if needs_saving { steps.save_memory(inbox, memory) }
   for place in to_repair { Log.line("repaired the record of {sender} in {place.name}/") }
   if pending is some(order) {
     take_backs.finish(inbox, edit steps, edit memory, edit held, order)
