@@ -20,8 +20,13 @@ pub type Memory {
   pub readonly unused: Ranges,  // The sender restarted before it reached these.
   pub readonly fingerprints: Map<Position, Fingerprint> = Map(),
   pub readonly reused: Ranges = Ranges.new(),  // These are series, and not positions.
-  pub readonly take_backs: Size = 0,  // This goes up with each one, to tell which record is newer.
-  pub readonly oldest_trusted: Size = 0,  // A record with fewer take-backs than this is ignored.
+
+  // This goes up with each take-back, to tell which of two records is newer.
+  pub readonly take_backs: Size = 0,
+
+  // This is what `take_backs` became at the last one that found a release in progress. A record
+  // that has counted fewer may list that release, which never happened, so it isn't believed.
+  pub readonly oldest_trusted: Size = 0,
 }
   // So a text that comes under such a number is never stored or released.
   claim every position, _ in @fingerprints { @released.covers(position) }
@@ -333,8 +338,8 @@ pub fn Memory.rejected_by(self, held: Held, order: TakeBack) -> List<Position> {
   held.keys().filter(position => order.rejects(position)).sorted()
 }
 
-// If a message is staged, a record that was lost may list its release, which is now overruled. Were
-// that record restored and believed, the message would never be shown, even if it arrived again.
+// If a message is staged, a release was in progress, and a record that has since been lost may list
+// it. So the new memory overrules every earlier one, in case that record is restored.
 pub fn Memory.after_take_back(self, order: TakeBack, is_any_staged: Bool = false) -> Memory {
   claim result.is_after(self, order)
 
@@ -348,6 +353,9 @@ pub fn Memory.after_take_back(self, order: TakeBack, is_any_staged: Bool = false
   next
 }
 
+// Returns true if the other record has to be ignored, and not merged with this one. It may list the
+// release of a message that has since been taken back. Believing that would mean that the message
+// is never shown, even if it arrives again.
 pub fn Memory.overrules(self, other: Memory) -> Bool {
   other.take_backs < @take_backs and other.take_backs < @oldest_trusted
 }
