@@ -12,16 +12,38 @@ import ./take_backs
 import ./turn { Turn }
 import ./watcher
 
-// The claims in src/turn.stet and on `perform` say when these steps are safe, so nothing else may
-// take them.
-claim never uses Folders.write_receipt except [Turn.receive, Turn.receive_end_notice]
-claim never uses Folders.remove_from_spool except [Turn.receive, Turn.receive_end_notice]
-claim never uses Folders.store except [Turn.receive]
-claim never uses Folders.stage except [Turn.release]
-claim never uses Folders.publish except [Turn.release]
-claim never uses Folders.remove_held except [Turn.release]
+// These lists say who may take each step, which may be by way of a helper. No step has two lists,
+// so to see all the ways to one, follow the lists from each name to the next.
 
-claim never uses Folders.save_memory except [
+// The proof in src/promise.stet counts on each of these steps going through `Steps`, which checks
+// and notes it. Then the claims of the functions that may call `Steps` say when it's safe.
+claim never uses Folders.store except [Steps.store]
+claim never uses Steps.store except [Turn.receive]
+
+claim never uses Folders.write_receipt except [Steps.write_receipt, Turn.receive_end_notice]
+claim never uses Steps.write_receipt except [Turn.receive]
+
+claim never uses Folders.stage except [Steps.stage]
+claim never uses Steps.stage except [Turn.release]
+
+claim never uses Folders.publish except [Steps.publish]
+claim never uses Steps.publish except [Turn.release]
+
+claim never uses Folders.remove_held except [Steps.remove_held]
+claim never uses Steps.remove_held except [Turn.release]
+
+claim never uses Folders.place_order except [Steps.place_order]
+claim never uses Steps.place_order except [Turn.reject, Turn.reopen]
+
+claim never uses Folders.set_aside_held except [Steps.set_aside_held]
+claim never uses Steps.set_aside_held except [take_backs.finish]
+
+claim never uses Folders.remove_order except [Steps.remove_order]
+claim never uses Steps.remove_order except [take_backs.finish]
+
+claim never uses Folders.save_memory except [Steps.save_memory]
+
+claim never uses Steps.save_memory except [
   Turn.begin,
   Turn.receive,
   Turn.receive_end_notice,
@@ -29,42 +51,27 @@ claim never uses Folders.save_memory except [
   Turn.release,
 ]
 
-claim never uses Folders.save_memory except [perform]
-
-// The proof in src/promise.stet counts on every such step being checked and noted by `Steps`.
-claim never uses Folders.store except [Steps.store]
-claim never uses Folders.write_receipt except [Steps.write_receipt, Turn.receive_end_notice]
-claim never uses Folders.stage except [Steps.stage]
-claim never uses Folders.save_memory except [Steps.save_memory]
-claim never uses Folders.publish except [Steps.publish]
-claim never uses Folders.remove_held except [Steps.remove_held]
-claim never uses Folders.place_order except [Steps.place_order]
-claim never uses Folders.revoke_receipt except [take_backs.finish]
-claim never uses Folders.set_aside_held except [Steps.set_aside_held]
-claim never uses Folders.remove_order except [Steps.remove_order]
+// That proof also counts on each turn starting from a fresh listing, as these functions claim.
 claim never uses Steps.begin except [Turn.begin]
-
-// It also counts on each turn starting from a fresh listing, as these functions claim.
 claim never uses Turn.begin except [receiver.take_turn, operator.begin_alone]
 claim never uses receiver.take_turn except [receiver.pass]
+
+// An order is carried out as a turn begins, and nothing else revokes a receipt.
+claim never uses Folders.revoke_receipt except [take_backs.finish]
+claim never uses take_backs.finish except [Turn.begin]
+
+// These two keep the rules in src/arrival_rules.stet, of when a file is deleted or a series reused.
+claim never uses Folders.remove_from_spool except [Turn.receive, Turn.receive_end_notice]
+claim never uses Memory.record_reuse except [Turn.receive]
 
 // Besides a waiver, only an end notice can close a gap without its message.
 claim never uses Memory.end_series except [Turn.receive_end_notice]
 claim never uses Turn.receive_end_notice except [receiver.receive_all]
 
-// The claims on `perform` say who can place an order, and those on `finish` how it's carried out.
-claim never uses Folders.place_order except [perform]
-claim never uses Folders.set_aside_held except [take_backs.finish]
-claim never uses Folders.remove_order except [take_backs.finish]
-claim never uses take_backs.finish except [Turn.begin]
-
-// The claims on `Turn.receive` say when a series counts as reused.
-claim never uses Memory.record_reuse except [Turn.receive]
-
 // Only `status`, which changes nothing, can open another user's inbox.
 claim never uses Folders.open_as_any_user except [Folders.open, operator.status]
 
-// There's no other way to change a file.
+// These are the only ways to change a file.
 claim never uses files except [
   files.read,
   folders.create,
@@ -201,6 +208,9 @@ fn perform(command: Command) -> u8 {
 }
 
 fn main() -> u8 {
+  // So the claims on `perform` cover every save and every order.
+  claim never uses files except [perform]
+
   options = cli.read<Inbox>("inbox") catch e { return cli.report(e) }
   perform(options.command) catch e { io.report(1, "inbox: {e}") }
 }
