@@ -75,8 +75,6 @@ pub spec fn has_left_spool(name: Str) -> Bool {
 }
 
 // A file only stops counting as left once it has been taken out of the spool.
-pub spec fn keeps_what_stays(left: Arrivals, earlier: Arrivals) -> Bool {
-  every name, message in earlier.by_name {
-    left.by_name.get(name) == message or has_left_spool(name)
-  }
+pub spec fn keeps_what_stays(left: InSpool, earlier: InSpool) -> Bool {
+  every file in earlier.files { left.files.has(file) or has_left_spool(file.0) }
 }

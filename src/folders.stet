@@ -147,7 +147,9 @@ pub fn Folders.settle(self) {
 // Leaves out the files that are still being written under a hidden name.
 pub fn Folders.list(self, place: Place) -> List<Text> {
   if @needs_remaking(place) { return [] }
-  @top.list_names(place.name).filter(name => not names.is_hidden(name))
+  var listed = @top.list_names(place.name)
+  listed.retain(name => not names.is_hidden(name))
+  listed
 }
 
 pub fn Folders.sync(self, place: Place) {

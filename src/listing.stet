@@ -1,12 +1,12 @@
 // Lists the inbox's folders, and sorts what's there by sender.
-import ./arrivals { Arrivals }
+import ./arrivals { Arrival, has_message }
 import ./folders { Folders }
 import ./memory { Held }
 import ./names { Position, Sender, TakeBack }
 
 // The files of one sender. It has one order at most, since that's finished before another is
 // placed.
-pub data Files { held: Held = Map(), order: TakeBack? = none, arrivals: Arrivals = Arrivals {} }
+pub data Files { held: Held = Map(), order: TakeBack? = none, arrivals: List<Arrival> = [] }
 
 // `strays` are the names in the spool that aren't messages' names.
 pub data Survey { senders: Map<Sender, Files> = Map(), strays: List<Text> = [] }
@@ -16,7 +16,7 @@ pub fn Survey.files_of(self, sender: Sender) -> Files { @senders.get(sender) els
 pub spec fn Survey.order_for(self, sender: Sender) -> TakeBack? { @senders.get(sender)?.order }
 
 pub spec fn Survey.has_in_spool(self, sender: Sender, position: Position) -> Bool {
-  @senders.get(sender) is some(files) and files.arrivals.has_message(position)
+  @senders.get(sender) is some(files) and has_message(files.arrivals, position)
 }
 
 // Each sender is taken to hold exactly the messages that these names in held/ stand for.
@@ -102,7 +102,7 @@ pub fn survey(inbox: Folders) -> Survey {
     invariant found.has_types_in(held_names)
 
     if names.parse_message(name) is some(message) {
-      found.senders.get_or_insert(message.sender, Files {}).arrivals.by_name[name] = message
+      found.senders.get_or_insert(message.sender, Files {}).arrivals.push(Arrival { name, message })
     } else {
       found.strays.push(name)
     }

@@ -3,7 +3,7 @@
 // The messages that are `held` aren't part of the memory. Their files are the record of them.
 import bytes { Bytes }
 import crc
-import ./arrivals { Arrivals }
+import ./arrivals { InSpool }
 import ./fingerprints { Fingerprint }
 import ./names { FileType, Position, Sender, Series, TakeBack }
 import ./ranges { Ranges, Span }
@@ -208,15 +208,15 @@ pub fn Memory.gaps(self, held: Held) -> Ranges {
 // Returns those of the `due` messages that get a fingerprint. That's each whose release will be one
 // of the first ten in its series, and each that has a file `left` in the spool for a later pass to
 // judge.
-pub fn Memory.needing_fingerprints(self, due: [Position], left: Arrivals) -> List<Position> {
+pub fn Memory.needing_fingerprints(self, due: [Position], left: InSpool) -> List<Position> {
   claim every position in result { due.has(position) }
   claim every position in due {
-    if left.has_message(position) { result.has(position) }
+    if left.has(position) { result.has(position) }
   }
 
   var all = copy @released
   all.add_all(ranges_of(due))
-  in_spool = left.message_positions()
+  in_spool = left.positions()
   due.filter(position => {
     is_among_first = not @released.has(position)
       and all.count(names.series_so_far(position)) <= fingerprints_per_series

@@ -31,7 +31,7 @@ test "ten thousand messages are remembered in a few bytes" {
 test "an unbroken series takes a few hundred bytes with its fingerprints, however late it comes" {
   start = names.position_of(each(1, 999_999), 1) else panic("that's a position")
   positions: List<Position> = List.filled_by(10_000, n => start + n)
-  first = Memory.new().needing_fingerprints(positions, Arrivals {})
+  first = Memory.new().needing_fingerprints(positions, InSpool.of([]))
   expect first == positions[..10]
   var memory = having_released(positions)
   memory.record_fingerprints(Map.of(first, position => (position, [u8(255); 16])))

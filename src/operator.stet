@@ -1,5 +1,5 @@
 // The operator's commands: `waive`, `reject`, `reopen` and `status`.
-import ./arrivals { Arrivals }
+import ./arrivals { InSpool }
 import ./folders { Folders }
 import ./listing { Files, survey }
 import ./memory { Held, Memory }
@@ -22,15 +22,16 @@ spec fn is_as_last_listed(sender: Sender, held: Held, pending: TakeBack?) -> Boo
     and pending == found.order_for(sender)
 }
 
-// Begins one sender's turn outside a pass. Also returns its arrivals, which stay in the spool.
-fn begin_alone(inbox: Folders, sender: Sender) -> (Turn, Arrivals) {
+// Begins one sender's turn outside a pass. Also returns its messages in the spool, which stay
+// there.
+fn begin_alone(inbox: Folders, sender: Sender) -> (Turn, InSpool) {
   claim before Turn.begin(_, owner, held, pending) {
     owner == sender and is_as_last_listed(sender, held, pending)
   }
 
   files = survey(inbox).files_of(sender)
   inbox.remake_record_folder()
-  (Turn.begin(inbox, sender, files.held, files.order), files.arrivals)
+  (Turn.begin(inbox, sender, files.held, files.order), InSpool.of(files.arrivals))
 }
 
 pub fn waive(inbox: Folders, sender: Sender, span: Span) -> Outcome {
@@ -47,8 +48,8 @@ pub fn waive(inbox: Folders, sender: Sender, span: Span) -> Outcome {
   // The missing messages may be in the spool by now. Whatever fails here is tried again below.
   _ = run_once(inbox)
 
-  var (current, arrivals) = begin_alone(inbox, sender)
-  if find_unstored(current, arrivals, span) is some(position) {
+  var (current, in_spool) = begin_alone(inbox, sender)
+  if find_unstored(current, in_spool, span) is some(position) {
     fail StillInSpool { message: Message { sender, position } }
   }
 

@@ -1,6 +1,6 @@
 // A pass over the whole inbox, in which each sender gets a turn.
 import io
-import ./arrivals { Arrivals }
+import ./arrivals { Arrival, InSpool, has_message }
 import ./folders { Folders, Spooled }
 import ./listing { Files, Survey, survey }
 import ./names { Position, Sender }
@@ -44,18 +44,15 @@ fn set_aside(inbox: Folders, name: Str, reason: LogLine, edit outcome: Outcome) 
 
 // Finds a message in this range that has arrived but isn't stored yet, so that it only seems
 // missing.
-pub fn find_unstored(current: Turn, arrivals: Arrivals, span: Span) -> Position? {
+pub fn find_unstored(current: Turn, in_spool: InSpool, span: Span) -> Position? {
   claim if result is none {
     every n: Position {
-      if arrivals.has_message(n) and span.has(n) { not current.awaits(n) }
+      if in_spool.has(n) and span.has(n) { not current.awaits(n) }
     }
   }
 
-  for _, message in arrivals.by_name {
-    position = message.position
-    if not message.is_end_notice and span.has(position) and current.awaits(position) {
-      return position
-    }
+  for (_, position) in in_spool.files {
+    if span.has(position) and current.awaits(position) { return position }
   }
 
   none
@@ -64,42 +61,48 @@ pub fn find_unstored(current: Turn, arrivals: Arrivals, span: Span) -> Position?
 fn receive_all(
   inbox: Folders,
   edit current: Turn,
-  arrivals: Arrivals,
-  edit left: Arrivals,
+  arrivals: [Arrival],
+  edit left: InSpool,
   edit outcome: Outcome,
 ) {
   proved require current.knows_what_is_held()
   claim current.memory.forgets_nothing_of((old current).memory)
   claim keeps_what_stays(left, old left)
   claim before Turn.receive_end_notice(_, _, spooled, position) {
-    arrivals.by_name.get(spooled.name) is some(notice)
-      and notice.is_end_notice
-      and notice.position == position
+    any arrival in arrivals {
+      arrival.name == spooled.name
+        and arrival.message.is_end_notice
+        and arrival.message.position == position
+    }
   }
 
   claim before Turn.receive(_, _, spooled, position, file_type) {
-    arrivals.by_name.get(spooled.name) is some(message)
-      and not message.is_end_notice
-      and message.position == position
-      and message.file_type == file_type
+    any arrival in arrivals {
+      arrival.name == spooled.name
+        and not arrival.message.is_end_notice
+        and arrival.message.position == position
+        and arrival.message.file_type == file_type
+    }
   }
 
-  for (name, message) in arrivals.in_order() {
+  listed = InSpool.of(arrivals)
+  for arrival in arrivals.sorted_by(each => each.rank()) {
     // After a failed store, an end notice could cover a message that's on the disk after all.
     invariant current.knows_what_is_held()
 
     // No end notice has cut off a message that's in the spool.
     invariant every n: Position {
-      if arrivals.has_message(n) { current.memory.skips(n) == (old current).memory.skips(n) }
+      if has_message(arrivals, n) { current.memory.skips(n) == (old current).memory.skips(n) }
     }
 
     invariant keeps_what_stays(left, old left)
 
+    Arrival { name, message } = arrival
     spooled = pick_up(inbox, name, edit outcome) else continue
     if message.is_end_notice {
       // Only an operator can take a notice back, so it waits for a message that would contradict
       // it.
-      if find_unstored(current, arrivals, names.rest_of_series(message.position)) is none {
+      if find_unstored(current, listed, names.rest_of_series(message.position)) is none {
         current.receive_end_notice(inbox, spooled, message.position, edit left)
       }
 
@@ -120,16 +123,17 @@ fn receive_all(
 
 // If the spool can't be synced, all the arrivals count as left, since a power cut could bring them
 // back.
-fn settle_spool(inbox: Folders, arrivals: Arrivals, edit left: Arrivals, edit outcome: Outcome) {
-  claim every name, message in arrivals.by_name {
-    left.by_name.get(name) == message
+fn settle_spool(inbox: Folders, arrivals: [Arrival], edit left: InSpool, edit outcome: Outcome) {
+  claim every arrival in arrivals {
+    arrival.message.is_end_notice
+      or left.has(arrival.message.position)
       or identical(left, old left) and Folders.sync(place: :spool) returned _
   }
 
-  if arrivals.by_name.is_empty() { return }
+  if arrivals.is_empty() { return }
   inbox.sync(:spool) catch e {
     outcome.report("{e}")
-    left = arrivals
+    left = InSpool.of(arrivals)
   }
 }
 
@@ -153,19 +157,18 @@ fn take_turn(
   // A message that has reached the spool is never given up, whether or not it could be stored.
   claim before Folders.save_memory(_, saved_for, saved) {
     saved_for == sender and last Folders.load_memory(_, _) returned loaded and every n: Position {
-      if files.arrivals.has_message(n) { saved.skips_as(loaded.memory, files.order, n) }
+      if has_message(files.arrivals, n) { saved.skips_as(loaded.memory, files.order, n) }
     }
   }
 
   // Its number stays held until it has left the spool, or there's a fingerprint to judge it by.
   claim before Folders.remove_held(_, message) {
-    last Folders.save_memory(_, _, saved) returned _
-      and every name, arrival in files.arrivals.by_name {
-        if arrival.position == message.position and not arrival.is_end_notice {
-          saved.fingerprints.has(message.position)
-            or has_left_spool(name) and Folders.sync(place: :spool) returned _
-        }
+    last Folders.save_memory(_, _, saved) returned _ and every arrival in files.arrivals {
+      if arrival.message.position == message.position and not arrival.message.is_end_notice {
+        saved.fingerprints.has(message.position)
+          or has_left_spool(arrival.name) and Folders.sync(place: :spool) returned _
       }
+    }
   }
 
   claim never uses Folders.set_aside except [pick_up, Turn.receive, Turn.receive_end_notice]
@@ -184,7 +187,7 @@ fn take_turn(
   var current = Turn.begin(inbox, sender, files.held, files.order)
 
   // What's stored is released even if the rest can't be. Collecting it may be what makes room.
-  var left = copy files.arrivals
+  var left = InSpool.of(files.arrivals)
   receive_all(inbox, edit current, files.arrivals, edit left, edit outcome) catch e {
     outcome.report("{e}")
   }

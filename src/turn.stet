@@ -5,7 +5,7 @@
 part arrival_rules
 
 import io
-import ./arrivals { Arrivals }
+import ./arrivals { InSpool }
 import ./fingerprints { Fingerprint }
 import ./folders { Folders, Loaded, Spooled }
 import ./memory { Held, Memory }
@@ -147,7 +147,7 @@ pub fn Turn.receive(
   spooled: Spooled,
   position: Position,
   file_type: FileType,
-  edit left: Arrivals,
+  edit left: InSpool,
 ) {
   proved require @knows_what_is_held()
   spec arrived = Message { sender: old @sender, position }
@@ -189,7 +189,7 @@ pub fn Turn.receive(
   }
 
   @steps.write_receipt(inbox, position)
-  take_out_of_spool(inbox, spooled, :remove, edit left)
+  take_out_of_spool(inbox, spooled, position, :remove, edit left)
 }
 
 // Stores a message that's new. Returns why it's refused, or none if it's owed a receipt.
@@ -238,7 +238,7 @@ pub fn Turn.receive_end_notice(
   inbox: Folders,
   spooled: Spooled,
   position: Position,
-  edit left: Arrivals,
+  edit left: InSpool,
 ) {
   proved require @knows_what_is_held()
   spec arrived = Message { sender: old @sender, position, is_end_notice: true }
@@ -284,20 +284,26 @@ pub fn Turn.receive_end_notice(
   Log.line("stored {notice.name()}")
 
   inbox.write_receipt(notice)
-  take_out_of_spool(inbox, spooled, :remove, edit left)
+  take_out_of_spool(inbox, spooled, position, :remove, edit left)
 }
 
 type Disposal = remove | set_aside
 
 // A file that has changed stays, since its reply was about another text.
-fn take_out_of_spool(inbox: Folders, spooled: Spooled, disposal: Disposal, edit left: Arrivals) {
+fn take_out_of_spool(
+  inbox: Folders,
+  spooled: Spooled,
+  position: Position,
+  disposal: Disposal,
+  edit left: InSpool,
+) {
   if not inbox.still_has(spooled) { return }
   match disposal {
     :remove => inbox.remove_from_spool(spooled.name)
     :set_aside => inbox.set_aside(spooled.name)
   }
 
-  left.by_name.swap_remove(spooled.name)
+  left.files.swap_remove((spooled.name, position))
 }
 
 // The file is moved last, since it's the only record that a refusal is owed.
@@ -306,10 +312,10 @@ fn refuse(
   spooled: Spooled,
   message: Message,
   refusal: Refusal,
-  edit left: Arrivals,
+  edit left: InSpool,
 ) {
   inbox.write_refusal(message, refusal)
-  take_out_of_spool(inbox, spooled, :set_aside, edit left)
+  take_out_of_spool(inbox, spooled, message.position, :set_aside, edit left)
   Log.line("refused {message.name()}: {refusal.reason}")
 }
 
@@ -408,7 +414,7 @@ spec fn was_published(message: Message) -> Bool { Folders.publish(message: messa
 // records list it, and it's never staged again while either does.
 //
 // The files that are `left` in the spool are for a later pass to judge by a fingerprint.
-pub fn Turn.release(edit self, inbox: Folders, left: Arrivals) {
+pub fn Turn.release(edit self, inbox: Folders, left: InSpool) {
   claim before Folders.stage(_, messages) {
     every message in messages { not (old @memory).released.covers(message.position) }
   }
@@ -460,7 +466,7 @@ pub fn Turn.release(edit self, inbox: Folders, left: Arrivals) {
   // A file that's left can always be judged, by the held text or else by its fingerprint.
   claim before Folders.remove_held(_, message) {
     last Folders.save_memory(_, _, saved) returned _
-      and (saved.fingerprints.has(message.position) or not left.has_message(message.position))
+      and (saved.fingerprints.has(message.position) or not left.has(message.position))
   }
 
   claim every n: Int {
@@ -479,7 +485,7 @@ pub fn Turn.release(edit self, inbox: Folders, left: Arrivals) {
   @steps.stage(inbox, @held, uncommitted)
   @memory.record_release(due)
   @memory.record_fingerprints(taken)
-  prove every n in due { @memory.fingerprints.has(n) or not left.has_message(n) }
+  prove every n in due { @memory.fingerprints.has(n) or not left.has(n) }
   prove every n in due { @memory.is_settled_before(n) }
   prove @steps.known.allows_releases(@memory)
   prove @steps.known.allows_skips(@memory)
