@@ -1,8 +1,8 @@
 #!/bin/sh
 # Keeps an inbox private as README.md says to. It runs in an empty folder.
 set -eu
-recipe=$(sed -n '/^## Keeping it private/,/^## /s/^    //p' "$(dirname "$0")/../README.md")
-inbox() { "$PROGRAM" "$@"; }
+. "$(dirname "$0")/readme.sh"
+recipe=$(commands_under "Keeping it private")
 umask 022
 
 (eval "$recipe")

@@ -66,12 +66,7 @@ send "$long.1.1" "$long.999999.999999999999"
 "$PROGRAM" run box
 collect "$long.1.1"
 
-# A reader that doesn't read holds up nobody but its own `status`.
-seq -f box/held/e.000001.%012.0f 2 2 20000 | xargs touch
-"$PROGRAM" status box | { read -r _; timeout 20 flock box true; }
-
 # So does the longest order to take back.
-rm box/held/e.*
 send "$long.999999.999999999998"
 "$PROGRAM" run box
 "$PROGRAM" reject box "$long" 999999.999999999997-999999.999999999998
@@ -87,3 +82,7 @@ done
 mv "box/refused/$long.999999.999999999998.asice~2" "box/spool/$long.999999.999999999998.asice"
 "$PROGRAM" waive box "$long" 1.2-999999.999999999997
 test -e "box/collection/$long.999999.999999999998.asice"
+
+# A reader that doesn't read holds up nobody but its own `status`.
+seq -f box/held/e.000001.%012.0f 2 2 20000 | xargs touch
+"$PROGRAM" status box | { read -r _; timeout 20 flock box true; }

@@ -2,8 +2,9 @@
 # Takes back both slips as README.md does, with the built program, $PROGRAM. It runs in an empty
 # folder.
 set -eu
-inbox() { "$PROGRAM" "$@"; }
-eval "$(sed -n '/^## Taking back a slip/,/^## /s/^    //p' "$(dirname "$0")/../README.md")"
+. "$(dirname "$0")/readme.sh"
+recipe=$(commands_under "Taking back a slip")
+eval "$recipe"
 
 test "$(cat box/collection/* | xargs)" = "first second first second"
 test "$(ls box/refused)" = tax.1.4000000
