@@ -31,7 +31,8 @@
 ### Names
 - A sender's name is 1 to 200 of `a-z`, `0-9`, `-` and `_`, and doesn't begin with `-`. A series
   goes up to 999,999 and a number to 999,999,999,999. Leading zeros make no difference.
-- Anything in the spool that isn't a regular file is treated like a file with a wrong name.
+- Anything in the spool that isn't a regular file is treated like a file with a wrong name, so it's
+  moved to refused/ with no reply.
 - The log leaves out a message's type. To change a held message's type, reject it first.
 
 ### Arrivals
@@ -45,20 +46,22 @@
 - A message is refused if it comes after its waiver, is past its series' end, or differs from the
   held one of that number. An end notice is refused if it isn't empty, or if it contradicts a
   message or an earlier notice.
-- After a power cut, a refused file may be kept twice.
+- A refusal doesn't make a pass fail. A refused file is moved, so it keeps its own permissions.
+  After a power cut, it may be kept twice.
 
 ### Fingerprints
-- The first ten releases of a series are counted with those that have no fingerprint, and without
-  waived numbers.
+- The first ten releases of a series are counted with those that an earlier build released with no
+  fingerprint, and without waived numbers.
 - A fingerprint that's taken for a file left in the spool is kept for good, and also judges whatever
   comes under that number later. If the spool can't be synced, every file found there counts as
   left.
-- A different text under a number that's only held doesn't make its series reused.
+- A different text under a number that's only held doesn't make its series reused. In a reused
+  series, numbers that haven't been released are treated as usual.
 - A message whose release was cut short is still held. Until it leaves held/, an arrival is judged
   by that text, as if by a fingerprint.
 
 ### Replies
-- A repeat gets another receipt, unless its series is reused and it has no fingerprint.
+- A repeat that isn't refused gets another receipt, and is dropped.
 - Refusing an arrival doesn't withdraw an unsent receipt for an earlier text of that number.
 - A new receipt doesn't withdraw the unsent refusal of a take-back, so both may be in the outbox. A
   later refusal under the same name replaces it.
@@ -88,6 +91,9 @@
   that was cut short.
 
 ### Records
+- Until a spoiled record is repaired, `status` shows what the two remember between them.
+- An inbox from a build that had no mirror/, or no names in its records, is protected after its
+  first pass.
 - A record that can't be read, as for its permissions or a disk error, isn't taken for a damaged
   one, since it may be the better of the two. Its sender waits. If its owner or permissions are
   wrong, mend those. Otherwise remove it, and it's repaired, but never remove both.
@@ -104,6 +110,7 @@
 - A pass remakes a lost memory/ or mirror/ without `init`, if the other is there. Otherwise only
   `init` makes folders. Without one of them the other commands fail, and a `watch` that's running
   keeps trying, unless it has lost the spool.
+- A `watch` that's running exits with 1 at its next pass, if its inbox has changed hands.
 - An inbox with no held/ has no owner, so whoever remakes that folder by `init` becomes the owner.
 - A user who can't read the inbox's top folder is only told that access is denied, and not whose it
   is. A wrong command line exits with 2, whoever runs it.
@@ -111,11 +118,3 @@
 ### The log
 - What's stored, released, refused, waived, rejected, reopened or repaired is logged on standard
   error. After a kill, a release or a take-back may be logged twice.
-
-### Limits
-- Linux only tells a file's owner or root that it's open for writing.
-- A file with a wrong name is moved to refused/ with no reply. Nothing empties that folder.
-- If the collector removes a hidden name after a kill, that message is logged as released and never
-  shown, though it has a receipt.
-- A held message has no checksum, so one that's damaged on the disk is released as it is.
-- Senders take turns one at a time, so a long backlog from one delays the others while it's stored.

@@ -1,4 +1,4 @@
-# Lets a script run README.md's commands with the built program, $PROGRAM. The scripts here source it.
+# Scripts source this to run README.md's commands with the built program, $PROGRAM.
 readme=$(dirname "$0")/../README.md
 
 inbox() { "$PROGRAM" "$@"; }
